@@ -1,0 +1,15 @@
+// Why a call was refused.
+
+pub type Problem = bad_position(Int) | bad_face(Int) | no_sources | bad_source(Int)
+
+pub Problem is Shown {
+  fn text(self) -> Text {
+    match self {
+      :bad_position(vertex) =>
+        "vertex {vertex} has a coordinate that isn't between -1e100 and 1e100"
+      :bad_face(face) => "face {face} names a vertex that the mesh doesn't have"
+      :no_sources => "there has to be at least one source"
+      :bad_source(vertex) => "source {vertex} isn't a vertex of the mesh"
+    }
+  }
+}

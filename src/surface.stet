@@ -1,0 +1,107 @@
+// A triangle mesh, and which of its faces meet at each vertex and each edge.
+//
+// Corner 3 * f + k is the kth corner of face f. It also stands for the side of f that's opposite.
+
+import vectors { Vec3 }
+
+import ./problem { Problem }
+
+// Lengths get squared, and this keeps the square of the longest route far from overflowing.
+const max_coordinate = 1e100
+
+// A face, seen from one of its edges. The other three fields are vertices, in any order, so nothing
+// depends on which way a face is wound.
+pub data Side { face: Int, from: Int, to: Int, apex: Int }
+
+// What's on the other side of an edge. A junction is an edge of three or more faces.
+pub type Beyond = fold(Side) | border | junction
+
+pub type Surface {
+  pub readonly positions: List<Vec3<F64>>,
+  pub readonly faces: List<[Int; 3]>,
+  pub readonly corners_at: List<List<Int>>,
+
+  // The corners that are opposite the same edge form a ring, and this has the next of each.
+  rings: List<Int>,
+}
+
+pub fn Surface.new(positions: [Vec3<F64>], faces: [[Int; 3]]) -> Surface fails Problem {
+  if positions.find_where(position => not is_in_range(position)) is some(vertex) {
+    fail :bad_position(vertex)
+  }
+
+  if faces.find_where(face => not face.all(vertex => 0 <= vertex < positions.size)) is some(face) {
+    fail :bad_face(face)
+  }
+
+  var corners_at = List.filled(positions.size, List<Int>())
+  for corner in 0..3 * faces.size { corners_at[faces[corner / 3][corner % 3]].push(corner) }
+
+  Surface { positions, faces, corners_at, rings: link_rings(faces) }
+}
+
+fn is_in_range(position: Vec3<F64>) -> Bool {
+  [position.x, position.y, position.z].all(coordinate => coordinate.abs() <= max_coordinate)
+}
+
+fn link_rings(faces: [[Int; 3]]) -> List<Int> {
+  var rings = List.filled_by(3 * faces.size, corner => corner)
+
+  // A face that names a vertex twice has no inside to cross. If it were linked, it would turn the
+  // fold that it lies on into a junction.
+  var corners = rings.filter(corner => not repeats_a_vertex(faces[corner / 3]))
+  corners.sort_by_int(corner => edge_opposite(faces, corner).1)
+  corners.sort_by_int(corner => edge_opposite(faces, corner).0)
+
+  for at in 1..corners.size {
+    if edge_opposite(faces, corners[at - 1]) == edge_opposite(faces, corners[at]) {
+      rings.swap(corners[at - 1], corners[at])
+    }
+  }
+
+  rings
+}
+
+fn repeats_a_vertex(face: [Int; 3]) -> Bool {
+  face[0] == face[1] or face[1] == face[2] or face[2] == face[0]
+}
+
+// Returns the edge's two vertices, the lower first.
+fn edge_opposite(faces: [[Int; 3]], corner: Int) -> (Int, Int) {
+  side = side_opposite(faces, corner)
+  (min(side.from, side.to), max(side.from, side.to))
+}
+
+fn side_opposite(faces: [[Int; 3]], corner: Int) -> Side {
+  face = faces[corner / 3]
+  Side {
+    face: corner / 3,
+    from: face[(corner + 1) % 3],
+    to: face[(corner + 2) % 3],
+    apex: face[corner % 3],
+  }
+}
+
+// Returns the side whose apex is at this corner.
+pub fn Surface.side(self, corner: Int) -> Side { side_opposite(@faces, corner) }
+
+fn Surface.corner(self, side: Side) -> Int {
+  3 * side.face + (@faces[side.face].find(side.apex) else panic("a side's apex is in its face"))
+}
+
+pub fn Surface.length(self, from: Int, to: Int) -> F64 {
+  (@positions[to] - @positions[from]).length()
+}
+
+// Returns the same edge, in the same direction, as a side of the next face that has it. Repeating
+// this visits each of those faces and comes back, which on a border it does at once.
+pub fn Surface.next_around(self, side: Side) -> Side {
+  next = @side(@rings[@corner(side)])
+  Side { face: next.face, from: side.from, to: side.to, apex: next.apex }
+}
+
+pub fn Surface.beyond(self, side: Side) -> Beyond {
+  next = @next_around(side)
+  if next.face == side.face { return :border }
+  if @next_around(next).face == side.face { :fold(next) } else { :junction }
+}

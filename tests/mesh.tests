@@ -1,0 +1,21 @@
+import geodesic { Mesh }
+import vectors { vec3 }
+
+const corners = [vec3(0.0, 0.0, 0.0), vec3(1.0, 0.0, 0.0), vec3(0.0, 1.0, 0.0)]
+
+test "a mesh keeps what it was given" {
+  mesh = Mesh.new(corners, [[2, 0, 1]])
+  expect mesh.positions() == corners[..] and mesh.faces() == [[2, 0, 1]]
+}
+
+test "a mesh may be empty" { expect Mesh.new([], []).positions().is_empty() }
+
+test "a face has to name vertices that exist" {
+  expect Mesh.new(corners, [[0, 1, 2], [0, each(-1, 3, Int.max_value()), 2]]) fails :bad_face(1)
+}
+
+test "a coordinate has to be a number that can be squared" {
+  bad = each(F64.nan(), F64.infinity(), -2e100)
+  position = each(vec3(bad, 0.0, 0.0), vec3(0.0, bad, 0.0), vec3(0.0, 0.0, bad))
+  expect Mesh.new([corners[0], position], []) fails :bad_position(1)
+}
