@@ -1,6 +1,7 @@
-// Advances a front from the sources, settling the nearest vertex each time.
+// Fast marching: advances a front from the sources, settling the nearest vertex each time.
 
-import ./surface { Surface }
+import ./flat { Window, window_of }
+import ./surface { Side, Surface, other_corners }
 
 // The best that's known of a vertex.
 pub data Mark { distance: F64, source: Int }
@@ -11,17 +12,28 @@ pub type Front {
   // A vertex has none until the front reaches it.
   pub readonly marks: List<Mark?>,
 
+  is_settled: List<Bool>,
+
   // A vertex is queued again each time that its mark improves, which makes its older entries stale.
   queue: Heap<Entry>,
 }
 
 pub fn spread(surface: Surface, sources: [Int]) -> Front {
-  var front = Front { marks: List<Mark?>.filled(surface.positions.size, none), queue: Heap() }
+  count = surface.positions.size
+  var front = Front {
+    marks: List<Mark?>.filled(count, none),
+    is_settled: List.filled(count, false),
+    queue: Heap(),
+  }
+
   for source in sources { front.offer(source, Mark { distance: 0.0, source }) }
 
   while front.queue.pop(is_nearer) is some(entry) {
     mark = front.mark(entry.vertex)
-    if mark.distance == entry.distance { front.follow_edges(surface, entry.vertex, mark) }
+    if mark.distance != entry.distance { continue }
+    front.is_settled[entry.vertex] = true
+    front.follow_edges(surface, entry.vertex, mark)
+    front.cross_faces(surface, entry.vertex)
   }
 
   front
@@ -45,4 +57,28 @@ fn Front.follow_edges(edit self, surface: Surface, vertex: Int, mark: Mark) {
       @offer(neighbor, Mark { distance, source: mark.source })
     }
   }
+}
+
+// Crosses each face that now has two settled vertices, to the third.
+fn Front.cross_faces(edit self, surface: Surface, vertex: Int) {
+  for corner in surface.corners_at[vertex] {
+    for other in other_corners(corner) {
+      side = surface.side(other)
+      if @can_cross(side) { @cross(side, window_of(surface, side)) }
+    }
+  }
+}
+
+fn Front.can_cross(self, side: Side) -> Bool {
+  @is_settled[side.from] and @is_settled[side.to] and not @is_settled[side.apex]
+}
+
+fn Front.cross(edit self, side: Side, window: Window) {
+  (from, to) = (@mark(side.from), @mark(side.to))
+  if from.source != to.source { return }
+  crossing = window.look(from.distance, to.distance) else return
+
+  // The front never goes back, so that what's settled stays settled.
+  distance = max(crossing.distance, max(from.distance, to.distance))
+  @offer(side.apex, Mark { distance, source: from.source })
 }

@@ -85,6 +85,11 @@ fn side_opposite(faces: [[Int; 3]], corner: Int) -> Side {
 // Returns the side whose apex is at this corner.
 pub fn Surface.side(self, corner: Int) -> Side { side_opposite(@faces, corner) }
 
+pub fn other_corners(corner: Int) -> [Int; 2] {
+  first = corner - corner % 3
+  [first + (corner + 1) % 3, first + (corner + 2) % 3]
+}
+
 fn Surface.corner(self, side: Side) -> Int {
   3 * side.face + (@faces[side.face].find(side.apex) else panic("a side's apex is in its face"))
 }

@@ -23,6 +23,48 @@ pub fn sheet(columns: Int, rows: Int, place: fn(F64, F64) -> Vec3<F64>) -> Mesh 
 
 pub fn square(cells: Int) -> Mesh { sheet(cells, cells, (x, y) => vec3(x, y, 0.0)) }
 
+// A unit square whose inner vertices are moved at random, as far as they can be without overlap.
+pub fn jittered_square(cells: Int, seed: Int) -> Mesh {
+  var rng = random.new(seed)
+  last = F64(cells)
+  sheet(cells, cells, (x, y) => {
+    shift = vec3(rng.float() - 0.5, rng.float() - 0.5, 0.0) * 0.49
+    (vec3(x, y, 0.0) + if 0.0 < x < last and 0.0 < y < last { shift } else { shift * 0.0 }) / last
+  })
+}
+
+// A sphere of radius 1, made by halving an octahedron's edges. Vertex 0 is at (1, 0, 0).
+pub fn sphere(halvings: Int) -> Mesh {
+  var positions = List<Vec3<F64>>(), faces = List<[Int; 3]>()
+  for axis in [vec3(1.0, 0.0, 0.0), vec3(0.0, 1.0, 0.0), vec3(0.0, 0.0, 1.0)] {
+    positions.extend([axis, -axis])
+  }
+
+  for octant in 0..8 { faces.push([octant % 2, 2 + octant / 2 % 2, 4 + octant / 4]) }
+  for _ in 0..halvings {
+    var middles = Map<(Int, Int), Int>(), smaller = List<[Int; 3]>()
+    for face in faces {
+      var middle = [0; 3]
+      for k in 0..3 {
+        (a, b) = (face[k], face[(k + 1) % 3])
+        middle[k] = middles.get_or_insert((min(a, b), max(a, b)), positions.size)
+        if middle[k] == positions.size {
+          positions.push((positions[a] + positions[b]).normalize_or_zero())
+        }
+      }
+
+      smaller.push(middle)
+      for k in 0..3 { smaller.push([face[k], middle[k], middle[(k + 2) % 3]]) }
+    }
+
+    faces = smaller
+  }
+
+  Mesh.new(positions, faces)
+}
+
+pub fn great_circle(a: Vec3<F64>, b: Vec3<F64>) -> F64 { a.cross(b).length().atan2(a.dot(b)) }
+
 // A small mesh that's as bad as a caller's can be. Its vertices are on a coarse lattice, so they
 // often coincide or line up. It has loose pieces, junctions, repeated faces and faces with no area.
 pub fn tangle(seed: Int) -> Mesh {

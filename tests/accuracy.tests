@@ -1,0 +1,51 @@
+// Compares distances with the true ones, on shapes where those are known.
+
+import geodesic { Mesh }
+import vectors { vec3 }
+
+import ./shapes { great_circle, sheet, sphere, square, straight_line }
+
+// Returns the largest error of any vertex, as a fraction of its true distance.
+fn worst_error(mesh: Mesh, sources: [Int], truth: fn(Int, Int) -> F64) -> F64 {
+  field = mesh.distances_from(sources)
+  var worst = 0.0
+  for vertex in 0..mesh.positions().size {
+    if sources.has(vertex) { continue }
+    expected = sources.map(source => truth(source, vertex)).min() else panic("there's a source")
+    distance = field.distance(vertex) else panic("the mesh is in one piece")
+    worst = max(worst, (distance / expected - 1.0).abs())
+  }
+
+  worst
+}
+
+fn worst_flat_error(mesh: Mesh, sources: [Int]) -> F64 {
+  worst_error(mesh, sources, (from, to) => straight_line(mesh, from, to))
+}
+
+test "distances on a flat grid are exact" {
+  expect worst_flat_error(square(12), [each(0, 12, 84, 30)]) < 1e-9
+}
+
+test "folding a sheet doesn't change its distances" {
+  pleated = sheet(12, 12, (x, y) => vec3(0.28 * x, y, 0.96 * x.floor_mod(2.0)))
+  flat = square(12)
+  expect worst_error(pleated, [30], (from, to) => straight_line(flat, from, to)) < 1e-9
+}
+
+test "the size of the mesh's unit makes no difference" {
+  unit = each(1e-100, 1e98)
+  expect worst_flat_error(sheet(12, 12, (x, y) => vec3(x, y, 0.0) * unit), [30]) < 1e-9
+}
+
+fn worst_sphere_error(halvings: Int, sources: [Int]) -> F64 {
+  mesh = sphere(halvings)
+  worst_error(mesh, sources, (a, b) => great_circle(mesh.positions()[a], mesh.positions()[b]))
+}
+
+// The error is about in proportion to the faces' size, and is worst at the far pole, where the
+// front closes in from all sides.
+test "distances on a sphere get closer as its faces get smaller" {
+  expect worst_sphere_error(3, [each(0, 20)]) < 0.045
+  expect worst_sphere_error(5, [each(0, 20)]) < 0.015
+}
