@@ -7,16 +7,18 @@ import vectors { Vec3 }
 import ./src/march { Front }
 import ./src/problem
 import ./src/surface { Surface }
+import ./src/unfold { Shortcuts }
 
 pub type Problem = problem.Problem
 
 // A triangle mesh that's ready to be measured. It never changes, and is cheap to copy.
-pub type Mesh { surface: Frozen<Surface> }
+pub type Mesh { surface: Frozen<Surface>, shortcuts: Frozen<Shortcuts> }
 
 // Each face is three indexes into positions, wound either way. Faces are joined where they share
 // indexes, and not where they only have the same coordinates.
 pub fn Mesh.new(positions: [Vec3<F64>], faces: [[Int; 3]]) -> Mesh fails Problem {
-  Mesh { surface: Frozen.of(Surface.new(positions, faces)) }
+  surface = Frozen.of(Surface.new(positions, faces))
+  Mesh { surface, shortcuts: Frozen.of(Shortcuts.new(surface)) }
 }
 
 pub fn Mesh.positions(self) -> [Vec3<F64>] { @surface.positions }
@@ -30,7 +32,7 @@ pub fn Mesh.distances_from(self, sources: [Int]) -> Field fails Problem {
     fail :bad_source(source)
   }
 
-  Field { front: march.spread(@surface, sources) }
+  Field { front: march.spread(@surface, @shortcuts, sources) }
 }
 
 // Each vertex's distance from a set of sources.

@@ -21,6 +21,12 @@ pub fn lay_flat(surface: Surface, side: Side) -> Flat {
 // fractions low and high can be reached in a straight line.
 pub data Window { length: F64, eye: Vec2<F64>, low: F64 = 0.0, high: F64 = 1.0 }
 
+pub fn Window.shows(self, fraction: F64) -> Bool { @low <= fraction <= @high }
+
+pub fn Window.distance_to(self, fraction: F64) -> F64 {
+  (@eye - vec2(fraction * @length, 0.0)).length()
+}
+
 // A straight way from a window's eye to a source, which crosses the edge this fraction along it.
 pub data Crossing { fraction: F64, distance: F64 }
 
@@ -35,7 +41,7 @@ pub fn Window.look(self, from_distance: F64, to_distance: F64) -> Crossing? {
   fraction = (x + (@eye.x - x) * (depth / (depth + @eye.y))) / @length
 
   // If there's no such point, or the edge has no length, the fraction is NaN and fails this test.
-  if not @low <= fraction <= @high { return none }
+  if not @shows(fraction) { return none }
   Crossing { fraction, distance: (@eye - vec2(x, -depth)).length() }
 }
 

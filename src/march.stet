@@ -1,7 +1,8 @@
 // Fast marching: advances a front from the sources, settling the nearest vertex each time.
 
 import ./flat { Window, window_of }
-import ./surface { Side, Surface, other_corners }
+import ./surface { Surface, other_corners }
+import ./unfold { Shortcut, Shortcuts }
 
 // The best that's known of a vertex.
 pub data Mark { distance: F64, source: Int }
@@ -18,7 +19,7 @@ pub type Front {
   queue: Heap<Entry>,
 }
 
-pub fn spread(surface: Surface, sources: [Int]) -> Front {
+pub fn spread(surface: Surface, shortcuts: Shortcuts, sources: [Int]) -> Front {
   count = surface.positions.size
   var front = Front {
     marks: List<Mark?>.filled(count, none),
@@ -34,6 +35,9 @@ pub fn spread(surface: Surface, sources: [Int]) -> Front {
     front.is_settled[entry.vertex] = true
     front.follow_edges(surface, entry.vertex, mark)
     front.cross_faces(surface, entry.vertex)
+    for position in shortcuts.at_vertex[entry.vertex] {
+      front.take_shortcut(shortcuts.all[position], entry.vertex)
+    }
   }
 
   front
@@ -64,21 +68,32 @@ fn Front.cross_faces(edit self, surface: Surface, vertex: Int) {
   for corner in surface.corners_at[vertex] {
     for other in other_corners(corner) {
       side = surface.side(other)
-      if @can_cross(side) { @cross(side, window_of(surface, side)) }
+      if @is_settled[side.from] and @is_settled[side.to] and not @is_settled[side.apex] {
+        @cross(side.from, side.to, side.apex, window_of(surface, side))
+      }
     }
   }
 }
 
-fn Front.can_cross(self, side: Side) -> Bool {
-  @is_settled[side.from] and @is_settled[side.to] and not @is_settled[side.apex]
+fn Front.take_shortcut(edit self, shortcut: Shortcut, vertex: Int) {
+  Shortcut { from, to, target, window } = shortcut
+  if @is_settled[target] { return }
+
+  fraction = if vertex == from { 0.0 } else { 1.0 }
+  if window.shows(fraction) {
+    mark = @mark(vertex)
+    @offer(target, Mark { ..mark, distance: mark.distance + window.distance_to(fraction) })
+  }
+
+  if @is_settled[from] and @is_settled[to] { @cross(from, to, target, window) }
 }
 
-fn Front.cross(edit self, side: Side, window: Window) {
-  (from, to) = (@mark(side.from), @mark(side.to))
-  if from.source != to.source { return }
-  crossing = window.look(from.distance, to.distance) else return
+fn Front.cross(edit self, from: Int, to: Int, target: Int, window: Window) {
+  (a, b) = (@mark(from), @mark(to))
+  if a.source != b.source { return }
+  crossing = window.look(a.distance, b.distance) else return
 
   // The front never goes back, so that what's settled stays settled.
-  distance = max(crossing.distance, max(from.distance, to.distance))
-  @offer(side.apex, Mark { distance, source: from.source })
+  distance = max(crossing.distance, max(a.distance, b.distance))
+  @offer(target, Mark { distance, source: a.source })
 }

@@ -3,7 +3,9 @@
 import geodesic { Mesh }
 import vectors { vec3 }
 
-import ./shapes { great_circle, sheet, sphere, square, straight_line }
+import ./shapes {
+  great_circle, jittered_square, notched, sheared, sheet, sphere, square, straight_line,
+}
 
 // Returns the largest error of any vertex, as a fraction of its true distance.
 fn worst_error(mesh: Mesh, sources: [Int], truth: fn(Int, Int) -> F64) -> F64 {
@@ -25,6 +27,36 @@ fn worst_flat_error(mesh: Mesh, sources: [Int]) -> F64 {
 
 test "distances on a flat grid are exact" {
   expect worst_flat_error(square(12), [each(0, 12, 84, 30)]) < 1e-9
+}
+
+// Every face here has an angle of 116 to 162 degrees.
+test "distances are exact on a grid of wide angles" {
+  expect worst_flat_error(sheared(12, each(0.5, 3.0, -3.3)), [each(0, 12, 84)]) < 1e-9
+}
+
+test "distances are close on an uneven flat mesh" {
+  expect worst_flat_error(jittered_square(12, each(0..10)), [each(0, 84)]) < 0.02
+}
+
+test "the front goes around a notch, and never through it" {
+  mesh = notched(sheared(12, each(0.0, 0.5, 3.0, -3.3)))
+  (source, corner) = (12, 84)
+  field = mesh.distances_from([source])
+  for vertex in 0..169 {
+    (x, y) = (vertex % 13, vertex / 13)
+    distance = field.distance(vertex) else {
+      expect x > 6 and y > 6
+      continue
+    }
+
+    truth = if x + y > 12 and y > 6 {
+      straight_line(mesh, source, corner) + straight_line(mesh, corner, vertex)
+    } else {
+      straight_line(mesh, source, vertex)
+    }
+
+    expect truth - 1e-9 <= distance <= 1.02 * truth
+  }
 }
 
 test "folding a sheet doesn't change its distances" {

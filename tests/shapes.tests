@@ -23,6 +23,15 @@ pub fn sheet(columns: Int, rows: Int, place: fn(F64, F64) -> Vec3<F64>) -> Mesh 
 
 pub fn square(cells: Int) -> Mesh { sheet(cells, cells, (x, y) => vec3(x, y, 0.0)) }
 
+pub fn sheared(cells: Int, shear: F64) -> Mesh {
+  sheet(cells, cells, (x, y) => vec3(x + shear * y, y, 0.0))
+}
+
+// Cuts the last quarter from a sheet of 12 by 12 cells, which leaves an L that bends at vertex 84.
+pub fn notched(mesh: Mesh) -> Mesh {
+  Mesh.new(mesh.positions(), mesh.faces().filter(face => face.any(v => v % 13 < 6 or v / 13 < 6)))
+}
+
 // A unit square whose inner vertices are moved at random, as far as they can be without overlap.
 pub fn jittered_square(cells: Int, seed: Int) -> Mesh {
   var rng = random.new(seed)

@@ -1,0 +1,120 @@
+// Lays faces flat beyond a wide angle.
+//
+// The front gives a vertex its distance by crossing an edge whose two ends are settled. If that
+// edge fills more than a right angle as seen from the vertex, the front may get to the vertex
+// before it gets to one of the ends. So the face beyond is laid flat, and its two far edges stand
+// in for it.
+
+import vectors { Vec2, vec2 }
+
+import ./flat { Window, lay_flat }
+import ./surface { Side, Surface }
+
+// A fan of n slivers would otherwise take n * n steps. Stopping early only costs accuracy.
+const max_faces_unfolded = 32
+
+// An edge that can be seen from a corner, once the faces between them are laid flat. The corner is
+// at the origin, and the axes are those of its opposite side's frame.
+pub data View {
+  // Its face is the one that's nearer to the corner.
+  side: Side,
+  from: Vec2<F64>,
+  to: Vec2<F64>,
+
+  // The stretch that's in sight, in fractions of the way along.
+  low: F64,
+  high: F64,
+
+  // The position in the list of the view that this one is seen through.
+  parent: Int?,
+}
+
+// Returns the corner's opposite side, followed by what's seen through it if the corner is wide.
+pub fn views_from(surface: Surface, corner: Int) -> List<View> {
+  var views: List<View> = [first_view(surface, corner)], last = 0
+  for _ in 0..max_faces_unfolded {
+    view = views[last]
+    if not view.is_wide() { break }
+    :fold(next) = surface.beyond(view.side) else break
+    views.extend(view.look_through(surface, next, last))
+
+    // The two new edges together fill less than a half turn, so at most one of them is wide.
+    last = views.find_last_where(each => each.parent == last and each.is_wide()) else break
+  }
+
+  views
+}
+
+fn first_view(surface: Surface, corner: Int) -> View {
+  side = surface.side(corner)
+  flat = lay_flat(surface, side)
+  to = vec2(flat.length, 0.0) - flat.apex
+  View { side, from: -flat.apex, to, low: 0.0, high: 1.0, parent: none }
+}
+
+fn View.is_wide(self) -> Bool { @from.dot(@to) < 0.0 }
+
+fn View.at(self, fraction: F64) -> Vec2<F64> { @from.mix(@to, fraction) }
+
+// Returns those far edges of the next face that are in sight.
+fn View.look_through(self, surface: Surface, next: Side, position: Int) -> List<View> {
+  along = (@to - @from).normalize() else return []
+  flat = lay_flat(surface, next)
+  apex = @from + vec2(flat.apex.x, -flat.apex.y).rotate(along)
+
+  first = Side { face: next.face, from: next.from, to: next.apex, apex: next.to }
+  second = Side { face: next.face, from: next.apex, to: next.to, apex: next.from }
+  views = [
+    View { side: first, from: @from, to: apex, low: 0.0, high: 1.0, parent: position },
+    View { side: second, from: apex, to: @to, low: 0.0, high: 1.0, parent: position },
+  ]
+
+  views.filter_map(view => view.between(@at(@low), @at(@high)))
+}
+
+// Narrows the view to what's counterclockwise from one line of sight and clockwise from another.
+fn View.between(self, right: Vec2<F64>, left: Vec2<F64>) -> View? {
+  if right.cross(@to) <= 0.0 or left.cross(@from) >= 0.0 { return none }
+  low = if right.cross(@from) >= 0.0 { 0.0 } else { @fraction_toward(right) }
+  high = if left.cross(@to) <= 0.0 { 1.0 } else { @fraction_toward(left) }
+  View { ..self, low, high }
+}
+
+// Where a line of sight meets the edge.
+fn View.fraction_toward(self, sight: Vec2<F64>) -> F64 {
+  sight.cross(@from) / (sight.cross(@from) - sight.cross(@to))
+}
+
+fn View.window(self) -> Window {
+  along = (@to - @from).normalize_or_zero()
+  eye = vec2(-along.dot(@from), along.cross(@from).abs())
+  Window { length: (@to - @from).length(), eye, low: @low, high: @high }
+}
+
+// An edge from which the front can get to a vertex that's two or more faces away.
+pub data Shortcut { from: Int, to: Int, target: Int, window: Window }
+
+// All of a surface's shortcuts. They don't depend on the sources, so they're only found once.
+pub type Shortcuts {
+  pub readonly all: List<Shortcut>,
+
+  // For each vertex, the positions of those whose edge has it as an end.
+  pub readonly at_vertex: List<List<Int>>,
+}
+
+pub fn Shortcuts.new(surface: Surface) -> Shortcuts {
+  var all = List<Shortcut>(), at_vertex = List.filled(surface.positions.size, List<Int>())
+  for corner in 0..3 * surface.faces.size {
+    views = views_from(surface, corner)
+    for position in 1..views.size {
+      // An edge that was itself looked through has been replaced by the ones beyond it.
+      if views.any(view => view.parent == position) { continue }
+      Side { from, to, .. } = views[position].side
+      at_vertex[from].push(all.size)
+      at_vertex[to].push(all.size)
+      all.push(Shortcut { from, to, target: views[0].side.apex, window: views[position].window() })
+    }
+  }
+
+  Shortcuts { all, at_vertex }
+}
