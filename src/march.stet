@@ -1,11 +1,11 @@
 // Fast marching: advances a front from the sources, settling the nearest vertex each time.
 
-import ./flat { Window, window_of }
+import ./flat { Crossing, Window, window_of }
 import ./surface { Surface, other_corners }
-import ./unfold { Shortcut, Shortcuts }
+import ./unfold { Approach, Shortcuts, Sight }
 
-// The best that's known of a vertex.
-pub data Mark { distance: F64, source: Int }
+// The best that's known of a vertex, and the way back that gave it. A source has no way back.
+pub data Mark { distance: F64, source: Int, back: Sight? }
 
 data Entry { distance: F64, vertex: Int }
 
@@ -27,7 +27,9 @@ pub fn spread(surface: Surface, shortcuts: Shortcuts, sources: [Int]) -> Front {
     queue: Heap(),
   }
 
-  for source in sources { front.offer(source, Mark { distance: 0.0, source }) }
+  for source in sources {
+    front.offer(source, Mark { distance: 0.0, source, back: none })
+  }
 
   while front.queue.pop(is_nearer) is some(entry) {
     mark = front.mark(entry.vertex)
@@ -36,7 +38,7 @@ pub fn spread(surface: Surface, shortcuts: Shortcuts, sources: [Int]) -> Front {
     front.follow_edges(surface, entry.vertex, mark)
     front.cross_faces(surface, entry.vertex)
     for position in shortcuts.at_vertex[entry.vertex] {
-      front.take_shortcut(shortcuts.all[position], entry.vertex)
+      front.take_shortcut(surface, shortcuts.all[position], entry.vertex)
     }
   }
 
@@ -55,10 +57,11 @@ fn Front.offer(edit self, vertex: Int, mark: Mark) {
 
 fn Front.follow_edges(edit self, surface: Surface, vertex: Int, mark: Mark) {
   for corner in surface.corners_at[vertex] {
-    side = surface.side(corner)
-    for neighbor in [side.from, side.to] {
-      distance = mark.distance + surface.length(vertex, neighbor)
-      @offer(neighbor, Mark { distance, source: mark.source })
+    for other in other_corners(corner) {
+      side = surface.side(other)
+      distance = mark.distance + surface.length(vertex, side.apex)
+      back = Sight { corner: other, view: 0, fraction: if side.from == vertex { 0.0 } else { 1.0 } }
+      @offer(side.apex, Mark { distance, source: mark.source, back })
     }
   }
 }
@@ -69,31 +72,74 @@ fn Front.cross_faces(edit self, surface: Surface, vertex: Int) {
     for other in other_corners(corner) {
       side = surface.side(other)
       if @is_settled[side.from] and @is_settled[side.to] and not @is_settled[side.apex] {
-        @cross(side.from, side.to, side.apex, window_of(surface, side))
+        window = window_of(surface, side)
+        @cross(surface, Approach { from: side.from, to: side.to, corner: other, view: 0, window })
       }
     }
   }
 }
 
-fn Front.take_shortcut(edit self, shortcut: Shortcut, vertex: Int) {
-  Shortcut { from, to, target, window } = shortcut
-  if @is_settled[target] { return }
+fn Front.take_shortcut(edit self, surface: Surface, approach: Approach, vertex: Int) {
+  if @is_settled[surface.vertex(approach.corner)] { return }
 
-  fraction = if vertex == from { 0.0 } else { 1.0 }
-  if window.shows(fraction) {
+  fraction = if vertex == approach.from { 0.0 } else { 1.0 }
+  if approach.window.shows(fraction) {
     mark = @mark(vertex)
-    @offer(target, Mark { ..mark, distance: mark.distance + window.distance_to(fraction) })
+    distance = mark.distance + approach.window.distance_to(fraction)
+    @arrive(surface, approach, Crossing { fraction, distance }, mark.source)
   }
 
-  if @is_settled[from] and @is_settled[to] { @cross(from, to, target, window) }
+  if @is_settled[approach.from] and @is_settled[approach.to] { @cross(surface, approach) }
 }
 
-fn Front.cross(edit self, from: Int, to: Int, target: Int, window: Window) {
-  (a, b) = (@mark(from), @mark(to))
-  if a.source != b.source { return }
-  crossing = window.look(a.distance, b.distance) else return
+fn Front.cross(edit self, surface: Surface, approach: Approach) {
+  (from, to) = (@mark(approach.from), @mark(approach.to))
+  for index, source in [from.source, to.source] {
+    if index == 1 and source == from.source { break }
+    crossing = @look(surface, approach.from, approach.to, approach.window, source) else continue
 
-  // The front never goes back, so that what's settled stays settled.
-  distance = max(crossing.distance, max(a.distance, b.distance))
-  @offer(target, Mark { distance, source: a.source })
+    // The front never goes back, so that what's settled stays settled.
+    distance = max(crossing.distance, max(from.distance, to.distance))
+    @arrive(surface, approach, Crossing { ..crossing, distance }, source)
+  }
+}
+
+fn Front.arrive(edit self, surface: Surface, approach: Approach, crossing: Crossing, source: Int) {
+  back = Sight { corner: approach.corner, view: approach.view, fraction: crossing.fraction }
+  @offer(surface.vertex(approach.corner), Mark { distance: crossing.distance, source, back })
+}
+
+// Looks for a source through the edge between two settled vertices. It has to be the nearest source
+// of at least one of them.
+fn Front.look(
+  self,
+  surface: Surface,
+  from: Int,
+  to: Int,
+  window: Window,
+  source: Int,
+) -> Crossing? {
+  window.look(@distance_from(surface, source, from, to), @distance_from(surface, source, to, from))
+}
+
+// How far a vertex is from a source that's the nearest of either it or its neighbor.
+//
+// In the second case nothing has measured that. Its distance from another source won't do, since
+// the two would combine into a source that isn't there. But leaving such edges out would leave only
+// routes along edges, wherever sources are close together. So the neighbor's front is carried on.
+fn Front.distance_from(self, surface: Surface, source: Int, vertex: Int, neighbor: Int) -> F64 {
+  mark = @mark(vertex)
+  if mark.source == source { return mark.distance }
+
+  // On a curved surface that's an estimate, so it's held to what the distance can't be less than.
+  max(@carried_on(surface, neighbor, vertex), max(mark.distance, surface.length(source, vertex)))
+}
+
+// The distance at which a vertex's front would get to a neighbor, if it went on as a circle.
+fn Front.carried_on(self, surface: Surface, vertex: Int, neighbor: Int) -> F64 {
+  mark = @mark(vertex)
+  length = surface.length(vertex, neighbor)
+  back = mark.back else return length
+  angle = back.bearing(surface).angle_to(surface, neighbor)
+  (mark.distance - length * angle.cos()).hypot(length * angle.sin())
 }

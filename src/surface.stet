@@ -85,6 +85,8 @@ fn side_opposite(faces: [[Int; 3]], corner: Int) -> Side {
 // Returns the side whose apex is at this corner.
 pub fn Surface.side(self, corner: Int) -> Side { side_opposite(@faces, corner) }
 
+pub fn Surface.vertex(self, corner: Int) -> Int { @faces[corner / 3][corner % 3] }
+
 pub fn other_corners(corner: Int) -> [Int; 2] {
   first = corner - corner % 3
   [first + (corner + 1) % 3, first + (corner + 2) % 3]

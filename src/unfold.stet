@@ -7,6 +7,7 @@
 
 import vectors { Vec2, vec2 }
 
+import ./fan { Bearing }
 import ./flat { Window, lay_flat }
 import ./surface { Side, Surface }
 
@@ -43,6 +44,20 @@ pub fn views_from(surface: Surface, corner: Int) -> List<View> {
   }
 
   views
+}
+
+// A straight line from a corner to a point that's some fraction of the way along one of its views.
+pub data Sight { corner: Int, view: Int, fraction: F64 }
+
+pub fn Sight.bearing(self, surface: Surface) -> Bearing {
+  first = first_view(surface, @corner)
+  view = if @view == 0 { first } else { views_from(surface, @corner)[@view] }
+  end = view.at(@fraction)
+  Side { face, from, to, apex } = first.side
+  Bearing {
+    wedge: Side { face, from: apex, to: from, apex: to },
+    angle: first.from.cross(end).abs().atan2(first.from.dot(end)),
+  }
 }
 
 fn first_view(surface: Surface, corner: Int) -> View {
@@ -91,19 +106,21 @@ fn View.window(self) -> Window {
   Window { length: (@to - @from).length(), eye, low: @low, high: @high }
 }
 
-// An edge from which the front can get to a vertex that's two or more faces away.
-pub data Shortcut { from: Int, to: Int, target: Int, window: Window }
+// An edge from which the front can get straight to the vertex at a corner. It's the one at position
+// view of the corner's views.
+pub data Approach { from: Int, to: Int, corner: Int, view: Int, window: Window }
 
-// All of a surface's shortcuts. They don't depend on the sources, so they're only found once.
+// The approaches that cross two or more faces. They don't depend on the sources, so they're only
+// found once.
 pub type Shortcuts {
-  pub readonly all: List<Shortcut>,
+  pub readonly all: List<Approach>,
 
   // For each vertex, the positions of those whose edge has it as an end.
   pub readonly at_vertex: List<List<Int>>,
 }
 
 pub fn Shortcuts.new(surface: Surface) -> Shortcuts {
-  var all = List<Shortcut>(), at_vertex = List.filled(surface.positions.size, List<Int>())
+  var all = List<Approach>(), at_vertex = List.filled(surface.positions.size, List<Int>())
   for corner in 0..3 * surface.faces.size {
     views = views_from(surface, corner)
     for position in 1..views.size {
@@ -112,7 +129,7 @@ pub fn Shortcuts.new(surface: Surface) -> Shortcuts {
       Side { from, to, .. } = views[position].side
       at_vertex[from].push(all.size)
       at_vertex[to].push(all.size)
-      all.push(Shortcut { from, to, target: views[0].side.apex, window: views[position].window() })
+      all.push(Approach { from, to, corner, view: position, window: views[position].window() })
     }
   }
 

@@ -81,3 +81,49 @@ test "distances on a sphere get closer as its faces get smaller" {
   expect worst_sphere_error(3, [each(0, 20)]) < 0.045
   expect worst_sphere_error(5, [each(0, 20)]) < 0.015
 }
+
+// Returns how much farther than the nearest source any vertex's recorded source is, as a fraction.
+fn worst_choice(mesh: Mesh, sources: [Int], truth: fn(Int, Int) -> F64) -> F64 {
+  field = mesh.distances_from(sources)
+  var worst = 0.0
+  for vertex in 0..mesh.positions().size {
+    chosen = field.nearest_source(vertex) else panic("the mesh is in one piece")
+    for source in sources {
+      if chosen != vertex {
+        worst = max(worst, truth(chosen, vertex) / truth(source, vertex) - 1.0)
+      }
+    }
+  }
+
+  worst
+}
+
+test "several sources on a flat grid each get the vertices that are nearest to them" {
+  mesh = sheared(12, each(0.0, 3.0))
+  sources = each([80, 83, 80], [3, 100, 160], [0, 15, 30])
+  expect worst_flat_error(mesh, sources) < 1e-9
+  expect worst_choice(mesh, sources, (from, to) => straight_line(mesh, from, to)) < 1e-9
+}
+
+// Each source's share is one vertex wide here, so nearly every edge lies between two of them.
+test "distances from a whole border are as good as those from one vertex" {
+  expect worst_flat_error(jittered_square(12, each(0..10)), List.filled_by(13, i => i)) < 0.02
+}
+
+test "several sources on a sphere each get the vertices that are nearest to them" {
+  mesh = sphere(4)
+  sources = List.filled_by(each(2, 5, 40), i => 25 * i)
+  expect worst_sphere_error(4, sources) < 0.03
+  expect worst_choice(
+    mesh,
+    sources,
+    (a, b) => great_circle(mesh.positions()[a], mesh.positions()[b]),
+  ) < 0.03
+}
+
+test "folding a sheet doesn't change its distances from several sources" {
+  pleated = sheet(12, 12, (x, y) => vec3(0.28 * x, y, 0.96 * x.floor_mod(2.0)))
+  flat = square(12)
+  sources = each([80, 83, 80], [3, 100, 160], [0, 15, 30], [0, 14, 28])
+  expect worst_error(pleated, sources, (from, to) => straight_line(flat, from, to)) < 1e-9
+}
