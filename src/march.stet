@@ -1,7 +1,7 @@
 // Fast marching: advances a front from the sources, settling the nearest vertex each time.
 
 import ./flat { Crossing, Window, window_of }
-import ./surface { Surface, other_corners }
+import ./surface { Side, Surface, other_corners }
 import ./unfold { Approach, Shortcuts, Sight }
 
 // The best that's known of a vertex, and the way back that gave it. A source has no way back.
@@ -73,7 +73,7 @@ fn Front.cross_faces(edit self, surface: Surface, vertex: Int) {
       side = surface.side(other)
       if @is_settled[side.from] and @is_settled[side.to] and not @is_settled[side.apex] {
         window = window_of(surface, side)
-        @cross(surface, Approach { from: side.from, to: side.to, corner: other, view: 0, window })
+        @cross(surface, Approach { side, corner: other, view: 0, window })
       }
     }
   }
@@ -82,21 +82,21 @@ fn Front.cross_faces(edit self, surface: Surface, vertex: Int) {
 fn Front.take_shortcut(edit self, surface: Surface, approach: Approach, vertex: Int) {
   if @is_settled[surface.vertex(approach.corner)] { return }
 
-  fraction = if vertex == approach.from { 0.0 } else { 1.0 }
+  fraction = if vertex == approach.side.from { 0.0 } else { 1.0 }
   if approach.window.shows(fraction) {
     mark = @mark(vertex)
     distance = mark.distance + approach.window.distance_to(fraction)
     @arrive(surface, approach, Crossing { fraction, distance }, mark.source)
   }
 
-  if @is_settled[approach.from] and @is_settled[approach.to] { @cross(surface, approach) }
+  if @is_settled[approach.side.from] and @is_settled[approach.side.to] { @cross(surface, approach) }
 }
 
 fn Front.cross(edit self, surface: Surface, approach: Approach) {
-  (from, to) = (@mark(approach.from), @mark(approach.to))
+  (from, to) = (@mark(approach.side.from), @mark(approach.side.to))
   for index, source in [from.source, to.source] {
     if index == 1 and source == from.source { break }
-    crossing = @look(surface, approach.from, approach.to, approach.window, source) else continue
+    crossing = @look(surface, approach.side, approach.window, source) else continue
 
     // The front never goes back, so that what's settled stays settled.
     distance = max(crossing.distance, max(from.distance, to.distance))
@@ -111,15 +111,11 @@ fn Front.arrive(edit self, surface: Surface, approach: Approach, crossing: Cross
 
 // Looks for a source through the edge between two settled vertices. It has to be the nearest source
 // of at least one of them.
-fn Front.look(
-  self,
-  surface: Surface,
-  from: Int,
-  to: Int,
-  window: Window,
-  source: Int,
-) -> Crossing? {
-  window.look(@distance_from(surface, source, from, to), @distance_from(surface, source, to, from))
+fn Front.look(self, surface: Surface, side: Side, window: Window, source: Int) -> Crossing? {
+  if surface.is_border(side) { return none }
+  from = @distance_from(surface, source, side.from, side.to)
+  to = @distance_from(surface, source, side.to, side.from)
+  window.look(from, to)
 }
 
 // How far a vertex is from a source that's the nearest of either it or its neighbor.

@@ -107,6 +107,8 @@ pub fn Surface.next_around(self, side: Side) -> Side {
   Side { face: next.face, from: side.from, to: side.to, apex: next.apex }
 }
 
+pub fn Surface.is_border(self, side: Side) -> Bool { @next_around(side).face == side.face }
+
 pub fn Surface.beyond(self, side: Side) -> Beyond {
   next = @next_around(side)
   if next.face == side.face { return :border }

@@ -23,8 +23,8 @@ pub data View {
   to: Vec2<F64>,
 
   // The stretch that's in sight, in fractions of the way along.
-  low: F64,
-  high: F64,
+  low: F64 = 0.0,
+  high: F64 = 1.0,
 
   // The position in the list of the view that this one is seen through.
   parent: Int?,
@@ -64,7 +64,7 @@ fn first_view(surface: Surface, corner: Int) -> View {
   side = surface.side(corner)
   flat = lay_flat(surface, side)
   to = vec2(flat.length, 0.0) - flat.apex
-  View { side, from: -flat.apex, to, low: 0.0, high: 1.0, parent: none }
+  View { side, from: -flat.apex, to, parent: none }
 }
 
 fn View.is_wide(self) -> Bool { @from.dot(@to) < 0.0 }
@@ -77,22 +77,28 @@ fn View.look_through(self, surface: Surface, next: Side, position: Int) -> List<
   flat = lay_flat(surface, next)
   apex = @from + vec2(flat.apex.x, -flat.apex.y).rotate(along)
 
-  first = Side { face: next.face, from: next.from, to: next.apex, apex: next.to }
-  second = Side { face: next.face, from: next.apex, to: next.to, apex: next.from }
-  views = [
-    View { side: first, from: @from, to: apex, low: 0.0, high: 1.0, parent: position },
-    View { side: second, from: apex, to: @to, low: 0.0, high: 1.0, parent: position },
-  ]
+  (right, left) = (@at(@low), @at(@high))
+  shows_first = right.cross(apex) > 0.0
+  shows_second = left.cross(apex) < 0.0
 
-  views.filter_map(view => view.between(@at(@low), @at(@high)))
-}
+  var views = List<View>()
+  if shows_first {
+    side = Side { ..next, to: next.apex, apex: next.to }
+    var view = View { side, from: @from, to: apex, parent: position }
+    if @low > 0.0 { view.low = view.fraction_toward(right) }
+    if not shows_second { view.high = view.fraction_toward(left) }
+    views.push(view)
+  }
 
-// Narrows the view to what's counterclockwise from one line of sight and clockwise from another.
-fn View.between(self, right: Vec2<F64>, left: Vec2<F64>) -> View? {
-  if right.cross(@to) <= 0.0 or left.cross(@from) >= 0.0 { return none }
-  low = if right.cross(@from) >= 0.0 { 0.0 } else { @fraction_toward(right) }
-  high = if left.cross(@to) <= 0.0 { 1.0 } else { @fraction_toward(left) }
-  View { ..self, low, high }
+  if shows_second {
+    side = Side { ..next, from: next.apex, apex: next.from }
+    var view = View { side, from: apex, to: @to, parent: position }
+    if not shows_first { view.low = view.fraction_toward(right) }
+    if @high < 1.0 { view.high = view.fraction_toward(left) }
+    views.push(view)
+  }
+
+  views
 }
 
 // Where a line of sight meets the edge.
@@ -108,7 +114,7 @@ fn View.window(self) -> Window {
 
 // An edge from which the front can get straight to the vertex at a corner. It's the one at position
 // view of the corner's views.
-pub data Approach { from: Int, to: Int, corner: Int, view: Int, window: Window }
+pub data Approach { side: Side, corner: Int, view: Int, window: Window }
 
 // The approaches that cross two or more faces. They don't depend on the sources, so they're only
 // found once.
@@ -126,10 +132,10 @@ pub fn Shortcuts.new(surface: Surface) -> Shortcuts {
     for position in 1..views.size {
       // An edge that was itself looked through has been replaced by the ones beyond it.
       if views.any(view => view.parent == position) { continue }
-      Side { from, to, .. } = views[position].side
-      at_vertex[from].push(all.size)
-      at_vertex[to].push(all.size)
-      all.push(Approach { from, to, corner, view: position, window: views[position].window() })
+      side = views[position].side
+      at_vertex[side.from].push(all.size)
+      at_vertex[side.to].push(all.size)
+      all.push(Approach { side, corner, view: position, window: views[position].window() })
     }
   }
 

@@ -127,3 +127,18 @@ test "folding a sheet doesn't change its distances from several sources" {
   sources = each([80, 83, 80], [3, 100, 160], [0, 15, 30], [0, 14, 28])
   expect worst_error(pleated, sources, (from, to) => straight_line(flat, from, to)) < 1e-9
 }
+
+// The source is vertex 0, and the hole is the triangle 1, 2, 3. Vertex 4 is right behind it.
+test "the front doesn't come in through a border" {
+  points = [(0.0, -4.0), (0.0, -1.0), (-3.0, 0.0), (3.0, 0.0), (0.0, 4.0)]
+  mesh = Mesh.new(points.map(((x, y)) => vec3(x, y, 0.0)), [[0, 1, 2], [0, 1, 3], [2, 3, 4]])
+  expect mesh.distances_from([0]).distance(4) == 10.0
+}
+
+// Vertex 3 lies on the edge from 1 to 2, and a face with no area closes the crack.
+test "the front crosses a face that has no area" {
+  points = [(0.0, -1.0), (-5.0, 0.0), (5.0, 0.0), (0.0, 0.0), (0.0, 1.0)]
+  faces = [[0, 1, 2], [1, 2, 3], [1, 3, 4], [3, 2, 4]]
+  mesh = Mesh.new(points.map(((x, y)) => vec3(x, y, 0.0)), faces)
+  expect worst_flat_error(mesh, [0]) < 1e-9
+}
