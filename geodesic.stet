@@ -5,10 +5,15 @@ pub module
 import vectors { Vec3 }
 
 import ./src/march { Front }
+import ./src/path
+import ./src/place
 import ./src/problem
+import ./src/route
 import ./src/surface { Surface }
 import ./src/unfold { Shortcuts }
 
+pub type Path = path.Path
+pub type Place = place.Place
 pub type Problem = problem.Problem
 
 // A triangle mesh that's ready to be measured. It never changes, and is cheap to copy.
@@ -32,11 +37,11 @@ pub fn Mesh.distances_from(self, sources: [Int]) -> Field fails Problem {
     fail :bad_source(source)
   }
 
-  Field { front: march.spread(@surface, @shortcuts, sources) }
+  Field { surface: @surface, front: march.spread(@surface, @shortcuts, sources) }
 }
 
 // Each vertex's distance from a set of sources.
-pub type Field { front: Front }
+pub type Field { surface: Frozen<Surface>, front: Front }
 
 // Returns none if the vertex is unreachable.
 pub fn Field.distance(self, vertex: Int) -> F64? {
@@ -50,4 +55,11 @@ pub fn Field.nearest_source(self, vertex: Int) -> Int? {
   require 0 <= vertex < @front.marks.size
 
   @front.marks[vertex]?.source
+}
+
+// Traces a route from a vertex downhill to its nearest source, or returns none if it's unreachable.
+pub fn Field.route_from(self, vertex: Int) -> Path? {
+  require 0 <= vertex < @front.marks.size
+
+  route.trace(@surface, @front, vertex)
 }

@@ -13,7 +13,8 @@ pub type Front {
   // A vertex has none until the front reaches it.
   pub readonly marks: List<Mark?>,
 
-  is_settled: List<Bool>,
+  // How many vertices were settled before each one. It has none until it's settled itself.
+  ranks: List<Int?>,
 
   // A vertex is queued again each time that its mark improves, which makes its older entries stale.
   queue: Heap<Entry>,
@@ -23,7 +24,7 @@ pub fn spread(surface: Surface, shortcuts: Shortcuts, sources: [Int]) -> Front {
   count = surface.positions.size
   var front = Front {
     marks: List<Mark?>.filled(count, none),
-    is_settled: List.filled(count, false),
+    ranks: List<Int?>.filled(count, none),
     queue: Heap(),
   }
 
@@ -31,10 +32,12 @@ pub fn spread(surface: Surface, shortcuts: Shortcuts, sources: [Int]) -> Front {
     front.offer(source, Mark { distance: 0.0, source, back: none })
   }
 
+  var settled = 0
   while front.queue.pop(is_nearer) is some(entry) {
     mark = front.mark(entry.vertex)
     if mark.distance != entry.distance { continue }
-    front.is_settled[entry.vertex] = true
+    front.ranks[entry.vertex] = settled
+    settled += 1
     front.follow_edges(surface, entry.vertex, mark)
     front.cross_faces(surface, entry.vertex)
     for position in shortcuts.at_vertex[entry.vertex] {
@@ -47,7 +50,11 @@ pub fn spread(surface: Surface, shortcuts: Shortcuts, sources: [Int]) -> Front {
 
 fn is_nearer(a: Entry, b: Entry) -> Bool { a.distance < b.distance }
 
-fn Front.mark(self, vertex: Int) -> Mark { @marks[vertex] else panic("the vertex was reached") }
+pub fn Front.mark(self, vertex: Int) -> Mark { @marks[vertex] else panic("the vertex was reached") }
+
+pub fn Front.rank(self, vertex: Int) -> Int { @ranks[vertex] else panic("the vertex was settled") }
+
+fn Front.is_settled(self, vertex: Int) -> Bool { @ranks[vertex] is not none }
 
 fn Front.offer(edit self, vertex: Int, mark: Mark) {
   if @marks[vertex] is some(known) and not mark.distance < known.distance { return }
@@ -71,7 +78,7 @@ fn Front.cross_faces(edit self, surface: Surface, vertex: Int) {
   for corner in surface.corners_at[vertex] {
     for other in other_corners(corner) {
       side = surface.side(other)
-      if @is_settled[side.from] and @is_settled[side.to] and not @is_settled[side.apex] {
+      if @is_settled(side.from) and @is_settled(side.to) and not @is_settled(side.apex) {
         window = window_of(surface, side)
         @cross(surface, Approach { side, corner: other, view: 0, window })
       }
@@ -80,7 +87,7 @@ fn Front.cross_faces(edit self, surface: Surface, vertex: Int) {
 }
 
 fn Front.take_shortcut(edit self, surface: Surface, approach: Approach, vertex: Int) {
-  if @is_settled[surface.vertex(approach.corner)] { return }
+  if @is_settled(surface.vertex(approach.corner)) { return }
 
   fraction = if vertex == approach.side.from { 0.0 } else { 1.0 }
   if approach.window.shows(fraction) {
@@ -89,7 +96,7 @@ fn Front.take_shortcut(edit self, surface: Surface, approach: Approach, vertex: 
     @arrive(surface, approach, Crossing { fraction, distance }, mark.source)
   }
 
-  if @is_settled[approach.side.from] and @is_settled[approach.side.to] { @cross(surface, approach) }
+  if @is_settled(approach.side.from) and @is_settled(approach.side.to) { @cross(surface, approach) }
 }
 
 fn Front.cross(edit self, surface: Surface, approach: Approach) {
@@ -111,7 +118,7 @@ fn Front.arrive(edit self, surface: Surface, approach: Approach, crossing: Cross
 
 // Looks for a source through the edge between two settled vertices. It has to be the nearest source
 // of at least one of them.
-fn Front.look(self, surface: Surface, side: Side, window: Window, source: Int) -> Crossing? {
+pub fn Front.look(self, surface: Surface, side: Side, window: Window, source: Int) -> Crossing? {
   if surface.is_border(side) { return none }
   from = @distance_from(surface, source, side.from, side.to)
   to = @distance_from(surface, source, side.to, side.from)

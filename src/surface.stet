@@ -13,6 +13,9 @@ const max_coordinate = 1e100
 // depends on which way a face is wound.
 pub data Side { face: Int, from: Int, to: Int, apex: Int }
 
+// Returns the edge's two vertices, the lower first.
+pub fn Side.edge(self) -> (Int, Int) { (min(@from, @to), max(@from, @to)) }
+
 // What's on the other side of an edge. A junction is an edge of three or more faces.
 pub type Beyond = fold(Side) | border | junction
 
@@ -66,10 +69,8 @@ fn repeats_a_vertex(face: [Int; 3]) -> Bool {
   face[0] == face[1] or face[1] == face[2] or face[2] == face[0]
 }
 
-// Returns the edge's two vertices, the lower first.
 fn edge_opposite(faces: [[Int; 3]], corner: Int) -> (Int, Int) {
-  side = side_opposite(faces, corner)
-  (min(side.from, side.to), max(side.from, side.to))
+  side_opposite(faces, corner).edge()
 }
 
 fn side_opposite(faces: [[Int; 3]], corner: Int) -> Side {
@@ -105,6 +106,17 @@ pub fn Surface.length(self, from: Int, to: Int) -> F64 {
 pub fn Surface.next_around(self, side: Side) -> Side {
   next = @side(@rings[@corner(side)])
   Side { face: next.face, from: side.from, to: side.to, apex: next.apex }
+}
+
+// Returns the same edge as a side of each other face that has it.
+pub fn Surface.others_around(self, side: Side) -> List<Side> {
+  var others = List<Side>(), next = @next_around(side)
+  while next.face != side.face {
+    others.push(next)
+    next = @next_around(next)
+  }
+
+  others
 }
 
 pub fn Surface.is_border(self, side: Side) -> Bool { @next_around(side).face == side.face }

@@ -9,15 +9,16 @@ import vectors { Vec2, vec2 }
 
 import ./fan { Bearing }
 import ./flat { Window, lay_flat }
+import ./place { Spot }
 import ./surface { Side, Surface }
 
 // A fan of n slivers would otherwise take n * n steps. Stopping early only costs accuracy.
 const max_faces_unfolded = 32
 
-// An edge that can be seen from a corner, once the faces between them are laid flat. The corner is
-// at the origin, and the axes are those of its opposite side's frame.
+// An edge that can be seen from a spot, once the faces between them are laid flat. The spot is at
+// the origin, and the axes are those of its side's frame.
 pub data View {
-  // Its face is the one that's nearer to the corner.
+  // Its face is the one that's nearer to the spot.
   side: Side,
   from: Vec2<F64>,
   to: Vec2<F64>,
@@ -30,9 +31,12 @@ pub data View {
   parent: Int?,
 }
 
-// Returns the corner's opposite side, followed by what's seen through it if the corner is wide.
-pub fn views_from(surface: Surface, corner: Int) -> List<View> {
-  var views: List<View> = [first_view(surface, corner)], last = 0
+// Returns the spot's side, followed by what's seen through it if it fills a wide angle.
+pub fn views_from(surface: Surface, spot: Spot) -> List<View> {
+  var views: List<View> = [first_view(surface, spot)], last = 0
+
+  // A spot that's on the edge is in the next face too, and can look from there.
+  if spot.weights[2] == 0.0 { return views }
   for _ in 0..max_faces_unfolded {
     view = views[last]
     if not view.is_wide() { break }
@@ -50,8 +54,9 @@ pub fn views_from(surface: Surface, corner: Int) -> List<View> {
 pub data Sight { corner: Int, view: Int, fraction: F64 }
 
 pub fn Sight.bearing(self, surface: Surface) -> Bearing {
-  first = first_view(surface, @corner)
-  view = if @view == 0 { first } else { views_from(surface, @corner)[@view] }
+  spot = Spot.at_apex(surface.side(@corner))
+  first = first_view(surface, spot)
+  view = if @view == 0 { first } else { views_from(surface, spot)[@view] }
   end = view.at(@fraction)
   Side { face, from, to, apex } = first.side
   Bearing {
@@ -60,11 +65,25 @@ pub fn Sight.bearing(self, surface: Surface) -> Bearing {
   }
 }
 
-fn first_view(surface: Surface, corner: Int) -> View {
-  side = surface.side(corner)
-  flat = lay_flat(surface, side)
-  to = vec2(flat.length, 0.0) - flat.apex
-  View { side, from: -flat.apex, to, parent: none }
+// Follows a straight line from a spot to a point on one of its views. Returns each edge that it
+// crosses before that one, as a side of the face that it leaves, and the fraction along it.
+pub fn crossings_before(views: [View], position: Int, fraction: F64) -> List<(Side, F64)> {
+  var view = views[position], crossings = List<(Side, F64)>()
+  end = view.at(fraction)
+  while view.parent is some(parent) {
+    view = views[parent]
+
+    // A line that grazes a vertex can miss the edge by a rounding error.
+    crossings.push((view.side, view.fraction_toward(end).clamp(0.0, 1.0)))
+  }
+
+  crossings.reversed()
+}
+
+fn first_view(surface: Surface, spot: Spot) -> View {
+  flat = lay_flat(surface, spot.side)
+  eye = spot.in_frame(flat)
+  View { side: spot.side, from: -eye, to: vec2(flat.length, 0.0) - eye, parent: none }
 }
 
 fn View.is_wide(self) -> Bool { @from.dot(@to) < 0.0 }
@@ -101,12 +120,15 @@ fn View.look_through(self, surface: Surface, next: Side, position: Int) -> List<
   views
 }
 
-// Where a line of sight meets the edge.
+// Where a line of sight meets the edge. If it runs along the edge, that's the point nearest the
+// spot.
 fn View.fraction_toward(self, sight: Vec2<F64>) -> F64 {
-  sight.cross(@from) / (sight.cross(@from) - sight.cross(@to))
+  edge = @to - @from
+  if edge.cross(sight) == 0.0 { return -@from.dot(edge) / edge.length_squared() }
+  sight.cross(@from) / edge.cross(sight)
 }
 
-fn View.window(self) -> Window {
+pub fn View.window(self) -> Window {
   along = (@to - @from).normalize_or_zero()
   eye = vec2(-along.dot(@from), along.cross(@from).abs())
   Window { length: (@to - @from).length(), eye, low: @low, high: @high }
@@ -128,7 +150,7 @@ pub type Shortcuts {
 pub fn Shortcuts.new(surface: Surface) -> Shortcuts {
   var all = List<Approach>(), at_vertex = List.filled(surface.positions.size, List<Int>())
   for corner in 0..3 * surface.faces.size {
-    views = views_from(surface, corner)
+    views = views_from(surface, Spot.at_apex(surface.side(corner)))
     for position in 1..views.size {
       // An edge that was itself looked through has been replaced by the ones beyond it.
       if views.any(view => view.parent == position) { continue }

@@ -1,0 +1,35 @@
+// A line across the surface, which is straight within each face.
+
+import vectors { Vec3 }
+
+import ./place { Place, is_on_face, position_of }
+import ./surface { Surface }
+
+pub type Path {
+  // Where it starts, each point where it leaves a face, and where it ends.
+  pub readonly places: List<Place>,
+
+  // The same points, in space.
+  pub readonly points: List<Vec3<F64>>,
+
+  // faces[i] is the face in which it goes from places[i] to places[i + 1].
+  pub readonly faces: List<Int>,
+
+  pub readonly length: F64,
+}
+
+pub fn Path.end(self) -> Place { @places[@places.size - 1] }
+
+pub fn start_at(surface: Surface, place: Place) -> Path {
+  Path { places: [place], points: [position_of(surface, place)], faces: [], length: 0.0 }
+}
+
+pub fn extend(edit path: Path, surface: Surface, face: Int, place: Place) {
+  require is_on_face(surface, path.end(), face), is_on_face(surface, place, face)
+
+  point = position_of(surface, place)
+  path.length += (point - path.points[path.points.size - 1]).length()
+  path.places.push(place)
+  path.points.push(point)
+  path.faces.push(face)
+}

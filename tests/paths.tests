@@ -1,0 +1,38 @@
+// What any route or walk has to satisfy, worked out from the mesh's own lists.
+
+import geodesic { Mesh, Path, Place }
+import vectors { Vec3 }
+
+// The vertices that a place is a blend of, with their weights.
+fn blend(place: Place) -> List<(Int, F64)> {
+  match place {
+    :vertex(vertex) => [(vertex, 1.0)]
+    :edge(from, to, fraction) => [(from, 1.0 - fraction), (to, fraction)]
+  }
+}
+
+pub fn is_near(a: Vec3<F64>, b: Vec3<F64>) -> Bool { (a - b).length() < 1e-8 }
+
+pub fn expect_unbroken(mesh: Mesh, path: Path) {
+  expect path.places.size == path.points.size == path.faces.size + 1
+  for index, place in path.places {
+    var point = Vec3<F64>.zero()
+    for (vertex, weight) in blend(place) {
+      expect 0.0 <= weight <= 1.0
+      point += mesh.positions()[vertex] * weight
+    }
+
+    expect is_near(point, path.points[index])
+  }
+
+  var length = 0.0
+  for index, face in path.faces {
+    for place in path.places[index..index + 2] {
+      expect blend(place).all(((vertex, _)) => mesh.faces()[face].has(vertex))
+    }
+
+    length += (path.points[index + 1] - path.points[index]).length()
+  }
+
+  expect path.length.is_near(length, 1e-8)
+}
