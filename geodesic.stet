@@ -33,7 +33,7 @@ pub fn Mesh.faces(self) -> [[Int; 3]] { @surface.faces }
 // Finds how far each vertex is from the nearest of these vertices.
 pub fn Mesh.distances_from(self, sources: [Int]) -> Field fails Problem {
   if sources.is_empty() { fail :no_sources }
-  if sources.first_where(source => not 0 <= source < @surface.positions.size) is some(source) {
+  if sources.first_where(source => not @surface.has_vertex(source)) is some(source) {
     fail :bad_source(source)
   }
 
@@ -57,9 +57,7 @@ pub fn Field.nearest_source(self, vertex: Int) -> Int? {
   @front.marks[vertex]?.source
 }
 
-// Traces a route from a vertex downhill to its nearest source, or returns none if it's unreachable.
-pub fn Field.route_from(self, vertex: Int) -> Path? {
-  require 0 <= vertex < @front.marks.size
-
-  route.trace(@surface, @front, vertex)
+// Traces a route downhill to the nearest source, or returns none if the start is unreachable.
+pub fn Field.route_from(self, start: Place) -> Path? fails Problem {
+  route.trace(@surface, @front, place.checked(@surface, start))
 }

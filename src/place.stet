@@ -3,17 +3,55 @@
 import vectors { Vec2, Vec3, vec2 }
 
 import ./flat { Flat }
+import ./problem { Problem }
 import ./surface { Side, Surface }
 
 pub type Place =
   | vertex(Int)
   // Two vertices, and the fraction of the way from the first to the second.
   | edge(Int, Int, F64)
+  // A face, and a weight for each of its vertices in order. They add up to 1.
+  | face(Int, [F64; 3])
+
+// How far a caller's weights may be off. It allows for ones that were worked out as F32s.
+const weight_tolerance = 1e-6
+
+// Returns the place with any rounding error taken out of its weights, or fails if it isn't on the
+// surface.
+pub fn checked(surface: Surface, place: Place) -> Place fails Problem {
+  match place {
+    :vertex(vertex) => {
+      if not surface.has_vertex(vertex) { fail :bad_place }
+      place
+    }
+    :edge(from, to, fraction) => {
+      if not surface.has_vertex(from) or spots_at(surface, place).is_empty() { fail :bad_place }
+      :edge(from, to, checked_weights([1.0 - fraction, fraction, 0.0])[1])
+    }
+    :face(face, weights) => {
+      if not 0 <= face < surface.faces.size { fail :bad_place }
+      :face(face, checked_weights(weights))
+    }
+  }
+}
+
+fn checked_weights(weights: [F64; 3]) -> [F64; 3] fails Problem {
+  if not weights.all(weight => weight >= -weight_tolerance) { fail :bad_place }
+  if not (weights[0] + weights[1] + weights[2]).is_near(1.0, weight_tolerance) { fail :bad_place }
+  [a, b, c] = [max(weights[0], 0.0), max(weights[1], 0.0), max(weights[2], 0.0)]
+  [a / (a + b + c), b / (a + b + c), c / (a + b + c)]
+}
 
 pub fn position_of(surface: Surface, place: Place) -> Vec3<F64> {
   match place {
     :vertex(vertex) => surface.positions[vertex]
     :edge(from, to, fraction) => surface.positions[from].mix(surface.positions[to], fraction)
+    :face(face, weights) => {
+      [a, b, c] = surface.faces[face]
+      surface.positions[a] * weights[0]
+        + surface.positions[b] * weights[1]
+        + surface.positions[c] * weights[2]
+    }
   }
 }
 
@@ -21,11 +59,26 @@ pub fn is_on_face(surface: Surface, place: Place, face: Int) -> Bool {
   match place {
     :vertex(vertex) => surface.faces[face].has(vertex)
     :edge(from, to, _) => surface.faces[face].has(from) and surface.faces[face].has(to)
+    :face(own, _) => own == face
   }
 }
 
 // A point in a particular face, given by the weights of a side's from, to and apex.
 pub data Spot { side: Side, weights: [F64; 3] }
+
+// Returns the place as a spot in each face that it's on.
+pub fn spots_at(surface: Surface, place: Place) -> List<Spot> {
+  match place {
+    :vertex(vertex) => surface.corners_at[vertex].map(corner => Spot.at_apex(surface.side(corner)))
+    :edge(from, to, fraction) => surface.corners_at[from].filter_map(corner => {
+      opposite = surface.side(corner)
+      if opposite.from != to and opposite.to != to { return none }
+      apex = if opposite.from == to { opposite.to } else { opposite.from }
+      Spot.on_edge(Side { face: opposite.face, from, to, apex }, fraction)
+    })
+    :face(face, weights) => [Spot { side: surface.side(3 * face + 2), weights }]
+  }
+}
 
 pub fn Spot.at_apex(side: Side) -> Spot { Spot { side, weights: [0.0, 0.0, 1.0] } }
 

@@ -1,6 +1,6 @@
 // Why a call was refused.
 
-pub type Problem = bad_position(Int) | bad_face(Int) | no_sources | bad_source(Int)
+pub type Problem = bad_position(Int) | bad_face(Int) | no_sources | bad_source(Int) | bad_place
 
 pub Problem is Shown {
   fn text(self) -> Text {
@@ -10,6 +10,7 @@ pub Problem is Shown {
       :bad_face(face) => "face {face} names a vertex that the mesh doesn't have"
       :no_sources => "there has to be at least one source"
       :bad_source(vertex) => "source {vertex} isn't a vertex of the mesh"
+      :bad_place => "that place isn't on the mesh"
     }
   }
 }

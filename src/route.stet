@@ -10,9 +10,9 @@
 
 import ./march { Front }
 import ./path { Path }
-import ./place { Spot }
+import ./place { Place, Spot, spots_at }
 import ./surface { Side, Surface }
-import ./unfold { crossings_before, views_from }
+import ./unfold { crossings_to, views_from }
 
 // A crossing that's nearer than this fraction of an edge to its end is taken to be at the vertex.
 const at_the_end = 1e-9
@@ -23,10 +23,12 @@ data Move { spot: Spot, view: Int, fraction: F64, cost: F64 }
 // The part of a route that's between two vertices.
 data Leg { source: Int, rank: Int, visited_edges: Set<(Int, Int)> = Set() }
 
-// Returns none if the vertex is unreachable.
-pub fn trace(surface: Surface, front: Front, start: Int) -> Path? {
-  _ = try front.marks[start]
-  var route = path.start_at(surface, :vertex(start)), vertex = start
+// Returns none if the start is unreachable.
+pub fn trace(surface: Surface, front: Front, start: Place) -> Path? {
+  var route = path.start_at(surface, start)
+  var vertex = if start is :vertex(own) { own } else { try first_leg(surface, front, edit route) }
+  if front.marks[vertex] is none { return none }
+
   while front.mark(vertex).back is some(sight) {
     mark = front.mark(vertex)
     spot = Spot.at_apex(surface.side(sight.corner))
@@ -38,25 +40,43 @@ pub fn trace(surface: Surface, front: Front, start: Int) -> Path? {
   route
 }
 
+// Goes from an edge or a face to a vertex, which it returns. The vertices around the start may have
+// different sources, so it heads for the one that looks nearest.
+fn first_leg(surface: Surface, front: Front, edit route: Path) -> Int? {
+  spots = spots_at(surface, route.end())
+  around = spots.flat_map(spot => surface.faces[spot.side.face].map(vertex => vertex))
+  sources = Set.of(around.filter_map(vertex => front.marks[vertex]?.source))
+  choices = sources.filter_map(source => {
+    var leg = Leg { source, rank: front.marks.size }
+    if route.end() is :edge(_, _, _) { leg.visited_edges.add(spots[0].side.edge()) }
+    (leg, try leg.best_move(surface, front, spots))
+  })
+
+  (best, move) = try choices.min_by(((_, each)) => each.cost)
+  var leg = copy best
+  leg.follow(surface, front, move, edit route)
+}
+
 // Makes the first move and goes on across faces until it comes to a vertex, which it returns.
 fn Leg.follow(edit self, surface: Surface, front: Front, first: Move, edit route: Path) -> Int {
   var move = first
   loop {
     views = views_from(surface, move.spot)
-    for (crossed, along) in crossings_before(views, move.view, move.fraction) {
-      path.extend(edit route, surface, crossed.face, :edge(crossed.from, crossed.to, along))
+    for (side, fraction) in crossings_to(views, move.view, move.fraction) {
+      nearer_end = if fraction < 0.5 { side.from } else { side.to }
+      if min(fraction, 1.0 - fraction) < at_the_end and @may_visit(front, nearer_end) {
+        path.extend(edit route, surface, side.face, :vertex(nearer_end))
+        return nearer_end
+      }
+
+      path.extend(edit route, surface, side.face, :edge(side.from, side.to, fraction))
     }
 
-    (side, fraction) = (views[move.view].side, move.fraction)
-    nearer_end = if fraction < 0.5 { side.from } else { side.to }
-    if min(fraction, 1.0 - fraction) < at_the_end and @may_visit(front, nearer_end) {
-      path.extend(edit route, surface, side.face, :vertex(nearer_end))
-      return nearer_end
-    }
-
-    path.extend(edit route, surface, side.face, :edge(side.from, side.to, fraction))
+    // An edge's two distances don't say which side the source is on, so the way on may be back
+    // through the face that it came by.
+    side = views[move.view].side
     @visited_edges.add(side.edge())
-    spots = surface.others_around(side).map(next => Spot.on_edge(next, fraction))
+    spots = surface.sides_around(side).map(each => Spot.on_edge(each, move.fraction))
     move = @best_move(surface, front, spots) else panic("one end of the edge may be visited")
   }
 }

@@ -86,6 +86,8 @@ fn side_opposite(faces: [[Int; 3]], corner: Int) -> Side {
 // Returns the side whose apex is at this corner.
 pub fn Surface.side(self, corner: Int) -> Side { side_opposite(@faces, corner) }
 
+pub fn Surface.has_vertex(self, vertex: Int) -> Bool { 0 <= vertex < @positions.size }
+
 pub fn Surface.vertex(self, corner: Int) -> Int { @faces[corner / 3][corner % 3] }
 
 pub fn other_corners(corner: Int) -> [Int; 2] {
@@ -108,15 +110,16 @@ pub fn Surface.next_around(self, side: Side) -> Side {
   Side { face: next.face, from: side.from, to: side.to, apex: next.apex }
 }
 
-// Returns the same edge as a side of each other face that has it.
-pub fn Surface.others_around(self, side: Side) -> List<Side> {
-  var others = List<Side>(), next = @next_around(side)
+// Returns the same edge as a side of each face that has it.
+pub fn Surface.sides_around(self, side: Side) -> List<Side> {
+  var sides: List<Side> = [side]
+  var next = @next_around(side)
   while next.face != side.face {
-    others.push(next)
+    sides.push(next)
     next = @next_around(next)
   }
 
-  others
+  sides
 }
 
 pub fn Surface.is_border(self, side: Side) -> Bool { @next_around(side).face == side.face }

@@ -66,9 +66,10 @@ pub fn Sight.bearing(self, surface: Surface) -> Bearing {
 }
 
 // Follows a straight line from a spot to a point on one of its views. Returns each edge that it
-// crosses before that one, as a side of the face that it leaves, and the fraction along it.
-pub fn crossings_before(views: [View], position: Int, fraction: F64) -> List<(Side, F64)> {
-  var view = views[position], crossings = List<(Side, F64)>()
+// meets, as a side of the face that it's leaving, and the fraction along it.
+pub fn crossings_to(views: [View], position: Int, fraction: F64) -> List<(Side, F64)> {
+  var view = views[position]
+  var crossings: List<(Side, F64)> = [(view.side, fraction)]
   end = view.at(fraction)
   while view.parent is some(parent) {
     view = views[parent]

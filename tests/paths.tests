@@ -4,10 +4,11 @@ import geodesic { Mesh, Path, Place }
 import vectors { Vec3 }
 
 // The vertices that a place is a blend of, with their weights.
-fn blend(place: Place) -> List<(Int, F64)> {
+pub fn blend(mesh: Mesh, place: Place) -> List<(Int, F64)> {
   match place {
     :vertex(vertex) => [(vertex, 1.0)]
     :edge(from, to, fraction) => [(from, 1.0 - fraction), (to, fraction)]
+    :face(face, weights) => List.filled_by(3, k => (mesh.faces()[face][k], weights[k]))
   }
 }
 
@@ -17,7 +18,7 @@ pub fn expect_unbroken(mesh: Mesh, path: Path) {
   expect path.places.size == path.points.size == path.faces.size + 1
   for index, place in path.places {
     var point = Vec3<F64>.zero()
-    for (vertex, weight) in blend(place) {
+    for (vertex, weight) in blend(mesh, place) {
       expect 0.0 <= weight <= 1.0
       point += mesh.positions()[vertex] * weight
     }
@@ -28,7 +29,7 @@ pub fn expect_unbroken(mesh: Mesh, path: Path) {
   var length = 0.0
   for index, face in path.faces {
     for place in path.places[index..index + 2] {
-      expect blend(place).all(((vertex, _)) => mesh.faces()[face].has(vertex))
+      expect blend(mesh, place).all(((vertex, _)) => mesh.faces()[face].has(vertex))
     }
 
     length += (path.points[index + 1] - path.points[index]).length()

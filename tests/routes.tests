@@ -1,13 +1,14 @@
-import geodesic { Field, Mesh, Path }
+import geodesic { Field, Mesh, Path, Place }
+import random
 
-import ./paths { expect_unbroken }
+import ./paths { blend, expect_unbroken }
 import ./shapes {
-  great_circle, jittered_square, notched, odd_mesh, sheared, some_sources, sphere, square,
-  straight_line,
+  great_circle, jittered_square, notched, odd_mesh, sheared, some_place, some_sources, sphere,
+  square, straight_line,
 }
 
 fn route(field: Field, vertex: Int) -> Path {
-  field.route_from(vertex) else panic("it's reachable")
+  field.route_from(:vertex(vertex)) else panic("it's reachable")
 }
 
 test "routes keep the rules on any mesh" (seed: u32) {
@@ -15,7 +16,7 @@ test "routes keep the rules on any mesh" (seed: u32) {
   field = mesh.distances_from(some_sources(mesh, seed))
   for vertex in 0..mesh.positions().size {
     source = field.nearest_source(vertex) else {
-      expect field.route_from(vertex) is none
+      expect field.route_from(:vertex(vertex)) is none
       continue
     }
 
@@ -76,4 +77,60 @@ test "a route bends around a notch" {
   path = route(mesh.distances_from([51]), 161)
   shortest = straight_line(mesh, 51, 84) + straight_line(mesh, 84, 161)
   expect path.places.has(:vertex(84)) and shortest - 1e-9 <= path.length < 1.02 * shortest
+}
+
+test "routes from edges and faces keep the rules on any mesh" (seed: u32) {
+  mesh = odd_mesh(seed)
+  sources = some_sources(mesh, seed)
+  field = mesh.distances_from(sources)
+  var rng = random.stream(seed, 2)
+  for face, corners in mesh.faces() {
+    start = some_place(mesh, face, edit rng)
+    found = field.route_from(start)
+    expect (found is none) == (field.distance(corners[0]) is none)
+    path = found else continue
+    expect_unbroken(mesh, path)
+    expect path.end() is :vertex(end) and sources.has(end)
+    for index, (vertex, weight) in blend(mesh, path.places[0]) {
+      expect blend(mesh, start)[index] is (own, given)
+        and own == vertex
+        and given.is_near(weight, 1e-12)
+    }
+  }
+}
+
+test "a route from any point of a flat grid goes straight to the nearest source" {
+  mesh = sheared(12, each(0.0, 0.5, 3.0))
+  field = mesh.distances_from([30, 140])
+  var rng = random.new(1)
+  for face in 0..mesh.faces().size {
+    path = field.route_from(some_place(mesh, face, edit rng)) else panic("it's reachable")
+    lengths = [30, 140].map(source => (mesh.positions()[source] - path.points[0]).length())
+    expect path.length.is_near(min(lengths[0], lengths[1]), 1e-6)
+  }
+}
+
+test "a route has to start on the mesh" {
+  start = each<Place>(
+    :vertex(-1),
+    :vertex(4),
+    :edge(1, 2, 0.5),
+    :edge(0, 0, 0.5),
+    :edge(9, 0, 0.5),
+    :edge(0, 9, 0.5),
+    :edge(0, 1, 1.1),
+    :edge(0, 1, F64.nan()),
+    :face(2, [1.0, 0.0, 0.0]),
+    :face(-1, [1.0, 0.0, 0.0]),
+    :face(0, [0.5, 0.5, 0.5]),
+    :face(0, [1.5, -0.5, 0.0]),
+    :face(0, [F64.infinity(), 0.0, 0.0]),
+  )
+
+  expect square(1).distances_from([0]).route_from(start) fails :bad_place
+}
+
+test "weights that are off by a rounding error are accepted" {
+  path = square(1).distances_from([0]).route_from(:face(0, [-1e-8, 1.0000001, 0.0]))
+  expect path?.places.first() == Place.face(0, [0.0, 1.0, 0.0])
 }

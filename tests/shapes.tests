@@ -1,6 +1,6 @@
 // Meshes for the other tests.
 
-import geodesic { Mesh }
+import geodesic { Mesh, Place }
 import random
 import vectors { Vec3, vec3 }
 
@@ -113,6 +113,21 @@ pub fn odd_mesh(seed: Int) -> Mesh {
 pub fn some_sources(mesh: Mesh, seed: Int) -> List<Int> {
   var rng = random.stream(seed, 1)
   List.filled_by(1 + rng.below(3), _ => rng.below(mesh.positions().size))
+}
+
+fn some_fraction(edit rng: random.Rng) -> F64 {
+  if rng.chance(0.5) { rng.float() } else { F64(rng.below(3)) / 2.0 }
+}
+
+// A place of any kind on a face. It's often at the middle or the end of an edge.
+pub fn some_place(mesh: Mesh, face: Int, edit rng: random.Rng) -> Place {
+  (a, b) = (some_fraction(edit rng), some_fraction(edit rng))
+  (corners, k) = (mesh.faces()[face], rng.below(3))
+  match rng.below(3) {
+    0 => :vertex(corners[k])
+    1 => :edge(corners[k], corners[(k + 1) % 3], a)
+    else => :face(face, [a * b, a * (1.0 - b), 1.0 - a])
+  }
 }
 
 pub fn straight_line(mesh: Mesh, from: Int, to: Int) -> F64 {
