@@ -4,6 +4,7 @@ pub module
 
 import vectors { Vec3 }
 
+import ./src/aim
 import ./src/march { Front }
 import ./src/path
 import ./src/place
@@ -11,10 +12,13 @@ import ./src/problem
 import ./src/route
 import ./src/surface { Surface }
 import ./src/unfold { Shortcuts }
+import ./src/walk
 
 pub type Path = path.Path
 pub type Place = place.Place
 pub type Problem = problem.Problem
+pub type Stop = walk.Stop
+pub type Walk = walk.Walk
 
 // A triangle mesh that's ready to be measured. It never changes, and is cheap to copy.
 pub type Mesh { surface: Frozen<Surface>, shortcuts: Frozen<Shortcuts> }
@@ -38,6 +42,17 @@ pub fn Mesh.distances_from(self, sources: [Int]) -> Field fails Problem {
   }
 
   Field { surface: @surface, front: march.spread(@surface, @shortcuts, sources) }
+}
+
+// Walks straight ahead until it has gone this length, or can't go on. It sets off in the direction
+// on the surface that's closest to the given one, whose own length doesn't matter.
+//
+// The time and memory that it takes are in proportion to the number of faces that it crosses.
+pub fn Mesh.walk(self, start: Place, direction: Vec3<F64>, length: F64) -> Walk fails Problem {
+  from = place.checked(@surface, start)
+  if not (length.is_finite() and length >= 0.0) { fail :bad_length }
+  ray = aim.closest_ray(@surface, from, direction) else fail :bad_direction
+  walk.go(@surface, from, ray, length)
 }
 
 // Each vertex's distance from a set of sources.

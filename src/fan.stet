@@ -4,8 +4,8 @@
 
 import math { pi }
 
-import ./flat { lay_flat }
-import ./surface { Side, Surface }
+import ./flat { angle_of, lay_flat }
+import ./surface { Beyond, Side, Surface }
 
 // A vertex of n faces would otherwise take n * n steps. Stopping early only costs accuracy.
 const max_faces_searched = 32
@@ -13,17 +13,25 @@ const max_faces_searched = 32
 // A direction from the tip of a wedge, at an angle to its first edge.
 pub data Bearing { wedge: Side, angle: F64 }
 
-fn width(surface: Surface, wedge: Side) -> F64 {
-  apex = lay_flat(surface, wedge).apex
-  apex.y.atan2(apex.x)
-}
+pub fn width(surface: Surface, wedge: Side) -> F64 { angle_of(lay_flat(surface, wedge).apex) }
 
 // The same wedge, opening the other way.
-fn mirrored(wedge: Side) -> Side { Side { ..wedge, to: wedge.apex, apex: wedge.to } }
+//
+// An edge with no length has no direction, so vertices that it joins are treated as one tip. A face
+// with such an edge is then a wedge of no width, between its other two edges.
+fn mirrored(surface: Surface, wedge: Side) -> Side {
+  if surface.coincide(wedge.from, wedge.apex) {
+    Side { ..wedge, from: wedge.apex, apex: wedge.from }
+  } else {
+    Side { ..wedge, to: wedge.apex, apex: wedge.to }
+  }
+}
+
+fn next_wedge(surface: Surface, wedge: Side) -> Beyond { surface.beyond(mirrored(surface, wedge)) }
 
 // Returns the same direction, measured from the wedge's other edge.
 fn Bearing.mirrored(self, surface: Surface) -> Bearing {
-  Bearing { wedge: mirrored(@wedge), angle: width(surface, @wedge) - @angle }
+  Bearing { wedge: mirrored(surface, @wedge), angle: width(surface, @wedge) - @angle }
 }
 
 // Returns the angle to the edge that leads to a neighbor, or a half turn if it's not found sooner.
@@ -37,9 +45,63 @@ fn Bearing.angle_onward_to(self, surface: Surface, neighbor: Int) -> F64 {
     angle += width(surface, wedge)
     if angle >= pi { break }
     if wedge.apex == neighbor { return angle }
-    :fold(next) = surface.beyond(mirrored(wedge)) else break
+    :fold(next) = next_wedge(surface, wedge) else break
     wedge = next
   }
 
   pi
+}
+
+// How a walk leaves a vertex. The wedges that it turned past are in order, and end with the one
+// that it leaves by.
+pub data Departure { wedges: List<Side>, angle: F64 }
+
+pub type Ahead = open(Departure) | border | junction
+
+// Takes the direction that a walk came from, and finds the one that's straight ahead.
+//
+// Where the faces go all the way around, that's the one that leaves the same angle on each side.
+// Elsewhere it's a half turn, on whichever side has room. The wedge's first edge has to have a
+// length.
+pub fn Bearing.straight_ahead(self, surface: Surface) -> Ahead {
+  fan = Fan.new(surface, @wedge)
+  if fan.end is :fold(_) {
+    total = fan.angles[fan.wedges.size]
+    angle = if total > 0.0 { (@angle + total / 2.0).floor_mod(total) } else { 0.0 }
+    return :open(fan.depart(angle) else panic("the angle is within the fan"))
+  }
+
+  if fan.depart(@angle + pi) is some(departure) { return :open(departure) }
+
+  mirror = @mirrored(surface)
+  other_fan = Fan.new(surface, mirror.wedge)
+  if other_fan.depart(mirror.angle + pi) is some(departure) { return :open(departure) }
+  if fan.end is :border or other_fan.end is :border { :border } else { :junction }
+}
+
+// The wedges around a tip, until they come back to the first or can't go on. Wedge i lies between
+// angles[i] and angles[i + 1].
+data Fan { wedges: List<Side>, angles: List<F64>, end: Beyond }
+
+fn Fan.new(surface: Surface, first: Side) -> Fan {
+  var wedges = List<Side>(), wedge = first
+  var angles: List<F64> = [0.0]
+  loop {
+    angles.push(angles[wedges.size] + width(surface, wedge))
+    wedges.push(wedge)
+    end = next_wedge(surface, wedge)
+    if end is :fold(next) and next != first {
+      wedge = next
+    } else {
+      return Fan { wedges, angles, end }
+    }
+  }
+}
+
+// A straight border's angles may add up to this much less than a half turn.
+const angle_tolerance = 1e-9
+
+fn Fan.depart(self, angle: F64) -> Departure? {
+  at = try @angles[1..].find_where(limit => angle <= limit + angle_tolerance)
+  Departure { wedges: @wedges[..at + 1], angle: min(angle, @angles[at + 1]) - @angles[at] }
 }

@@ -2,7 +2,7 @@
 //
 // A side's frame has its origin at side.from and its x axis toward side.to, and its face is above.
 
-import vectors { Vec2, vec2 }
+import vectors { Vec2, Vec3, vec2 }
 
 import ./surface { Side, Surface }
 
@@ -14,7 +14,42 @@ pub fn lay_flat(surface: Surface, side: Side) -> Flat {
   edge = surface.positions[side.to] - from
   to_apex = surface.positions[side.apex] - from
   along = edge.normalize() else return Flat { length: 0.0, apex: vec2(0.0, to_apex.length()) }
-  Flat { length: edge.length(), apex: vec2(along.dot(to_apex), along.cross(to_apex).length()) }
+  length = edge.length()
+
+  // Rounding mustn't open a gap between two vertices that coincide, or a walk could go through it.
+  if to_apex == edge { return Flat { length, apex: vec2(length, 0.0) } }
+  Flat { length, apex: vec2(along.dot(to_apex), along.cross(to_apex).length()) }
+}
+
+// Where the side's from, to and apex are. They go counterclockwise.
+pub fn Flat.corners(self) -> [Vec2<F64>; 3] { [Vec2.zero(), vec2(@length, 0.0), @apex] }
+
+pub fn angle_of(direction: Vec2<F64>) -> F64 { direction.y.atan2(direction.x) }
+
+pub fn direction_at(angle: F64) -> Vec2<F64> { vec2(angle.cos(), angle.sin()) }
+
+// The axes of a side's frame, in space. If the face has no area then up is zero, and if the edge
+// has no length then both are.
+pub data Axes { along: Vec3<F64>, up: Vec3<F64> }
+
+// A face that's thinner than this for its length lies in a plane that only rounding has chosen.
+const least_thickness = 1e-12
+
+pub fn axes_of(surface: Surface, side: Side) -> Axes {
+  from = surface.positions[side.from]
+  along = (surface.positions[side.to] - from).normalize_or_zero()
+  to_apex = surface.positions[side.apex] - from
+  up = along.cross(to_apex).cross(along)
+  has_area = up.length() > least_thickness * to_apex.length()
+  Axes { along, up: if has_area { up.normalize_or_zero() } else { Vec3.zero() } }
+}
+
+pub fn Axes.project(self, direction: Vec3<F64>) -> Vec2<F64> {
+  vec2(@along.dot(direction), @up.dot(direction))
+}
+
+pub fn Axes.in_space(self, direction: Vec2<F64>) -> Vec3<F64> {
+  @along * direction.x + @up * direction.y
 }
 
 // An edge, as seen from a point that's above it in its frame. Only the stretch between the

@@ -1,5 +1,6 @@
 // Points on the surface.
 
+import arrays
 import vectors { Vec2, Vec3, vec2 }
 
 import ./flat { Flat }
@@ -38,7 +39,11 @@ pub fn checked(surface: Surface, place: Place) -> Place fails Problem {
 fn checked_weights(weights: [F64; 3]) -> [F64; 3] fails Problem {
   if not weights.all(weight => weight >= -weight_tolerance) { fail :bad_place }
   if not (weights[0] + weights[1] + weights[2]).is_near(1.0, weight_tolerance) { fail :bad_place }
-  [a, b, c] = [max(weights[0], 0.0), max(weights[1], 0.0), max(weights[2], 0.0)]
+  normalized([max(weights[0], 0.0), max(weights[1], 0.0), max(weights[2], 0.0)])
+}
+
+fn normalized(weights: [F64; 3]) -> [F64; 3] {
+  [a, b, c] = weights
   [a / (a + b + c), b / (a + b + c), c / (a + b + c)]
 }
 
@@ -97,4 +102,35 @@ fn Spot.turned(self) -> Spot {
 // Where the point is, in its side's frame.
 pub fn Spot.in_frame(self, flat: Flat) -> Vec2<F64> {
   vec2(flat.length, 0.0) * @weights[1] + flat.apex * @weights[2]
+}
+
+// Returns the same point, given by its face's longest side. That has a direction if any does.
+pub fn Spot.from_longest_side(self, surface: Surface) -> Spot {
+  @from_each_side().max_by(spot => surface.length(spot.side.from, spot.side.to))
+    else panic("a face has sides")
+}
+
+pub fn Spot.place(self, surface: Surface) -> Place {
+  var weights = [0.0; 3]
+  for index, vertex in @side.vertices() {
+    weights[surface.position_in(@side.face, vertex)] += @weights[index]
+  }
+
+  :face(@side.face, normalized(weights))
+}
+
+// Goes this fraction of the way to the point that has the other weights.
+pub fn Spot.toward(self, other: [F64; 3], fraction: F64) -> Spot {
+  weights = arrays.map([0, 1, 2], k => @weights[k] * (1.0 - fraction) + other[k] * fraction)
+  Spot { side: @side, weights }
+}
+
+// Takes a coordinate of each corner, and returns each less this point's. It subtracts before it
+// weighs, so that rounding can't put the point beyond all three.
+pub fn Spot.relative(self, values: [F64; 3]) -> [F64; 3] {
+  arrays.map(values, value => {
+    @weights[0] * (value - values[0])
+      + @weights[1] * (value - values[1])
+      + @weights[2] * (value - values[2])
+  })
 }

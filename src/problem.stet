@@ -1,6 +1,13 @@
 // Why a call was refused.
 
-pub type Problem = bad_position(Int) | bad_face(Int) | no_sources | bad_source(Int) | bad_place
+pub type Problem =
+  | bad_position(Int)
+  | bad_face(Int)
+  | no_sources
+  | bad_source(Int)
+  | bad_place
+  | bad_direction
+  | bad_length
 
 pub Problem is Shown {
   fn text(self) -> Text {
@@ -11,6 +18,8 @@ pub Problem is Shown {
       :no_sources => "there has to be at least one source"
       :bad_source(vertex) => "source {vertex} isn't a vertex of the mesh"
       :bad_place => "that place isn't on the mesh"
+      :bad_direction => "that direction doesn't lead along the surface"
+      :bad_length => "a walk's length has to be finite, and can't be negative"
     }
   }
 }

@@ -13,6 +13,8 @@ const max_coordinate = 1e100
 // depends on which way a face is wound.
 pub data Side { face: Int, from: Int, to: Int, apex: Int }
 
+pub fn Side.vertices(self) -> [Int; 3] { [@from, @to, @apex] }
+
 // Returns the edge's two vertices, the lower first.
 pub fn Side.edge(self) -> (Int, Int) { (min(@from, @to), max(@from, @to)) }
 
@@ -95,13 +97,18 @@ pub fn other_corners(corner: Int) -> [Int; 2] {
   [first + (corner + 1) % 3, first + (corner + 2) % 3]
 }
 
-fn Surface.corner(self, side: Side) -> Int {
-  3 * side.face + (@faces[side.face].find(side.apex) else panic("a side's apex is in its face"))
+// Which of a face's three vertices this one is.
+pub fn Surface.position_in(self, face: Int, vertex: Int) -> Int {
+  @faces[face].find(vertex) else panic("the vertex is in the face")
 }
+
+fn Surface.corner(self, side: Side) -> Int { 3 * side.face + @position_in(side.face, side.apex) }
 
 pub fn Surface.length(self, from: Int, to: Int) -> F64 {
   (@positions[to] - @positions[from]).length()
 }
+
+pub fn Surface.coincide(self, a: Int, b: Int) -> Bool { @positions[a] == @positions[b] }
 
 // Returns the same edge, in the same direction, as a side of the next face that has it. Repeating
 // this visits each of those faces and comes back, which on a border it does at once.

@@ -1,0 +1,180 @@
+// Walks straight ahead, a face at a time.
+//
+// The direction is kept as an angle within each face and not as a vector in space, so it carries
+// over a fold of any sharpness, and through a face that has no area and so no plane.
+
+import arrays
+import math { pi, tau }
+import vectors { Vec2, Vec3 }
+
+import ./fan { Bearing }
+import ./flat { angle_of, axes_of, direction_at, lay_flat }
+import ./path { Path }
+import ./place { Place, Spot }
+import ./surface { Side, Surface }
+
+// Why a walk ended: it went its whole length, or came to an open border, or came to an edge of
+// three or more faces, where no way is straight ahead.
+pub type Stop = finished | border | junction
+
+// The heading is the unit direction in which it was going at the end.
+pub data Walk { path: Path, stop: Stop, heading: Vec3<F64> }
+
+// A point, and a direction from it at an angle to its side's edge.
+pub data Ray { spot: Spot, angle: F64 }
+
+// A ray that misses a vertex by less than this angle hits it, and a walk that has less than this
+// fraction of its last step to go has finished. Otherwise rounding would decide both.
+const tolerance = 1e-9
+
+// Where a ray leaves its face. The number says which of its side's from, to and apex it leaves at,
+// or which of them the edge starts from.
+type Exit = at_corner(Int) | by_edge(Int, F64)
+
+type Onward = ray(Ray) | stop(Stop)
+
+pub fn go(surface: Surface, start: Place, first: Ray, length: F64) -> Walk {
+  var trail = path.start_at(surface, start), stop = Stop.finished
+  var ray = first, last_moving = first, remaining = length
+  while remaining > 0.0 {
+    corners = lay_flat(surface, ray.spot.side).corners()
+    (exit, step) = ray.exit(corners)
+    if step > 0.0 { last_moving = ray }
+    if remaining <= step * (1.0 + tolerance) {
+      end = ray.spot.toward(exit.weights(), min(remaining / step, 1.0))
+      path.extend(edit trail, surface, end.side.face, end.place(surface))
+      break
+    }
+
+    remaining -= step
+    onward = match exit {
+      :by_edge(corner, fraction) => ray.cross_edge(surface, corners, corner, fraction, edit trail)
+      :at_corner(corner) => ray.pass_vertex(surface, corners, corner, edit trail)
+    }
+
+    match onward {
+      :ray(next) => ray = next
+      :stop(reason) => {
+        stop = reason
+        break
+      }
+    }
+  }
+
+  heading = axes_of(surface, last_moving.spot.side).in_space(direction_at(last_moving.angle))
+  Walk { path: trail, stop, heading: heading.normalize_or_zero() }
+}
+
+// Returns where the ray leaves its face, and how far off that is.
+//
+// It goes by which side of the ray each corner is on. Unlike intersecting the ray with each edge,
+// that always gives exactly one answer, however thin the face is.
+fn Ray.exit(self, corners: [Vec2<F64>; 3]) -> (Exit, F64) {
+  direction = direction_at(@angle)
+  ahead = @spot.relative(arrays.map(corners, corner => direction.dot(corner)))
+  var left = @spot.relative(arrays.map(corners, corner => direction.cross(corner)))
+  for corner in 0..3 {
+    if left[corner].abs() <= tolerance * ahead[corner] { left[corner] = 0.0 }
+  }
+
+  for corner in 0..3 {
+    next = (corner + 1) % 3
+    if left[corner] < 0.0 < left[next] {
+      fraction = left[corner] / (left[corner] - left[next])
+      step = ahead[corner] * (1.0 - fraction) + ahead[next] * fraction
+      return (:by_edge(corner, fraction), max(step, 0.0))
+    }
+  }
+
+  in_line = [0, 1, 2].filter(corner => left[corner] == 0.0)
+  corner = in_line.max_by(each => ahead[each]) else panic("a ray from a face meets its outline")
+  (:at_corner(corner), max(ahead[corner], 0.0))
+}
+
+fn Exit.weights(self) -> [F64; 3] {
+  var weights = [0.0; 3]
+  match self {
+    :at_corner(corner) => weights[corner] = 1.0
+    :by_edge(corner, fraction) => {
+      weights[corner] = 1.0 - fraction
+      weights[(corner + 1) % 3] = fraction
+    }
+  }
+
+  weights
+}
+
+// Returns the side of the ray's face that goes from one of its corners to another.
+fn Ray.side_between(self, from: Int, to: Int) -> Side {
+  vertices = @spot.side.vertices()
+  Side {
+    face: @spot.side.face,
+    from: vertices[from],
+    to: vertices[to],
+    apex: vertices[3 - from - to],
+  }
+}
+
+fn Ray.cross_edge(
+  self,
+  surface: Surface,
+  corners: [Vec2<F64>; 3],
+  from: Int,
+  fraction: F64,
+  edit trail: Path,
+) -> Onward {
+  to = (from + 1) % 3
+  side = @side_between(from, to)
+  path.extend(edit trail, surface, side.face, :edge(side.from, side.to, fraction))
+
+  // The next face is above the edge in its own frame, where this one was, so the angle is mirrored.
+  angle = (angle_of(corners[to] - corners[from]) - @angle).floor_mod(tau)
+  match surface.beyond(side) {
+    :fold(next) => :ray(Ray { spot: Spot.on_edge(next, fraction), angle })
+    :border => :stop(:border)
+    :junction => :stop(:junction)
+  }
+}
+
+fn Ray.pass_vertex(
+  self,
+  surface: Surface,
+  corners: [Vec2<F64>; 3],
+  corner: Int,
+  edit trail: Path,
+) -> Onward {
+  var vertex = @spot.side.vertices()[corner], face = @spot.side.face
+  path.extend(edit trail, surface, face, :vertex(vertex))
+
+  departure = match @way_back(surface, corners, corner).straight_ahead(surface) {
+    :open(found) => found
+    :border => return :stop(:border)
+    :junction => return :stop(:junction)
+  }
+
+  // It may leave from another vertex that's at the same point.
+  for wedge in departure.wedges {
+    if wedge.from != vertex { path.extend(edit trail, surface, face, :vertex(wedge.from)) }
+    (vertex, face) = (wedge.from, wedge.face)
+  }
+
+  wedge = departure.wedges[departure.wedges.size - 1]
+  :ray(Ray { spot: Spot.on_edge(wedge, 0.0), angle: departure.angle })
+}
+
+// The direction from a corner back along the ray, measured from the longer of the corner's edges.
+fn Ray.way_back(self, surface: Surface, corners: [Vec2<F64>; 3], corner: Int) -> Bearing {
+  (next, previous) = ((corner + 1) % 3, (corner + 2) % 3)
+  forward = @side_between(corner, next)
+  is_forward = not surface.coincide(forward.from, forward.to)
+    and surface.length(forward.from, forward.to) >= surface.length(forward.from, forward.apex)
+
+  other = if is_forward { next } else { previous }
+  wedge = @side_between(corner, other)
+  counterclockwise = @angle + pi - angle_of(corners[other] - corners[corner])
+  angle = if is_forward { counterclockwise } else { -counterclockwise }
+
+  // Of the angles that are a whole turn apart, this takes the one that's nearest to the wedge.
+  least = fan.width(surface, wedge) / 2.0 - pi
+  Bearing { wedge, angle: least + (angle - least).floor_mod(tau) }
+}

@@ -1,0 +1,158 @@
+import geodesic { Mesh, Place, Walk }
+import random
+import vectors { Vec3, vec3 }
+
+import ./paths { blend, expect_unbroken, is_near }
+import ./shapes { jittered_square, notched, odd_mesh, sheet, some_place, sphere, square }
+
+fn end_of(walk: Walk) -> Vec3<F64> { walk.path.points[walk.path.points.size - 1] }
+
+// How many faces have each edge that a place lies on or ends, leaving out those with a vertex
+// twice.
+fn face_counts_at(mesh: Mesh, place: Place) -> List<Int> {
+  proper = mesh.faces().filter(face => Set.of(face).size == 3)
+  ends = blend(mesh, place).map(((vertex, _)) => vertex)
+  if ends is [from, to] {
+    return [proper.count(face => face.has(from) and face.has(to))]
+  }
+
+  var counts = List<Int>()
+  for face in mesh.faces() {
+    for from in face.filter(vertex => mesh.positions()[vertex] == mesh.positions()[ends[0]]) {
+      for to in face.filter(vertex => vertex != from) {
+        counts.push(
+          if proper.has(face) { proper.count(each => each.has(from) and each.has(to)) } else { 1 }
+        )
+      }
+    }
+  }
+
+  counts
+}
+
+test "walks keep the rules on any mesh" (seed: u32) {
+  mesh = odd_mesh(seed)
+  var rng = random.stream(seed, 2)
+  for face in 0..mesh.faces().size {
+    start = some_place(mesh, face, edit rng)
+
+    // A direction on the lattice often leads along an edge or straight at a vertex.
+    noise = vec3(rng.float(), rng.float(), rng.float()) * F64(rng.below(2))
+    direction = vec3(F64(rng.below(3)), F64(rng.below(3)), F64(rng.below(3))) - 1.0 + noise
+    length = F64(rng.below(40)) / 2.0
+    walk = mesh.walk(start, direction, length) catch :bad_direction { continue }
+
+    expect_unbroken(mesh, walk.path)
+    expect walk.heading.length().is_near(1.0, 1e-9)
+    expect walk.path.length <= length + 1e-6
+    match walk.stop {
+      :finished => expect walk.path.length.is_near(length, 1e-6)
+      :border => expect face_counts_at(mesh, walk.path.end()).any(count => count < 2)
+      :junction => expect face_counts_at(mesh, walk.path.end()).any(count => count > 2)
+    }
+  }
+}
+
+test "a walk lists the faces that it crosses" {
+  walk = square(2).walk(:face(1, [0.5, 0.25, 0.25]), vec3(7.0, 0.0, 3.0), 1.5)
+  expect walk.stop == :finished and walk.path.faces == [1, 0, 3, 2]
+  expect is_near(end_of(walk), vec3(1.75, 0.5, 0.0)) and is_near(walk.heading, vec3(1.0, 0.0, 0.0))
+}
+
+test "a walk stops at an open border" {
+  walk = square(2).walk(:face(1, [0.5, 0.25, 0.25]), vec3(1.0, 0.0, 0.0), 1e300)
+  expect walk.stop == :border and walk.path.length.is_near(1.75, 1e-12)
+  expect walk.path.end() is :edge(from, to, _) and [from, to].sorted() == [2, 5]
+}
+
+test "a walk on a flat mesh is a straight line, to its end or to the border" (seed: u32) {
+  mesh = if seed % 2 == 0 {
+    jittered_square(6, seed)
+  } else {
+    sheet(8, 8, (x, y) => vec3(x, y, 0.0) / 8.0)
+  }
+
+  var rng = random.new(seed)
+  start = some_place(mesh, rng.below(mesh.faces().size), edit rng)
+  degrees = if rng.chance(0.5) { 360.0 * rng.float() } else { 45.0 * F64(rng.below(8)) }
+  angle = degrees.to_radians()
+  direction = vec3(angle.cos(), angle.sin(), 0.0)
+  length = rng.float()
+  walk = mesh.walk(start, direction, length)
+
+  from = walk.path.points[0]
+  var room = F64.infinity()
+  for (at, speed) in [(from.x, direction.x), (from.y, direction.y)] {
+    if speed.abs() > 1e-12 {
+      room = min(room, (if speed > 0.0 { 1.0 - at } else { at }) / speed.abs())
+    }
+  }
+
+  expect is_near(end_of(walk), from + direction * min(length, room))
+  expect walk.stop == if length < room { :finished } else { :border }
+}
+
+test "a walk goes straight over folds" {
+  pleated = sheet(8, 8, (x, y) => vec3(0.28 * x, y, 0.96 * x.floor_mod(2.0)))
+  walk = pleated.walk(:face(0, [1.0, 0.0, 0.0]), vec3(0.28 * 4.0, 3.0, 0.96 * 4.0), 7.5)
+  expect is_near(end_of(walk), vec3(0.28 * 6.0, 4.5, 0.0))
+}
+
+test "a walk around a sphere's equator passes through its vertices and comes back" {
+  mesh = sphere(2)
+  face =
+    mesh.faces().find_where(each => each[0] == 0) else panic("vertex 0 comes first in its faces")
+  ahead = mesh.positions()[mesh.faces()[face][1]] - mesh.positions()[0]
+  walk = mesh.walk(:face(face, [1.0, 0.0, 0.0]), ahead, 16.0 * ahead.length())
+  expect walk.path.faces.size == 16 and walk.path.points.all(point => point.z.abs() < 1e-9)
+  expect is_near(end_of(walk), mesh.positions()[0])
+}
+
+test "a walk may graze the corner of a notch, but not go into it" {
+  mesh = notched(square(12))
+  head_on = mesh.walk(:face(0, [0.0, 1.0, 0.0]), vec3(5.0, 6.0, 0.0), 20.0)
+  expect head_on.stop == :border and head_on.path.end() == :vertex(84)
+
+  past = mesh.walk(:face(22, [0.0, 1.0, 0.0]), vec3(-1.0, 1.0, 0.0), 20.0)
+  expect past.stop == :border and past.path.end() == :vertex(156)
+}
+
+test "a walk stops where three faces share an edge" {
+  positions = [
+    vec3(0.0, 0.0, 0.0),
+    vec3(0.0, 2.0, 0.0),
+    vec3(-2.0, 1.0, 0.0),
+    vec3(2.0, 1.0, 0.0),
+    vec3(0.0, 1.0, 2.0),
+  ]
+  mesh = Mesh.new(positions, [[0, 1, 2], [0, 1, 3], [0, 1, 4]])
+  walk = mesh.walk(:face(0, [0.25, 0.25, 0.5]), vec3(1.0, 0.0, 0.0), 2.0)
+  expect walk.stop == :junction and is_near(end_of(walk), vec3(0.0, 1.0, 0.0))
+}
+
+// The middle two columns of vertices coincide, so the faces between them have no area.
+test "a walk goes straight through faces with no area, and through doubled vertices" {
+  mesh = sheet(5, 4, (x, y) => vec3(if x > 2.0 { x - 1.0 } else { x }, y, 0.0))
+  direction = vec3(1.0, each(0.0, 0.3, 0.5, 1.0), 0.0)
+  walk = mesh.walk(:face(0, [1.0, 0.0, 0.0]), direction, 3.5 * direction.length())
+  expect_unbroken(mesh, walk.path)
+  expect is_near(end_of(walk), direction * 3.5)
+}
+
+test "a walk needs a place, a direction along the surface and a length" {
+  (mesh, start, east) = (square(1), Place.face(0, [0.5, 0.25, 0.25]), vec3(1.0, 0.0, 0.0))
+  expect mesh.walk(:vertex(4), east, 1.0) fails :bad_place
+  for x in [0.0, F64.nan(), F64.infinity()] {
+    expect mesh.walk(start, vec3(x, 0.0, each(0.0, 1.0)), 1.0) fails :bad_direction
+  }
+
+  for length in [-1.0, F64.nan(), F64.infinity()] {
+    expect mesh.walk(start, east, length) fails :bad_length
+  }
+
+  for size in [1e-320, 1e308] {
+    expect mesh.walk(start, east * size, 0.1).heading.x.is_near(1.0, 1e-12)
+  }
+
+  expect mesh.walk(start, east, 0.0).path.places == [start]
+}
