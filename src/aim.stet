@@ -1,25 +1,64 @@
 // Turns a direction in space into one on the surface.
 
+import math { pi }
 import vectors { Vec3 }
 
 import ./flat { angle_of, axes_of }
 import ./place { Place, Spot, spots_at }
-import ./surface { Surface }
+import ./surface { Side, Surface }
 import ./walk { Ray }
 
 // If less than this of a unit direction lies along the surface, rounding would choose the way.
 const least_fit = 1e-9
 
+// A way to set off, and the cosine of its angle to the direction that was asked for.
+data Choice { ray: Ray?, fit: F64 }
+
 // Returns none if the direction is zero, isn't finite or points straight off the surface.
 pub fn closest_ray(surface: Surface, place: Place, direction: Vec3<F64>) -> Ray? {
   unit = try (direction / direction.max_abs_component()).normalize()
-  projected(surface, try spots_at(surface, place).first(), unit)
+  spots = spots_at(surface, place)
+
+  // A caller who names a face means that face's plane, even on its outline.
+  if place is :face(_, _) { return shadow_on(surface, spots[0], unit).ray }
+
+  with_area = spots.filter(spot => has_area(surface, spot.side))
+  usable = if with_area.is_empty() { spots } else { with_area }
+  choices = usable.flat_map(spot => choices_from(surface, spot, unit))
+  best = try choices.max_by(choice => choice.fit)
+  best.ray
 }
 
-// Returns the direction's shadow on the plane of the spot's face.
-fn projected(surface: Surface, given: Spot, unit: Vec3<F64>) -> Ray? {
+fn has_area(surface: Surface, side: Side) -> Bool { axes_of(surface, side).up != Vec3.zero() }
+
+// The direction's shadow on the plane of the spot's face, even if that leads out of the face.
+fn shadow_on(surface: Surface, given: Spot, unit: Vec3<F64>) -> Choice {
   spot = given.from_longest_side(surface)
   shadow = axes_of(surface, spot.side).project(unit)
-  if shadow.length() < least_fit { return none }
-  Ray { spot, angle: angle_of(shadow) }
+  fit = shadow.length()
+  Choice { ray: if fit < least_fit { none } else { Ray { spot, angle: angle_of(shadow) } }, fit }
+}
+
+// Returns the shadow if it leads into the face, and otherwise each way along the face's outline.
+fn choices_from(surface: Surface, spot: Spot, unit: Vec3<F64>) -> List<Choice> {
+  shadow = shadow_on(surface, spot, unit)
+  on_edges = spot.from_each_side().filter(each => each.weights[2] == 0.0)
+  if on_edges.all(each => axes_of(surface, each.side).up.dot(unit) >= 0.0) { return [shadow] }
+
+  var choices = List<Choice>()
+  for on_edge in on_edges {
+    // An edge is only the closest way if it's a crease, whose other face has a say too. Beside a
+    // border the walk has to stop and not be turned along it, and a face with no area is crossed.
+    side = on_edge.side
+    is_crease = surface.sides_around(side).count(each => has_area(surface, each)) > 1
+
+    along = axes_of(surface, side).along.dot(unit)
+    for (end, angle, fit) in [(1, 0.0, along), (0, pi, -along)] {
+      if on_edge.weights[end] == 1.0 { continue }
+      ray = if fit < least_fit { none } else { Ray { spot: on_edge, angle } }
+      choices.push(Choice { ray: if is_crease { ray } else { shadow.ray }, fit })
+    }
+  }
+
+  choices
 }

@@ -27,7 +27,16 @@ pub fn checked(surface: Surface, place: Place) -> Place fails Problem {
     }
     :edge(from, to, fraction) => {
       if not surface.has_vertex(from) or spots_at(surface, place).is_empty() { fail :bad_place }
-      :edge(from, to, checked_weights([1.0 - fraction, fraction, 0.0])[1])
+      along = checked_weights([1.0 - fraction, fraction, 0.0])[1]
+
+      // An edge's end is on all of that vertex's faces, and not only on the edge's.
+      if along == 0.0 {
+        :vertex(from)
+      } else if along == 1.0 {
+        :vertex(to)
+      } else {
+        :edge(from, to, along)
+      }
     }
     :face(face, weights) => {
       if not 0 <= face < surface.faces.size { fail :bad_place }

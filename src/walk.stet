@@ -125,7 +125,12 @@ fn Ray.cross_edge(
 ) -> Onward {
   to = (from + 1) % 3
   side = @side_between(from, to)
-  path.extend(edit trail, surface, side.face, :edge(side.from, side.to, fraction))
+
+  // A walk that starts on this edge and leaves by it hasn't crossed the face.
+  is_there = trail.end() is :edge(a, b, _) and (min(a, b), max(a, b)) == side.edge()
+  if not is_there {
+    path.extend(edit trail, surface, side.face, :edge(side.from, side.to, fraction))
+  }
 
   // The next face is above the edge in its own frame, where this one was, so the angle is mirrored.
   angle = (angle_of(corners[to] - corners[from]) - @angle).floor_mod(tau)
@@ -144,7 +149,7 @@ fn Ray.pass_vertex(
   edit trail: Path,
 ) -> Onward {
   var vertex = @spot.side.vertices()[corner], face = @spot.side.face
-  path.extend(edit trail, surface, face, :vertex(vertex))
+  if trail.end() != :vertex(vertex) { path.extend(edit trail, surface, face, :vertex(vertex)) }
 
   departure = match @way_back(surface, corners, corner).straight_ahead(surface) {
     :open(found) => found

@@ -12,18 +12,19 @@ pub fn blend(mesh: Mesh, place: Place) -> List<(Int, F64)> {
   }
 }
 
+pub fn point_at(mesh: Mesh, place: Place) -> Vec3<F64> {
+  var point = Vec3<F64>.zero()
+  for (vertex, weight) in blend(mesh, place) { point += mesh.positions()[vertex] * weight }
+  point
+}
+
 pub fn is_near(a: Vec3<F64>, b: Vec3<F64>) -> Bool { (a - b).length() < 1e-8 }
 
 pub fn expect_unbroken(mesh: Mesh, path: Path) {
   expect path.places.size == path.points.size == path.faces.size + 1
   for index, place in path.places {
-    var point = Vec3<F64>.zero()
-    for (vertex, weight) in blend(mesh, place) {
-      expect 0.0 <= weight <= 1.0
-      point += mesh.positions()[vertex] * weight
-    }
-
-    expect is_near(point, path.points[index])
+    expect blend(mesh, place).all(((_, weight)) => 0.0 <= weight <= 1.0)
+    expect is_near(point_at(mesh, place), path.points[index])
   }
 
   var length = 0.0

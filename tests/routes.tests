@@ -1,7 +1,7 @@
 import geodesic { Field, Mesh, Path, Place }
 import random
 
-import ./paths { blend, expect_unbroken }
+import ./paths { expect_unbroken, is_near, point_at }
 import ./shapes {
   great_circle, jittered_square, notched, odd_mesh, sheared, some_place, some_sources, sphere,
   square, straight_line,
@@ -91,11 +91,7 @@ test "routes from edges and faces keep the rules on any mesh" (seed: u32) {
     path = found else continue
     expect_unbroken(mesh, path)
     expect path.end() is :vertex(end) and sources.has(end)
-    for index, (vertex, weight) in blend(mesh, path.places[0]) {
-      expect blend(mesh, start)[index] is (own, given)
-        and own == vertex
-        and given.is_near(weight, 1e-12)
-    }
+    expect is_near(path.points[0], point_at(mesh, start))
   }
 }
 

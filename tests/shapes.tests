@@ -72,6 +72,18 @@ pub fn sphere(halvings: Int) -> Mesh {
   Mesh.new(positions, faces)
 }
 
+// A unit cube. The bits of a vertex's number are its x, y and z.
+pub fn cube() -> Mesh {
+  var faces = List<[Int; 3]>()
+  for (axis, u, v) in [(1, 2, 4), (2, 4, 1), (4, 1, 2)] {
+    for low in [0, axis] {
+      faces.extend([[low, low + u, low + u + v], [low, low + u + v, low + v]])
+    }
+  }
+
+  Mesh.new(List.filled_by(8, i => vec3(F64(i % 2), F64(i / 2 % 2), F64(i / 4))), faces)
+}
+
 pub fn great_circle(a: Vec3<F64>, b: Vec3<F64>) -> F64 { a.cross(b).length().atan2(a.dot(b)) }
 
 // A small mesh that's as bad as a caller's can be. Its vertices are on a coarse lattice, so they

@@ -2,8 +2,8 @@ import geodesic { Mesh, Place, Walk }
 import random
 import vectors { Vec3, vec3 }
 
-import ./paths { blend, expect_unbroken, is_near }
-import ./shapes { jittered_square, notched, odd_mesh, sheet, some_place, sphere, square }
+import ./paths { blend, expect_unbroken, is_near, point_at }
+import ./shapes { cube, jittered_square, notched, odd_mesh, sheet, some_place, sphere, square }
 
 fn end_of(walk: Walk) -> Vec3<F64> { walk.path.points[walk.path.points.size - 1] }
 
@@ -43,6 +43,7 @@ test "walks keep the rules on any mesh" (seed: u32) {
     walk = mesh.walk(start, direction, length) catch :bad_direction { continue }
 
     expect_unbroken(mesh, walk.path)
+    expect is_near(walk.path.points[0], point_at(mesh, start))
     expect walk.heading.length().is_near(1.0, 1e-9)
     expect walk.path.length <= length + 1e-6
     match walk.stop {
@@ -155,4 +156,64 @@ test "a walk needs a place, a direction along the surface and a length" {
   }
 
   expect mesh.walk(start, east, 0.0).path.places == [start]
+}
+
+test "a walk from an edge sets off on the face that's closest to its direction" {
+  top = cube().walk(:edge(4, 5, 0.5), vec3(0.0, 1.0, 0.2), 0.5)
+  front = cube().walk(:edge(4, 5, 0.5), vec3(0.0, -0.2, -1.0), 0.5)
+  expect is_near(end_of(top), vec3(0.5, 0.5, 1.0)) and is_near(end_of(front), vec3(0.5, 0.0, 0.5))
+}
+
+test "a walk from a vertex sets off on the face that's closest to its direction" {
+  for end in [vec3(0.3, 0.4, 0.0), vec3(0.0, 0.3, 0.4), vec3(0.4, 0.0, 0.3)] {
+    expect is_near(end_of(cube().walk(:vertex(0), end, 0.5)), end)
+  }
+}
+
+test "the end of an edge is a vertex, so a walk can set off from it in any direction" {
+  walk = square(2).walk(each<Place>(:edge(4, 8, 0.0), :edge(8, 4, 1.0)), vec3(-0.6, -0.8, 0.0), 1.0)
+  expect walk.path.places[0] == :vertex(4) and is_near(end_of(walk), vec3(0.4, 0.2, 0.0))
+}
+
+test "a walk follows a ridge if that's closest, and then halves the corner's angle" {
+  walk = cube().walk(:edge(4, 5, 0.5), vec3(1.0, -0.3, 0.3), 0.5 + 0.5.sqrt())
+  expect walk.path.places[1] == :vertex(5) and is_near(end_of(walk), vec3(1.0, 0.5, 0.5))
+}
+
+test "a direction that points straight off the surface is refused" {
+  expect cube().walk(:vertex(7), vec3(1.0, 1.0, 1.0), 1.0) fails :bad_direction
+  expect square(2).walk(:vertex(4), vec3(0.0, 0.0, 1.0), 1.0) fails :bad_direction
+  expect Mesh.new([vec3(0.0, 0.0, 0.0)], [])
+    .walk(:vertex(0), vec3(1.0, 0.0, 0.0), 1.0) fails :bad_direction
+}
+
+test "a walk that starts on the border and heads out goes nowhere" {
+  start = each<Place>(:vertex(0), :vertex(1), :edge(0, 1, 0.5))
+  walk = square(2).walk(start, vec3(each(-1.0, 0.0, 5.0), -1.0, 0.0), 1.0)
+  expect walk.stop == :border and walk.path.places == [start] and walk.path.faces.is_empty()
+}
+
+test "a walk may follow a straight border to its end" {
+  walk = square(3).walk(:vertex(0), vec3(1.0, 0.0, 0.0), 9.0)
+  expect walk.stop == :border and walk.path.places == List.filled_by(4, i => Place.vertex(i))
+}
+
+test "a walk from a doubled vertex goes straight, whichever of the two it's given" {
+  mesh = sheet(5, 4, (x, y) => vec3(if x > 2.0 { x - 1.0 } else { x }, y, 0.0))
+  direction = vec3(each(-0.6, 0.6), each(-0.8, 0.8), 0.0)
+  walk = mesh.walk(:vertex(each(14, 15)), direction, 2.0)
+  expect is_near(end_of(walk), vec3(2.0, 2.0, 0.0) + direction * 2.0)
+}
+
+test "a walk can be taken in stages, and can be walked back" (seed: u32) {
+  var rng = random.new(seed)
+  mesh = if rng.chance(0.5) { cube() } else { sphere(1) }
+  start: Place = :face(rng.below(12), [0.2, 0.3, 0.5])
+  direction = vec3(rng.normal(), rng.normal(), rng.normal())
+  (first, second) = (0.1 + 9.0 * rng.float(), 0.1 + 9.0 * rng.float())
+
+  half = mesh.walk(start, direction, first)
+  rest = mesh.walk(half.path.end(), half.heading, second)
+  expect is_near(end_of(rest), end_of(mesh.walk(start, direction, first + second)))
+  expect is_near(end_of(mesh.walk(half.path.end(), -half.heading, first)), half.path.points[0])
 }
