@@ -13,7 +13,11 @@ const max_faces_searched = 32
 // A direction from the tip of a wedge, at an angle to its first edge.
 pub data Bearing { wedge: Side, angle: F64 }
 
-pub fn width(surface: Surface, wedge: Side) -> F64 { angle_of(lay_flat(surface, wedge).apex) }
+pub fn width(surface: Surface, wedge: Side) -> F64 {
+  // The apex may be laid at (-0, 0), whose angle is a half turn.
+  if surface.coincide(wedge.from, wedge.apex) { return 0.0 }
+  angle_of(lay_flat(surface, wedge).apex)
+}
 
 // The same wedge, opening the other way.
 //

@@ -217,3 +217,9 @@ test "a walk can be taken in stages, and can be walked back" (seed: u32) {
   expect is_near(end_of(rest), end_of(mesh.walk(start, direction, first + second)))
   expect is_near(end_of(mesh.walk(half.path.end(), -half.heading, first)), half.path.points[0])
 }
+
+test "a walk stops at the end of a face that's only a line" {
+  mesh = Mesh.new([vec3(2.0, 2.0, 1.0), vec3(1.0, 1.0, 0.0)], [[0, 1, 0]])
+  walk = mesh.walk(:edge(1, 0, 0.5), vec3(1.0, 1.0, 1.0), 5.0)
+  expect walk.stop == :border and walk.path.end() == :vertex(0)
+}
