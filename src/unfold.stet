@@ -130,7 +130,7 @@ fn View.fraction_toward(self, sight: Vec2<F64>) -> F64 {
 }
 
 pub fn View.window(self) -> Window {
-  along = (@to - @from).normalize_or_zero()
+  along = (@to - @from).normalize() else vec2(1.0, 0.0)  // Any axis suits an edge with no length.
   eye = vec2(-along.dot(@from), along.cross(@from).abs())
   Window { length: (@to - @from).length(), eye, low: @low, high: @high }
 }

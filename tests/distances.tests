@@ -1,7 +1,7 @@
 import geodesic { Mesh }
 import vectors { vec3 }
 
-import ./shapes { odd_mesh, some_sources, square, straight_line }
+import ./shapes { crushed, odd_mesh, some_sources, square, straight_line }
 
 // The plain model: shortens routes along edges until none can be, and leaves the rest infinite.
 fn along_edges(mesh: Mesh, sources: [Int]) -> List<F64> {
@@ -61,4 +61,16 @@ test "sources have to be vertices, and there has to be one" {
   expect square(1).distances_from([]) fails :no_sources
   expect square(1).distances_from([0, 4]) fails :bad_source(4)
   expect square(1).distances_from([-1]) fails :bad_source(-1)
+}
+
+// Laid flat, an edge of this mesh has no length, which once made its ends look right next to the
+// corner.
+test "an edge with no length isn't a way through space" {
+  mesh = crushed(451300133)
+  field = mesh.distances_from(some_sources(mesh, 451300133))
+  for vertex in 0..mesh.positions().size {
+    expect field.distance(vertex) is some(distance)
+      and field.nearest_source(vertex) is some(source)
+      and straight_line(mesh, source, vertex) - 1e-6 <= distance
+  }
 }

@@ -117,8 +117,27 @@ pub fn rag(seed: Int) -> Mesh {
   Mesh.new(whole.positions(), faces)
 }
 
+// A closed surface whose vertices are on a coarse lattice, which may be only a line or a plane.
+// Half are skewed, so that faces which had no area have a rounding error's worth.
+pub fn crushed(seed: Int) -> Mesh {
+  var rng = random.new(seed)
+  whole = if rng.chance(0.3) { cube() } else { sphere(rng.below(2)) }
+  (x, y, z) = (2 + rng.below(3), 1 + rng.below(3), 1 + rng.below(2))
+  skew = vec3(rng.float(), rng.float(), rng.float()) * F64(rng.below(2))
+  positions = whole.positions().map(_ => {
+    position = vec3(F64(rng.below(x)), F64(rng.below(y)), F64(rng.below(z)))
+    position + skew * (position.x + 0.1)
+  })
+
+  Mesh.new(positions, whole.faces())
+}
+
 pub fn odd_mesh(seed: Int) -> Mesh {
-  if seed % 2 == 0 { tangle(seed) } else { rag(seed) }
+  match seed % 3 {
+    0 => tangle(seed)
+    1 => rag(seed)
+    else => crushed(seed)
+  }
 }
 
 // One to three vertices, which may repeat.
