@@ -10,5 +10,5 @@
 2. No vertex is farther than its shortest route along edges.
 3. A vertex is marked unreachable exactly when no faces join it to a source.
 4. A route never jumps: each point shares a face with the next, and the last is the nearest source.
-5. A walk never jumps or leaves the surface: it goes the length that was asked for, unless a border or a junction stops it.
+5. A walk never jumps or leaves the surface: it goes the length that was asked for, or else says what stopped it.
 6. No distance is shorter than the straight line through space to its source.

@@ -13,9 +13,16 @@ import ./path { Path }
 import ./place { Place, Spot }
 import ./surface { Side, Surface }
 
-// Why a walk ended: it went its whole length, or came to an open border, or came to an edge of
-// three or more faces, where no way is straight ahead.
-pub type Stop = finished | border | junction
+// Why a walk ended.
+pub type Stop =
+  // It went its whole length.
+  | finished
+  // Going on would have left the surface.
+  | border
+  // Three or more faces share the edge that it came to, so no way is straight ahead.
+  | junction
+  // It was going around and around with no hope of finishing, as on a tube that has no girth.
+  | stuck
 
 // The heading is the unit direction in which it was going at the end.
 pub data Walk { path: Path, stop: Stop, heading: Vec3<F64> }
@@ -27,6 +34,10 @@ pub data Ray { spot: Spot, angle: F64 }
 // fraction of its last step to go has finished. Otherwise rounding would decide both.
 const tolerance = 1e-9
 
+// A step makes no headway if it's less than this fraction of what's left. At that rate the path
+// wouldn't fit in memory.
+const least_headway = 1e-9
+
 // Where a ray leaves its face. The number says which of its side's from, to and apex it leaves at,
 // or which of them the edge starts from.
 type Exit = at_corner(Int) | by_edge(Int, F64)
@@ -35,14 +46,24 @@ type Onward = ray(Ray) | stop(Stop)
 
 pub fn go(surface: Surface, start: Place, first: Ray, length: F64) -> Walk {
   var trail = path.start_at(surface, start), stop = Stop.finished
-  var ray = first, last_moving = first, remaining = length
+  var ray = first, last_moving = first, remaining = length, idle_steps = 0
   while remaining > 0.0 {
     corners = lay_flat(surface, ray.spot.side).corners()
     (exit, step) = ray.exit(corners)
-    if step > 0.0 { last_moving = ray }
-    if remaining <= step * (1.0 + tolerance) {
+    is_last = remaining <= step * (1.0 + tolerance)
+
+    // A face that's crossed in no distance may have no plane to give the heading in.
+    if is_last or step > tolerance * corners[1].x { last_moving = ray }
+    if is_last {
       end = ray.spot.toward(exit.weights(), min(remaining / step, 1.0))
       path.extend(edit trail, surface, end.side.face, end.place(surface))
+      break
+    }
+
+    // A face has three sides and three corners to leave by, so by then it has used one twice.
+    idle_steps = if step < least_headway * remaining { idle_steps + 1 } else { 0 }
+    if idle_steps > 6 * surface.faces.size {
+      stop = :stuck
       break
     }
 

@@ -30,7 +30,13 @@ fn face_counts_at(mesh: Mesh, place: Place) -> List<Int> {
   counts
 }
 
-test "walks keep the rules on any mesh" (seed: u32) {
+fn area(mesh: Mesh, face: Int) -> F64 {
+  [a, b, c] = mesh.faces()[face]
+  points = mesh.positions()
+  (points[b] - points[a]).cross(points[c] - points[a]).length() / 2.0
+}
+
+fn expect_sound_walks(seed: Int) {
   mesh = odd_mesh(seed)
   var rng = random.stream(seed, 2)
   for face in 0..mesh.faces().size {
@@ -49,9 +55,21 @@ test "walks keep the rules on any mesh" (seed: u32) {
     match walk.stop {
       :finished => expect walk.path.length.is_near(length, 1e-6)
       :border => expect face_counts_at(mesh, walk.path.end()).any(count => count < 2)
+      :stuck => expect walk.path.faces.last_items(3).all(last => area(mesh, last) < 1e-9)
       :junction => expect face_counts_at(mesh, walk.path.end()).any(count => count > 2)
     }
   }
+}
+
+test "walks keep the rules on any mesh" (seed: u32) { expect_sound_walks(seed) }
+
+test "a walk that's caught on a tube with no girth ends" { expect_sound_walks(2411437493) }
+
+test "a walk that could never finish says so, but one that's only long finishes" {
+  (start, direction) = (Place.edge(0, 1, 0.5), vec3(0.0, 1.0, 0.0))
+  expect cube().walk(start, direction, 1e300).stop == :stuck
+  long = cube().walk(start, direction, 4000.25)
+  expect long.stop == :finished and is_near(end_of(long), vec3(0.5, 0.25, 0.0))
 }
 
 test "a walk lists the faces that it crosses" {
