@@ -1,0 +1,112 @@
+// Runs each call on meshes that are large, or whose shape could make the work grow as its square.
+
+import geodesic { Mesh }
+import math { tau }
+import random
+import vectors { vec3 }
+
+data Wrong { what: Text }
+
+// A flat square of side 1 with uneven faces, about half of which have a wide angle.
+fn uneven_square(cells: Int) -> Mesh {
+  var rng = random.new(1)
+  width = cells + 1
+  positions = List.filled_by(width * width, vertex => {
+    (x, y) = (vertex % width, vertex / width)
+    shift = if 0 < x < cells and 0 < y < cells { 0.49 } else { 0.0 }
+    (vec3(F64(x), F64(y), 0.0) + vec3(rng.float() - 0.5, rng.float() - 0.5, 0.0) * shift)
+      / F64(cells)
+  })
+
+  var faces = List<[Int; 3]>()
+  for low in 0..width * cells {
+    if low % width == cells { continue }
+    faces.extend([[low, low + 1, low + width + 1], [low, low + width + 1, low + width]])
+  }
+
+  Mesh.new(positions, faces)
+}
+
+// A flat disk that's cut into slivers, which all meet at vertex 0 on its rim.
+fn fan(corners: Int) -> Mesh {
+  positions = List.filled_by(corners, vertex => {
+    angle = tau * F64(vertex) / F64(corners)
+    vec3(1.0 - angle.cos(), angle.sin(), 0.0)
+  })
+
+  Mesh.new(positions, List.filled_by(corners - 2, face => [0, face + 1, face + 2]))
+}
+
+// Pages that all share the edge from vertex 0 to vertex 1.
+fn book(pages: Int) -> Mesh {
+  positions = List.filled_by(pages + 2, vertex => {
+    angle = tau * F64(vertex) / F64(pages)
+    if vertex < 2 { vec3(F64(vertex), 0.0, 0.0) } else { vec3(0.5, angle.cos(), angle.sin()) }
+  })
+
+  Mesh.new(positions, List.filled_by(pages, page => [0, 1, page + 2]))
+}
+
+fn timed<T: Owned, E>(name: Str, work: fn() -> T fails E) -> T fails E {
+  start = Clock.monotonic()
+  answer = work()
+  Console.print("  {name}: {Clock.monotonic() - start}")
+  answer
+}
+
+fn check(what: Str, found: F64?, expected: F64, tolerance: F64) {
+  if not (found is some(value) and value.is_near(expected, tolerance)) {
+    fail Wrong { what: "{what} should be {expected}, but is {found else F64.nan()}" }
+  }
+}
+
+fn try_square() {
+  Console.print("a square of 2,000,000 faces")
+  mesh = timed("building", () => uneven_square(1000))
+  last = mesh.positions().size - 1
+
+  field = timed("distances from a corner", () => mesh.distances_from([0]))
+  for vertex, position in mesh.positions() {
+    check("a distance from the corner", field.distance(vertex), position.length(), 1e-4)
+  }
+
+  route = timed("a route", () => field.route_from(:vertex(last)))
+  check("the route's length", route?.length, 2.0.sqrt(), 1e-4)
+
+  from_side =
+    timed("distances from a side", () => mesh.distances_from(List.filled_by(1001, i => i)))
+  for vertex, position in mesh.positions() {
+    check("a distance from the side", from_side.distance(vertex), position.y, 5e-4)
+  }
+
+  walk = timed("a walk", () => mesh.walk(:vertex(0), vec3(4.0, 3.0, 0.0), 2.0))
+  check("the walk's length", walk.path.length, 1.25, 1e-9)
+}
+
+fn try_fan() {
+  Console.print("a fan of 100,000 slivers")
+  mesh = timed("building", () => fan(100_002))
+  field = timed("distances", () => mesh.distances_from([20_000, 30_000]))
+  route = timed("a route", () => field.route_from(:vertex(80_001)))
+
+  // With edges as long as the disk is wide, a route is only sure to lie between the straight line,
+  // which is 1.902, and the way along edges through vertex 0, which is 2.351.
+  check("the route's length", route?.length, 2.127, 0.225)
+
+  walk = timed("a walk", () => mesh.walk(:edge(0, 50_001, 0.5), vec3(0.0, 1.0, 0.0), 2.0))
+  check("the walk's length", walk.path.length, 1.0, 1e-6)
+}
+
+fn try_book() {
+  Console.print("a book of 100,000 pages")
+  mesh = timed("building", () => book(100_000))
+  field = timed("distances", () => mesh.distances_from([2]))
+  route = timed("a route", () => field.route_from(:vertex(50_000)))
+  check("the route's length", route?.length, 2.0, 1e-9)
+}
+
+fn main() {
+  try_square()
+  try_fan()
+  try_book()
+}
