@@ -1,6 +1,5 @@
 // Points on the surface.
 
-import arrays
 import vectors { Vec2, Vec3, vec2 }
 
 import ./flat { Flat }
@@ -71,8 +70,8 @@ pub fn position_of(surface: Surface, place: Place) -> Vec3<F64> {
 
 pub fn is_on_face(surface: Surface, place: Place, face: Int) -> Bool {
   match place {
-    :vertex(vertex) => surface.faces[face].has(vertex)
-    :edge(from, to, _) => surface.faces[face].has(from) and surface.faces[face].has(to)
+    :vertex(vertex) => surface.face_has(face, vertex)
+    :edge(from, to, _) => surface.face_has(face, from) and surface.face_has(face, to)
     :face(own, _) => own == face
   }
 }
@@ -130,16 +129,23 @@ pub fn Spot.place(self, surface: Surface) -> Place {
 
 // Goes this fraction of the way to the point that has the other weights.
 pub fn Spot.toward(self, other: [F64; 3], fraction: F64) -> Spot {
-  weights = arrays.map([0, 1, 2], k => @weights[k] * (1.0 - fraction) + other[k] * fraction)
+  var weights = @weights
+  for k in 0..3 {
+    weights[k] = weights[k] * (1.0 - fraction) + other[k] * fraction
+  }
+
   Spot { side: @side, weights }
 }
 
-// Takes a coordinate of each corner, and returns each less this point's. It subtracts before it
-// weighs, so that rounding can't put the point beyond all three.
-pub fn Spot.relative(self, values: [F64; 3]) -> [F64; 3] {
-  arrays.map(values, value => {
-    @weights[0] * (value - values[0])
-      + @weights[1] * (value - values[1])
-      + @weights[2] * (value - values[2])
-  })
+// Returns how far each corner is from this point, along an axis. It subtracts before it weighs, so
+// that rounding can't put the point beyond all three.
+pub fn Spot.offsets(self, corners: [Vec2<F64>; 3], axis: Vec2<F64>) -> [F64; 3] {
+  var offsets = [0.0; 3]
+  for i in 0..3 {
+    for j in 0..3 {
+      offsets[i] += @weights[j] * (axis.dot(corners[i]) - axis.dot(corners[j]))
+    }
+  }
+
+  offsets
 }

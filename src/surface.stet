@@ -90,6 +90,11 @@ pub fn Surface.side(self, corner: Int) -> Side { side_opposite(@faces, corner) }
 
 pub fn Surface.has_vertex(self, vertex: Int) -> Bool { 0 <= vertex < @positions.size }
 
+pub fn Surface.face_has(self, face: Int, vertex: Int) -> Bool {
+  [a, b, c] = @faces[face]
+  vertex == a or vertex == b or vertex == c
+}
+
 pub fn Surface.vertex(self, corner: Int) -> Int { @faces[corner / 3][corner % 3] }
 
 pub fn other_corners(corner: Int) -> [Int; 2] {

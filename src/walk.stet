@@ -3,7 +3,6 @@
 // The direction is kept as an angle within each face and not as a vector in space, so it carries
 // over a fold of any sharpness, and through a face that has no area and so no plane.
 
-import arrays
 import math { pi, tau }
 import vectors { Vec2, Vec3 }
 
@@ -92,8 +91,8 @@ pub fn go(surface: Surface, start: Place, first: Ray, length: F64) -> Walk {
 // that always gives exactly one answer, however thin the face is.
 fn Ray.exit(self, corners: [Vec2<F64>; 3]) -> (Exit, F64) {
   direction = direction_at(@angle)
-  ahead = @spot.relative(arrays.map(corners, corner => direction.dot(corner)))
-  var left = @spot.relative(arrays.map(corners, corner => direction.cross(corner)))
+  ahead = @spot.offsets(corners, direction)
+  var left = @spot.offsets(corners, direction.perpendicular())
   for corner in 0..3 {
     if left[corner].abs() <= tolerance * ahead[corner] { left[corner] = 0.0 }
   }
