@@ -26,8 +26,12 @@ pub type Mesh { surface: Frozen<Surface>, shortcuts: Frozen<Shortcuts> }
 // Each face is three indexes into positions, wound either way. Faces are joined where they share
 // indexes, and not where they only have the same coordinates.
 pub fn Mesh.new(positions: [Vec3<F64>], faces: [[Int; 3]]) -> Mesh fails Problem {
-  surface = Frozen.of(Surface.new(positions, faces))
-  Mesh { surface, shortcuts: Frozen.of(Shortcuts.new(surface)) }
+  claim if succeeds {
+    identical(result.positions(), positions) and result.faces() == faces
+  }
+
+  joined = Frozen.of(Surface.new(positions, faces))
+  Mesh { surface: joined, shortcuts: Frozen.of(Shortcuts.new(joined)) }
 }
 
 pub fn Mesh.positions(self) -> [Vec3<F64>] { @surface.positions }
@@ -36,12 +40,29 @@ pub fn Mesh.faces(self) -> [[Int; 3]] { @surface.faces }
 
 // Finds how far each vertex is from the nearest of these vertices.
 pub fn Mesh.distances_from(self, sources: [Int]) -> Field fails Problem {
+  claim fails == (sources.is_empty() or sources.any(source => not 0 <= source < @positions().size))
+  claim if succeeds { result.measures(self) }
+  claim if succeeds {
+    every source in sources { result.distance(source) == 0.0 }
+  }
+
   if sources.is_empty() { fail :no_sources }
   if sources.first_where(source => not @surface.has_vertex(source)) is some(source) {
     fail :bad_source(source)
   }
 
-  Field { surface: @surface, front: march.spread(@surface, @shortcuts, sources) }
+  field = Field { surface: @surface, front: march.spread(@surface, @shortcuts, sources) }
+  prove every face in 0..@faces().size {
+    every k in 0..3 {
+      every to in @faces()[face] {
+        @faces()[face][k] == to or field.is_no_quicker(self, @faces()[face][k], to)
+      }
+    }
+  } by {
+    corner_is_measured(field, self, face, k)
+  }
+
+  field
 }
 
 // Walks straight ahead until it has gone this length, or can't go on. It sets off in the direction
@@ -75,4 +96,40 @@ pub fn Field.nearest_source(self, vertex: Int) -> Int? {
 // Traces a route downhill to the nearest source, or returns none if the start is unreachable.
 pub fn Field.route_from(self, start: Place) -> Path? fails Problem {
   route.trace(@surface, @front, place.checked(@surface, start))
+}
+
+// Whether the field covers the mesh, and no edge is a quicker way to a vertex than its distance.
+// This is only for claims.
+pub spec fn Field.measures(self, mesh: Mesh) -> Bool {
+  @front.marks.size == mesh.positions().size and every face in mesh.faces() {
+    every from in face {
+      every to in face { from == to or @is_no_quicker(mesh, from, to) }
+    }
+  }
+}
+
+spec fn Field.is_no_quicker(self, mesh: Mesh, from: Int, to: Int) -> Bool {
+  count = min(@front.marks.size, mesh.positions().size)
+  if not (0 <= from < count and 0 <= to < count) { return false }
+  near = @distance(from) else return true
+  @distance(to) is some(far)
+    and far <= near + (mesh.positions()[to] - mesh.positions()[from]).length()
+}
+
+// Restates what the front guarantees of one corner in terms of the public methods.
+proof fn corner_is_measured(field: Field, mesh: Mesh, face: Int, k: Int) {
+  require 0 <= face < mesh.faces().size, 0 <= k < 3
+  require march.is_followed(mesh.surface, field.front.marks, 3 * face + k)
+
+  claim every to in mesh.faces()[face] {
+    mesh.faces()[face][k] == to or field.is_no_quicker(mesh, mesh.faces()[face][k], to)
+  }
+
+  corner = 3 * face + k
+  prove corner / 3 == face and corner % 3 == k
+  prove mesh.surface.vertex(corner) == mesh.faces()[face][k]
+  prove mesh.surface.vertex(surface.other_corners(corner)[0]) == mesh.faces()[face][(k + 1) % 3]
+  prove mesh.surface.vertex(surface.other_corners(corner)[1]) == mesh.faces()[face][(k + 2) % 3]
+  prove field.is_no_quicker(mesh, mesh.faces()[face][k], mesh.faces()[face][(k + 1) % 3])
+  prove field.is_no_quicker(mesh, mesh.faces()[face][k], mesh.faces()[face][(k + 2) % 3])
 }

@@ -4,8 +4,17 @@ import ./flat { Crossing, Window, window_of }
 import ./surface { Side, Surface, other_corners }
 import ./unfold { Approach, Shortcuts, Sight }
 
-// The best that's known of a vertex, and the way back that gave it. A source has no way back.
-pub data Mark { distance: F64, source: Int, back: Sight? }
+// The best that's known of a vertex.
+pub data Mark {
+  distance: F64,
+  source: Int,
+
+  // The way back that gave this distance. A source has none.
+  back: Sight?,
+
+  // How many vertices were settled before this one. It's none until this one is.
+  rank: Int? = none,
+}
 
 data Entry { distance: F64, vertex: Int }
 
@@ -13,70 +22,158 @@ pub type Front {
   // A vertex has none until the front reaches it.
   pub readonly marks: List<Mark?>,
 
-  // How many vertices were settled before each one. It has none until it's settled itself.
-  ranks: List<Int?>,
-
   // A vertex is queued again each time that its mark improves, which makes its older entries stale.
   queue: Heap<Entry>,
 }
-
-pub fn spread(surface: Surface, shortcuts: Shortcuts, sources: [Int]) -> Front {
-  count = surface.positions.size
-  var front = Front {
-    marks: List<Mark?>.filled(count, none),
-    ranks: List<Int?>.filled(count, none),
-    queue: Heap(),
+  claim every mark in @marks {
+    if mark is some(known) { known.distance >= 0.0 }
   }
 
-  for source in sources {
-    front.offer(source, Mark { distance: 0.0, source, back: none })
-  }
-
-  var settled = 0
-  while front.queue.pop(is_nearer) is some(entry) {
-    mark = front.mark(entry.vertex)
-    if mark.distance != entry.distance { continue }
-    front.ranks[entry.vertex] = settled
-    settled += 1
-    front.follow_edges(surface, entry.vertex, mark)
-    front.cross_faces(surface, entry.vertex)
-    for position in shortcuts.at_vertex[entry.vertex] {
-      front.take_shortcut(surface, shortcuts.all[position], entry.vertex)
+  // No vertex is forgotten.
+  claim every vertex, mark in @marks {
+    if is_waiting(mark) {
+      any entry in @queue.items() { entry.vertex == vertex }
     }
   }
 
-  front
+pub fn spread(surface: Surface, shortcuts: Shortcuts, sources: [Int]) -> Front {
+  claim result.marks.size == surface.positions.size
+  claim every source in sources { is_within(result.marks, source, 0.0) }
+  claim every corner in 0..3 * surface.faces.size { is_followed(surface, result.marks, corner) }
+
+  var front = Front { marks: List<Mark?>.filled(surface.positions.size, none), queue: Heap() }
+  for at, source in sources {
+    invariant front.marks.size == surface.positions.size
+    invariant every done in sources[..at] { is_within(front.marks, done, 0.0) }
+    invariant every mark in front.marks { mark is none or is_waiting(mark) }
+
+    front.offer(source, Mark { distance: 0.0, source, back: none })
+  }
+
+  var rank = 0
+  loop {
+    invariant front.marks.size == surface.positions.size
+    invariant every source in sources { is_within(front.marks, source, 0.0) }
+    invariant every corner in 0..3 * surface.faces.size {
+      is_waiting(front.marks[surface.vertex(corner)]) or is_followed(surface, front.marks, corner)
+    }
+
+    vertex = front.settle_nearest(rank) else return front
+    rank += 1
+    front.follow_edges(surface, vertex)
+    front.cross_faces(surface, vertex)
+    front.take_shortcuts(surface, shortcuts, vertex)
+  }
 }
 
 fn is_nearer(a: Entry, b: Entry) -> Bool { a.distance < b.distance }
 
 pub fn Front.mark(self, vertex: Int) -> Mark { @marks[vertex] else panic("the vertex was reached") }
 
-pub fn Front.rank(self, vertex: Int) -> Int { @ranks[vertex] else panic("the vertex was settled") }
-
-fn Front.is_settled(self, vertex: Int) -> Bool { @ranks[vertex] is not none }
-
-fn Front.offer(edit self, vertex: Int, mark: Mark) {
-  if @marks[vertex] is some(known) and not mark.distance < known.distance { return }
-  @marks[vertex] = mark
-  @queue.push(Entry { distance: mark.distance, vertex }, is_nearer)
+pub fn Front.rank(self, vertex: Int) -> Int {
+  @mark(vertex).rank else panic("the vertex was settled")
 }
 
-fn Front.follow_edges(edit self, surface: Surface, vertex: Int, mark: Mark) {
-  for corner in surface.corners_at[vertex] {
-    for other in other_corners(corner) {
-      side = surface.side(other)
-      distance = mark.distance + surface.length(vertex, side.apex)
-      back = Sight { corner: other, view: 0, fraction: if side.from == vertex { 0.0 } else { 1.0 } }
-      @offer(side.apex, Mark { distance, source: mark.source, back })
+fn Front.is_settled(self, vertex: Int) -> Bool { @marks[vertex]?.rank is not none }
+
+// Returns none once every vertex that was reached has been settled.
+fn Front.settle_nearest(edit self, rank: Int) -> Int? {
+  claim @marks.size == old @marks.size
+  claim if result is none {
+    every mark in @marks { not is_waiting(mark) }
+  }
+
+  claim if result is some(vertex) {
+    0 <= vertex < @marks.size
+      and @marks[vertex] is some(mark)
+      and (old @marks)[vertex] is some(before)
+      and identical(mark.distance, before.distance)
+  }
+
+  claim every other in 0..@marks.size {
+    result == other or identical(@marks[other], (old @marks)[other])
+  }
+
+  loop {
+    invariant identical(@marks, old @marks)
+    invariant every vertex, mark in @marks {
+      if is_waiting(mark) {
+        any entry in @queue.items() { entry.vertex == vertex }
+      }
+    }
+
+    entry = try @queue.pop(is_nearer)
+    if edit @marks[entry.vertex] is some(mark) and mark.rank is none {
+      mark.rank = rank
+      return entry.vertex
     }
   }
 }
 
+// Every estimate goes through here, so none can make a distance worse.
+fn Front.offer(edit self, vertex: Int, mark: Mark) {
+  require mark.distance >= 0.0, mark.rank is none
+
+  claim only_improved(old @marks, @marks)
+  claim is_within(@marks, vertex, mark.distance)
+
+  if @marks[vertex] is some(known) and known.distance <= mark.distance { return }
+  @marks[vertex] = mark
+  @queue.push(Entry { distance: mark.distance, vertex }, is_nearer)
+}
+
+fn Front.follow_edges(edit self, surface: Surface, vertex: Int) {
+  claim only_improved(old @marks, @marks)
+  claim surface.has_vertex(vertex)
+    and vertex < @marks.size
+    and (old @marks)[vertex] is some(mark)
+    and every corner in surface.corners_at[vertex] {
+      reaches_neighbors(surface, @marks, corner, mark.distance)
+    }
+
+  mark = @mark(vertex)
+  for at, corner in surface.corners_at[vertex] {
+    invariant only_improved(old @marks, @marks)
+    invariant every done in surface.corners_at[vertex][..at] {
+      reaches_neighbors(surface, @marks, done, mark.distance)
+    }
+
+    [next, previous] = other_corners(corner)
+    @follow_edge(surface, vertex, mark, next)
+    @follow_edge(surface, vertex, mark, previous)
+  }
+}
+
+// Goes from a vertex to another corner of one of its faces.
+fn Front.follow_edge(edit self, surface: Surface, vertex: Int, mark: Mark, corner: Int) {
+  claim only_improved(old @marks, @marks)
+  claim is_within(
+    @marks,
+    surface.vertex(corner),
+    mark.distance + surface.length(vertex, surface.vertex(corner)),
+  )
+
+  neighbor = surface.vertex(corner)
+  distance = mark.distance + surface.length(vertex, neighbor)
+  back = Sight {
+    corner,
+    view: 0,
+    fraction: if surface.side(corner).from == vertex { 0.0 } else { 1.0 },
+  }
+
+  @offer(neighbor, Mark { distance, source: mark.source, back })
+}
+
 // Crosses each face that now has two settled vertices, to the third.
 fn Front.cross_faces(edit self, surface: Surface, vertex: Int) {
+  claim only_improved(old @marks, @marks)
+
   for corner in surface.corners_at[vertex] {
+    invariant only_improved(old @marks, @marks)
+
     for other in other_corners(corner) {
+      invariant only_improved(old @marks, @marks)
+
       side = surface.side(other)
       if @is_settled(side.from) and @is_settled(side.to) and not @is_settled(side.apex) {
         window = window_of(surface, side)
@@ -86,7 +183,19 @@ fn Front.cross_faces(edit self, surface: Surface, vertex: Int) {
   }
 }
 
+fn Front.take_shortcuts(edit self, surface: Surface, shortcuts: Shortcuts, vertex: Int) {
+  claim only_improved(old @marks, @marks)
+
+  for position in shortcuts.at_vertex[vertex] {
+    invariant only_improved(old @marks, @marks)
+
+    @take_shortcut(surface, shortcuts.all[position], vertex)
+  }
+}
+
 fn Front.take_shortcut(edit self, surface: Surface, approach: Approach, vertex: Int) {
+  claim only_improved(old @marks, @marks)
+
   if @is_settled(surface.vertex(approach.corner)) { return }
 
   fraction = if vertex == approach.side.from { 0.0 } else { 1.0 }
@@ -100,8 +209,12 @@ fn Front.take_shortcut(edit self, surface: Surface, approach: Approach, vertex: 
 }
 
 fn Front.cross(edit self, surface: Surface, approach: Approach) {
+  claim only_improved(old @marks, @marks)
+
   (from, to) = (@mark(approach.side.from), @mark(approach.side.to))
   for index, source in [from.source, to.source] {
+    invariant only_improved(old @marks, @marks)
+
     if index == 1 and source == from.source { break }
     crossing = @look(surface, approach.side, approach.window, source) else continue
 
@@ -112,6 +225,8 @@ fn Front.cross(edit self, surface: Surface, approach: Approach) {
 }
 
 fn Front.arrive(edit self, surface: Surface, approach: Approach, crossing: Crossing, source: Int) {
+  claim only_improved(old @marks, @marks)
+
   back = Sight { corner: approach.corner, view: approach.view, fraction: crossing.fraction }
   @offer(surface.vertex(approach.corner), Mark { distance: crossing.distance, source, back })
 }
@@ -145,4 +260,53 @@ fn Front.carried_on(self, surface: Surface, vertex: Int, neighbor: Int) -> F64 {
   back = mark.back else return length
   angle = back.bearing(surface).angle_to(surface, neighbor)
   (mark.distance - length * angle.cos()).hypot(length * angle.sin())
+}
+
+// The claims above are written in these terms.
+
+// Whether a vertex has been reached, at no more than this distance.
+pub spec fn is_within(marks: [Mark?], vertex: Int, limit: F64) -> Bool {
+  0 <= vertex < marks.size and marks[vertex] is some(mark) and mark.distance <= limit
+}
+
+spec fn is_waiting(mark: Mark?) -> Bool { mark is some(known) and known.rank is none }
+
+// Whether each mark is as it was, or is nearer and waiting to be settled.
+spec fn only_improved(before: [Mark?], after: [Mark?]) -> Bool {
+  after.size == before.size and every vertex in 0..after.size {
+    identical(after[vertex], before[vertex])
+      or (is_waiting(after[vertex])
+        and if before[vertex] is some(mark) {
+          is_within(after, vertex, mark.distance)
+        } else {
+          true
+        })
+  }
+}
+
+// Whether the two other vertices of a corner's face are within one edge of this distance.
+pub spec fn reaches_neighbors(
+  surface: Surface,
+  marks: [Mark?],
+  corner: Int,
+  distance: F64,
+) -> Bool {
+  0 <= corner < 3 * surface.faces.size and {
+    vertex = surface.vertex(corner)
+    next = surface.vertex(other_corners(corner)[0])
+    previous = surface.vertex(other_corners(corner)[1])
+    is_within(marks, next, distance + surface.length(vertex, next))
+      and is_within(marks, previous, distance + surface.length(vertex, previous))
+  }
+}
+
+// Whether the front has gone along a corner's two edges, if it has come to that corner at all.
+pub spec fn is_followed(surface: Surface, marks: [Mark?], corner: Int) -> Bool {
+  0 <= corner < 3 * surface.faces.size
+    and marks.size == surface.positions.size
+    and if marks[surface.vertex(corner)] is some(mark) {
+      reaches_neighbors(surface, marks, corner, mark.distance)
+    } else {
+      true
+    }
 }

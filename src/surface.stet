@@ -29,6 +29,22 @@ pub type Surface {
   // The corners that are opposite the same edge form a ring, and this has the next of each.
   rings: List<Int>,
 }
+  claim lists_corners(@faces, @corners_at, 3 * @faces.size) and @corners_at.size == @positions.size
+
+// Whether the corners below a count are each listed at their own vertex, and nothing else is
+// listed.
+spec fn lists_corners(faces: [[Int; 3]], corners_at: [List<Int>], count: Int) -> Bool {
+  count <= 3 * faces.size
+    and (every corner in 0..count {
+      0 <= faces[corner / 3][corner % 3] < corners_at.size
+        and corners_at[faces[corner / 3][corner % 3]].has(corner)
+    })
+    and every vertex, corners in corners_at {
+      every corner in corners {
+        0 <= corner < count and faces[corner / 3][corner % 3] == vertex
+      }
+    }
+}
 
 pub fn Surface.new(positions: [Vec3<F64>], faces: [[Int; 3]]) -> Surface fails Problem {
   if positions.find_where(position => not is_in_range(position)) is some(vertex) {
@@ -40,7 +56,11 @@ pub fn Surface.new(positions: [Vec3<F64>], faces: [[Int; 3]]) -> Surface fails P
   }
 
   var corners_at = List.filled(positions.size, List<Int>())
-  for corner in 0..3 * faces.size { corners_at[faces[corner / 3][corner % 3]].push(corner) }
+  for corner in 0..3 * faces.size {
+    invariant lists_corners(faces, corners_at, corner) and corners_at.size == positions.size
+
+    corners_at[faces[corner / 3][corner % 3]].push(corner)
+  }
 
   Surface { positions, faces, corners_at, rings: link_rings(faces) }
 }

@@ -1,0 +1,37 @@
+// A law about the package's calls. This file is only here for its proof.
+
+import ./geodesic { Mesh }
+
+// Takes any route along edges from a source. Returns the distance of the vertex that it ends at,
+// and the route's own length.
+pub fn distance_and_edge_route(mesh: Mesh, sources: [Int], route: [Int]) -> (F64?, F64) {
+  proved require route.size > 0 and sources.has(route[0])
+  proved require every at in 1..route.size {
+    route[at - 1] != route[at]
+      and any face in mesh.faces() { face.has(route[at - 1]) and face.has(route[at]) }
+  }
+
+  // The end is reachable, and is no farther than that.
+  claim if succeeds { result.0 is some(distance) and distance <= result.1 }
+
+  field = mesh.distances_from(sources)
+  var length = 0.0
+  for at in 1..route.size {
+    invariant field.distance(route[at - 1]) is some(distance) and distance <= length
+
+    edge = (mesh.positions()[route[at]] - mesh.positions()[route[at - 1]]).length()
+    spec near = field.distance(route[at - 1]) else 0.0
+    prove field.distance(route[at]) is some(far) and far <= near + edge
+    prove edge >= 0.0 and near >= 0.0
+    proof adding_keeps_order(near, length, edge)
+    length += edge
+  }
+
+  (field.distance(route[route.size - 1]), length)
+}
+
+proof fn adding_keeps_order(a: F64, b: F64, more: F64) {
+  require 0.0 <= a <= b, more >= 0.0
+
+  claim a + more <= b + more
+}
