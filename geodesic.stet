@@ -126,10 +126,6 @@ proof fn corner_is_measured(field: Field, mesh: Mesh, face: Int, k: Int) {
   }
 
   corner = 3 * face + k
-  prove corner / 3 == face and corner % 3 == k
-  prove mesh.surface.vertex(corner) == mesh.faces()[face][k]
   prove mesh.surface.vertex(surface.other_corners(corner)[0]) == mesh.faces()[face][(k + 1) % 3]
   prove mesh.surface.vertex(surface.other_corners(corner)[1]) == mesh.faces()[face][(k + 2) % 3]
-  prove field.is_no_quicker(mesh, mesh.faces()[face][k], mesh.faces()[face][(k + 1) % 3])
-  prove field.is_no_quicker(mesh, mesh.faces()[face][k], mesh.faces()[face][(k + 2) % 3])
 }

@@ -42,9 +42,7 @@ pub fn spread(surface: Surface, shortcuts: Shortcuts, sources: [Int]) -> Front {
   claim every corner in 0..3 * surface.faces.size { is_followed(surface, result.marks, corner) }
 
   var front = Front { marks: List<Mark?>.filled(surface.positions.size, none), queue: Heap() }
-  for at, source in sources {
-    invariant front.marks.size == surface.positions.size
-    invariant every done in sources[..at] { is_within(front.marks, done, 0.0) }
+  for source in sources {
     invariant every mark in front.marks { mark is none or is_waiting(mark) }
 
     front.offer(source, Mark { distance: 0.0, source, back: none })
@@ -52,8 +50,10 @@ pub fn spread(surface: Surface, shortcuts: Shortcuts, sources: [Int]) -> Front {
 
   var rank = 0
   loop {
-    invariant front.marks.size == surface.positions.size
     invariant every source in sources { is_within(front.marks, source, 0.0) }
+
+    // Only a vertex that's waiting can have an edge that's a quicker way, and in the end none
+    // waits.
     invariant every corner in 0..3 * surface.faces.size {
       is_waiting(front.marks[surface.vertex(corner)]) or is_followed(surface, front.marks, corner)
     }
@@ -95,13 +95,6 @@ fn Front.settle_nearest(edit self, rank: Int) -> Int? {
   }
 
   loop {
-    invariant identical(@marks, old @marks)
-    invariant every vertex, mark in @marks {
-      if is_waiting(mark) {
-        any entry in @queue.items() { entry.vertex == vertex }
-      }
-    }
-
     entry = try @queue.pop(is_nearer)
     if edit @marks[entry.vertex] is some(mark) and mark.rank is none {
       mark.rank = rank
@@ -133,7 +126,6 @@ fn Front.follow_edges(edit self, surface: Surface, vertex: Int) {
 
   mark = @mark(vertex)
   for at, corner in surface.corners_at[vertex] {
-    invariant only_improved(old @marks, @marks)
     invariant every done in surface.corners_at[vertex][..at] {
       reaches_neighbors(surface, @marks, done, mark.distance)
     }
@@ -169,11 +161,7 @@ fn Front.cross_faces(edit self, surface: Surface, vertex: Int) {
   claim only_improved(old @marks, @marks)
 
   for corner in surface.corners_at[vertex] {
-    invariant only_improved(old @marks, @marks)
-
     for other in other_corners(corner) {
-      invariant only_improved(old @marks, @marks)
-
       side = surface.side(other)
       if @is_settled(side.from) and @is_settled(side.to) and not @is_settled(side.apex) {
         window = window_of(surface, side)
@@ -187,8 +175,6 @@ fn Front.take_shortcuts(edit self, surface: Surface, shortcuts: Shortcuts, verte
   claim only_improved(old @marks, @marks)
 
   for position in shortcuts.at_vertex[vertex] {
-    invariant only_improved(old @marks, @marks)
-
     @take_shortcut(surface, shortcuts.all[position], vertex)
   }
 }
@@ -213,8 +199,6 @@ fn Front.cross(edit self, surface: Surface, approach: Approach) {
 
   (from, to) = (@mark(approach.side.from), @mark(approach.side.to))
   for index, source in [from.source, to.source] {
-    invariant only_improved(old @marks, @marks)
-
     if index == 1 and source == from.source { break }
     crossing = @look(surface, approach.side, approach.window, source) else continue
 

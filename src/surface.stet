@@ -56,11 +56,7 @@ pub fn Surface.new(positions: [Vec3<F64>], faces: [[Int; 3]]) -> Surface fails P
   }
 
   var corners_at = List.filled(positions.size, List<Int>())
-  for corner in 0..3 * faces.size {
-    invariant lists_corners(faces, corners_at, corner) and corners_at.size == positions.size
-
-    corners_at[faces[corner / 3][corner % 3]].push(corner)
-  }
+  for corner in 0..3 * faces.size { corners_at[faces[corner / 3][corner % 3]].push(corner) }
 
   Surface { positions, faces, corners_at, rings: link_rings(faces) }
 }
