@@ -26,6 +26,10 @@ pub type Mesh { surface: Frozen<Surface>, shortcuts: Frozen<Shortcuts> }
 // Each face is three indexes into positions, wound either way. Faces are joined where they share
 // indexes, and not where they only have the same coordinates.
 pub fn Mesh.new(positions: [Vec3<F64>], faces: [[Int; 3]]) -> Mesh fails Problem {
+  claim succeeds
+    == (positions.all(p => p.x.abs() <= 1e100 and p.y.abs() <= 1e100 and p.z.abs() <= 1e100)
+      and faces.all(face => face.all(vertex => 0 <= vertex < positions.size)))
+
   claim if succeeds {
     identical(result.positions(), positions) and result.faces() == faces
   }

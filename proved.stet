@@ -11,6 +11,8 @@ pub fn distance_and_edge_route(mesh: Mesh, sources: [Int], route: [Int]) -> (F64
       and any face in mesh.faces() { face.has(route[at - 1]) and face.has(route[at]) }
   }
 
+  claim succeeds == sources.all(source => 0 <= source < mesh.positions().size)
+
   // The end is reachable, and is no farther than that.
   claim if succeeds { result.0 is some(distance) and distance <= result.1 }
 

@@ -33,8 +33,9 @@ pub data Ray { spot: Spot, angle: F64 }
 // fraction of its last step to go has finished. Otherwise rounding would decide both.
 const tolerance = 1e-9
 
-// A step makes no headway if it's less than this fraction of what's left. At that rate the path
-// wouldn't fit in memory.
+// A step makes no headway if it's no more than this fraction of what's left, since at that rate the
+// path wouldn't fit in memory. Nor does one that's as small for its face, which may be only
+// rounding.
 const least_headway = 1e-9
 
 // Where a ray leaves its face. The number says which of its side's from, to and apex it leaves at,
@@ -48,11 +49,12 @@ pub fn go(surface: Surface, start: Place, first: Ray, length: F64) -> Walk {
   var ray = first, last_moving = first, remaining = length, idle_steps = 0
   while remaining > 0.0 {
     corners = lay_flat(surface, ray.spot.side).corners()
+    size = max(corners[1].x, corners[2].length())
     (exit, step) = ray.exit(corners)
     is_last = remaining <= step * (1.0 + tolerance)
 
     // A face that's crossed in no distance may have no plane to give the heading in.
-    if is_last or step > tolerance * corners[1].x { last_moving = ray }
+    if is_last or step > least_headway * size { last_moving = ray }
     if is_last {
       end = ray.spot.toward(exit.weights(), min(remaining / step, 1.0))
       path.extend(edit trail, surface, end.side.face, end.place(surface))
@@ -60,7 +62,7 @@ pub fn go(surface: Surface, start: Place, first: Ray, length: F64) -> Walk {
     }
 
     // A face has three sides and three corners to leave by, so by then it has used one twice.
-    idle_steps = if step < least_headway * remaining { idle_steps + 1 } else { 0 }
+    idle_steps = if step <= least_headway * max(remaining, size) { idle_steps + 1 } else { 0 }
     if idle_steps > 6 * surface.faces.size {
       stop = :stuck
       break
