@@ -13,6 +13,16 @@ pub type Place =
   // A face, and a weight for each of its vertices in order. They add up to 1.
   | face(Int, [F64; 3])
 
+pub Place is Shown {
+  fn text(self) -> Text {
+    match self {
+      :vertex(vertex) => "vertex {vertex}"
+      :edge(from, to, fraction) => "edge {from}-{to} at {fraction}"
+      :face(face, weights) => "face {face} at ({weights[0]}, {weights[1]}, {weights[2]})"
+    }
+  }
+}
+
 // How far a caller's weights may be off. It allows for ones that were worked out as F32s.
 const weight_tolerance = 1e-6
 

@@ -23,6 +23,10 @@ pub type Stop =
   // It was going around and around with no hope of finishing, as on a tube that has no girth.
   | stuck
 
+pub Stop is Shown {
+  fn text(self) -> Text { @name }
+}
+
 // The heading is the unit direction in which it was going at the end.
 pub data Walk { path: Path, stop: Stop, heading: Vec3<F64> }
 

@@ -1,4 +1,4 @@
-import geodesic { Mesh }
+import geodesic { Mesh, Place }
 import vectors { vec3 }
 
 const corners = [vec3(0.0, 0.0, 0.0), vec3(1.0, 0.0, 0.0), vec3(0.0, 1.0, 0.0)]
@@ -18,4 +18,9 @@ test "a coordinate has to be a number that can be squared" {
   bad = each(F64.nan(), F64.infinity(), -2e100)
   position = each(vec3(bad, 0.0, 0.0), vec3(0.0, bad, 0.0), vec3(0.0, 0.0, bad))
   expect Mesh.new([corners[0], position], []) fails :bad_position(1)
+}
+
+test "a place can be printed" {
+  places: List<Place> = [:vertex(3), :edge(1, 0, 0.5), :face(2, [0.5, 0.25, 0.25])]
+  expect "{places}" == "[vertex 3, edge 1-0 at 0.5, face 2 at (0.5, 0.25, 0.25)]"
 }
