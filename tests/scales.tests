@@ -4,7 +4,7 @@ import geodesic { Mesh }
 import random
 import vectors { vec3 }
 
-import ./shapes { odd_mesh, sheet, some_place, some_sources }
+import ./shapes { odd_mesh, sheet, some_place, some_sources, stretched }
 
 test "routes and walks don't depend on the size of the mesh's unit" {
   unit = each(1e-100, 1e98)
@@ -21,8 +21,7 @@ fn expect_finite_answers(seed: Int) {
   var rng = random.stream(seed, 2)
   units = [1e-320, 1e-200, 1e-162, 1e-155, 1e-16, 1.0, 1e98]
   stretch = vec3(units[rng.below(7)], units[rng.below(7)], units[rng.below(7)])
-  plain = odd_mesh(seed)
-  mesh = Mesh.new(plain.positions().map(position => position * stretch), plain.faces())
+  mesh = stretched(odd_mesh(seed), stretch)
 
   sources = some_sources(mesh, seed)
   field = mesh.distances_from(sources)

@@ -42,24 +42,17 @@ pub fn jittered_square(cells: Int, seed: Int) -> Mesh {
   })
 }
 
-// A sphere of radius 1, made by halving an octahedron's edges. Vertex 0 is at (1, 0, 0).
-pub fn sphere(halvings: Int) -> Mesh {
-  var positions = List<Vec3<F64>>(), faces = List<[Int; 3]>()
-  for axis in [vec3(1.0, 0.0, 0.0), vec3(0.0, 1.0, 0.0), vec3(0.0, 0.0, 1.0)] {
-    positions.extend([axis, -axis])
-  }
-
-  for octant in 0..8 { faces.push([octant % 2, 2 + octant / 2 % 2, 4 + octant / 4]) }
-  for _ in 0..halvings {
+// Cuts each face into four, this many times over. The vertices that were there keep their numbers.
+fn subdivided(mesh: Mesh, times: Int, between: fn(Vec3<F64>, Vec3<F64>) -> Vec3<F64>) -> Mesh {
+  var positions = copy mesh.positions(), faces = copy mesh.faces()
+  for _ in 0..times {
     var middles = Map<(Int, Int), Int>(), smaller = List<[Int; 3]>()
     for face in faces {
       var middle = [0; 3]
       for k in 0..3 {
         (a, b) = (face[k], face[(k + 1) % 3])
         middle[k] = middles.get_or_insert((min(a, b), max(a, b)), positions.size)
-        if middle[k] == positions.size {
-          positions.push((positions[a] + positions[b]).normalize_or_zero())
-        }
+        if middle[k] == positions.size { positions.push(between(positions[a], positions[b])) }
       }
 
       smaller.push(middle)
@@ -70,6 +63,27 @@ pub fn sphere(halvings: Int) -> Mesh {
   }
 
   Mesh.new(positions, faces)
+}
+
+// The same shape, with each edge halved this many times.
+pub fn refined(mesh: Mesh, halvings: Int) -> Mesh {
+  subdivided(mesh, halvings, (a, b) => (a + b) / 2.0)
+}
+
+// Its vertices are 1 from the origin along each axis. Vertex 0 is at (1, 0, 0).
+pub fn octahedron() -> Mesh {
+  axes = [vec3(1.0, 0.0, 0.0), vec3(0.0, 1.0, 0.0), vec3(0.0, 0.0, 1.0)]
+  faces = List.filled_by(8, octant => [octant % 2, 2 + octant / 2 % 2, 4 + octant / 4])
+  Mesh.new(axes.flat_map(axis => [axis, -axis]), faces)
+}
+
+// A sphere of radius 1, made by halving an octahedron's edges.
+pub fn sphere(halvings: Int) -> Mesh {
+  subdivided(octahedron(), halvings, (a, b) => (a + b).normalize_or_zero())
+}
+
+pub fn stretched(mesh: Mesh, scale: Vec3<F64>) -> Mesh {
+  Mesh.new(mesh.positions().map(position => position * scale), mesh.faces())
 }
 
 // A unit cube. The bits of a vertex's number are its x, y and z.
