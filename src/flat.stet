@@ -65,14 +65,19 @@ pub fn Window.distance_to(self, fraction: F64) -> F64 {
 // A straight way from a window's eye to a source, which crosses the edge this fraction along it.
 pub data Crossing { fraction: F64, distance: F64 }
 
+// The point above an edge that's these distances from its two ends. It's NaN if there's none.
+pub fn point_above(length: F64, from_distance: F64, to_distance: F64) -> Vec2<F64> {
+  x = (length + (from_distance - to_distance) * (from_distance + to_distance) / length) / 2.0
+  vec2(x, ((from_distance - x) * (from_distance + x)).sqrt())
+}
+
 // Takes the distances of the edge's two ends, and finds the point below the edge that's as far from
 // each. Returns the way to that point, if there is one and it can be seen through the window.
 //
 // This treats the front as a circle. The usual straight front is never exact, and is worst near a
 // source.
 pub fn Window.look(self, from_distance: F64, to_distance: F64) -> Crossing? {
-  x = (@length + (from_distance - to_distance) * (from_distance + to_distance) / @length) / 2.0
-  depth = ((from_distance - x) * (from_distance + x)).sqrt()
+  Vec2 { x, y: depth } = point_above(@length, from_distance, to_distance)
   fraction = (x + (@eye.x - x) * (depth / (depth + @eye.y))) / @length
 
   // If there's no such point, or the edge has no length, the fraction is NaN and fails this test.

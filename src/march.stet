@@ -1,8 +1,15 @@
 // Fast marching: advances a front from the sources, settling the nearest vertex each time.
 
-import ./flat { Crossing, Window, window_of }
+import ./flat { Crossing, Window, lay_flat, point_above, window_of }
 import ./surface { Side, Surface, other_corners }
 import ./unfold { Approach, Shortcuts, Sight }
+
+// A face's three distances fit one circle if they miss it by no more than this fraction of an edge.
+const max_misfit = 0.005
+
+// An edge's ends are on one front unless each one's front would get to the other late, by more than
+// this fraction of the edge in all. On a curved surface they're always a little late.
+const max_lateness = 0.05
 
 // The best that's known of a vertex.
 pub data Mark {
@@ -221,7 +228,28 @@ pub fn Front.look(self, surface: Surface, side: Side, window: Window, source: In
   if surface.is_border(side) { return none }
   from = @distance_from(surface, source, side.from, side.to)
   to = @distance_from(surface, source, side.to, side.from)
-  window.look(from, to)
+  crossing = try window.look(from, to)
+  if @mark(side.from).source != @mark(side.to).source or @fits_a_circle(surface, side) {
+    return crossing
+  }
+
+  // Behind a corner or a hill, a front meets itself. The two parts would combine into a source that
+  // isn't there, and routes would follow the seam toward it. So each part is carried on by itself.
+  late_from = @carried_on(surface, side.to, side.from)
+  late_to = @carried_on(surface, side.from, side.to)
+  if (late_from - from) + (late_to - to) <= max_lateness * window.length { return crossing }
+  first = window.look(from, max(to, late_to))
+  second = window.look(max(from, late_from), to) else return first
+  if first is some(other) and other.distance < second.distance { other } else { second }
+}
+
+// Whether one circle gives the distances of the face that's beyond an edge. That's the usual case,
+// and testing for it takes far less time than carrying fronts on.
+fn Front.fits_a_circle(self, surface: Surface, side: Side) -> Bool {
+  beyond = surface.next_around(side)
+  flat = lay_flat(surface, beyond)
+  center = point_above(flat.length, @mark(side.from).distance, @mark(side.to).distance)
+  @mark(beyond.apex).distance.is_near((flat.apex - center).length(), max_misfit * flat.length)
 }
 
 // How far a vertex is from a source that's the nearest of either it or its neighbor.

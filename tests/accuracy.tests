@@ -78,8 +78,8 @@ fn worst_sphere_error(halvings: Int, sources: [Int]) -> F64 {
 // The error is about in proportion to the faces' size, and is worst at the far pole, where the
 // front closes in from all sides.
 test "distances on a sphere get closer as its faces get smaller" {
-  expect worst_sphere_error(3, [each(0, 20)]) < 0.045
-  expect worst_sphere_error(5, [each(0, 20)]) < 0.015
+  expect worst_sphere_error(3, [each(0, 20)]) < 0.013
+  expect worst_sphere_error(5, [each(0, 20)]) < 0.005
 }
 
 // Returns how much farther than the nearest source any vertex's recorded source is, as a fraction.

@@ -1,10 +1,11 @@
 // Distances and routes on closed shapes with sharp corners, behind which a front meets itself.
 
 import geodesic { Mesh }
+import random
 import vectors { vec3 }
 
 import ./exact { Exact }
-import ./shapes { cube, refined, stretched }
+import ./shapes { cube, octahedron, refined, stretched }
 
 fn box() -> Mesh { stretched(cube(), vec3(1.0, 2.0, 5.0)) }
 
@@ -42,7 +43,40 @@ fn worst_errors(shape: Mesh, halvings: Int, source: Int) -> Errors {
   worst
 }
 
-test "distances and routes from a corner of a box are close" {
-  errors = worst_errors(box(), 4, 0)
-  expect errors.distance < 0.025 and errors.route < 0.061
+test "distances from a corner of a box are exact, and routes are close" {
+  errors = worst_errors(box(), 4, each(0..8))
+  expect errors.distance < 1e-9 and errors.route < 0.005
+}
+
+test "routes on a box get closer as its faces get smaller" {
+  errors = worst_errors(box(), 5, 0)
+  expect errors.distance < 1e-4 and errors.route < 0.001
+}
+
+// This route once followed the seam, and was 2.877 long. The way along edges is 2.770.
+test "a route from where a front meets itself takes one side" {
+  mesh = refined(box(), 4)
+  start = mesh.positions().find(vec3(0.6875, 2.0, 0.625)) else panic("it's a vertex")
+  route = mesh.distances_from([0]).route_from(:vertex(start)) else panic("it's reachable")
+  expect route.length.is_near(2.7135, 1e-4)
+}
+
+// The shape is stretched by up to five times along two axes, and the source is any vertex.
+fn errors_when_stretched(shape: Mesh, seed: Int) -> Errors {
+  var rng = random.new(seed)
+  long = stretched(shape, vec3(1.0, 1.0 + 4.0 * rng.float(), 1.0 + 4.0 * rng.float()))
+  worst_errors(long, 3, rng.below(refined(long, 3).positions().size))
+}
+
+test "distances and routes are close on boxes of any proportions" {
+  errors = errors_when_stretched(cube(), each(0..40))
+  expect errors.distance < 0.015 and errors.route < 0.015
+}
+
+// With seed 4 the source is among slivers, and its worst vertex is less than an edge away from it.
+test "distances and routes are close on stretched octahedra" {
+  seed = each(0..40)
+  errors = errors_when_stretched(octahedron(), seed)
+  limit = if seed == 4 { 0.075 } else { 0.02 }
+  expect errors.distance < limit and errors.route < limit
 }

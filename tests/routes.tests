@@ -69,7 +69,7 @@ test "routes on an uneven flat mesh are nearly straight" {
 test "routes on a sphere follow great circles" {
   mesh = sphere(4)
   truth = mesh.positions()
-  expect worst_detour(mesh, [each(0, 20)], (a, b) => great_circle(truth[a], truth[b])) < 0.02
+  expect worst_detour(mesh, [each(0, 20)], (a, b) => great_circle(truth[a], truth[b])) < 0.002
 }
 
 test "a route bends around a notch" {

@@ -1,6 +1,5 @@
 // Meshes whose numbers are at the edge of what floats can hold.
 
-import geodesic { Mesh }
 import random
 import vectors { vec3 }
 
