@@ -47,7 +47,20 @@ pub fn Mesh.distances_from(self, sources: [Int]) -> Field fails Problem {
   claim fails == (sources.is_empty() or sources.any(source => not 0 <= source < @positions().size))
   claim if succeeds { result.measures(self) }
   claim if succeeds {
-    every source in sources { result.distance(source) == 0.0 }
+    every source in sources {
+      result.distance(source) == 0.0 and result.nearest_source(source) == source
+    }
+  }
+
+  // A vertex has a distance that isn't negative and one of these sources, or else it has neither.
+  claim if succeeds {
+    every vertex in 0..@positions().size {
+      if result.nearest_source(vertex) is some(source) {
+        sources.has(source) and result.distance(vertex) is some(distance) and distance >= 0.0
+      } else {
+        result.distance(vertex) is none
+      }
+    }
   }
 
   if sources.is_empty() { fail :no_sources }

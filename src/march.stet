@@ -36,6 +36,14 @@ pub type Front {
     if mark is some(known) { known.distance >= 0.0 }
   }
 
+  // Each mark names a source, and a source's mark names itself.
+  claim every vertex, mark in @marks {
+    if mark is some(known) {
+      is_source(@marks, known.source)
+        and (known.back is not none or (known.source == vertex and known.distance == 0.0))
+    }
+  }
+
   // No vertex is forgotten.
   claim every vertex, mark in @marks {
     if is_waiting(mark) {
@@ -45,19 +53,22 @@ pub type Front {
 
 pub fn spread(surface: Surface, shortcuts: Shortcuts, sources: [Int]) -> Front {
   claim result.marks.size == surface.positions.size
-  claim every source in sources { is_within(result.marks, source, 0.0) }
+  claim starts_from(result.marks, sources)
   claim every corner in 0..3 * surface.faces.size { is_followed(surface, result.marks, corner) }
 
   var front = Front { marks: List<Mark?>.filled(surface.positions.size, none), queue: Heap() }
-  for source in sources {
-    invariant every mark in front.marks { mark is none or is_waiting(mark) }
+  for at, source in sources {
+    invariant starts_from(front.marks, sources[..at])
+    invariant every mark in front.marks {
+      mark is none or (is_waiting(mark) and mark?.back is none)
+    }
 
     front.offer(source, Mark { distance: 0.0, source, back: none })
   }
 
   var rank = 0
   loop {
-    invariant every source in sources { is_within(front.marks, source, 0.0) }
+    invariant starts_from(front.marks, sources)
 
     // Only a vertex that's waiting can have an edge that's a quicker way, and in the end none
     // waits.
@@ -94,7 +105,7 @@ fn Front.settle_nearest(edit self, rank: Int) -> Int? {
     0 <= vertex < @marks.size
       and @marks[vertex] is some(mark)
       and (old @marks)[vertex] is some(before)
-      and identical(mark.distance, before.distance)
+      and identical(mark, Mark { ..before, rank })
   }
 
   claim every other in 0..@marks.size {
@@ -113,8 +124,13 @@ fn Front.settle_nearest(edit self, rank: Int) -> Int? {
 // Every estimate goes through here, so none can make a distance worse.
 fn Front.offer(edit self, vertex: Int, mark: Mark) {
   require mark.distance >= 0.0, mark.rank is none
+  proved require if mark.back is none {
+    mark.source == vertex and mark.distance == 0.0
+  } else {
+    is_source(@marks, mark.source)
+  }
 
-  claim only_improved(old @marks, @marks)
+  claim if mark.back is not none { only_improved(old @marks, @marks) }
   claim is_within(@marks, vertex, mark.distance)
 
   if @marks[vertex] is some(known) and known.distance <= mark.distance { return }
@@ -145,6 +161,8 @@ fn Front.follow_edges(edit self, surface: Surface, vertex: Int) {
 
 // Goes from a vertex to another corner of one of its faces.
 fn Front.follow_edge(edit self, surface: Surface, vertex: Int, mark: Mark, corner: Int) {
+  proved require is_source(@marks, mark.source)
+
   claim only_improved(old @marks, @marks)
   claim is_within(
     @marks,
@@ -216,6 +234,8 @@ fn Front.cross(edit self, surface: Surface, approach: Approach) {
 }
 
 fn Front.arrive(edit self, surface: Surface, approach: Approach, crossing: Crossing, source: Int) {
+  proved require is_source(@marks, source)
+
   claim only_improved(old @marks, @marks)
 
   back = Sight { corner: approach.corner, view: approach.view, fraction: crossing.fraction }
@@ -281,13 +301,27 @@ pub spec fn is_within(marks: [Mark?], vertex: Int, limit: F64) -> Bool {
   0 <= vertex < marks.size and marks[vertex] is some(mark) and mark.distance <= limit
 }
 
+spec fn is_source(marks: [Mark?], vertex: Int) -> Bool {
+  0 <= vertex < marks.size and marks[vertex] is some(mark) and mark.back is none
+}
+
+// Whether these vertices are sources, and no others are.
+pub spec fn starts_from(marks: [Mark?], sources: [Int]) -> Bool {
+  (every source in sources { is_source(marks, source) }) and every vertex in 0..marks.size {
+    if is_source(marks, vertex) { sources.has(vertex) }
+  }
+}
+
 spec fn is_waiting(mark: Mark?) -> Bool { mark is some(known) and known.rank is none }
 
-// Whether each mark is as it was, or is nearer and waiting to be settled.
+// Whether each mark is as it was, or is nearer and waiting to be settled. The sources stay the
+// same.
 spec fn only_improved(before: [Mark?], after: [Mark?]) -> Bool {
   after.size == before.size and every vertex in 0..after.size {
     identical(after[vertex], before[vertex])
       or (is_waiting(after[vertex])
+        and not is_source(before, vertex)
+        and not is_source(after, vertex)
         and if before[vertex] is some(mark) {
           is_within(after, vertex, mark.distance)
         } else {
