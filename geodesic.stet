@@ -10,6 +10,7 @@ import ./src/path
 import ./src/place
 import ./src/problem
 import ./src/route
+import ./src/rules { piece_of }
 import ./src/surface { Surface }
 import ./src/unfold { Shortcuts }
 import ./src/walk
@@ -22,6 +23,7 @@ pub type Walk = walk.Walk
 
 // A triangle mesh that's ready to be measured. It never changes, and is cheap to copy.
 pub type Mesh { surface: Frozen<Surface>, shortcuts: Frozen<Shortcuts> }
+  claim @shortcuts.stay_on_their_pieces(@surface.faces)
 
 // Each face is three indexes into positions, wound either way. Faces are joined where they share
 // indexes, and not where they only have the same coordinates.
@@ -52,11 +54,15 @@ pub fn Mesh.distances_from(self, sources: [Int]) -> Field fails Problem {
     }
   }
 
-  // A vertex has a distance that isn't negative and one of these sources, or else it has neither.
+  // A vertex has a distance that isn't negative, and one of these sources that's on its own piece.
+  // Or else it has neither.
   claim if succeeds {
     every vertex in 0..@positions().size {
       if result.nearest_source(vertex) is some(source) {
-        sources.has(source) and result.distance(vertex) is some(distance) and distance >= 0.0
+        sources.has(source)
+          and piece_of(@faces(), source) == piece_of(@faces(), vertex)
+          and result.distance(vertex) is some(distance)
+          and distance >= 0.0
       } else {
         result.distance(vertex) is none
       }

@@ -1,6 +1,7 @@
-// A law about the package's calls. This file is only here for its proof.
+// Laws about the package's calls. This file is only here for their proofs.
 
 import ./geodesic { Mesh }
+import ./src/rules { is_cut_off, piece_is_never_cut }
 
 // Takes any route along edges from a source. Returns the distance of the vertex that it ends at,
 // and the route's own length.
@@ -36,4 +37,20 @@ proof fn adding_keeps_order(a: F64, b: F64, more: F64) {
   require 0.0 <= a <= b, more >= 0.0
 
   claim a + more <= b + more
+}
+
+// Takes any vertices that no face joins to the rest, and that include no source. Returns the
+// distance and the nearest source of one of them.
+pub fn measure_an_island(mesh: Mesh, sources: [Int], island: [Int], vertex: Int) -> (F64?, Int?) {
+  proved require is_cut_off(mesh.faces(), island) and island.has(vertex)
+  proved require every source in sources { not island.has(source) }
+
+  // It's unreachable.
+  claim if succeeds { result.0 is none and result.1 is none }
+
+  field = mesh.distances_from(sources)
+  source = field.nearest_source(vertex)
+  proof piece_is_never_cut(mesh.faces(), island, vertex)
+  proof piece_is_never_cut(mesh.faces(), island, source else vertex)
+  (field.distance(vertex), source)
 }

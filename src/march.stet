@@ -1,6 +1,7 @@
 // Fast marching: advances a front from the sources, settling the nearest vertex each time.
 
 import ./flat { Crossing, Window, lay_flat, point_above, window_of }
+import ./rules { face_is_on_one_piece, piece_of }
 import ./surface { Side, Surface, other_corners }
 import ./unfold { Approach, Shortcuts, Sight }
 
@@ -52,8 +53,11 @@ pub type Front {
   }
 
 pub fn spread(surface: Surface, shortcuts: Shortcuts, sources: [Int]) -> Front {
+  proved require shortcuts.stay_on_their_pieces(surface.faces)
+
   claim result.marks.size == surface.positions.size
   claim starts_from(result.marks, sources)
+  claim keeps_to_pieces(surface, result.marks)
   claim every corner in 0..3 * surface.faces.size { is_followed(surface, result.marks, corner) }
 
   var front = Front { marks: List<Mark?>.filled(surface.positions.size, none), queue: Heap() }
@@ -69,6 +73,7 @@ pub fn spread(surface: Surface, shortcuts: Shortcuts, sources: [Int]) -> Front {
   var rank = 0
   loop {
     invariant starts_from(front.marks, sources)
+    invariant keeps_to_pieces(surface, front.marks)
 
     // Only a vertex that's waiting can have an edge that's a quicker way, and in the end none
     // waits.
@@ -132,6 +137,7 @@ fn Front.offer(edit self, vertex: Int, mark: Mark) {
 
   claim if mark.back is not none { only_improved(old @marks, @marks) }
   claim is_within(@marks, vertex, mark.distance)
+  claim identical(@marks, old @marks) or identical(@marks, (old @marks).with_item_at(vertex, mark))
 
   if @marks[vertex] is some(known) and known.distance <= mark.distance { return }
   @marks[vertex] = mark
@@ -139,7 +145,10 @@ fn Front.offer(edit self, vertex: Int, mark: Mark) {
 }
 
 fn Front.follow_edges(edit self, surface: Surface, vertex: Int) {
+  proved require keeps_to_pieces(surface, @marks)
+
   claim only_improved(old @marks, @marks)
+  claim keeps_to_pieces(surface, @marks)
   claim surface.has_vertex(vertex)
     and vertex < @marks.size
     and (old @marks)[vertex] is some(mark)
@@ -153,6 +162,7 @@ fn Front.follow_edges(edit self, surface: Surface, vertex: Int) {
       reaches_neighbors(surface, @marks, done, mark.distance)
     }
 
+    proof face_is_on_one_piece(surface.faces, corner / 3)
     [next, previous] = other_corners(corner)
     @follow_edge(surface, vertex, mark, next)
     @follow_edge(surface, vertex, mark, previous)
@@ -161,9 +171,13 @@ fn Front.follow_edges(edit self, surface: Surface, vertex: Int) {
 
 // Goes from a vertex to another corner of one of its faces.
 fn Front.follow_edge(edit self, surface: Surface, vertex: Int, mark: Mark, corner: Int) {
+  proved require keeps_to_pieces(surface, @marks)
   proved require is_source(@marks, mark.source)
+  proved require 0 <= corner < 3 * surface.faces.size
+    and piece_of(surface.faces, mark.source) == piece_of(surface.faces, surface.vertex(corner))
 
   claim only_improved(old @marks, @marks)
+  claim keeps_to_pieces(surface, @marks)
   claim is_within(
     @marks,
     surface.vertex(corner),
@@ -183,12 +197,16 @@ fn Front.follow_edge(edit self, surface: Surface, vertex: Int, mark: Mark, corne
 
 // Crosses each face that now has two settled vertices, to the third.
 fn Front.cross_faces(edit self, surface: Surface, vertex: Int) {
+  proved require keeps_to_pieces(surface, @marks)
+
   claim only_improved(old @marks, @marks)
+  claim keeps_to_pieces(surface, @marks)
 
   for corner in surface.corners_at[vertex] {
     for other in other_corners(corner) {
       side = surface.side(other)
       if @is_settled(side.from) and @is_settled(side.to) and not @is_settled(side.apex) {
+        proof face_is_on_one_piece(surface.faces, side.face)
         window = window_of(surface, side)
         @cross(surface, Approach { side, corner: other, view: 0, window })
       }
@@ -197,7 +215,11 @@ fn Front.cross_faces(edit self, surface: Surface, vertex: Int) {
 }
 
 fn Front.take_shortcuts(edit self, surface: Surface, shortcuts: Shortcuts, vertex: Int) {
+  proved require keeps_to_pieces(surface, @marks)
+  proved require shortcuts.stay_on_their_pieces(surface.faces)
+
   claim only_improved(old @marks, @marks)
+  claim keeps_to_pieces(surface, @marks)
 
   for position in shortcuts.at_vertex[vertex] {
     @take_shortcut(surface, shortcuts.all[position], vertex)
@@ -205,7 +227,12 @@ fn Front.take_shortcuts(edit self, surface: Surface, shortcuts: Shortcuts, verte
 }
 
 fn Front.take_shortcut(edit self, surface: Surface, approach: Approach, vertex: Int) {
+  proved require keeps_to_pieces(surface, @marks)
+  proved require approach.stays_on_its_piece(surface.faces)
+  proved require vertex == approach.side.from or vertex == approach.side.to
+
   claim only_improved(old @marks, @marks)
+  claim keeps_to_pieces(surface, @marks)
 
   if @is_settled(surface.vertex(approach.corner)) { return }
 
@@ -220,7 +247,11 @@ fn Front.take_shortcut(edit self, surface: Surface, approach: Approach, vertex: 
 }
 
 fn Front.cross(edit self, surface: Surface, approach: Approach) {
+  proved require keeps_to_pieces(surface, @marks)
+  proved require approach.stays_on_its_piece(surface.faces)
+
   claim only_improved(old @marks, @marks)
+  claim keeps_to_pieces(surface, @marks)
 
   (from, to) = (@mark(approach.side.from), @mark(approach.side.to))
   for index, source in [from.source, to.source] {
@@ -234,9 +265,13 @@ fn Front.cross(edit self, surface: Surface, approach: Approach) {
 }
 
 fn Front.arrive(edit self, surface: Surface, approach: Approach, crossing: Crossing, source: Int) {
+  proved require keeps_to_pieces(surface, @marks)
+  proved require approach.stays_on_its_piece(surface.faces)
   proved require is_source(@marks, source)
+  proved require piece_of(surface.faces, source) == piece_of(surface.faces, approach.side.from)
 
   claim only_improved(old @marks, @marks)
+  claim keeps_to_pieces(surface, @marks)
 
   back = Sight { corner: approach.corner, view: approach.view, fraction: crossing.fraction }
   @offer(surface.vertex(approach.corner), Mark { distance: crossing.distance, source, back })
@@ -309,6 +344,15 @@ spec fn is_source(marks: [Mark?], vertex: Int) -> Bool {
 pub spec fn starts_from(marks: [Mark?], sources: [Int]) -> Bool {
   (every source in sources { is_source(marks, source) }) and every vertex in 0..marks.size {
     if is_source(marks, vertex) { sources.has(vertex) }
+  }
+}
+
+// Whether each mark's source is on the same piece as its vertex.
+pub spec fn keeps_to_pieces(surface: Surface, marks: [Mark?]) -> Bool {
+  every vertex, mark in marks {
+    if mark is some(known) {
+      piece_of(surface.faces, known.source) == piece_of(surface.faces, vertex)
+    }
   }
 }
 

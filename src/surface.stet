@@ -30,6 +30,7 @@ pub type Surface {
   rings: List<Int>,
 }
   claim lists_corners(@faces, @corners_at, 3 * @faces.size) and @corners_at.size == @positions.size
+  claim keeps_to_edges(@faces, @rings)
 
 // Whether the corners below a count are each listed at their own vertex, and nothing else is
 // listed.
@@ -44,6 +45,28 @@ spec fn lists_corners(faces: [[Int; 3]], corners_at: [List<Int>], count: Int) ->
         0 <= corner < count and faces[corner / 3][corner % 3] == vertex
       }
     }
+}
+
+// Whether each corner is linked to one that's opposite the same edge.
+spec fn keeps_to_edges(faces: [[Int; 3]], rings: [Int]) -> Bool {
+  rings.size == 3 * faces.size and every corner, next in rings {
+    0 <= next < rings.size and edge_at(faces, next) == edge_at(faces, corner)
+  }
+}
+
+// The vertices that are opposite a corner, the lower first.
+spec fn edge_at(faces: [[Int; 3]], corner: Int) -> (Int, Int) {
+  [a, b, c] = faces.get(corner / 3) else return (0, 0)
+  (from, to) = if corner % 3 == 0 { (b, c) } else if corner % 3 == 1 { (c, a) } else { (a, b) }
+  (min(from, to), max(from, to))
+}
+
+// Whether a side's three vertices are those of its face.
+pub spec fn Side.is_in(self, faces: [[Int; 3]]) -> Bool {
+  [a, b, c] = faces.get(@face) else return false
+  (@apex == a and ((@from == b and @to == c) or (@from == c and @to == b)))
+    or (@apex == b and ((@from == c and @to == a) or (@from == a and @to == c)))
+    or (@apex == c and ((@from == a and @to == b) or (@from == b and @to == a)))
 }
 
 pub fn Surface.new(positions: [Vec3<F64>], faces: [[Int; 3]]) -> Surface fails Problem {
@@ -66,6 +89,8 @@ fn is_in_range(position: Vec3<F64>) -> Bool {
 }
 
 fn link_rings(faces: [[Int; 3]]) -> List<Int> {
+  claim keeps_to_edges(faces, result)
+
   var rings = List.filled_by(3 * faces.size, corner => corner)
 
   // A face that names a vertex twice has no inside to cross. If it were linked, it would turn the
@@ -75,6 +100,8 @@ fn link_rings(faces: [[Int; 3]]) -> List<Int> {
   corners.sort_by_int(corner => edge_opposite(faces, corner).0)
 
   for at in 1..corners.size {
+    invariant keeps_to_edges(faces, rings)
+
     if edge_opposite(faces, corners[at - 1]) == edge_opposite(faces, corners[at]) {
       rings.swap(corners[at - 1], corners[at])
     }
@@ -88,6 +115,8 @@ fn repeats_a_vertex(face: [Int; 3]) -> Bool {
 }
 
 fn edge_opposite(faces: [[Int; 3]], corner: Int) -> (Int, Int) {
+  claim result == edge_at(faces, corner)
+
   side_opposite(faces, corner).edge()
 }
 
@@ -102,7 +131,11 @@ fn side_opposite(faces: [[Int; 3]], corner: Int) -> Side {
 }
 
 // Returns the side whose apex is at this corner.
-pub fn Surface.side(self, corner: Int) -> Side { side_opposite(@faces, corner) }
+pub fn Surface.side(self, corner: Int) -> Side {
+  claim result.is_in(@faces) and result.face == corner / 3 and result.apex == @vertex(corner)
+
+  side_opposite(@faces, corner)
+}
 
 pub fn Surface.has_vertex(self, vertex: Int) -> Bool { 0 <= vertex < @positions.size }
 
@@ -134,6 +167,9 @@ pub fn Surface.coincide(self, a: Int, b: Int) -> Bool { @positions[a] == @positi
 // Returns the same edge, in the same direction, as a side of the next face that has it. Repeating
 // this visits each of those faces and comes back, which on a border it does at once.
 pub fn Surface.next_around(self, side: Side) -> Side {
+  claim result.from == side.from and result.to == side.to
+  claim if side.is_in(@faces) { result.is_in(@faces) }
+
   next = @side(@rings[@corner(side)])
   Side { face: next.face, from: side.from, to: side.to, apex: next.apex }
 }

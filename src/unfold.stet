@@ -10,6 +10,7 @@ import vectors { Vec2, vec2 }
 import ./fan { Bearing }
 import ./flat { Window, lay_flat }
 import ./place { Spot }
+import ./rules { face_is_on_one_piece, piece_of }
 import ./surface { Side, Surface }
 
 // A fan of n slivers would otherwise take n * n steps. Stopping early only costs accuracy.
@@ -33,11 +34,15 @@ pub data View {
 
 // Returns the spot's side, followed by what's seen through it if it fills a wide angle.
 pub fn views_from(surface: Surface, spot: Spot) -> List<View> {
+  claim if spot.side.is_in(surface.faces) { is_strip(surface.faces, spot.side, result) }
+
   var views: List<View> = [first_view(surface, spot)], last = 0
 
   // A spot that's on the edge is in the next face too, and can look from there.
   if spot.weights[2] == 0.0 { return views }
   for _ in 0..max_faces_unfolded {
+    invariant if spot.side.is_in(surface.faces) { is_strip(surface.faces, spot.side, views) }
+
     view = views[last]
     if not view.is_wide() { break }
     :fold(next) = surface.beyond(view.side) else break
@@ -48,6 +53,32 @@ pub fn views_from(surface: Surface, spot: Spot) -> List<View> {
   }
 
   views
+}
+
+// Whether the views start from this side, and each of the others is on a face that has the edge
+// which it's seen through.
+pub spec fn is_strip(faces: [[Int; 3]], first: Side, views: [View]) -> Bool {
+  views.size > 0 and views[0].side == first and every position, view in views {
+    view.side.is_in(faces)
+      and if view.parent is some(parent) {
+        0 <= parent < position
+          and faces[view.side.face].has(views[parent].side.from)
+          and faces[view.side.face].has(views[parent].side.to)
+      } else {
+        position == 0
+      }
+  }
+}
+
+proof fn strip_is_on_one_piece(faces: [[Int; 3]], first: Side, views: [View], position: Int) {
+  require is_strip(faces, first, views), 0 <= position < views.size
+  decreases position
+
+  claim piece_of(faces, views[position].side.from) == piece_of(faces, first.apex)
+  claim piece_of(faces, views[position].side.to) == piece_of(faces, first.apex)
+
+  face_is_on_one_piece(faces, views[position].side.face)
+  if views[position].parent is some(parent) { strip_is_on_one_piece(faces, first, views, parent) }
 }
 
 // A straight line from a corner to a point that's some fraction of the way along one of its views.
@@ -93,6 +124,12 @@ fn View.at(self, fraction: F64) -> Vec2<F64> { @from.mix(@to, fraction) }
 
 // Returns those far edges of the next face that are in sight.
 fn View.look_through(self, surface: Surface, next: Side, position: Int) -> List<View> {
+  claim every view in result {
+    view.parent == position
+      and view.side.face == next.face
+      and if next.is_in(surface.faces) { view.side.is_in(surface.faces) } else { true }
+  }
+
   along = (@to - @from).normalize() else return []
   flat = lay_flat(surface, next)
   apex = @from + vec2(flat.apex.x, -flat.apex.y).rotate(along)
@@ -139,6 +176,14 @@ pub fn View.window(self) -> Window {
 // view of the corner's views.
 pub data Approach { side: Side, corner: Int, view: Int, window: Window }
 
+// Whether the edge is on the same piece as the corner.
+pub spec fn Approach.stays_on_its_piece(self, faces: [[Int; 3]]) -> Bool {
+  0 <= @corner < 3 * faces.size and {
+    piece = piece_of(faces, faces[@corner / 3][@corner % 3])
+    piece_of(faces, @side.from) == piece and piece_of(faces, @side.to) == piece
+  }
+}
+
 // The approaches that cross two or more faces. They don't depend on the sources, so they're only
 // found once.
 pub type Shortcuts {
@@ -148,7 +193,19 @@ pub type Shortcuts {
   pub readonly at_vertex: List<List<Int>>,
 }
 
+pub spec fn Shortcuts.stay_on_their_pieces(self, faces: [[Int; 3]]) -> Bool {
+  (every approach in @all { approach.stays_on_its_piece(faces) })
+    and every vertex, positions in @at_vertex {
+      every position in positions {
+        @all.get(position) is some(approach)
+          and (approach.side.from == vertex or approach.side.to == vertex)
+      }
+    }
+}
+
 pub fn Shortcuts.new(surface: Surface) -> Shortcuts {
+  claim result.stay_on_their_pieces(surface.faces)
+
   var all = List<Approach>(), at_vertex = List.filled(surface.positions.size, List<Int>())
   for corner in 0..3 * surface.faces.size {
     views = views_from(surface, Spot.at_apex(surface.side(corner)))
@@ -156,6 +213,7 @@ pub fn Shortcuts.new(surface: Surface) -> Shortcuts {
       // An edge that was itself looked through has been replaced by the ones beyond it.
       if views.any(view => view.parent == position) { continue }
       side = views[position].side
+      proof strip_is_on_one_piece(surface.faces, views[0].side, views, position)
       at_vertex[side.from].push(all.size)
       at_vertex[side.to].push(all.size)
       all.push(Approach { side, corner, view: position, window: views[position].window() })

@@ -1,0 +1,43 @@
+// The terms that claims about a mesh are written in. They only read its list of faces, and call
+// none of the code that they judge.
+
+// Names the piece that a vertex is on, by one of its vertices. With no faces each vertex is a piece
+// by itself, and each face merges the pieces of its three.
+pub spec fn piece_of(faces: [[Int; 3]], vertex: Int) -> Int {
+  opaque
+  [a, b, c] = faces.last() else return vertex
+  others = faces[..faces.size - 1]
+  own = piece_of(others, vertex)
+  if own == piece_of(others, b) or own == piece_of(others, c) { piece_of(others, a) } else { own }
+}
+
+pub proof fn face_is_on_one_piece(faces: [[Int; 3]], face: Int) {
+  require 0 <= face < faces.size
+
+  claim piece_of(faces, faces[face][1]) == piece_of(faces, faces[face][0])
+  claim piece_of(faces, faces[face][2]) == piece_of(faces, faces[face][0])
+
+  if face < faces.size - 1 { face_is_on_one_piece(faces[..faces.size - 1], face) }
+}
+
+// Whether no face joins one of these vertices to one that's left out.
+pub spec fn is_cut_off(faces: [[Int; 3]], vertices: [Int]) -> Bool {
+  every face in faces {
+    vertices.has(face[1]) == vertices.has(face[0])
+      and vertices.has(face[2]) == vertices.has(face[0])
+  }
+}
+
+pub proof fn piece_is_never_cut(faces: [[Int; 3]], vertices: [Int], vertex: Int) {
+  require is_cut_off(faces, vertices)
+
+  claim vertices.has(piece_of(faces, vertex)) == vertices.has(vertex)
+
+  if faces.last() is some([a, b, c]) {
+    others = faces[..faces.size - 1]
+    piece_is_never_cut(others, vertices, vertex)
+    piece_is_never_cut(others, vertices, a)
+    piece_is_never_cut(others, vertices, b)
+    piece_is_never_cut(others, vertices, c)
+  }
+}
