@@ -10,7 +10,7 @@ import ./src/path
 import ./src/place
 import ./src/problem
 import ./src/route
-import ./src/rules { piece_of }
+import ./src/rules { is_unbroken, piece_of }
 import ./src/surface { Surface }
 import ./src/unfold { Shortcuts }
 import ./src/walk
@@ -93,6 +93,8 @@ pub fn Mesh.distances_from(self, sources: [Int]) -> Field fails Problem {
 //
 // The time and memory that it takes are in proportion to the number of faces that it crosses.
 pub fn Mesh.walk(self, start: Place, direction: Vec3<F64>, length: F64) -> Walk fails Problem {
+  claim if succeeds { is_unbroken(@faces(), result.path) }
+
   from = place.checked(@surface, start)
   if not (length.is_finite() and length >= 0.0) { fail :bad_length }
   ray = aim.closest_ray(@surface, from, direction) else fail :bad_direction
@@ -101,6 +103,7 @@ pub fn Mesh.walk(self, start: Place, direction: Vec3<F64>, length: F64) -> Walk 
 
 // Each vertex's distance from a set of sources.
 pub type Field { surface: Frozen<Surface>, front: Front }
+  claim march.is_traceable(@surface, @front.marks)
 
 // Returns none if the vertex is unreachable.
 pub fn Field.distance(self, vertex: Int) -> F64? {
@@ -118,6 +121,8 @@ pub fn Field.nearest_source(self, vertex: Int) -> Int? {
 
 // Traces a route downhill to the nearest source, or returns none if the start is unreachable.
 pub fn Field.route_from(self, start: Place) -> Path? fails Problem {
+  claim if succeeds and result is some(path) { is_unbroken(@surface.faces, path) }
+
   route.trace(@surface, @front, place.checked(@surface, start))
 }
 

@@ -16,6 +16,8 @@ data Choice { ray: Ray?, fit: F64 }
 
 // Returns none if the direction is zero, isn't finite or points straight off the surface.
 pub fn closest_ray(surface: Surface, place: Place, direction: Vec3<F64>) -> Ray? {
+  claim if result is some(ray) { ray.spot.is_beside(surface.faces, place) }
+
   unit = try (direction / direction.max_abs_component()).normalize()
   spots = spots_at(surface, place)
 
@@ -33,6 +35,8 @@ fn has_area(surface: Surface, side: Side) -> Bool { axes_of(surface, side).up !=
 
 // The direction's shadow on the plane of the spot's face, even if that leads out of the face.
 fn shadow_on(surface: Surface, given: Spot, unit: Vec3<F64>) -> Choice {
+  claim if result.ray is some(ray) { ray.spot.side.is_a_turn_of(given.side) }
+
   spot = given.from_longest_side(surface)
   shadow = axes_of(surface, spot.side).project(unit)
   fit = shadow.length()
@@ -41,6 +45,10 @@ fn shadow_on(surface: Surface, given: Spot, unit: Vec3<F64>) -> Choice {
 
 // Returns the shadow if it leads into the face, and otherwise each way along the face's outline.
 fn choices_from(surface: Surface, spot: Spot, unit: Vec3<F64>) -> List<Choice> {
+  claim every choice in result {
+    if choice.ray is some(ray) { ray.spot.side.is_a_turn_of(spot.side) }
+  }
+
   shadow = shadow_on(surface, spot, unit)
   on_edges = spot.from_each_side().filter(each => each.weights[2] == 0.0)
   if on_edges.all(each => axes_of(surface, each.side).up.dot(unit) >= 0.0) { return [shadow] }

@@ -5,6 +5,7 @@
 import math { pi }
 
 import ./flat { angle_of, lay_flat }
+import ./rules { lies_on }
 import ./surface { Beyond, Side, Surface }
 
 // A vertex of n faces would otherwise take n * n steps. Stopping early only costs accuracy.
@@ -68,6 +69,10 @@ pub type Ahead = open(Departure) | border | junction
 // Elsewhere it's a half turn, on whichever side has room. The wedge's first edge has to have a
 // length.
 pub fn Bearing.straight_ahead(self, surface: Surface) -> Ahead {
+  proved require @wedge.is_in(surface.faces)
+
+  claim if result is :open(departure) { turns_from(surface.faces, @wedge.face, departure.wedges) }
+
   fan = Fan.new(surface, @wedge)
   if fan.end is :fold(_) {
     total = fan.angles[fan.wedges.size]
@@ -88,9 +93,15 @@ pub fn Bearing.straight_ahead(self, surface: Surface) -> Ahead {
 data Fan { wedges: List<Side>, angles: List<F64>, end: Beyond }
 
 fn Fan.new(surface: Surface, first: Side) -> Fan {
+  proved require first.is_in(surface.faces)
+
+  claim turns_from(surface.faces, first.face, result.wedges)
+
   var wedges = List<Side>(), wedge = first
   var angles: List<F64> = [0.0]
   loop {
+    invariant turns_from(surface.faces, first.face, wedges + [wedge])
+
     angles.push(angles[wedges.size] + width(surface, wedge))
     wedges.push(wedge)
     end = next_wedge(surface, wedge)
@@ -108,4 +119,11 @@ const angle_tolerance = 1e-9
 fn Fan.depart(self, angle: F64) -> Departure? {
   at = try @angles[1..].find_where(limit => angle <= limit + angle_tolerance)
   Departure { wedges: @wedges[..at + 1], angle: min(angle, @angles[at + 1]) - @angles[at] }
+}
+
+// Whether the wedges start on this face, and each one's tip is on the face of the one before.
+pub spec fn turns_from(faces: [[Int; 3]], face: Int, wedges: [Side]) -> Bool {
+  wedges.size > 0 and wedges[0].face == face and every at, wedge in wedges {
+    wedge.is_in(faces) and (at == 0 or lies_on(faces, :vertex(wedge.from), wedges[at - 1].face))
+  }
 }

@@ -57,7 +57,7 @@ pub fn spread(surface: Surface, shortcuts: Shortcuts, sources: [Int]) -> Front {
 
   claim result.marks.size == surface.positions.size
   claim starts_from(result.marks, sources)
-  claim keeps_to_pieces(surface, result.marks)
+  claim is_traceable(surface, result.marks)
   claim every corner in 0..3 * surface.faces.size { is_followed(surface, result.marks, corner) }
 
   var front = Front { marks: List<Mark?>.filled(surface.positions.size, none), queue: Heap() }
@@ -73,7 +73,7 @@ pub fn spread(surface: Surface, shortcuts: Shortcuts, sources: [Int]) -> Front {
   var rank = 0
   loop {
     invariant starts_from(front.marks, sources)
-    invariant keeps_to_pieces(surface, front.marks)
+    invariant is_traceable(surface, front.marks)
 
     // Only a vertex that's waiting can have an edge that's a quicker way, and in the end none
     // waits.
@@ -145,10 +145,10 @@ fn Front.offer(edit self, vertex: Int, mark: Mark) {
 }
 
 fn Front.follow_edges(edit self, surface: Surface, vertex: Int) {
-  proved require keeps_to_pieces(surface, @marks)
+  proved require is_traceable(surface, @marks)
 
   claim only_improved(old @marks, @marks)
-  claim keeps_to_pieces(surface, @marks)
+  claim is_traceable(surface, @marks)
   claim surface.has_vertex(vertex)
     and vertex < @marks.size
     and (old @marks)[vertex] is some(mark)
@@ -171,13 +171,13 @@ fn Front.follow_edges(edit self, surface: Surface, vertex: Int) {
 
 // Goes from a vertex to another corner of one of its faces.
 fn Front.follow_edge(edit self, surface: Surface, vertex: Int, mark: Mark, corner: Int) {
-  proved require keeps_to_pieces(surface, @marks)
+  proved require is_traceable(surface, @marks)
   proved require is_source(@marks, mark.source)
   proved require 0 <= corner < 3 * surface.faces.size
     and piece_of(surface.faces, mark.source) == piece_of(surface.faces, surface.vertex(corner))
 
   claim only_improved(old @marks, @marks)
-  claim keeps_to_pieces(surface, @marks)
+  claim is_traceable(surface, @marks)
   claim is_within(
     @marks,
     surface.vertex(corner),
@@ -197,10 +197,10 @@ fn Front.follow_edge(edit self, surface: Surface, vertex: Int, mark: Mark, corne
 
 // Crosses each face that now has two settled vertices, to the third.
 fn Front.cross_faces(edit self, surface: Surface, vertex: Int) {
-  proved require keeps_to_pieces(surface, @marks)
+  proved require is_traceable(surface, @marks)
 
   claim only_improved(old @marks, @marks)
-  claim keeps_to_pieces(surface, @marks)
+  claim is_traceable(surface, @marks)
 
   for corner in surface.corners_at[vertex] {
     for other in other_corners(corner) {
@@ -215,11 +215,11 @@ fn Front.cross_faces(edit self, surface: Surface, vertex: Int) {
 }
 
 fn Front.take_shortcuts(edit self, surface: Surface, shortcuts: Shortcuts, vertex: Int) {
-  proved require keeps_to_pieces(surface, @marks)
+  proved require is_traceable(surface, @marks)
   proved require shortcuts.stay_on_their_pieces(surface.faces)
 
   claim only_improved(old @marks, @marks)
-  claim keeps_to_pieces(surface, @marks)
+  claim is_traceable(surface, @marks)
 
   for position in shortcuts.at_vertex[vertex] {
     @take_shortcut(surface, shortcuts.all[position], vertex)
@@ -227,12 +227,12 @@ fn Front.take_shortcuts(edit self, surface: Surface, shortcuts: Shortcuts, verte
 }
 
 fn Front.take_shortcut(edit self, surface: Surface, approach: Approach, vertex: Int) {
-  proved require keeps_to_pieces(surface, @marks)
+  proved require is_traceable(surface, @marks)
   proved require approach.stays_on_its_piece(surface.faces)
   proved require vertex == approach.side.from or vertex == approach.side.to
 
   claim only_improved(old @marks, @marks)
-  claim keeps_to_pieces(surface, @marks)
+  claim is_traceable(surface, @marks)
 
   if @is_settled(surface.vertex(approach.corner)) { return }
 
@@ -247,11 +247,11 @@ fn Front.take_shortcut(edit self, surface: Surface, approach: Approach, vertex: 
 }
 
 fn Front.cross(edit self, surface: Surface, approach: Approach) {
-  proved require keeps_to_pieces(surface, @marks)
+  proved require is_traceable(surface, @marks)
   proved require approach.stays_on_its_piece(surface.faces)
 
   claim only_improved(old @marks, @marks)
-  claim keeps_to_pieces(surface, @marks)
+  claim is_traceable(surface, @marks)
 
   (from, to) = (@mark(approach.side.from), @mark(approach.side.to))
   for index, source in [from.source, to.source] {
@@ -265,13 +265,13 @@ fn Front.cross(edit self, surface: Surface, approach: Approach) {
 }
 
 fn Front.arrive(edit self, surface: Surface, approach: Approach, crossing: Crossing, source: Int) {
-  proved require keeps_to_pieces(surface, @marks)
+  proved require is_traceable(surface, @marks)
   proved require approach.stays_on_its_piece(surface.faces)
   proved require is_source(@marks, source)
   proved require piece_of(surface.faces, source) == piece_of(surface.faces, approach.side.from)
 
   claim only_improved(old @marks, @marks)
-  claim keeps_to_pieces(surface, @marks)
+  claim is_traceable(surface, @marks)
 
   back = Sight { corner: approach.corner, view: approach.view, fraction: crossing.fraction }
   @offer(surface.vertex(approach.corner), Mark { distance: crossing.distance, source, back })
@@ -347,11 +347,17 @@ pub spec fn starts_from(marks: [Mark?], sources: [Int]) -> Bool {
   }
 }
 
-// Whether each mark's source is on the same piece as its vertex.
-pub spec fn keeps_to_pieces(surface: Surface, marks: [Mark?]) -> Bool {
+// Whether each mark's source is on the same piece as its vertex, and its way back starts there.
+pub spec fn is_traceable(surface: Surface, marks: [Mark?]) -> Bool {
   every vertex, mark in marks {
     if mark is some(known) {
       piece_of(surface.faces, known.source) == piece_of(surface.faces, vertex)
+        and if known.back is some(sight) {
+          0 <= sight.corner < 3 * surface.faces.size
+            and surface.faces[sight.corner / 3][sight.corner % 3] == vertex
+        } else {
+          true
+        }
     }
   }
 }

@@ -2,7 +2,8 @@
 
 import vectors { Vec3 }
 
-import ./place { Place, is_on_face, position_of }
+import ./place { Place, position_of }
+import ./rules { is_unbroken, leads_to, lies_on }
 import ./surface { Surface }
 
 pub type Path {
@@ -25,7 +26,9 @@ pub fn start_at(surface: Surface, place: Place) -> Path {
 }
 
 pub fn extend(edit path: Path, surface: Surface, face: Int, place: Place) {
-  require is_on_face(surface, path.end(), face), is_on_face(surface, place, face)
+  proved require leads_to(surface.faces, path, face), lies_on(surface.faces, place, face)
+
+  claim is_unbroken(surface.faces, path) and identical(path.places, old path.places + [place])
 
   point = position_of(surface, place)
   path.length += (point - path.points[path.points.size - 1]).length()

@@ -4,6 +4,7 @@ import vectors { Vec2, Vec3, vec2 }
 
 import ./flat { Flat }
 import ./problem { Problem }
+import ./rules { lies_on }
 import ./surface { Side, Surface }
 
 pub type Place =
@@ -78,19 +79,18 @@ pub fn position_of(surface: Surface, place: Place) -> Vec3<F64> {
   }
 }
 
-pub fn is_on_face(surface: Surface, place: Place, face: Int) -> Bool {
-  match place {
-    :vertex(vertex) => surface.face_has(face, vertex)
-    :edge(from, to, _) => surface.face_has(face, from) and surface.face_has(face, to)
-    :face(own, _) => own == face
-  }
-}
-
 // A point in a particular face, given by the weights of a side's from, to and apex.
 pub data Spot { side: Side, weights: [F64; 3] }
 
+// Whether the spot is in one of the faces that a place is on.
+pub spec fn Spot.is_beside(self, faces: [[Int; 3]], place: Place) -> Bool {
+  @side.is_in(faces) and lies_on(faces, place, @side.face)
+}
+
 // Returns the place as a spot in each face that it's on.
 pub fn spots_at(surface: Surface, place: Place) -> List<Spot> {
+  claim every spot in result { spot.is_beside(surface.faces, place) }
+
   match place {
     :vertex(vertex) => surface.corners_at[vertex].map(corner => Spot.at_apex(surface.side(corner)))
     :edge(from, to, fraction) => surface.corners_at[from].filter_map(corner => {
@@ -110,7 +110,11 @@ pub fn Spot.on_edge(side: Side, fraction: F64) -> Spot {
 }
 
 // Returns the same point, given by each of the face's three sides in turn.
-pub fn Spot.from_each_side(self) -> List<Spot> { [self, @turned(), @turned().turned()] }
+pub fn Spot.from_each_side(self) -> List<Spot> {
+  claim every spot in result { spot.side.is_a_turn_of(@side) }
+
+  [self, @turned(), @turned().turned()]
+}
 
 fn Spot.turned(self) -> Spot {
   side = Side { face: @side.face, from: @side.to, to: @side.apex, apex: @side.from }
@@ -124,11 +128,15 @@ pub fn Spot.in_frame(self, flat: Flat) -> Vec2<F64> {
 
 // Returns the same point, given by its face's longest side. That has a direction if any does.
 pub fn Spot.from_longest_side(self, surface: Surface) -> Spot {
+  claim result.side.is_a_turn_of(@side)
+
   @from_each_side().max_by(spot => surface.length(spot.side.from, spot.side.to))
     else panic("a face has sides")
 }
 
 pub fn Spot.place(self, surface: Surface) -> Place {
+  claim result is :face(face, _) and face == @side.face
+
   var weights = [0.0; 3]
   for index, vertex in @side.vertices() {
     weights[surface.position_in(@side.face, vertex)] += @weights[index]

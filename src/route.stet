@@ -8,9 +8,10 @@
 // It only goes to an edge that ends at such a vertex, so that it always has somewhere to go. And
 // between two vertices it never goes to the same edge twice.
 
-import ./march { Front }
+import ./march { Front, is_traceable }
 import ./path { Path }
 import ./place { Place, Spot, spots_at }
+import ./rules { is_unbroken, leads_to, lies_on }
 import ./surface { Side, Surface }
 import ./unfold { crossings_to, views_from }
 
@@ -25,11 +26,17 @@ data Leg { source: Int, rank: Int, visited_edges: Set<(Int, Int)> = Set() }
 
 // Returns none if the start is unreachable.
 pub fn trace(surface: Surface, front: Front, start: Place) -> Path? {
+  proved require is_traceable(surface, front.marks)
+
+  claim if result is some(route) { is_unbroken(surface.faces, route) }
+
   var route = path.start_at(surface, start)
   var vertex = if start is :vertex(own) { own } else { try first_leg(surface, front, edit route) }
   if front.marks[vertex] is none { return none }
 
   while front.mark(vertex).back is some(sight) {
+    invariant ends_at(surface, route, vertex)
+
     mark = front.mark(vertex)
     spot = Spot.at_apex(surface.side(sight.corner))
     move = Move { spot, view: sight.view, fraction: sight.fraction, cost: mark.distance }
@@ -43,6 +50,10 @@ pub fn trace(surface: Surface, front: Front, start: Place) -> Path? {
 // Goes from an edge or a face to a vertex, which it returns. The vertices around the start may have
 // different sources, so it heads for the one that looks nearest.
 fn first_leg(surface: Surface, front: Front, edit route: Path) -> Int? {
+  proved require is_unbroken(surface.faces, route)
+
+  claim if result is some(vertex) { ends_at(surface, route, vertex) }
+
   spots = spots_at(surface, route.end())
   around = spots.flat_map(spot => surface.faces[spot.side.face].map(vertex => vertex))
   sources = Set.of(around.filter_map(vertex => front.marks[vertex]?.source))
@@ -59,10 +70,28 @@ fn first_leg(surface: Surface, front: Front, edit route: Path) -> Int? {
 
 // Makes the first move and goes on across faces until it comes to a vertex, which it returns.
 fn Leg.follow(edit self, surface: Surface, front: Front, first: Move, edit route: Path) -> Int {
+  proved require first.spot.side.is_in(surface.faces),
+    leads_to(surface.faces, route, first.spot.side.face)
+
+  claim ends_at(surface, route, result)
+
   var move = first
   loop {
+    invariant move.spot.side.is_in(surface.faces)
+      and leads_to(surface.faces, route, move.spot.side.face)
+
     views = views_from(surface, move.spot)
-    for (side, fraction) in crossings_to(views, move.view, move.fraction) {
+    crossings = crossings_to(proof_only(surface.faces), views, move.view, move.fraction)
+    for at, (side, fraction) in crossings {
+      invariant is_unbroken(surface.faces, route)
+      invariant if at == 0 {
+        leads_to(surface.faces, route, move.spot.side.face)
+      } else {
+        route.end() is :edge(from, to, _)
+          and from == crossings[at - 1].0.from
+          and to == crossings[at - 1].0.to
+      }
+
       nearer_end = if fraction < 0.5 { side.from } else { side.to }
       if min(fraction, 1.0 - fraction) < at_the_end and @may_visit(front, nearer_end) {
         path.extend(edit route, surface, side.face, :vertex(nearer_end))
@@ -86,32 +115,40 @@ fn Leg.may_visit(self, front: Front, vertex: Int) -> Bool {
 }
 
 fn Leg.best_move(self, surface: Surface, front: Front, spots: [Spot]) -> Move? {
-  var moves = List<Move>()
-  for spot in spots.flat_map(each => each.from_each_side()) {
-    for position, view in views_from(surface, spot) {
-      window = view.window()
-      for (end, fraction) in [(view.side.from, 0.0), (view.side.to, 1.0)] {
-        if window.shows(fraction) and @may_visit(front, end) {
-          cost = window.distance_to(fraction) + front.mark(end).distance
-          moves.push(Move { spot, view: position, fraction, cost })
-        }
-      }
-
-      if not @may_go_to(front, view.side) { continue }
-      crossing = front.look(surface, view.side, window, @source) else continue
-      moves.push(Move {
-        spot,
-        view: position,
-        fraction: crossing.fraction,
-        cost: crossing.distance,
-      })
-    }
+  claim if result is some(move) {
+    any spot in spots { move.spot.side.is_a_turn_of(spot.side) }
   }
 
-  moves.min_by(move => move.cost)
+  turned = spots.flat_map(spot => spot.from_each_side())
+  turned.flat_map(spot => @moves_from(surface, front, spot)).min_by(move => move.cost)
+}
+
+fn Leg.moves_from(self, surface: Surface, front: Front, spot: Spot) -> List<Move> {
+  claim every move in result { move.spot.side == spot.side }
+
+  var moves = List<Move>()
+  for position, view in views_from(surface, spot) {
+    window = view.window()
+    for (end, fraction) in [(view.side.from, 0.0), (view.side.to, 1.0)] {
+      if window.shows(fraction) and @may_visit(front, end) {
+        cost = window.distance_to(fraction) + front.mark(end).distance
+        moves.push(Move { spot, view: position, fraction, cost })
+      }
+    }
+
+    if not @may_go_to(front, view.side) { continue }
+    crossing = front.look(surface, view.side, window, @source) else continue
+    moves.push(Move { spot, view: position, fraction: crossing.fraction, cost: crossing.distance })
+  }
+
+  moves
 }
 
 fn Leg.may_go_to(self, front: Front, side: Side) -> Bool {
   (@may_visit(front, side.from) or @may_visit(front, side.to))
     and not @visited_edges.has(side.edge())
+}
+
+spec fn ends_at(surface: Surface, route: Path, vertex: Int) -> Bool {
+  is_unbroken(surface.faces, route) and route.places[route.faces.size] == :vertex(vertex)
 }

@@ -1,6 +1,9 @@
 // The terms that claims about a mesh are written in. They only read its list of faces, and call
 // none of the code that they judge.
 
+import ./path { Path }
+import ./place { Place }
+
 // Names the piece that a vertex is on, by one of its vertices. With no faces each vertex is a piece
 // by itself, and each face merges the pieces of its three.
 pub spec fn piece_of(faces: [[Int; 3]], vertex: Int) -> Int {
@@ -40,4 +43,25 @@ pub proof fn piece_is_never_cut(faces: [[Int; 3]], vertices: [Int], vertex: Int)
     piece_is_never_cut(others, vertices, b)
     piece_is_never_cut(others, vertices, c)
   }
+}
+
+pub spec fn lies_on(faces: [[Int; 3]], place: Place, face: Int) -> Bool {
+  [a, b, c] = faces.get(face) else return false
+  match place {
+    :vertex(vertex) => vertex == a or vertex == b or vertex == c
+    :edge(from, to, _) => (from == a or from == b or from == c) and (to == a or to == b or to == c)
+    :face(own, _) => own == face
+  }
+}
+
+// Whether each place shares a face with the next, and that's the face which the path lists.
+pub spec fn is_unbroken(faces: [[Int; 3]], path: Path) -> Bool {
+  path.places.size == path.faces.size + 1 and every at, face in path.faces {
+    lies_on(faces, path.places[at], face) and lies_on(faces, path.places[at + 1], face)
+  }
+}
+
+// Whether a path is unbroken so far, and can go on across this face.
+pub spec fn leads_to(faces: [[Int; 3]], path: Path, face: Int) -> Bool {
+  is_unbroken(faces, path) and lies_on(faces, path.places[path.faces.size], face)
 }

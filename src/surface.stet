@@ -69,6 +69,14 @@ pub spec fn Side.is_in(self, faces: [[Int; 3]]) -> Bool {
     or (@apex == c and ((@from == a and @to == b) or (@from == b and @to == a)))
 }
 
+// Whether two sides are of the same face, and go around it the same way.
+pub spec fn Side.is_a_turn_of(self, other: Side) -> Bool {
+  @face == other.face
+    and ((@from, @to, @apex) == (other.from, other.to, other.apex)
+      or (@from, @to, @apex) == (other.to, other.apex, other.from)
+      or (@from, @to, @apex) == (other.apex, other.from, other.to))
+}
+
 pub fn Surface.new(positions: [Vec3<F64>], faces: [[Int; 3]]) -> Surface fails Problem {
   if positions.find_where(position => not is_in_range(position)) is some(vertex) {
     fail :bad_position(vertex)
@@ -139,11 +147,6 @@ pub fn Surface.side(self, corner: Int) -> Side {
 
 pub fn Surface.has_vertex(self, vertex: Int) -> Bool { 0 <= vertex < @positions.size }
 
-pub fn Surface.face_has(self, face: Int, vertex: Int) -> Bool {
-  [a, b, c] = @faces[face]
-  vertex == a or vertex == b or vertex == c
-}
-
 pub fn Surface.vertex(self, corner: Int) -> Int { @faces[corner / 3][corner % 3] }
 
 pub fn other_corners(corner: Int) -> [Int; 2] {
@@ -176,6 +179,10 @@ pub fn Surface.next_around(self, side: Side) -> Side {
 
 // Returns the same edge as a side of each face that has it.
 pub fn Surface.sides_around(self, side: Side) -> List<Side> {
+  claim every each in result {
+    each.from == side.from and each.to == side.to and (each.is_in(@faces) or not side.is_in(@faces))
+  }
+
   var sides: List<Side> = [side]
   var next = @next_around(side)
   while next.face != side.face {

@@ -61,13 +61,16 @@ pub spec fn is_strip(faces: [[Int; 3]], first: Side, views: [View]) -> Bool {
   views.size > 0 and views[0].side == first and every position, view in views {
     view.side.is_in(faces)
       and if view.parent is some(parent) {
-        0 <= parent < position
-          and faces[view.side.face].has(views[parent].side.from)
-          and faces[view.side.face].has(views[parent].side.to)
+        0 <= parent < position and has_edge_of(faces, view.side, views[parent].side)
       } else {
         position == 0
       }
   }
+}
+
+// Whether a side's face has another side's edge.
+spec fn has_edge_of(faces: [[Int; 3]], side: Side, other: Side) -> Bool {
+  faces.get(side.face) is some(face) and face.has(other.from) and face.has(other.to)
 }
 
 proof fn strip_is_on_one_piece(faces: [[Int; 3]], first: Side, views: [View], position: Int) {
@@ -98,11 +101,33 @@ pub fn Sight.bearing(self, surface: Surface) -> Bearing {
 
 // Follows a straight line from a spot to a point on one of its views. Returns each edge that it
 // meets, as a side of the face that it's leaving, and the fraction along it.
-pub fn crossings_to(views: [View], position: Int, fraction: F64) -> List<(Side, F64)> {
+pub fn crossings_to(
+  faces: ProofOnly<List<[Int; 3]>>,
+  views: [View],
+  position: Int,
+  fraction: F64,
+) -> List<(Side, F64)> {
+  proved require views.size > 0 and is_strip(faces, views[0].side, views)
+
+  claim result.size > 0
+    and result[0].0 == views[0].side
+    and result[result.size - 1].0 == views[position].side
+  claim every at, crossing in result {
+    crossing.0.is_in(faces) and (at == 0 or has_edge_of(faces, crossing.0, result[at - 1].0))
+  }
+
   var view = views[position]
   var crossings: List<(Side, F64)> = [(view.side, fraction)]
   end = view.at(fraction)
   while view.parent is some(parent) {
+    invariant any at in 0..views.size { identical(view, views[at]) }
+    invariant crossings.size > 0
+      and crossings[0].0 == views[position].side
+      and crossings[crossings.size - 1].0 == view.side
+    invariant every at, crossing in crossings {
+      crossing.0.is_in(faces) and (at == 0 or has_edge_of(faces, crossings[at - 1].0, crossing.0))
+    }
+
     view = views[parent]
 
     // A line that grazes a vertex can miss the edge by a rounding error.

@@ -10,6 +10,7 @@ import ./fan { Bearing }
 import ./flat { angle_of, axes_of, direction_at, lay_flat }
 import ./path { Path }
 import ./place { Place, Spot }
+import ./rules { is_unbroken, leads_to, lies_on }
 import ./surface { Side, Surface }
 
 // Why a walk ended.
@@ -49,9 +50,15 @@ type Exit = at_corner(Int) | by_edge(Int, F64)
 type Onward = ray(Ray) | stop(Stop)
 
 pub fn go(surface: Surface, start: Place, first: Ray, length: F64) -> Walk {
+  proved require first.spot.is_beside(surface.faces, start)
+
+  claim is_unbroken(surface.faces, result.path)
+
   var trail = path.start_at(surface, start), stop = Stop.finished
   var ray = first, last_moving = first, remaining = length, idle_steps = 0
   while remaining > 0.0 {
+    invariant ray.carries_on(surface.faces, trail)
+
     corners = lay_flat(surface, ray.spot.side).corners()
     size = max(corners[1].x, corners[2].length())
     (exit, step) = ray.exit(corners)
@@ -149,6 +156,10 @@ fn Ray.cross_edge(
   fraction: F64,
   edit trail: Path,
 ) -> Onward {
+  proved require @carries_on(surface.faces, trail)
+
+  claim result.follows(surface.faces, trail)
+
   to = (from + 1) % 3
   side = @side_between(from, to)
 
@@ -174,6 +185,10 @@ fn Ray.pass_vertex(
   corner: Int,
   edit trail: Path,
 ) -> Onward {
+  proved require @carries_on(surface.faces, trail)
+
+  claim result.follows(surface.faces, trail)
+
   var vertex = @spot.side.vertices()[corner], face = @spot.side.face
   if trail.end() != :vertex(vertex) { path.extend(edit trail, surface, face, :vertex(vertex)) }
 
@@ -184,7 +199,11 @@ fn Ray.pass_vertex(
   }
 
   // It may leave from another vertex that's at the same point.
-  for wedge in departure.wedges {
+  for at, wedge in departure.wedges {
+    invariant leads_to(surface.faces, trail, face) and trail.end() == :vertex(vertex)
+    invariant face == departure.wedges[max(at - 1, 0)].face
+    invariant at == 0 or vertex == departure.wedges[at - 1].from
+
     if wedge.from != vertex { path.extend(edit trail, surface, face, :vertex(wedge.from)) }
     (vertex, face) = (wedge.from, wedge.face)
   }
@@ -195,6 +214,9 @@ fn Ray.pass_vertex(
 
 // The direction from a corner back along the ray, measured from the longer of the corner's edges.
 fn Ray.way_back(self, surface: Surface, corners: [Vec2<F64>; 3], corner: Int) -> Bearing {
+  claim if @spot.side.is_in(surface.faces) { result.wedge.is_in(surface.faces) }
+  claim result.wedge.face == @spot.side.face
+
   (next, previous) = ((corner + 1) % 3, (corner + 2) % 3)
   forward = @side_between(corner, next)
   is_forward = not surface.coincide(forward.from, forward.to)
@@ -208,4 +230,18 @@ fn Ray.way_back(self, surface: Surface, corners: [Vec2<F64>; 3], corner: Int) ->
   // Of the angles that are a whole turn apart, this takes the one that's nearest to the wedge.
   least = fan.width(surface, wedge) / 2.0 - pi
   Bearing { wedge, angle: least + (angle - least).floor_mod(tau) }
+}
+
+// The claims above are written in these terms.
+
+// Whether the ray is in a face that the trail has come to.
+spec fn Ray.carries_on(self, faces: [[Int; 3]], trail: Path) -> Bool {
+  @spot.side.is_in(faces) and leads_to(faces, trail, @spot.side.face)
+}
+
+spec fn Onward.follows(self, faces: [[Int; 3]], trail: Path) -> Bool {
+  match self {
+    :ray(ray) => ray.carries_on(faces, trail)
+    :stop(_) => is_unbroken(faces, trail)
+  }
 }
