@@ -10,7 +10,7 @@ import ./src/path
 import ./src/place
 import ./src/problem
 import ./src/route
-import ./src/rules { is_unbroken, piece_of }
+import ./src/rules { is_unbroken, piece_of, starts_at }
 import ./src/surface { Surface }
 import ./src/unfold { Shortcuts }
 import ./src/walk
@@ -93,7 +93,9 @@ pub fn Mesh.distances_from(self, sources: [Int]) -> Field fails Problem {
 //
 // The time and memory that it takes are in proportion to the number of faces that it crosses.
 pub fn Mesh.walk(self, start: Place, direction: Vec3<F64>, length: F64) -> Walk fails Problem {
-  claim if succeeds { is_unbroken(@faces(), result.path) }
+  claim if succeeds {
+    is_unbroken(@faces(), result.path) and starts_at(result.path, start)
+  }
 
   from = place.checked(@surface, start)
   if not (length.is_finite() and length >= 0.0) { fail :bad_length }
@@ -121,7 +123,16 @@ pub fn Field.nearest_source(self, vertex: Int) -> Int? {
 
 // Traces a route downhill to the nearest source, or returns none if the start is unreachable.
 pub fn Field.route_from(self, start: Place) -> Path? fails Problem {
-  claim if succeeds and result is some(path) { is_unbroken(@surface.faces, path) }
+  claim if succeeds and result is some(path) {
+    is_unbroken(@surface.faces, path) and starts_at(path, start)
+  }
+
+  // It ends at a source. From a vertex, that's the one which its distance is measured from.
+  claim if succeeds and result is some(path) {
+    path.places.last() is some(:vertex(end))
+      and @nearest_source(end) == end
+      and (start is not :vertex(vertex) or @nearest_source(vertex) == end)
+  }
 
   route.trace(@surface, @front, place.checked(@surface, start))
 }
@@ -129,11 +140,13 @@ pub fn Field.route_from(self, start: Place) -> Path? fails Problem {
 // Whether the field covers the mesh, and no edge is a quicker way to a vertex than its distance.
 // This is only for claims.
 pub spec fn Field.measures(self, mesh: Mesh) -> Bool {
-  @front.marks.size == mesh.positions().size and every face in mesh.faces() {
-    every from in face {
-      every to in face { from == to or @is_no_quicker(mesh, from, to) }
+  @surface.faces == mesh.faces()
+    and @front.marks.size == mesh.positions().size
+    and every face in mesh.faces() {
+      every from in face {
+        every to in face { from == to or @is_no_quicker(mesh, from, to) }
+      }
     }
-  }
 }
 
 spec fn Field.is_no_quicker(self, mesh: Mesh, from: Int, to: Int) -> Bool {

@@ -1,7 +1,7 @@
 // Laws about the package's calls. This file is only here for their proofs.
 
-import ./geodesic { Mesh }
-import ./src/rules { is_cut_off, piece_is_never_cut }
+import ./geodesic { Mesh, Path, Place }
+import ./src/rules { is_cut_off, is_unbroken, piece_is_never_cut, starts_at }
 
 // Takes any route along edges from a source. Returns the distance of the vertex that it ends at,
 // and the route's own length.
@@ -53,4 +53,16 @@ pub fn measure_an_island(mesh: Mesh, sources: [Int], island: [Int], vertex: Int)
   proof piece_is_never_cut(mesh.faces(), island, vertex)
   proof piece_is_never_cut(mesh.faces(), island, source else vertex)
   (field.distance(vertex), source)
+}
+
+pub fn route_to_a_source(mesh: Mesh, sources: [Int], start: Place) -> Path? {
+  // It leads from the start, over this mesh's faces, to one of these sources.
+  claim if succeeds and result is some(route) {
+    starts_at(route, start)
+      and is_unbroken(mesh.faces(), route)
+      and route.places.last() is some(:vertex(end))
+      and sources.has(end)
+  }
+
+  mesh.distances_from(sources).route_from(start)
 }

@@ -28,14 +28,21 @@ data Leg { source: Int, rank: Int, visited_edges: Set<(Int, Int)> = Set() }
 pub fn trace(surface: Surface, front: Front, start: Place) -> Path? {
   proved require is_traceable(surface, front.marks)
 
-  claim if result is some(route) { is_unbroken(surface.faces, route) }
+  claim if result is some(route) {
+    is_unbroken(surface.faces, route)
+      and identical(route.places[0], start)
+      and route.places.last() is some(:vertex(end))
+      and has_source(front, end, end)
+      and (start is not :vertex(own) or has_source(front, own, end))
+  }
 
   var route = path.start_at(surface, start)
   var vertex = if start is :vertex(own) { own } else { try first_leg(surface, front, edit route) }
   if front.marks[vertex] is none { return none }
 
   while front.mark(vertex).back is some(sight) {
-    invariant ends_at(surface, route, vertex)
+    invariant ends_at(surface, route, vertex) and identical(route.places[0], start)
+    invariant if start is :vertex(own) { has_source(front, own, front.mark(vertex).source) }
 
     mark = front.mark(vertex)
     spot = Spot.at_apex(surface.side(sight.corner))
@@ -52,7 +59,9 @@ pub fn trace(surface: Surface, front: Front, start: Place) -> Path? {
 fn first_leg(surface: Surface, front: Front, edit route: Path) -> Int? {
   proved require is_unbroken(surface.faces, route)
 
-  claim if result is some(vertex) { ends_at(surface, route, vertex) }
+  claim if result is some(vertex) {
+    ends_at(surface, route, vertex) and identical(route.places[0], old route.places[0])
+  }
 
   spots = spots_at(surface, route.end())
   around = spots.flat_map(spot => surface.faces[spot.side.face].map(vertex => vertex))
@@ -73,7 +82,8 @@ fn Leg.follow(edit self, surface: Surface, front: Front, first: Move, edit route
   proved require first.spot.side.is_in(surface.faces),
     leads_to(surface.faces, route, first.spot.side.face)
 
-  claim ends_at(surface, route, result)
+  claim ends_at(surface, route, result) and identical(route.places[0], old route.places[0])
+  claim has_source(front, result, old @source)
 
   var move = first
   loop {
@@ -147,6 +157,12 @@ fn Leg.moves_from(self, surface: Surface, front: Front, spot: Spot) -> List<Move
 fn Leg.may_go_to(self, front: Front, side: Side) -> Bool {
   (@may_visit(front, side.from) or @may_visit(front, side.to))
     and not @visited_edges.has(side.edge())
+}
+
+// The claims above are written in these terms.
+
+spec fn has_source(front: Front, vertex: Int, source: Int) -> Bool {
+  front.marks.get(vertex) is some(some(mark)) and mark.source == source
 }
 
 spec fn ends_at(surface: Surface, route: Path, vertex: Int) -> Bool {

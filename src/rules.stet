@@ -61,6 +61,18 @@ pub spec fn is_unbroken(faces: [[Int; 3]], path: Path) -> Bool {
   }
 }
 
+// Whether a path starts at a caller's place. Its weights are left out, since they get corrected.
+pub spec fn starts_at(path: Path, start: Place) -> Bool {
+  first = path.places.first() else return false
+  match start {
+    :vertex(_) => first == start
+    :edge(from, to, _) => first == :vertex(from)
+      or first == :vertex(to)
+      or (first is :edge(a, b, _) and a == from and b == to)
+    :face(face, _) => first is :face(own, _) and own == face
+  }
+}
+
 // Whether a path is unbroken so far, and can go on across this face.
 pub spec fn leads_to(faces: [[Int; 3]], path: Path, face: Int) -> Bool {
   is_unbroken(faces, path) and lies_on(faces, path.places[path.faces.size], face)

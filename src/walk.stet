@@ -52,12 +52,12 @@ type Onward = ray(Ray) | stop(Stop)
 pub fn go(surface: Surface, start: Place, first: Ray, length: F64) -> Walk {
   proved require first.spot.is_beside(surface.faces, start)
 
-  claim is_unbroken(surface.faces, result.path)
+  claim is_unbroken(surface.faces, result.path) and identical(result.path.places[0], start)
 
   var trail = path.start_at(surface, start), stop = Stop.finished
   var ray = first, last_moving = first, remaining = length, idle_steps = 0
   while remaining > 0.0 {
-    invariant ray.carries_on(surface.faces, trail)
+    invariant ray.carries_on(surface.faces, trail) and identical(trail.places[0], start)
 
     corners = lay_flat(surface, ray.spot.side).corners()
     size = max(corners[1].x, corners[2].length())
@@ -158,7 +158,7 @@ fn Ray.cross_edge(
 ) -> Onward {
   proved require @carries_on(surface.faces, trail)
 
-  claim result.follows(surface.faces, trail)
+  claim result.follows(surface.faces, trail) and identical(trail.places[0], old trail.places[0])
 
   to = (from + 1) % 3
   side = @side_between(from, to)
@@ -187,7 +187,7 @@ fn Ray.pass_vertex(
 ) -> Onward {
   proved require @carries_on(surface.faces, trail)
 
-  claim result.follows(surface.faces, trail)
+  claim result.follows(surface.faces, trail) and identical(trail.places[0], old trail.places[0])
 
   var vertex = @spot.side.vertices()[corner], face = @spot.side.face
   if trail.end() != :vertex(vertex) { path.extend(edit trail, surface, face, :vertex(vertex)) }
