@@ -10,7 +10,7 @@ import ./src/path
 import ./src/place
 import ./src/problem
 import ./src/route
-import ./src/rules { is_unbroken, piece_of, starts_at }
+import ./src/rules { is_on_mesh, is_unbroken, piece_of, starts_at, vertex_beside }
 import ./src/surface { Surface }
 import ./src/unfold { Shortcuts }
 import ./src/walk
@@ -74,7 +74,9 @@ pub fn Mesh.distances_from(self, sources: [Int]) -> Field fails Problem {
     fail :bad_source(source)
   }
 
-  field = Field { surface: @surface, front: march.spread(@surface, @shortcuts, sources) }
+  front = march.spread(@surface, @shortcuts, sources)
+  proof march.following_covers_faces(@surface, front.marks)
+  field = Field { surface: @surface, front }
   prove every face in 0..@faces().size {
     every k in 0..3 {
       every to in @faces()[face] {
@@ -93,6 +95,10 @@ pub fn Mesh.distances_from(self, sources: [Int]) -> Field fails Problem {
 //
 // The time and memory that it takes are in proportion to the number of faces that it crosses.
 pub fn Mesh.walk(self, start: Place, direction: Vec3<F64>, length: F64) -> Walk fails Problem {
+  claim if is_on_mesh(@faces(), @positions().size, start) and 0.0 <= length < F64.infinity() {
+    succeeds or fails :bad_direction
+  }
+
   claim if succeeds {
     is_unbroken(@faces(), result.path) and starts_at(result.path, start)
   }
@@ -106,6 +112,7 @@ pub fn Mesh.walk(self, start: Place, direction: Vec3<F64>, length: F64) -> Walk 
 // Each vertex's distance from a set of sources.
 pub type Field { surface: Frozen<Surface>, front: Front }
   claim march.is_traceable(@surface, @front.marks)
+  claim march.covers_whole_faces(@surface, @front.marks)
 
 // Returns none if the vertex is unreachable.
 pub fn Field.distance(self, vertex: Int) -> F64? {
@@ -123,6 +130,11 @@ pub fn Field.nearest_source(self, vertex: Int) -> Int? {
 
 // Traces a route downhill to the nearest source, or returns none if the start is unreachable.
 pub fn Field.route_from(self, start: Place) -> Path? fails Problem {
+  claim if is_on_mesh(@surface.faces, @surface.positions.size, start) { succeeds }
+  claim if succeeds {
+    (result is none) == (@distance(vertex_beside(@surface.faces, start)) is none)
+  }
+
   claim if succeeds and result is some(path) {
     is_unbroken(@surface.faces, path) and starts_at(path, start)
   }

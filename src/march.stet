@@ -362,6 +362,32 @@ pub spec fn is_traceable(surface: Surface, marks: [Mark?]) -> Bool {
   }
 }
 
+// Whether the front has reached all of each face's vertices, or none of them.
+pub spec fn covers_whole_faces(surface: Surface, marks: [Mark?]) -> Bool {
+  marks.size == surface.positions.size and every face in surface.faces {
+    every vertex in face { is_reached(marks, vertex) == is_reached(marks, face[0]) }
+  }
+}
+
+pub proof fn following_covers_faces(surface: Surface, marks: [Mark?]) {
+  require marks.size == surface.positions.size
+  require every corner in 0..3 * surface.faces.size { is_followed(surface, marks, corner) }
+
+  claim covers_whole_faces(surface, marks)
+
+  prove every face in 0..surface.faces.size {
+    every vertex in surface.faces[face] {
+      is_reached(marks, vertex) == is_reached(marks, surface.faces[face][0])
+    }
+  } by {
+    prove is_followed(surface, marks, 3 * face)
+    prove is_followed(surface, marks, 3 * face + 1)
+    prove is_followed(surface, marks, 3 * face + 2)
+  }
+}
+
+pub spec fn is_reached(marks: [Mark?], vertex: Int) -> Bool { marks.get(vertex) is some(some(_)) }
+
 spec fn is_waiting(mark: Mark?) -> Bool { mark is some(known) and known.rank is none }
 
 // Whether each mark is as it was, or is nearer and waiting to be settled. The sources stay the

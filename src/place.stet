@@ -4,7 +4,7 @@ import vectors { Vec2, Vec3, vec2 }
 
 import ./flat { Flat }
 import ./problem { Problem }
-import ./rules { lies_on }
+import ./rules { has_edge, is_on_mesh, lies_on }
 import ./surface { Side, Surface }
 
 pub type Place =
@@ -30,6 +30,9 @@ const weight_tolerance = 1e-6
 // Returns the place with any rounding error taken out of its weights, or fails if it isn't on the
 // surface.
 pub fn checked(surface: Surface, place: Place) -> Place fails Problem {
+  claim if is_on_mesh(surface.faces, surface.positions.size, place) { succeeds }
+  claim if succeeds and result is :edge(from, to, _) { has_edge(surface.faces, from, to) }
+
   match place {
     :vertex(vertex) => {
       if not surface.has_vertex(vertex) { fail :bad_place }
@@ -56,6 +59,11 @@ pub fn checked(surface: Surface, place: Place) -> Place fails Problem {
 }
 
 fn checked_weights(weights: [F64; 3]) -> [F64; 3] fails Problem {
+  claim if weights.all(weight => weight >= 0.0)
+      and (weights[0] + weights[1] + weights[2] - 1.0).abs() <= 1e-6 {
+    succeeds
+  }
+
   if not weights.all(weight => weight >= -weight_tolerance) { fail :bad_place }
   if not (weights[0] + weights[1] + weights[2]).is_near(1.0, weight_tolerance) { fail :bad_place }
   normalized([max(weights[0], 0.0), max(weights[1], 0.0), max(weights[2], 0.0)])
@@ -90,6 +98,8 @@ pub spec fn Spot.is_beside(self, faces: [[Int; 3]], place: Place) -> Bool {
 // Returns the place as a spot in each face that it's on.
 pub fn spots_at(surface: Surface, place: Place) -> List<Spot> {
   claim every spot in result { spot.is_beside(surface.faces, place) }
+  claim if place is :edge(from, to, _) { (result.size > 0) == has_edge(surface.faces, from, to) }
+  claim if place is :face(_, _) { result.size > 0 }
 
   match place {
     :vertex(vertex) => surface.corners_at[vertex].map(corner => Spot.at_apex(surface.side(corner)))

@@ -8,10 +8,10 @@
 // It only goes to an edge that ends at such a vertex, so that it always has somewhere to go. And
 // between two vertices it never goes to the same edge twice.
 
-import ./march { Front, is_traceable }
+import ./march { Front, covers_whole_faces, is_reached, is_traceable }
 import ./path { Path }
 import ./place { Place, Spot, spots_at }
-import ./rules { is_unbroken, leads_to, lies_on }
+import ./rules { has_edge, is_unbroken, leads_to, vertex_beside }
 import ./surface { Side, Surface }
 import ./unfold { crossings_to, views_from }
 
@@ -21,13 +21,16 @@ const at_the_end = 1e-9
 // A straight line from a spot to a point on one of its views, and how far the source is that way.
 data Move { spot: Spot, view: Int, fraction: F64, cost: F64 }
 
-// The part of a route that's between two vertices.
-data Leg { source: Int, rank: Int, visited_edges: Set<(Int, Int)> = Set() }
+// The part of a route that's between two vertices. It has the rank of the first, unless it starts
+// elsewhere.
+data Leg { source: Int, rank: Int?, visited_edges: Set<(Int, Int)> = Set() }
 
 // Returns none if the start is unreachable.
 pub fn trace(surface: Surface, front: Front, start: Place) -> Path? {
-  proved require is_traceable(surface, front.marks)
+  proved require is_traceable(surface, front.marks), covers_whole_faces(surface, front.marks)
+  proved require if start is :edge(from, to, _) { has_edge(surface.faces, from, to) }
 
+  claim (result is not none) == is_reached(front.marks, vertex_beside(surface.faces, start))
   claim if result is some(route) {
     is_unbroken(surface.faces, route)
       and identical(route.places[0], start)
@@ -57,8 +60,12 @@ pub fn trace(surface: Surface, front: Front, start: Place) -> Path? {
 // Goes from an edge or a face to a vertex, which it returns. The vertices around the start may have
 // different sources, so it heads for the one that looks nearest.
 fn first_leg(surface: Surface, front: Front, edit route: Path) -> Int? {
-  proved require is_unbroken(surface.faces, route)
+  proved require is_unbroken(surface.faces, route), covers_whole_faces(surface, front.marks)
+  proved require route.end() is not :vertex(_)
+  proved require if route.end() is :edge(from, to, _) { has_edge(surface.faces, from, to) }
 
+  claim (result is not none)
+    == is_reached(front.marks, vertex_beside(surface.faces, old route.end()))
   claim if result is some(vertex) {
     ends_at(surface, route, vertex) and identical(route.places[0], old route.places[0])
   }
@@ -67,11 +74,17 @@ fn first_leg(surface: Surface, front: Front, edit route: Path) -> Int? {
   around = spots.flat_map(spot => surface.faces[spot.side.face].map(vertex => vertex))
   sources = Set.of(around.filter_map(vertex => front.marks[vertex]?.source))
   choices = sources.filter_map(source => {
-    var leg = Leg { source, rank: front.marks.size }
+    var leg = Leg { source, rank: none }
     if route.end() is :edge(_, _, _) { leg.visited_edges.add(spots[0].side.edge()) }
     (leg, try leg.best_move(surface, front, spots))
   })
 
+  spec near = spots[0].side.from
+  prove is_reached(front.marks, near)
+    == is_reached(front.marks, vertex_beside(surface.faces, route.end()))
+  prove around.has(near)
+  prove if front.marks[near] is some(mark) { sources.has(mark.source) }
+  prove if is_reached(front.marks, near) { choices.size > 0 }
   (best, move) = try choices.min_by(((_, each)) => each.cost)
   var leg = copy best
   leg.follow(surface, front, move, edit route)
@@ -121,12 +134,16 @@ fn Leg.follow(edit self, surface: Surface, front: Front, first: Move, edit route
 }
 
 fn Leg.may_visit(self, front: Front, vertex: Int) -> Bool {
-  front.mark(vertex).source == @source and front.rank(vertex) < @rank
+  front.mark(vertex).source == @source and (@rank is not some(limit) or front.rank(vertex) < limit)
 }
 
 fn Leg.best_move(self, surface: Surface, front: Front, spots: [Spot]) -> Move? {
   claim if result is some(move) {
     any spot in spots { move.spot.side.is_a_turn_of(spot.side) }
+  }
+
+  claim every spot in spots {
+    if @rank is none and has_source(front, spot.side.from, @source) { result is not none }
   }
 
   turned = spots.flat_map(spot => spot.from_each_side())
@@ -135,11 +152,22 @@ fn Leg.best_move(self, surface: Surface, front: Front, spots: [Spot]) -> Move? {
 
 fn Leg.moves_from(self, surface: Surface, front: Front, spot: Spot) -> List<Move> {
   claim every move in result { move.spot.side == spot.side }
+  claim if @rank is none and has_source(front, spot.side.from, @source) { result.size > 0 }
 
   var moves = List<Move>()
   for position, view in views_from(surface, spot) {
+    invariant if position > 0 and @rank is none and has_source(front, spot.side.from, @source) {
+      moves.size > 0
+    }
+
     window = view.window()
-    for (end, fraction) in [(view.side.from, 0.0), (view.side.to, 1.0)] {
+    for index, (end, fraction) in [(view.side.from, 0.0), (view.side.to, 1.0)] {
+      invariant if (position > 0 or index > 0)
+          and @rank is none
+          and has_source(front, spot.side.from, @source) {
+        moves.size > 0
+      }
+
       if window.shows(fraction) and @may_visit(front, end) {
         cost = window.distance_to(fraction) + front.mark(end).distance
         moves.push(Move { spot, view: position, fraction, cost })

@@ -54,6 +54,34 @@ pub spec fn lies_on(faces: [[Int; 3]], place: Place, face: Int) -> Bool {
   }
 }
 
+pub spec fn has_edge(faces: [[Int; 3]], from: Int, to: Int) -> Bool {
+  any corner in 0..3 * faces.size {
+    face = faces[corner / 3]
+    face[corner % 3] == from and (face[(corner + 1) % 3] == to or face[(corner + 2) % 3] == to)
+  }
+}
+
+// Whether a place is one that a caller can count on being accepted.
+pub spec fn is_on_mesh(faces: [[Int; 3]], vertex_count: Int, place: Place) -> Bool {
+  match place {
+    :vertex(vertex) => 0 <= vertex < vertex_count
+    :edge(from, to, fraction) => has_edge(faces, from, to) and 0.0 <= fraction <= 1.0
+    :face(face, [a, b, c]) => 0 <= face < faces.size
+      and a >= 0.0
+      and b >= 0.0
+      and c >= 0.0
+      and (a + b + c - 1.0).abs() <= 1e-6
+  }
+}
+
+// One of the vertices that a place is between.
+pub spec fn vertex_beside(faces: [[Int; 3]], place: Place) -> Int {
+  match place {
+    :vertex(vertex) | :edge(vertex, _, _) => vertex
+    :face(face, _) => if faces.get(face) is some(vertices) { vertices[0] } else { -1 }
+  }
+}
+
 // Whether each place shares a face with the next, and that's the face which the path lists.
 pub spec fn is_unbroken(faces: [[Int; 3]], path: Path) -> Bool {
   path.places.size == path.faces.size + 1 and every at, face in path.faces {

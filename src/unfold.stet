@@ -35,6 +35,10 @@ pub data View {
 // Returns the spot's side, followed by what's seen through it if it fills a wide angle.
 pub fn views_from(surface: Surface, spot: Spot) -> List<View> {
   claim if spot.side.is_in(surface.faces) { is_strip(surface.faces, spot.side, result) }
+  claim result.size > 0
+    and result[0].side == spot.side
+    and result[0].low == 0.0
+    and result[0].high == 1.0
 
   var views: List<View> = [first_view(surface, spot)], last = 0
 
