@@ -105,3 +105,17 @@ pub spec fn starts_at(path: Path, start: Place) -> Bool {
 pub spec fn leads_to(faces: [[Int; 3]], path: Path, face: Int) -> Bool {
   is_unbroken(faces, path) and lies_on(faces, path.places[path.faces.size], face)
 }
+
+pub spec fn has_three_vertices(face: [Int; 3]) -> Bool {
+  face[0] != face[1] and face[1] != face[2] and face[2] != face[0]
+}
+
+// A face that names a vertex twice has no inside, and is joined to no other.
+pub spec fn is_joined_at(face: [Int; 3], from: Int, to: Int) -> Bool {
+  has_three_vertices(face) and from != to and face.has(from) and face.has(to)
+}
+
+// How many faces meet at an edge.
+pub spec fn face_count(faces: [[Int; 3]], from: Int, to: Int) -> Int {
+  faces.count(face => is_joined_at(face, from, to))
+}

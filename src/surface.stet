@@ -2,9 +2,12 @@
 //
 // Corner 3 * f + k is the kth corner of face f. It also stands for the side of f that's opposite.
 
+part proofs/surface
+
 import vectors { Vec3 }
 
 import ./problem { Problem }
+import ./rules { face_count, has_three_vertices, is_joined_at }
 
 // Lengths get squared, and this keeps the square of the longest route far from overflowing.
 const max_coordinate = 1e100
@@ -30,7 +33,7 @@ pub type Surface {
   rings: List<Int>,
 }
   claim lists_corners(@faces, @corners_at, 3 * @faces.size) and @corners_at.size == @positions.size
-  claim keeps_to_edges(@faces, @rings)
+  claim keeps_to_edges(@faces, @rings) and skips_none(@faces, @rings)
 
 // Whether the corners below a count are each listed at their own vertex, and nothing else is
 // listed.
@@ -52,6 +55,26 @@ spec fn keeps_to_edges(faces: [[Int; 3]], rings: [Int]) -> Bool {
   rings.size == 3 * faces.size and every corner, next in rings {
     0 <= next < rings.size and edge_at(faces, next) == edge_at(faces, corner)
   }
+}
+
+// Whether each corner is linked to the next higher one in its ring, or else to the lowest.
+spec fn skips_none(faces: [[Int; 3]], rings: [Int]) -> Bool {
+  opaque
+  every corner, next in rings {
+    if is_linked(faces, corner) {
+      is_linked(faces, next) and every other in 0..rings.size {
+        if is_linked(faces, other) and edge_at(faces, other) == edge_at(faces, corner) {
+          if corner < next { not corner < other < next } else { next <= other <= corner }
+        }
+      }
+    } else {
+      next == corner
+    }
+  }
+}
+
+spec fn is_linked(faces: [[Int; 3]], corner: Int) -> Bool {
+  0 <= corner < 3 * faces.size and has_three_vertices(faces[corner / 3])
 }
 
 // The vertices that are opposite a corner, the lower first.
@@ -97,25 +120,46 @@ fn is_in_range(position: Vec3<F64>) -> Bool {
 }
 
 fn link_rings(faces: [[Int; 3]]) -> List<Int> {
-  claim keeps_to_edges(faces, result)
+  claim keeps_to_edges(faces, result) and skips_none(faces, result)
 
   var rings = List.filled_by(3 * faces.size, corner => corner)
-
-  // A face that names a vertex twice has no inside to cross. If it were linked, it would turn the
-  // fold that it lies on into a junction.
-  var corners = rings.filter(corner => not repeats_a_vertex(faces[corner / 3]))
-  corners.sort_by_int(corner => edge_opposite(faces, corner).1)
-  corners.sort_by_int(corner => edge_opposite(faces, corner).0)
-
+  corners = corners_by_edge(faces)
   for at in 1..corners.size {
-    invariant keeps_to_edges(faces, rings)
+    invariant keeps_to_edges(faces, rings) and is_linked_up_to(faces, corners, rings, at)
 
     if edge_opposite(faces, corners[at - 1]) == edge_opposite(faces, corners[at]) {
       rings.swap(corners[at - 1], corners[at])
     }
   }
 
+  proof linking_skips_none(faces, corners, rings)
   rings
+}
+
+fn corners_by_edge(faces: [[Int; 3]]) -> List<Int> {
+  claim is_sorted_by_edge(faces, result)
+
+  // A face that names a vertex twice has no inside to cross. If it were linked, it would turn the
+  // fold that it lies on into a junction.
+  all = List.filled_by(3 * faces.size, corner => corner)
+  var corners = all.filter(corner => not repeats_a_vertex(faces[corner / 3]))
+  prove every j in 0..corners.size {
+    every i in 0..j { corners[i] < corners[j] }
+  }
+
+  prove every corner in 0..3 * faces.size {
+    if is_linked(faces, corner) { corners.has(all[corner]) }
+  }
+
+  corners.sort_by_int(corner => edge_opposite(faces, corner).1)
+  prove every j in 0..corners.size {
+    every i in 0..j {
+      (edge_at(faces, corners[i]).1, corners[i]) < (edge_at(faces, corners[j]).1, corners[j])
+    }
+  }
+
+  corners.sort_by_int(corner => edge_opposite(faces, corner).0)
+  corners
 }
 
 fn repeats_a_vertex(face: [Int; 3]) -> Bool {
@@ -171,7 +215,11 @@ pub fn Surface.coincide(self, a: Int, b: Int) -> Bool { @positions[a] == @positi
 // this visits each of those faces and comes back, which on a border it does at once.
 pub fn Surface.next_around(self, side: Side) -> Side {
   claim result.from == side.from and result.to == side.to
-  claim if side.is_in(@faces) { result.is_in(@faces) }
+  claim if side.is_in(@faces) {
+    result.is_in(@faces)
+      and result.face == @rings[apex_corner(@faces, side)] / 3
+      and result.apex == @faces[result.face][@rings[apex_corner(@faces, side)] % 3]
+  }
 
   next = @side(@rings[@corner(side)])
   Side { face: next.face, from: side.from, to: side.to, apex: next.apex }
@@ -196,7 +244,22 @@ pub fn Surface.sides_around(self, side: Side) -> List<Side> {
 pub fn Surface.is_border(self, side: Side) -> Bool { @next_around(side).face == side.face }
 
 pub fn Surface.beyond(self, side: Side) -> Beyond {
+  claim if side.is_in(@faces) and has_three_vertices(@faces[side.face]) {
+    count = face_count(@faces, side.from, side.to)
+    match result {
+      :border => count == 1
+      :fold(_) => count == 2
+      :junction => count >= 3
+    }
+  }
+
+  claim if side.is_in(@faces) and not has_three_vertices(@faces[side.face]) { result is :border }
+  claim if result is :fold(next) {
+    next.from == side.from and next.to == side.to and (next.is_in(@faces) or not side.is_in(@faces))
+  }
+
   next = @next_around(side)
+  proof ring_counts_faces(self, side)
   if next.face == side.face { return :border }
   if @next_around(next).face == side.face { :fold(next) } else { :junction }
 }
