@@ -10,7 +10,9 @@ import ./src/path
 import ./src/place
 import ./src/problem
 import ./src/route
-import ./src/rules { is_on_mesh, is_unbroken, piece_of, starts_at, vertex_beside }
+import ./src/rules {
+  crosses_only_folds, is_at_barrier, is_on_mesh, is_unbroken, piece_of, starts_at, vertex_beside,
+}
 import ./src/surface { Surface }
 import ./src/unfold { Shortcuts }
 import ./src/walk

@@ -5,7 +5,7 @@
 import math { pi }
 
 import ./flat { angle_of, lay_flat }
-import ./rules { lies_on }
+import ./rules { is_at_barrier, is_barrier, is_same_point, lies_on }
 import ./surface { Beyond, Side, Surface }
 
 // A vertex of n faces would otherwise take n * n steps. Stopping early only costs accuracy.
@@ -72,6 +72,13 @@ pub fn Bearing.straight_ahead(self, surface: Surface) -> Ahead {
   proved require @wedge.is_in(surface.faces)
 
   claim if result is :open(departure) { turns_from(surface.faces, @wedge.face, departure.wedges) }
+  claim if result is :border {
+    is_at_barrier(surface.positions, surface.faces, :vertex(@wedge.from), :border)
+  }
+
+  claim if result is :junction {
+    is_at_barrier(surface.positions, surface.faces, :vertex(@wedge.from), :junction)
+  }
 
   fan = Fan.new(surface, @wedge)
   if fan.end is :fold(_) {
@@ -96,15 +103,27 @@ fn Fan.new(surface: Surface, first: Side) -> Fan {
   proved require first.is_in(surface.faces)
 
   claim turns_from(surface.faces, first.face, result.wedges)
+  claim if result.end is :border {
+    is_at_barrier(surface.positions, surface.faces, :vertex(first.from), :border)
+  }
+
+  claim if result.end is :junction {
+    is_at_barrier(surface.positions, surface.faces, :vertex(first.from), :junction)
+  }
 
   var wedges = List<Side>(), wedge = first
   var angles: List<F64> = [0.0]
   loop {
     invariant turns_from(surface.faces, first.face, wedges + [wedge])
+    invariant is_same_point(surface.positions, first.from, wedge.from)
 
     angles.push(angles[wedges.size] + width(surface, wedge))
     wedges.push(wedge)
     end = next_wedge(surface, wedge)
+    spec last = mirrored(surface, wedge)
+    prove is_same_point(surface.positions, first.from, last.from)
+    prove if end is :border { is_barrier(surface.faces, last.from, last.to, :border) }
+    prove if end is :junction { is_barrier(surface.faces, last.from, last.to, :junction) }
     if end is :fold(next) and next != first {
       wedge = next
     } else {

@@ -1,8 +1,11 @@
-// The terms that claims about a mesh are written in. They only read its list of faces, and call
-// none of the code that they judge.
+// The terms that claims about a mesh are written in. They only read its lists, and call none of
+// the code that they judge.
+
+import vectors { Vec3 }
 
 import ./path { Path }
 import ./place { Place }
+import ./walk { Stop }
 
 // Names the piece that a vertex is on, by one of its vertices. With no faces each vertex is a piece
 // by itself, and each face merges the pieces of its three.
@@ -118,4 +121,43 @@ pub spec fn is_joined_at(face: [Int; 3], from: Int, to: Int) -> Bool {
 // How many faces meet at an edge.
 pub spec fn face_count(faces: [[Int; 3]], from: Int, to: Int) -> Int {
   faces.count(face => is_joined_at(face, from, to))
+}
+
+// Whether an edge is a reason for a walk to stop in this way.
+pub spec fn is_barrier(faces: [[Int; 3]], from: Int, to: Int, stop: Stop) -> Bool {
+  match stop {
+    :border => face_count(faces, from, to) == 1 or any face in faces {
+      not has_three_vertices(face) and face.has(from) and face.has(to)
+    }
+    :junction => face_count(faces, from, to) >= 3
+    else => false
+  }
+}
+
+// Whether a place is on such an edge, or is at the same point as one of its ends.
+pub spec fn is_at_barrier(
+  positions: [Vec3<F64>],
+  faces: [[Int; 3]],
+  place: Place,
+  stop: Stop,
+) -> Bool {
+  match place {
+    :edge(from, to, _) => is_barrier(faces, from, to, stop)
+    :vertex(vertex) => any from: Int {
+      is_same_point(positions, vertex, from) and any to: Int { is_barrier(faces, from, to, stop) }
+    }
+    :face(_, _) => false
+  }
+}
+
+pub spec fn is_same_point(positions: [Vec3<F64>], a: Int, b: Int) -> Bool {
+  a == b
+    or (positions.get(a) is some(first) and positions.get(b) is some(second) and first == second)
+}
+
+// Whether each edge that a path goes over, from one face to the next, has just two faces.
+pub spec fn crosses_only_folds(faces: [[Int; 3]], path: Path) -> Bool {
+  every at in 1..path.places.size - 1 {
+    if path.places[at] is :edge(from, to, _) { face_count(faces, from, to) == 2 }
+  }
 }

@@ -10,7 +10,7 @@ import ./fan { Bearing }
 import ./flat { angle_of, axes_of, direction_at, lay_flat }
 import ./path { Path }
 import ./place { Place, Spot }
-import ./rules { is_unbroken, leads_to, lies_on }
+import ./rules { crosses_only_folds, face_count, is_at_barrier, is_unbroken, leads_to }
 import ./surface { Side, Surface }
 
 // Why a walk ended.
@@ -52,12 +52,13 @@ type Onward = ray(Ray) | stop(Stop)
 pub fn go(surface: Surface, start: Place, first: Ray, length: F64) -> Walk {
   proved require first.spot.is_beside(surface.faces, start)
 
-  claim is_unbroken(surface.faces, result.path) and identical(result.path.places[0], start)
+  claim may_end(surface, result.path, result.stop) and identical(result.path.places[0], start)
 
   var trail = path.start_at(surface, start), stop = Stop.finished
   var ray = first, last_moving = first, remaining = length, idle_steps = 0
   while remaining > 0.0 {
     invariant ray.carries_on(surface.faces, trail) and identical(trail.places[0], start)
+    invariant stop == :finished
 
     corners = lay_flat(surface, ray.spot.side).corners()
     size = max(corners[1].x, corners[2].length())
@@ -158,13 +159,14 @@ fn Ray.cross_edge(
 ) -> Onward {
   proved require @carries_on(surface.faces, trail)
 
-  claim result.follows(surface.faces, trail) and identical(trail.places[0], old trail.places[0])
+  claim result.follows(surface, trail) and identical(trail.places[0], old trail.places[0])
 
   to = (from + 1) % 3
   side = @side_between(from, to)
 
   // A walk that starts on this edge and leaves by it hasn't crossed the face.
   is_there = trail.end() is :edge(a, b, _) and (min(a, b), max(a, b)) == side.edge()
+  proof count_ignores_direction(surface.faces, side.from, side.to)
   if not is_there {
     path.extend(edit trail, surface, side.face, :edge(side.from, side.to, fraction))
   }
@@ -187,7 +189,7 @@ fn Ray.pass_vertex(
 ) -> Onward {
   proved require @carries_on(surface.faces, trail)
 
-  claim result.follows(surface.faces, trail) and identical(trail.places[0], old trail.places[0])
+  claim result.follows(surface, trail) and identical(trail.places[0], old trail.places[0])
 
   var vertex = @spot.side.vertices()[corner], face = @spot.side.face
   if trail.end() != :vertex(vertex) { path.extend(edit trail, surface, face, :vertex(vertex)) }
@@ -201,6 +203,7 @@ fn Ray.pass_vertex(
   // It may leave from another vertex that's at the same point.
   for at, wedge in departure.wedges {
     invariant leads_to(surface.faces, trail, face) and trail.end() == :vertex(vertex)
+    invariant crosses_only_folds(surface.faces, trail)
     invariant face == departure.wedges[max(at - 1, 0)].face
     invariant at == 0 or vertex == departure.wedges[at - 1].from
 
@@ -215,7 +218,7 @@ fn Ray.pass_vertex(
 // The direction from a corner back along the ray, measured from the longer of the corner's edges.
 fn Ray.way_back(self, surface: Surface, corners: [Vec2<F64>; 3], corner: Int) -> Bearing {
   claim if @spot.side.is_in(surface.faces) { result.wedge.is_in(surface.faces) }
-  claim result.wedge.face == @spot.side.face
+  claim result.wedge.face == @spot.side.face and result.wedge.from == @spot.side.vertices()[corner]
 
   (next, previous) = ((corner + 1) % 3, (corner + 2) % 3)
   forward = @side_between(corner, next)
@@ -234,14 +237,30 @@ fn Ray.way_back(self, surface: Surface, corners: [Vec2<F64>; 3], corner: Int) ->
 
 // The claims above are written in these terms.
 
-// Whether the ray is in a face that the trail has come to.
+// Whether the ray is in a face that the trail has come to, and it came there over folds.
 spec fn Ray.carries_on(self, faces: [[Int; 3]], trail: Path) -> Bool {
-  @spot.side.is_in(faces) and leads_to(faces, trail, @spot.side.face)
+  @spot.side.is_in(faces)
+    and leads_to(faces, trail, @spot.side.face)
+    and crosses_only_folds(faces, trail)
+    and (trail.faces.size == 0
+      or trail.places[trail.faces.size] is not :edge(from, to, _)
+      or face_count(faces, from, to) == 2)
 }
 
-spec fn Onward.follows(self, faces: [[Int; 3]], trail: Path) -> Bool {
+spec fn Onward.follows(self, surface: Surface, trail: Path) -> Bool {
   match self {
-    :ray(ray) => ray.carries_on(faces, trail)
-    :stop(_) => is_unbroken(faces, trail)
+    :ray(ray) => ray.carries_on(surface.faces, trail)
+    :stop(stop) => may_end(surface, trail, stop)
   }
+}
+
+spec fn may_end(surface: Surface, trail: Path, stop: Stop) -> Bool {
+  is_unbroken(surface.faces, trail)
+    and crosses_only_folds(surface.faces, trail)
+    and (stop is :finished | :stuck
+      or is_at_barrier(surface.positions, surface.faces, trail.places[trail.faces.size], stop))
+}
+
+proof fn count_ignores_direction(faces: [[Int; 3]], from: Int, to: Int) {
+  claim face_count(faces, from, to) == face_count(faces, to, from)
 }
