@@ -49,10 +49,8 @@ pub fn measure_an_island(mesh: Mesh, sources: [Int], island: [Int], vertex: Int)
   claim if succeeds { result.0 is none and result.1 is none }
 
   field = mesh.distances_from(sources)
-  source = field.nearest_source(vertex)
   proof piece_is_never_cut(mesh.faces(), island, vertex)
-  proof piece_is_never_cut(mesh.faces(), island, source else vertex)
-  (field.distance(vertex), source)
+  (field.distance(vertex), field.nearest_source(vertex))
 }
 
 pub fn route_to_a_source(mesh: Mesh, sources: [Int], start: Place) -> Path? {

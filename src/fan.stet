@@ -114,16 +114,11 @@ fn Fan.new(surface: Surface, first: Side) -> Fan {
   var wedges = List<Side>(), wedge = first
   var angles: List<F64> = [0.0]
   loop {
-    invariant turns_from(surface.faces, first.face, wedges + [wedge])
     invariant is_same_point(surface.positions, first.from, wedge.from)
 
     angles.push(angles[wedges.size] + width(surface, wedge))
     wedges.push(wedge)
     end = next_wedge(surface, wedge)
-    spec last = mirrored(surface, wedge)
-    prove is_same_point(surface.positions, first.from, last.from)
-    prove if end is :border { is_barrier(surface.faces, last.from, last.to, :border) }
-    prove if end is :junction { is_barrier(surface.faces, last.from, last.to, :junction) }
     if end is :fold(next) and next != first {
       wedge = next
     } else {

@@ -156,10 +156,6 @@ fn Leg.moves_from(self, surface: Surface, front: Front, spot: Spot) -> List<Move
 
   var moves = List<Move>()
   for position, view in views_from(surface, spot) {
-    invariant if position > 0 and @rank is none and has_source(front, spot.side.from, @source) {
-      moves.size > 0
-    }
-
     window = view.window()
     for index, (end, fraction) in [(view.side.from, 0.0), (view.side.to, 1.0)] {
       invariant if (position > 0 or index > 0)

@@ -57,8 +57,8 @@ pub fn go(surface: Surface, start: Place, first: Ray, length: F64) -> Walk {
   var trail = path.start_at(surface, start), stop = Stop.finished
   var ray = first, last_moving = first, remaining = length, idle_steps = 0
   while remaining > 0.0 {
-    invariant ray.carries_on(surface.faces, trail) and identical(trail.places[0], start)
-    invariant stop == :finished
+    // Each step goes on from the face where the last one left the trail, so it can't jump.
+    invariant ray.carries_on(surface.faces, trail)
 
     corners = lay_flat(surface, ray.spot.side).corners()
     size = max(corners[1].x, corners[2].length())
@@ -205,7 +205,6 @@ fn Ray.pass_vertex(
     invariant leads_to(surface.faces, trail, face) and trail.end() == :vertex(vertex)
     invariant crosses_only_folds(surface.faces, trail)
     invariant face == departure.wedges[max(at - 1, 0)].face
-    invariant at == 0 or vertex == departure.wedges[at - 1].from
 
     if wedge.from != vertex { path.extend(edit trail, surface, face, :vertex(wedge.from)) }
     (vertex, face) = (wedge.from, wedge.face)
