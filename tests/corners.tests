@@ -5,7 +5,7 @@ import random
 import vectors { vec3 }
 
 import ./exact { Exact }
-import ./shapes { cube, octahedron, refined, stretched }
+import ./shapes { cube, octahedron, refined, some_place, stretched }
 
 fn box() -> Mesh { stretched(cube(), vec3(1.0, 2.0, 5.0)) }
 
@@ -59,6 +59,18 @@ test "a route from where a front meets itself takes one side" {
   start = mesh.positions().find(vec3(0.6875, 2.0, 0.625)) else panic("it's a vertex")
   route = mesh.distances_from([0]).route_from(:vertex(start)) else panic("it's reachable")
   expect route.length.is_near(2.7135, 1e-4)
+}
+
+test "routes from edges and faces of a box are close" {
+  (mesh, source) = (refined(box(), 4), each(0, 5))
+  field = mesh.distances_from([source])
+  exact = Exact(box(), mesh.positions()[source])
+  var rng = random.new(1)
+  for face in 0..mesh.faces().size {
+    route = field.route_from(some_place(mesh, face, edit rng)) else panic("it's reachable")
+    truth = exact.distance(route.points[0])
+    expect truth - 1e-9 <= route.length <= 1.005 * truth + 1e-9
+  }
 }
 
 // The shape is stretched by up to five times along two axes, and the source is any vertex.

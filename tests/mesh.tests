@@ -1,4 +1,4 @@
-import geodesic { Mesh, Place }
+import geodesic { Mesh, Place, Problem }
 import vectors { vec3 }
 
 const corners = [vec3(0.0, 0.0, 0.0), vec3(1.0, 0.0, 0.0), vec3(0.0, 1.0, 0.0)]
@@ -23,4 +23,11 @@ test "a coordinate has to be a number that can be squared" {
 test "a place can be printed" {
   places: List<Place> = [:vertex(3), :edge(1, 0, 0.5), :face(2, [0.5, 0.25, 0.25])]
   expect "{places}" == "[vertex 3, edge 1-0 at 0.5, face 2 at (0.5, 0.25, 0.25)]"
+}
+
+test "a problem says which vertex or face is at fault" {
+  expect "{Problem.bad_position(7)}"
+    == "vertex 7 has a coordinate that isn't between -1e100 and 1e100"
+  expect "{Problem.bad_face(2)}" == "face 2 names a vertex that the mesh doesn't have"
+  expect "{Problem.bad_source(-1)}" == "source -1 isn't a vertex of the mesh"
 }
