@@ -18,6 +18,7 @@
 - A source may be listed twice. A source is always its own nearest, even if another is at the same point. Other ties go to whichever front came first.
 - A walk from a `:face` place uses its direction's shadow on that face's plane. From a vertex or an edge, it takes the closest direction on any face there, which may be along a crease. A direction that points straight off the surface is refused.
 - A walk that starts on a border and heads out has length zero, and stops with `:border`.
+- A face that names a vertex twice is joined to no other over an edge, so a walk that starts in it stops with `:border` at its end.
 - A walk that misses a vertex by less than 1e-9 radians passes through it. Vertices that an edge of no length joins count as one.
 - A walk is `:stuck` once it has taken six steps in a row for each face of the mesh, each no more than a billionth of its face or of the length that's left.
 - A place's weights may be off by 1e-6, and are then corrected. An `:edge` place at either end of its edge becomes that `:vertex`.
