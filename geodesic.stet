@@ -105,6 +105,13 @@ pub fn Mesh.walk(self, start: Place, direction: Vec3<F64>, length: F64) -> Walk 
     is_unbroken(@faces(), result.path) and starts_at(result.path, start)
   }
 
+  // It never goes on past a border or a junction, and if it says that one stopped it, it's there.
+  claim if succeeds { crosses_only_folds(@faces(), result.path) }
+  claim if succeeds and result.stop is :border | :junction {
+    result.path.places.last() is some(end)
+      and is_at_barrier(@positions(), @faces(), end, result.stop)
+  }
+
   from = place.checked(@surface, start)
   if not (length.is_finite() and length >= 0.0) { fail :bad_length }
   ray = aim.closest_ray(@surface, from, direction) else fail :bad_direction
