@@ -1,8 +1,9 @@
 // Runs each call on meshes that are large, or whose shape could make the work grow as its square.
 
-import geodesic { Mesh }
+import geodesic { Mesh, Problem }
 import math { tau }
 import random
+import tasks
 import vectors { vec3 }
 
 data Wrong { what: Text }
@@ -54,6 +55,16 @@ fn timed<T: Owned, E>(name: Str, work: fn() -> T fails E) -> T fails E {
   answer
 }
 
+// Work that's in proportion to 100,000 faces takes a fraction of a second, and its square minutes.
+fn promptly(name: Str, work: fn() -> F64? fails Problem) -> F64? {
+  tasks.isolated(
+    limits: tasks.Limits { cpu: :total(10s) },
+    () => work(),
+  ) catch tasks.StopReport(_) {
+    fail Wrong { what: "{name} didn't finish" }
+  }
+}
+
 fn check(what: Str, found: F64?, expected: F64, tolerance: F64) {
   if not (found is some(value) and value.is_near(expected, tolerance)) {
     fail Wrong { what: "{what} should be {expected}, but is {found else F64.nan()}" }
@@ -103,6 +114,17 @@ fn try_book() {
   field = timed("distances", () => mesh.distances_from([2]))
   route = timed("a route", () => field.route_from(:vertex(50_000)))
   check("the route's length", route?.length, 2.0, 1e-9)
+
+  walked = promptly("a walk from the spine", () => {
+    mesh.walk(:edge(0, 1, 0.5), vec3(0.1, 1.0, 0.0), 0.5).path.length
+  })
+
+  check("the walk's length", walked, 0.5, 1e-9)
+
+  from_tips = mesh.distances_from(List.filled_by(100_000, page => page + 2))
+  to_a_tip =
+    promptly("a route from the spine", () => from_tips.route_from(:edge(0, 1, 0.5))?.length)
+  check("the route's length", to_a_tip, 1.0, 1e-9)
 }
 
 fn main() {
