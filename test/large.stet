@@ -1,6 +1,6 @@
 // Runs each call on meshes that are large, or whose shape could make the work grow as its square.
 
-import geodesic { Mesh, Problem }
+import geodesic { Mesh, Place, Problem }
 import math { tau }
 import random
 import tasks
@@ -127,8 +127,47 @@ fn try_book() {
   check("the route's length", to_a_tip, 1.0, 1e-9)
 }
 
+// Vertex 0 has to be on every face. Tries each call from each kind of place around it, with few
+// sources and with many.
+fn try_crowded(name: Str, mesh: Mesh) {
+  Console.print("every call on {name}")
+  face = mesh.faces().size / 2
+  [hub, next, last] = mesh.faces()[face]
+  starts: List<Place> = [
+    :vertex(hub),
+    :vertex(last),
+    :edge(hub, next, 0.3),
+    :edge(next, last, 0.3),
+    :face(face, [0.5, 0.3, 0.2]),
+  ]
+
+  for start in starts {
+    for direction in [vec3(1.0, 0.5, 0.2), vec3(-1.0, -0.5, 0.2)] {
+      _ = promptly("a walk from {start}", () => {
+        mesh.walk(start, direction, 1.0).path.length catch :bad_direction { 0.0 }
+      })
+    }
+  }
+
+  for count in [1, mesh.faces().size / 3] {
+    _ = promptly("finding routes to {count} sources", () => {
+      field = mesh.distances_from(List.filled_by(count, i => 3 * i + 2))
+      starts.filter_map(start => field.route_from(start)?.length).max()
+    })
+  }
+}
+
+// The same faces, with no area.
+fn collapsed(mesh: Mesh) -> Mesh {
+  Mesh.new(mesh.positions().map(position => vec3(position.x, 0.0, 0.0)), mesh.faces())
+}
+
 fn main() {
   try_square()
   try_fan()
   try_book()
+  for (name, mesh) in [("fan", fan(100_002)), ("book", book(100_000))] {
+    try_crowded("a {name}", mesh)
+    try_crowded("a collapsed {name}", collapsed(mesh))
+  }
 }
