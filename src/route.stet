@@ -70,23 +70,31 @@ fn first_leg(surface: Surface, front: Front, edit route: Path) -> Int? {
     ends_at(surface, route, vertex) and identical(route.places[0], old route.places[0])
   }
 
+  spec is_reachable = is_reached(front.marks, vertex_beside(surface.faces, route.end()))
   spots = spots_at(surface, route.end())
-  around = spots.flat_map(spot => surface.faces[spot.side.face].map(vertex => vertex))
-  sources = Set.of(around.filter_map(vertex => front.marks[vertex]?.source))
-  choices = sources.filter_map(source => {
-    var leg = Leg { source, rank: none }
-    if route.end() is :edge(_, _, _) { leg.visited_edges.add(spots[0].side.edge()) }
-    (leg, try leg.best_move(surface, front, spots))
-  })
+  var visited_edges = Set<(Int, Int)>()
+  if route.end() is :edge(_, _, _) { visited_edges.add(spots[0].side.edge()) }
 
-  spec near = spots[0].side.from
-  prove is_reached(front.marks, near)
-    == is_reached(front.marks, vertex_beside(surface.faces, route.end()))
-  prove around.has(near)
-  prove if front.marks[near] is some(mark) { sources.has(mark.source) }
-  prove if is_reached(front.marks, near) { choices.size > 0 }
-  (best, move) = try choices.min_by(((_, each)) => each.cost)
-  var leg = copy best
+  // A face only looks for its own vertices' sources, since an edge may have any number of faces.
+  var best: (Leg, Move)? = none
+  for at, spot in spots {
+    invariant (best is not none) == (at > 0 and is_reachable)
+    invariant if best is some((_, move)) { move.spot.is_beside(surface.faces, route.end()) }
+
+    for index, vertex in spot.side.vertices() {
+      invariant (best is not none) == ((at > 0 or index > 0) and is_reachable)
+      invariant if best is some((_, move)) { move.spot.is_beside(surface.faces, route.end()) }
+
+      prove is_reached(front.marks, vertex) == is_reachable
+      source = try front.marks[vertex]?.source
+      leg = Leg { source, rank: none, visited_edges }
+      move = leg.best_move(surface, front, [spot]) else continue
+      if best is not some((_, other)) or move.cost < other.cost { best = (leg, move) }
+    }
+  }
+
+  (chosen, move) = try best
+  var leg = copy chosen
   leg.follow(surface, front, move, edit route)
 }
 
