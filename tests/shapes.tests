@@ -1,6 +1,7 @@
 // Meshes for the other tests.
 
 import geodesic { Mesh, Place }
+import math { tau }
 import random
 import vectors { Vec3, vec3 }
 
@@ -40,6 +41,26 @@ pub fn jittered_square(cells: Int, seed: Int) -> Mesh {
     shift = vec3(rng.float() - 0.5, rng.float() - 0.5, 0.0) * 0.49
     (vec3(x, y, 0.0) + if 0.0 < x < last and 0.0 < y < last { shift } else { shift * 0.0 }) / last
   })
+}
+
+// A sheet whose last column is joined to its first. Vertex x + y * sides is at place(angle, y).
+pub fn rolled(sides: Int, rows: Int, place: fn(F64, F64) -> Vec3<F64>) -> Mesh {
+  positions = List.filled_by(
+    sides * (rows + 1),
+    i => place(tau * F64(i % sides) / F64(sides), F64(i / sides)),
+  )
+  var faces = List<[Int; 3]>()
+  for low in 0..sides * rows {
+    next = low - low % sides + (low + 1) % sides
+    faces.extend([[low, next, next + sides], [low, next + sides, low + sides]])
+  }
+
+  Mesh.new(positions, faces)
+}
+
+// A tube of radius 1 around the z axis, which is open at 0 and at 1.
+pub fn tube(sides: Int) -> Mesh {
+  rolled(sides, 1, (angle, z) => vec3(angle.cos(), angle.sin(), z))
 }
 
 // Cuts each face into four, this many times over. The vertices that were there keep their numbers.

@@ -3,7 +3,9 @@ import random
 import vectors { Vec3, vec3 }
 
 import ./paths { blend, expect_unbroken, is_near, point_at }
-import ./shapes { cube, jittered_square, notched, odd_mesh, sheet, some_place, sphere, square }
+import ./shapes {
+  cube, jittered_square, notched, odd_mesh, sheet, some_place, sphere, square, tube,
+}
 
 fn end_of(walk: Walk) -> Vec3<F64> { walk.path.points[walk.path.points.size - 1] }
 
@@ -70,6 +72,11 @@ test "a walk that could never finish says so, but one that's only long finishes"
   expect cube().walk(start, direction, 1e300).stop == :stuck
   long = cube().walk(start, direction, 4000.25)
   expect long.stop == :finished and is_near(end_of(long), vec3(0.5, 0.25, 0.0))
+}
+
+test "a walk that winds up a tube gets to its rim, however much length is left" {
+  walk = tube(16).walk(:face(0, [0.4, 0.4, 0.2]), vec3(0.0, 1.0, 0.02), each(1e3, 1e9, 1e300))
+  expect walk.stop == :border and walk.path.length.is_near(39.2396, 1e-4)
 }
 
 test "a walk lists the faces that it crosses" {
