@@ -79,6 +79,29 @@ test "a walk that winds up a tube gets to its rim, however much length is left" 
   expect walk.stop == :border and walk.path.length.is_near(39.2396, 1e-4)
 }
 
+test "a walk that's stopped ends in the same way if it's asked to go farther" (seed: u32) {
+  var rng = random.stream(seed, 2)
+  whole = match rng.below(4) {
+    0 => tube(3 + rng.below(9))
+    1 => cube()
+    2 => sphere(1)
+    else => odd_mesh(seed)
+  }
+
+  // With one face left out, a walk may go around many times before it finds the hole.
+  if whole.faces().size < 2 { return }
+  mesh =
+    Mesh.new(whole.positions(), if rng.chance(0.5) { whole.faces()[1..] } else { whole.faces() })
+  start = some_place(mesh, rng.below(mesh.faces().size), edit rng)
+  direction = vec3(rng.normal(), rng.normal(), rng.normal() * 0.1.powi(rng.below(4)))
+  walk = mesh.walk(start, direction, 2000.0) catch :bad_direction { return }
+  if walk.stop is :finished | :stuck { return }
+  for length in [1e6, 1e12, F64.max_value()] {
+    farther = mesh.walk(start, direction, length)
+    expect farther.stop == walk.stop and farther.path.end() == walk.path.end()
+  }
+}
+
 test "a walk lists the faces that it crosses" {
   walk = square(2).walk(:face(1, [0.5, 0.25, 0.25]), vec3(7.0, 0.0, 3.0), 1.5)
   expect walk.stop == :finished and walk.path.faces == [1, 0, 3, 2]
