@@ -4,6 +4,7 @@
 - **Does a walk stop when it only touches a border, or runs along one?** Here it stops when going on would leave the surface. So it can follow a straight border, and graze the corner of a hole.
 - **What is straight ahead where three or more faces share an edge?** Nothing is, so a walk stops there and says why. Distances and routes pass through.
 - **What is straight ahead through a vertex?** Here, the way that leaves the same angle on both sides.
+- **How long may a walk of a huge length, such as 1e300, look for a border?** It may never meet one, and its path has to fit in memory. Here it's `:stuck` after about a million steps, even if a border lies farther on. The caller could pass the limit instead.
 
 ## Rules that must always hold
 1. A source is at distance exactly zero.
@@ -20,6 +21,6 @@
 - A walk that starts on a border and heads out has length zero, and stops with `:border`.
 - A face that names a vertex twice is joined to no other over an edge, so a walk that starts in it stops with `:border` at its end.
 - A walk that misses a vertex by less than 1e-9 radians passes through it. Vertices that an edge of no length joins count as one.
-- A walk is `:stuck` once it has taken six steps in a row for each face of the mesh, each no more than a billionth of its face or of the length that's left.
+- A walk is `:stuck` once it has taken six steps in a row for each face of the mesh, each no more than a billionth of its face. If they're only that small for the length that's left, it first gets a million more, in which to find a border.
 - A place's weights may be off by 1e-6, and are then corrected. An `:edge` place at either end of its edge becomes that `:vertex`.
 - The two ends of an `:edge` in a path may be in either order.

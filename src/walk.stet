@@ -38,10 +38,27 @@ pub data Ray { spot: Spot, angle: F64 }
 // fraction of its last step to go has finished. Otherwise rounding would decide both.
 const tolerance = 1e-9
 
-// A step makes no headway if it's no more than this fraction of what's left, since at that rate the
-// path wouldn't fit in memory. Nor does one that's as small for its face, which may be only
-// rounding.
+// A step that's no more than this fraction of its face may be only rounding. If it's as small for
+// the length that's left, then at that rate the whole path wouldn't fit in memory.
 const least_headway = 1e-9
+
+// A walk that can't finish may still come to a border, after any number of turns around the mesh.
+// It gets this many more steps to do so, which take about 100 MB.
+const max_extra_steps = 1_000_000
+
+// How many steps in a row have gone nowhere, and how many have brought the end no nearer.
+data Headway { idle_steps: Int = 0, slow_steps: Int = 0 }
+
+fn Headway.record(edit self, step: F64, face_size: F64, remaining: F64) {
+  @idle_steps = if step <= least_headway * face_size { @idle_steps + 1 } else { 0 }
+  @slow_steps = if step <= least_headway * max(remaining, face_size) { @slow_steps + 1 } else { 0 }
+}
+
+fn Headway.is_stuck(self, surface: Surface) -> Bool {
+  // A face has three sides and three corners to leave by, so by then it has used one twice.
+  exits = 6 * surface.faces.size
+  @idle_steps > exits or @slow_steps > exits + max_extra_steps
+}
 
 // Where a ray leaves its face. The number says which of its side's from, to and apex it leaves at,
 // or which of them the edge starts from.
@@ -55,7 +72,7 @@ pub fn go(surface: Surface, start: Place, first: Ray, length: F64) -> Walk {
   claim may_end(surface, result.path, result.stop) and identical(result.path.places[0], start)
 
   var trail = path.start_at(surface, start), stop = Stop.finished
-  var ray = first, last_moving = first, remaining = length, idle_steps = 0
+  var ray = first, last_moving = first, remaining = length, headway = Headway {}
   while remaining > 0.0 {
     // Each step goes on from the face where the last one left the trail, so it can't jump.
     invariant ray.carries_on(surface.faces, trail)
@@ -73,9 +90,8 @@ pub fn go(surface: Surface, start: Place, first: Ray, length: F64) -> Walk {
       break
     }
 
-    // A face has three sides and three corners to leave by, so by then it has used one twice.
-    idle_steps = if step <= least_headway * max(remaining, size) { idle_steps + 1 } else { 0 }
-    if idle_steps > 6 * surface.faces.size {
+    headway.record(step, size, remaining)
+    if headway.is_stuck(surface) {
       stop = :stuck
       break
     }
