@@ -4,7 +4,7 @@ import vectors { Vec3, vec3 }
 
 import ./paths { blend, expect_unbroken, is_near, point_at }
 import ./shapes {
-  cube, jittered_square, notched, odd_mesh, sheet, some_place, sphere, square, tube,
+  cube, jittered_square, notched, odd_mesh, rolled, sheet, some_place, sphere, square, tube,
 }
 
 fn end_of(walk: Walk) -> Vec3<F64> { walk.path.points[walk.path.points.size - 1] }
@@ -251,6 +251,25 @@ test "a walk from a doubled vertex goes straight, whichever of the two it's give
   direction = vec3(each(-0.6, 0.6), each(-0.8, 0.8), 0.0)
   walk = mesh.walk(:vertex(each(14, 15)), direction, 2.0)
   expect is_near(end_of(walk), vec3(2.0, 2.0, 0.0) + direction * 2.0)
+}
+
+test "a walk from an edge whose faces have no area goes the way that it was sent" {
+  mesh = sheet(5, 4, (x, y) => vec3(if x > 2.0 { x - 1.0 } else { x }, y, 0.0))
+  direction = each(vec3(0.8, 0.6, 0.0), vec3(-1.0, 0.0, 0.0))
+  walk = mesh.walk(:edge(14, 21, 0.5), direction, 1.0)
+  expect is_near(end_of(walk), vec3(2.0, 2.5, 0.0) + direction)
+}
+
+test "a face that names a vertex twice isn't a border of the closed shape that it lies on" {
+  mesh = Mesh.new(cube().positions(), cube().faces() + [[4, 5, 5]])
+  walk = mesh.walk(:face(12, [0.5, 0.25, 0.25]), vec3(0.6, 0.8, 0.0), 0.75)
+  expect walk.stop == :finished and is_near(end_of(walk), vec3(0.95, 0.6, 1.0))
+}
+
+test "a walk from the tip of a cone goes down the same side, whichever vertex names the tip" {
+  cone = rolled(6, 1, (angle, down) => vec3(angle.cos(), angle.sin(), -2.0) * down)
+  goal = cone.positions()[6].mix(cone.positions()[7], 0.4) / 2.0
+  expect is_near(end_of(cone.walk(:vertex(each(0..6)), goal, goal.length())), goal)
 }
 
 test "a walk can be taken in stages, and can be walked back" (seed: u32) {
