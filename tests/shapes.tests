@@ -167,6 +167,28 @@ pub fn crushed(seed: Int) -> Mesh {
   Mesh.new(positions, whole.faces())
 }
 
+// The same shape, with some faces cut in two at the middle or an end of an edge. A face with no area
+// closes each crack, and a few that name a vertex twice are thrown in.
+pub fn cracked(mesh: Mesh, edit rng: random.Rng) -> Mesh {
+  var positions = copy mesh.positions(), faces = copy mesh.faces()
+  for _ in 0..mesh.faces().size {
+    face = rng.below(faces.size)
+    rng.shuffle(edit faces[face])
+    [a, b, c] = faces[face]
+    cut = positions.size
+    positions.push(positions[a].mix(positions[b], F64(rng.below(3)) / 2.0))
+    faces[face] = [a, cut, c]
+    faces.extend([[cut, b, c], [a, b, cut]])
+  }
+
+  for _ in 0..rng.below(3) {
+    [a, b, _] = faces[rng.below(faces.size)]
+    faces.push([a, b, b])
+  }
+
+  Mesh.new(positions, faces)
+}
+
 pub fn odd_mesh(seed: Int) -> Mesh {
   match seed % 3 {
     0 => tangle(seed)

@@ -1,0 +1,68 @@
+// Faces with no area add nothing to a shape, so they mustn't change a walk on it.
+
+import arrays
+import geodesic { Mesh, Place }
+import random
+import vectors { Vec3, vec3 }
+
+import ./paths { expect_unbroken, is_near, point_at }
+import ./shapes { cracked, cube, sphere, square, some_place, tube }
+
+fn twice_the_area(corners: [Vec3<F64>]) -> F64 {
+  (corners[1] - corners[0]).cross(corners[2] - corners[0]).length()
+}
+
+// Returns the vertex that a point is at, or else the edge or the face that it's on.
+fn place_of(mesh: Mesh, point: Vec3<F64>) -> Place {
+  if mesh.positions().find_where(position => is_near(position, point)) is some(vertex) {
+    return :vertex(vertex)
+  }
+
+  for face, vertices in mesh.faces() {
+    corners = vertices.map(vertex => mesh.positions()[vertex])
+    weights = arrays.map([0, 1, 2], k => {
+      twice_the_area([point, corners[(k + 1) % 3], corners[(k + 2) % 3]]) / twice_the_area(corners)
+    })
+
+    if weights.sum() > 1.0 + 1e-13 { continue }
+    k = weights.find_where(weight => weight < 1e-12) else return :face(face, weights)
+    return :edge(vertices[(k + 1) % 3], vertices[(k + 2) % 3], weights[(k + 2) % 3])
+  }
+
+  panic("the point is on the mesh")
+}
+
+fn expect_same_walks(seed: Int) {
+  var rng = random.new(seed)
+  whole = match rng.below(4) {
+    0 => square(3)
+    1 => cube()
+    2 => sphere(1)
+    else => tube(5)
+  }
+
+  mesh = cracked(whole, edit rng)
+  for face, vertices in mesh.faces() {
+    start = some_place(mesh, face, edit rng)
+    same_start = place_of(whole, point_at(mesh, start))
+
+    // On a face's outline, naming the face chooses its plane.
+    has_plane = twice_the_area(vertices.map(vertex => mesh.positions()[vertex])) > 1e-12
+    if start is :face(_, _) and has_plane and same_start is not :face(_, _) { continue }
+
+    (direction, length) = (vec3(rng.normal(), rng.normal(), rng.normal()), 3.0 * rng.float())
+    expected = whole.walk(same_start, direction, length) catch :bad_direction {
+      expect mesh.walk(start, direction, length) fails :bad_direction
+      continue
+    }
+
+    walk = mesh.walk(start, direction, length)
+    expect_unbroken(mesh, walk.path)
+    expect walk.stop == expected.stop
+    expect is_near(point_at(mesh, walk.path.end()), point_at(whole, expected.path.end()))
+  }
+}
+
+test "faces with no area don't change a walk, wherever it starts" (seed: u32) {
+  expect_same_walks(seed)
+}
