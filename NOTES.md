@@ -5,6 +5,7 @@
 - **What is straight ahead where three or more faces share an edge?** Nothing is, so a walk stops there and says why. Distances and routes pass through.
 - **What is straight ahead through a vertex?** Here, the way that leaves the same angle on both sides.
 - **How long may a walk of a huge length, such as 1e300, look for a border?** It may never meet one, and its path has to fit in memory. Here it's `:stuck` after about a million steps, even if a border lies farther on. The caller could pass the limit instead.
+- **Should two joined vertices count as one if they differ only by rounding?** Here they don't. The tiny faces between them have angles like any others, so a walk that starts at one, or hits it exactly, can be turned aside, even back from a border. `Mesh.new` could merge them, but then it wouldn't keep the positions that it was given.
 
 ## Rules that must always hold
 1. A source is at distance exactly zero.
@@ -17,9 +18,10 @@
 ## Other rules
 - Distances and routes pass between faces that share only a vertex. A walk stays on the faces that it can reach by turning over edges.
 - A source may be listed twice. A source is always its own nearest, even if another is at the same point. Other ties go to whichever front came first.
-- A walk from a `:face` place uses its direction's shadow on that face's plane. From a vertex or an edge, it takes the closest direction on any face there, which may be along a crease. A direction that points straight off the surface is refused.
+- A walk from a `:face` place uses its direction's shadow on that face's plane. From a vertex, an edge or a face with no area, it takes the closest direction on any face at that point, which may be along a crease. Its path begins with steps of no length if it has to cross faces with no area to get there. A direction that points straight off the surface is refused.
+- A face has no area if its thickness is under 1e-12 of its length, or is under 1e-6 and within the rounding of its coordinates.
 - A walk that starts on a border and heads out has length zero, and stops with `:border`.
-- A face that names a vertex twice is joined to no other over an edge, so a walk that starts in it stops with `:border` at its end.
+- A `:face` place in a face that names a vertex twice becomes the `:edge` or `:vertex` that it's on.
 - A walk that misses a vertex by less than 1e-9 radians passes through it. Vertices that an edge of no length joins count as one.
 - A walk is `:stuck` once it has taken six steps in a row for each face of the mesh, each no more than a billionth of its face. If they're only that small for the length that's left, it first gets a million more, in which to find a border.
 - A place's weights may be off by 1e-6, and are then corrected. An `:edge` place at either end of its edge becomes that `:vertex`.

@@ -102,7 +102,7 @@ pub fn Mesh.walk(self, start: Place, direction: Vec3<F64>, length: F64) -> Walk 
   }
 
   claim if succeeds {
-    is_unbroken(@faces(), result.path) and starts_at(result.path, start)
+    is_unbroken(@faces(), result.path) and starts_at(@faces(), result.path, start)
   }
 
   // It never goes on past a border or a junction, and if it says that one stopped it, it's there.
@@ -114,8 +114,8 @@ pub fn Mesh.walk(self, start: Place, direction: Vec3<F64>, length: F64) -> Walk 
 
   from = place.checked(@surface, start)
   if not (length.is_finite() and length >= 0.0) { fail :bad_length }
-  ray = aim.closest_ray(@surface, from, direction) else fail :bad_direction
-  walk.go(@surface, from, ray, length)
+  (lead_in, ray) = aim.closest_ray(@surface, from, direction) else fail :bad_direction
+  walk.go(@surface, lead_in, ray, length)
 }
 
 // Each vertex's distance from a set of sources.
@@ -145,7 +145,7 @@ pub fn Field.route_from(self, start: Place) -> Path? fails Problem {
   }
 
   claim if succeeds and result is some(path) {
-    is_unbroken(@surface.faces, path) and starts_at(path, start)
+    is_unbroken(@surface.faces, path) and starts_at(@surface.faces, path, start)
   }
 
   // It ends at a source. From a vertex, that's the one which its distance is measured from.

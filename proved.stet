@@ -56,7 +56,7 @@ pub fn measure_an_island(mesh: Mesh, sources: [Int], island: [Int], vertex: Int)
 pub fn route_to_a_source(mesh: Mesh, sources: [Int], start: Place) -> Path? {
   // It leads from the start, over this mesh's faces, to one of these sources.
   claim if succeeds and result is some(route) {
-    starts_at(route, start)
+    starts_at(mesh.faces(), route, start)
       and is_unbroken(mesh.faces(), route)
       and route.places.last() is some(:vertex(end))
       and sources.has(end)

@@ -3,8 +3,10 @@
 import math { pi }
 import vectors { Vec3 }
 
+import ./alias { Alias, aliases_of, path_to }
 import ./flat { angle_of, axes_of }
-import ./place { Place, Spot, spots_at }
+import ./path { Path }
+import ./place { Place, Spot }
 import ./surface { Side, Surface }
 import ./walk { Ray }
 
@@ -20,35 +22,56 @@ data Choice {
   turned_at: Spot? = none,
 }
 
-// Returns none if the direction is zero, isn't finite or points straight off the surface.
-pub fn closest_ray(surface: Surface, place: Place, direction: Vec3<F64>) -> Ray? {
-  claim if result is some(ray) { ray.spot.is_beside(surface.faces, place) }
-
-  unit = try (direction / direction.max_abs_component()).normalize()
-  spots = spots_at(surface, place)
-
-  // A caller who names a face means that face's plane, even on its outline.
-  if place is :face(_, _) { return shadow_on(surface, spots[0], unit).ray }
-
-  with_area = spots.filter(spot => has_area(surface, spot.side))
-  usable = if with_area.is_empty() { spots } else { with_area }
-  choices = usable.flat_map(spot => choices_from(surface, spot, unit))
-  best = try choices.max_by(choice => choice.fit)
-
-  // An edge is only the closest way if it's a crease, whose other face has a say too. Beside a
-  // border the walk has to stop and not be turned along it, and a face with no area is crossed.
-  if best.turned_at is some(spot) and not is_crease(surface, spot.side) {
-    return shadow_on(surface, spot, unit).ray
+// Returns the ray to set off on, and the way to its face, which has no length. Returns none if the
+// direction is zero, isn't finite or points straight off the surface.
+pub fn closest_ray(surface: Surface, place: Place, direction: Vec3<F64>) -> (Path, Ray)? {
+  claim if result is some((trail, ray)) {
+    ray.carries_on(surface.faces, trail) and identical(trail.places[0], place)
   }
 
-  best.ray
+  unit = try (direction / direction.max_abs_component()).normalize()
+  aliases = aliases_of(surface, place)
+
+  // A caller who names a face means that face's plane, even on its outline.
+  if place is :face(_, _) and aliases[0].spot.has_area(surface) {
+    return (path.start_at(surface, place), try shadow_on(surface, aliases[0].spot, unit).ray)
+  }
+
+  (position, best) = try best_choice(surface, aliases, unit)
+
+  // An edge is only the closest way if it's a crease, whose other face has a say too. Beside a
+  // border the walk has to stop and not be turned along it.
+  ray = if best.turned_at is some(spot) and not is_crease(surface, spot.side) {
+    try shadow_on(surface, spot, unit).ray
+  } else {
+    try best.ray
+  }
+
+  (path_to(surface, place, aliases, position), ray)
+}
+
+// Returns the choice that fits best, and the position of the alias that it's from.
+fn best_choice(surface: Surface, aliases: [Alias], unit: Vec3<F64>) -> (Int, Choice)? {
+  claim if result is some((position, choice)) {
+    0 <= position < aliases.size and choice.is_on(aliases[position].spot.side)
+  }
+
+  needs_area = aliases.any(alias => alias.spot.has_area(surface))
+  var best: (Int, Choice)? = none
+  for position, alias in aliases {
+    if needs_area and not alias.spot.has_area(surface) { continue }
+    for choice in choices_from(surface, alias.spot, unit) {
+      if best is not some((_, other)) or choice.fit > other.fit { best = (position, choice) }
+    }
+  }
+
+  best
 }
 
 fn is_crease(surface: Surface, side: Side) -> Bool {
-  surface.sides_around(side).count(each => has_area(surface, each)) > 1
+  middle: Place = :edge(side.from, side.to, 0.5)
+  aliases_of(surface, middle).count(alias => alias.spot.has_area(surface)) > 1
 }
-
-fn has_area(surface: Surface, side: Side) -> Bool { axes_of(surface, side).up != Vec3.zero() }
 
 // The direction's shadow on the plane of the spot's face, even if that leads out of the face.
 fn shadow_on(surface: Surface, given: Spot, unit: Vec3<F64>) -> Choice {

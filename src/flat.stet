@@ -35,6 +35,17 @@ pub data Axes { along: Vec3<F64>, up: Vec3<F64> }
 // A face that's thinner than this for its length lies in a plane that only rounding has chosen.
 const least_thickness = 1e-12
 
+// One that's thicker than this has a plane, however few digits its coordinates have left for it.
+const sure_thickness = 1e-6
+
+// How thick rounding may have made a face with no area, given its longest side. That's more if it's
+// far from the origin.
+pub fn rounding_margin(surface: Surface, longest: Side) -> F64 {
+  length = surface.length(longest.from, longest.to)
+  error = 8.0 * F64.epsilon() * surface.positions[longest.from].max_abs_component()
+  error.clamp(least_thickness * length, sure_thickness * length)
+}
+
 pub fn axes_of(surface: Surface, side: Side) -> Axes {
   from = surface.positions[side.from]
   along = (surface.positions[side.to] - from).normalize_or_zero()

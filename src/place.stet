@@ -2,7 +2,7 @@
 
 import vectors { Vec2, Vec3, vec2 }
 
-import ./flat { Flat }
+import ./flat { Flat, lay_flat, rounding_margin }
 import ./problem { Problem }
 import ./rules { has_edge, is_on_mesh, lies_on }
 import ./surface { Side, Surface }
@@ -40,22 +40,28 @@ pub fn checked(surface: Surface, place: Place) -> Place fails Problem {
     }
     :edge(from, to, fraction) => {
       if not surface.has_vertex(from) or spots_at(surface, place).is_empty() { fail :bad_place }
-      along = checked_weights([1.0 - fraction, fraction, 0.0])[1]
-
-      // An edge's end is on all of that vertex's faces, and not only on the edge's.
-      if along == 0.0 {
-        :vertex(from)
-      } else if along == 1.0 {
-        :vertex(to)
-      } else {
-        :edge(from, to, along)
-      }
+      along_edge(from, to, checked_weights([1.0 - fraction, fraction, 0.0])[1])
     }
-    :face(face, weights) => {
-      if not 0 <= face < surface.faces.size { fail :bad_place }
-      :face(face, checked_weights(weights))
+    :face(face, given) => {
+      [a, b, c] = surface.faces.get(face) else fail :bad_place
+      weights = checked_weights(given)
+
+      // A face that names a vertex twice is only an edge, which other faces may have too.
+      prove surface.vertex(3 * face) == a
+        and surface.vertex(3 * face + 1) == b
+        and surface.vertex(3 * face + 2) == c
+      if a == b { return along_edge(a, c, weights[2]) }
+      if b == c { return along_edge(b, a, weights[0]) }
+      if c == a { return along_edge(c, b, weights[1]) }
+      :face(face, weights)
     }
   }
+}
+
+// An edge's end is on all of that vertex's faces, and not only on the edge's.
+fn along_edge(from: Int, to: Int, fraction: F64) -> Place {
+  if fraction == 0.0 or from == to { return :vertex(from) }
+  if fraction == 1.0 { :vertex(to) } else { :edge(from, to, fraction) }
 }
 
 fn checked_weights(weights: [F64; 3]) -> [F64; 3] fails Problem {
@@ -142,6 +148,12 @@ pub fn Spot.from_longest_side(self, surface: Surface) -> Spot {
 
   @from_each_side().max_by(spot => surface.length(spot.side.from, spot.side.to))
     else panic("a face has sides")
+}
+
+// Whether the spot's face has an area, and so a plane.
+pub fn Spot.has_area(self, surface: Surface) -> Bool {
+  longest = @from_longest_side(surface).side
+  lay_flat(surface, longest).apex.y > rounding_margin(surface, longest)
 }
 
 pub fn Spot.place(self, surface: Surface) -> Place {

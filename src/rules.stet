@@ -93,14 +93,17 @@ pub spec fn is_unbroken(faces: [[Int; 3]], path: Path) -> Bool {
 }
 
 // Whether a path starts at a caller's place. Its weights are left out, since they get corrected.
-pub spec fn starts_at(path: Path, start: Place) -> Bool {
+// A face that names a vertex twice is only an edge, so the path may start on that.
+pub spec fn starts_at(faces: [[Int; 3]], path: Path, start: Place) -> Bool {
   first = path.places.first() else return false
   match start {
     :vertex(_) => first == start
     :edge(from, to, _) => first == :vertex(from)
       or first == :vertex(to)
       or (first is :edge(a, b, _) and a == from and b == to)
-    :face(face, _) => first is :face(own, _) and own == face
+    :face(face, _) => faces.get(face) is some(vertices)
+      and lies_on(faces, first, face)
+      and (first is :face(_, _) or not has_three_vertices(vertices))
   }
 }
 
@@ -121,6 +124,10 @@ pub spec fn is_joined_at(face: [Int; 3], from: Int, to: Int) -> Bool {
 // How many faces meet at an edge.
 pub spec fn face_count(faces: [[Int; 3]], from: Int, to: Int) -> Int {
   faces.count(face => is_joined_at(face, from, to))
+}
+
+pub proof fn count_ignores_direction(faces: [[Int; 3]], from: Int, to: Int) {
+  claim face_count(faces, from, to) == face_count(faces, to, from)
 }
 
 // Whether an edge is a reason for a walk to stop in this way.

@@ -10,7 +10,9 @@ import ./fan { Bearing }
 import ./flat { angle_of, axes_of, direction_at, lay_flat }
 import ./path { Path }
 import ./place { Place, Spot }
-import ./rules { crosses_only_folds, face_count, is_at_barrier, is_unbroken, leads_to }
+import ./rules {
+  count_ignores_direction, crosses_only_folds, face_count, is_at_barrier, is_unbroken, leads_to,
+}
 import ./surface { Side, Surface }
 
 // Why a walk ended.
@@ -66,12 +68,14 @@ type Exit = at_corner(Int) | by_edge(Int, F64)
 
 type Onward = ray(Ray) | stop(Stop)
 
-pub fn go(surface: Surface, start: Place, first: Ray, length: F64) -> Walk {
-  proved require first.spot.is_beside(surface.faces, start)
+// The lead-in goes from the walk's start to the first ray's face.
+pub fn go(surface: Surface, take lead_in: Path, first: Ray, length: F64) -> Walk {
+  proved require first.carries_on(surface.faces, lead_in)
 
-  claim may_end(surface, result.path, result.stop) and identical(result.path.places[0], start)
+  claim may_end(surface, result.path, result.stop)
+  claim identical(result.path.places[0], lead_in.places[0])
 
-  var trail = path.start_at(surface, start), stop = Stop.finished
+  var trail = lead_in, stop = Stop.finished
   var ray = first, last_moving = first, remaining = length, headway = Headway {}
   while remaining > 0.0 {
     // Each step goes on from the face where the last one left the trail, so it can't jump.
@@ -253,7 +257,7 @@ fn Ray.way_back(self, surface: Surface, corners: [Vec2<F64>; 3], corner: Int) ->
 // The claims above are written in these terms.
 
 // Whether the ray is in a face that the trail has come to, and it came there over folds.
-spec fn Ray.carries_on(self, faces: [[Int; 3]], trail: Path) -> Bool {
+pub spec fn Ray.carries_on(self, faces: [[Int; 3]], trail: Path) -> Bool {
   @spot.side.is_in(faces)
     and leads_to(faces, trail, @spot.side.face)
     and crosses_only_folds(faces, trail)
@@ -274,8 +278,4 @@ spec fn may_end(surface: Surface, trail: Path, stop: Stop) -> Bool {
     and crosses_only_folds(surface.faces, trail)
     and (stop is :finished | :stuck
       or is_at_barrier(surface.positions, surface.faces, trail.places[trail.faces.size], stop))
-}
-
-proof fn count_ignores_direction(faces: [[Int; 3]], from: Int, to: Int) {
-  claim face_count(faces, from, to) == face_count(faces, to, from)
 }

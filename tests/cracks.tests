@@ -66,3 +66,19 @@ fn expect_same_walks(seed: Int) {
 test "faces with no area don't change a walk, wherever it starts" (seed: u32) {
   expect_same_walks(seed)
 }
+
+test "nor do they far from the origin, where rounding gives each a plane of its own" (seed: u32) {
+  var rng = random.new(seed)
+  (east, north) = (vec3(0.6, 0.8, 0.0), vec3(-0.48, 0.36, 0.8))
+  flat = cracked(square(3), edit rng)
+  mesh = Mesh.new(flat.positions().map(p => east * p.x + north * p.y + 1e5), flat.faces())
+  for face in 0..mesh.faces().size {
+    start = some_place(mesh, face, edit rng)
+    direction = (east * rng.normal() + north * rng.normal()).normalize_or_zero()
+    goal = point_at(flat, start) + vec3(direction.dot(east), direction.dot(north), 0.0)
+    if not (0.01 < goal.x < 2.99 and 0.01 < goal.y < 2.99) { continue }
+
+    end = point_at(flat, mesh.walk(start, direction, 1.0).path.end())
+    expect (end - goal).length() < 1e-6
+  }
+}

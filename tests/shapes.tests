@@ -167,8 +167,8 @@ pub fn crushed(seed: Int) -> Mesh {
   Mesh.new(positions, whole.faces())
 }
 
-// The same shape, with some faces cut in two at the middle or an end of an edge. A face with no area
-// closes each crack, and a few that name a vertex twice are thrown in.
+// The same shape, with some faces cut in two at the middle or an end of an edge. A face with no
+// area closes each crack, and a few that name a vertex twice are thrown in.
 pub fn cracked(mesh: Mesh, edit rng: random.Rng) -> Mesh {
   var positions = copy mesh.positions(), faces = copy mesh.faces()
   for _ in 0..mesh.faces().size {
@@ -176,7 +176,8 @@ pub fn cracked(mesh: Mesh, edit rng: random.Rng) -> Mesh {
     rng.shuffle(edit faces[face])
     [a, b, c] = faces[face]
     cut = positions.size
-    positions.push(positions[a].mix(positions[b], F64(rng.below(3)) / 2.0))
+    (from, to) = (positions[a], positions[b])
+    positions.push([from, (from + to) / 2.0, to][rng.below(3)])
     faces[face] = [a, cut, c]
     faces.extend([[cut, b, c], [a, b, cut]])
   }
