@@ -3,8 +3,8 @@ import random
 
 import ./paths { expect_unbroken, is_near, point_at }
 import ./shapes {
-  great_circle, jittered_square, notched, odd_mesh, sheared, some_place, some_sources, sphere,
-  square, straight_line,
+  globe, great_circle, jittered_square, notched, odd_mesh, sheared, some_place, some_sources,
+  sphere, square, straight_line,
 }
 
 fn route(field: Field, vertex: Int) -> Path {
@@ -77,6 +77,11 @@ test "a route bends around a notch" {
   path = route(mesh.distances_from([51]), 161)
   shortest = straight_line(mesh, 51, 84) + straight_line(mesh, 84, 161)
   expect path.places.has(:vertex(84)) and shortest - 1e-9 <= path.length < 1.02 * shortest
+}
+
+test "a route to a pole that has two sources doesn't climb away from it again" {
+  field = globe(12).distances_from([63, 6, 5, 46, 74, 103])
+  expect route(field, 27).length.is_near(0.7802, 1e-3)
 }
 
 test "routes from edges and faces keep the rules on any mesh" (seed: u32) {

@@ -1,7 +1,7 @@
 // Meshes for the other tests.
 
 import geodesic { Mesh, Place }
-import math { tau }
+import math { pi, tau }
 import random
 import vectors { Vec3, vec3 }
 
@@ -61,6 +61,15 @@ pub fn rolled(sides: Int, rows: Int, place: fn(F64, F64) -> Vec3<F64>) -> Mesh {
 // A tube of radius 1 around the z axis, which is open at 0 and at 1.
 pub fn tube(sides: Int) -> Mesh {
   rolled(sides, 1, (angle, z) => vec3(angle.cos(), angle.sin(), z))
+}
+
+// A sphere of radius 1 that's cut along meridians and parallels. Each meridian has its own vertex at
+// each pole.
+pub fn globe(meridians: Int) -> Mesh {
+  rolled(meridians, 8, (angle, row) => {
+    down = pi * row / 8.0
+    vec3(down.sin() * angle.cos(), down.sin() * angle.sin(), down.cos())
+  })
 }
 
 // Cuts each face into four, this many times over. The vertices that were there keep their numbers.
