@@ -1,9 +1,10 @@
 import geodesic { Field, Mesh, Path, Place }
 import random
+import vectors { vec3 }
 
 import ./paths { expect_unbroken, is_near, point_at }
 import ./shapes {
-  globe, great_circle, jittered_square, notched, odd_mesh, sheared, some_place, some_sources,
+  globe, great_circle, jittered_square, notched, odd_mesh, sheared, sheet, some_place, some_sources,
   sphere, square, straight_line,
 }
 
@@ -82,6 +83,52 @@ test "a route bends around a notch" {
 test "a route to a pole that has two sources doesn't climb away from it again" {
   field = globe(12).distances_from([63, 6, 5, 46, 74, 103])
   expect route(field, 27).length.is_near(0.7802, 1e-3)
+}
+
+// The plain model: each vertex's shortest way along edges to this source that never goes uphill.
+fn down_the_edges(mesh: Mesh, field: Field, source: Int) -> List<F64> {
+  var best = List.filled(mesh.positions().size, F64.infinity()), has_changed = true
+  best[source] = 0.0
+  while has_changed {
+    has_changed = false
+    for face in mesh.faces() {
+      for from in face {
+        height = field.distance(from) else continue
+        for to in face {
+          length = straight_line(mesh, from, to) + best[to]
+          if length < best[from] and field.distance(to) is some(lower) and lower <= height {
+            best[from] = length
+            has_changed = true
+          }
+        }
+      }
+    }
+  }
+
+  best
+}
+
+fn expect_no_long_way(mesh: Mesh, sources: [Int]) {
+  field = mesh.distances_from(sources)
+  for source in sources {
+    for vertex, limit in down_the_edges(mesh, field, source) {
+      if field.nearest_source(vertex) != source { continue }
+      expect route(field, vertex).length <= limit + 1e-7
+    }
+  }
+}
+
+test "no route is longer than a way downhill along edges to its source" (seed: u32) {
+  var rng = random.stream(seed, 2)
+  mesh = match rng.below(3) {
+    0 => globe(3 + rng.below(10))
+    1 => sheet(8, 8, (x, y) => vec3(x, y, rng.float()))
+    else => odd_mesh(seed)
+  }
+
+  for count in 1..12 {
+    expect_no_long_way(mesh, List.filled_by(count, _ => rng.below(mesh.positions().size)))
+  }
 }
 
 test "routes from edges and faces keep the rules on any mesh" (seed: u32) {
