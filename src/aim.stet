@@ -3,11 +3,12 @@
 import math { pi }
 import vectors { Vec3 }
 
-import ./alias { Alias, aliases_of, path_to }
+import ./alias { aliases_of }
 import ./flat { angle_of, axes_of }
 import ./path { Path }
 import ./place { Place, Spot }
 import ./surface { Side, Surface }
+import ./visit { Visit, path_to }
 import ./walk { Ray }
 
 // If less than this of a unit direction lies along the surface, rounding would choose the way.
@@ -51,7 +52,7 @@ pub fn closest_ray(surface: Surface, place: Place, direction: Vec3<F64>) -> (Pat
 }
 
 // Returns the choice that fits best, and the position of the alias that it's from.
-fn best_choice(surface: Surface, aliases: [Alias], unit: Vec3<F64>) -> (Int, Choice)? {
+fn best_choice(surface: Surface, aliases: [Visit], unit: Vec3<F64>) -> (Int, Choice)? {
   claim if result is some((position, choice)) {
     0 <= position < aliases.size and choice.is_on(aliases[position].spot.side)
   }

@@ -4,7 +4,7 @@ import vectors { Vec2, Vec3, vec2 }
 
 import ./flat { Flat, lay_flat, rounding_margin }
 import ./problem { Problem }
-import ./rules { has_edge, is_on_mesh, lies_on }
+import ./rules { edge_goes_both_ways, has_edge, is_on_mesh, lies_on }
 import ./surface { Side, Surface }
 
 pub type Place =
@@ -39,7 +39,8 @@ pub fn checked(surface: Surface, place: Place) -> Place fails Problem {
       place
     }
     :edge(from, to, fraction) => {
-      if not surface.has_vertex(from) or spots_at(surface, place).is_empty() { fail :bad_place }
+      if not (surface.has_vertex(from) and surface.has_vertex(to)) { fail :bad_place }
+      if spots_at(surface, place).is_empty() { fail :bad_place }
       along_edge(from, to, checked_weights([1.0 - fraction, fraction, 0.0])[1])
     }
     :face(face, given) => {
@@ -109,12 +110,19 @@ pub fn spots_at(surface: Surface, place: Place) -> List<Spot> {
 
   match place {
     :vertex(vertex) => surface.corners_at[vertex].map(corner => Spot.at_apex(surface.side(corner)))
-    :edge(from, to, fraction) => surface.corners_at[from].filter_map(corner => {
-      opposite = surface.side(corner)
-      if opposite.from != to and opposite.to != to { return none }
-      apex = if opposite.from == to { opposite.to } else { opposite.from }
-      Spot.on_edge(Side { face: opposite.face, from, to, apex }, fraction)
-    })
+    :edge(from, to, fraction) => {
+      // Either end has all of the edge's faces, but one may have thousands more.
+      is_from_quicker = surface.corners_at[from].size <= surface.corners_at[to].size
+      (near, far) = if is_from_quicker { (from, to) } else { (to, from) }
+      proof edge_goes_both_ways(surface.faces, from, to)
+      proof edge_goes_both_ways(surface.faces, to, from)
+      surface.corners_at[near].filter_map(corner => {
+        opposite = surface.side(corner)
+        if opposite.from != far and opposite.to != far { return none }
+        apex = if opposite.from == far { opposite.to } else { opposite.from }
+        Spot.on_edge(Side { face: opposite.face, from, to, apex }, fraction)
+      })
+    }
     :face(face, weights) => [Spot { side: surface.side(3 * face + 2), weights }]
   }
 }

@@ -63,8 +63,8 @@ pub fn tube(sides: Int) -> Mesh {
   rolled(sides, 1, (angle, z) => vec3(angle.cos(), angle.sin(), z))
 }
 
-// A sphere of radius 1 that's cut along meridians and parallels. Each meridian has its own vertex at
-// each pole.
+// A sphere of radius 1 that's cut along meridians and parallels. Each meridian has its own vertex
+// at each pole.
 pub fn globe(meridians: Int) -> Mesh {
   rolled(meridians, 8, (angle, row) => {
     down = pi * row / 8.0
