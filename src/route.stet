@@ -12,6 +12,7 @@ import ./march { Front, covers_whole_faces, is_reached, is_traceable }
 import ./path { Path }
 import ./place { Place, Spot, spots_at }
 import ./rules { has_edge, is_unbroken, leads_to, vertex_beside }
+import ./shorten { shorter_than }
 import ./surface { Side, Surface }
 import ./unfold { crossings_to, views_from }
 
@@ -54,7 +55,7 @@ pub fn trace(surface: Surface, front: Front, start: Place) -> Path? {
     vertex = leg.follow(surface, front, move, edit route)
   }
 
-  route
+  shorter_than(surface, front, route, vertex) else route
 }
 
 // Goes from an edge or a face to a vertex, which it returns. The vertices around the start may have

@@ -83,6 +83,9 @@ test "a route bends around a notch" {
 test "a route to a pole that has two sources doesn't climb away from it again" {
   field = globe(12).distances_from([63, 6, 5, 46, 74, 103])
   expect route(field, 27).length.is_near(0.7802, 1e-3)
+
+  // The other pole's vertices are a rounding error apart.
+  expect route(globe(28).distances_from([244, 238]), 202).length.is_near(0.3902, 1e-3)
 }
 
 // The plain model: each vertex's shortest way along edges to this source that never goes uphill.
