@@ -58,7 +58,7 @@ fn timed<T: Owned, E>(name: Str, work: fn() -> T fails E) -> T fails E {
 // Work that's in proportion to 100,000 faces takes a fraction of a second, and its square minutes.
 fn promptly(name: Str, work: fn() -> F64? fails Problem) -> F64? {
   tasks.isolated(
-    limits: tasks.Limits { cpu: :total(10s) },
+    limits: tasks.Limits { cpu: :total(10s), memory: 1 << 30 },
     () => work(),
   ) catch tasks.StopReport(_) {
     fail Wrong { what: "{name} didn't finish" }
@@ -162,7 +162,22 @@ fn collapsed(mesh: Mesh) -> Mesh {
   Mesh.new(mesh.positions().map(position => vec3(position.x, 0.0, 0.0)), mesh.faces())
 }
 
+// A tube along the z axis, one of whose three sides is far narrower than the others.
+fn wire(width: F64) -> Mesh {
+  rim = [vec3(0.0, 0.0, 0.0), vec3(width, 0.0, 0.0), vec3(0.0, width / 100.0, 0.0)]
+  positions = List.filled_by(6, vertex => rim[vertex % 3] + vec3(0.0, 0.0, F64(vertex / 3)))
+  Mesh.new(positions, [[0, 1, 4], [0, 4, 3], [1, 2, 5], [1, 5, 4], [2, 0, 3], [2, 3, 5]])
+}
+
+fn try_hopeless_walk(name: Str, mesh: Mesh, length: F64) {
+  _ = promptly("a walk of {length} around {name}", () => {
+    walk = mesh.walk(:face(0, [0.4, 0.3, 0.3]), vec3(1.0, 0.0, 0.0), length)
+    if walk.stop == :stuck { walk.path.length } else { none }
+  }) else fail Wrong { what: "a walk of {length} around {name} should be stuck" }
+}
+
 fn main() {
+  try_hopeless_walk("a thin wire", wire(1e-8), 1.0)
   try_square()
   try_fan()
   try_book()
