@@ -176,8 +176,19 @@ fn try_hopeless_walk(name: Str, mesh: Mesh, length: F64) {
   }) else fail Wrong { what: "a walk of {length} around {name} should be stuck" }
 }
 
-fn main() {
+// However many turns a walk would take, it mustn't use up the memory.
+fn try_hopeless_walks() {
+  Console.print("walks that can't finish")
   try_hopeless_walk("a thin wire", wire(1e-8), 1.0)
+  for width in [1e-12, 1e-9, 1e-6, 1.0] {
+    for turns in [1e7, 1e8, 1e9, 1e10, 1e100] {
+      try_hopeless_walk("a wire of width {width}", wire(width), 2.0 * width * turns)
+    }
+  }
+}
+
+fn main() {
+  try_hopeless_walks()
   try_square()
   try_fan()
   try_book()
