@@ -4,7 +4,8 @@
 - **Does a walk stop when it only touches a border, or runs along one?** Here it stops when going on would leave the surface. So it can follow a straight border, and graze the corner of a hole.
 - **What is straight ahead where three or more faces share an edge?** Nothing is, so a walk stops there and says why. Distances and routes pass through.
 - **What is straight ahead through a vertex?** Here, the way that leaves the same angle on both sides.
-- **How long may a walk of a huge length, such as 1e300, look for a border?** It may never meet one, and its path has to fit in memory. Here it's `:stuck` after about a million steps, even if a border lies farther on. The caller could pass the limit instead.
+- **How many faces may a walk cross?** Its path has to fit in memory, so here it's about ten million. One that's too long for that, such as 1e300, is `:stuck` after about a million, even if a border lies farther on. The caller could pass the limit instead.
+- **How approximate may a distance or a nearest source be?** Here there's no bound. Near a source among slivers a distance can be 42% too long, and among crowded sources a vertex can get one that's 31% farther than its nearest. An exact method would mend both, but is slower and isn't fast marching.
 - **Should two joined vertices count as one if they differ only by rounding?** Here they don't. The tiny faces between them have angles like any others, so a walk that starts at one, or hits it exactly, can be turned aside, even back from a border. `Mesh.new` could merge them, but then it wouldn't keep the positions that it was given.
 
 ## Rules that must always hold
@@ -23,6 +24,6 @@
 - A walk that starts on a border and heads out has length zero, and stops with `:border`.
 - A `:face` place in a face that names a vertex twice becomes the `:edge` or `:vertex` that it's on.
 - A walk that misses a vertex by less than 1e-9 radians passes through it. Vertices that an edge of no length joins count as one.
-- A walk is `:stuck` once it has taken six steps in a row for each face of the mesh, each no more than a billionth of its face. If they're only that small for the length that's left, it first gets a million more, in which to find a border.
+- A walk is `:stuck` once it has taken six steps in a row for each face of the mesh, each no more than a billionth of its face. It's also `:stuck` if it has taken a million steps plus six for each face, and at its average rate would need more than ten times that to finish.
 - A place's weights may be off by 1e-6, and are then corrected. An `:edge` place at either end of its edge becomes that `:vertex`.
 - The two ends of an `:edge` in a path may be in either order.

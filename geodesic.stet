@@ -95,7 +95,8 @@ pub fn Mesh.distances_from(self, sources: [Int]) -> Field fails Problem {
 // Walks straight ahead until it has gone this length, or can't go on. It sets off in the direction
 // on the surface that's closest to the given one, whose own length doesn't matter.
 //
-// The time and memory that it takes are in proportion to the number of faces that it crosses.
+// The time and memory that it takes are in proportion to the number of faces that it crosses, or
+// touches at a vertex. If it would take more than about ten million steps, it stops with :stuck.
 pub fn Mesh.walk(self, start: Place, direction: Vec3<F64>, length: F64) -> Walk fails Problem {
   claim if is_on_mesh(@faces(), @positions().size, start) and 0.0 <= length < F64.infinity() {
     succeeds or fails :bad_direction

@@ -40,26 +40,29 @@ pub data Ray { spot: Spot, angle: F64 }
 // fraction of its last step to go has finished. Otherwise rounding would decide both.
 const tolerance = 1e-9
 
-// A step that's no more than this fraction of its face may be only rounding. If it's as small for
-// the length that's left, then at that rate the whole path wouldn't fit in memory.
+// A step that's no more than this fraction of its face may be only rounding.
 const least_headway = 1e-9
 
 // A walk that can't finish may still come to a border, after any number of turns around the mesh.
 // It gets this many more steps to do so, which take about 100 MB.
-const max_extra_steps = 1_000_000
+const extra_steps = 1_000_000
 
-// How many steps in a row have gone nowhere, and how many have brought the end no nearer.
-data Headway { idle_steps: Int = 0, slow_steps: Int = 0 }
+// A walk that's on course to finish gets this many times the steps of one that isn't.
+const max_overrun = 10.0
 
-fn Headway.record(edit self, step: F64, face_size: F64, remaining: F64) {
+// How many steps a walk has taken, and how many in a row have gone nowhere.
+data Headway { steps: Int = 0, idle_steps: Int = 0 }
+
+fn Headway.record(edit self, step: F64, face_size: F64) {
+  @steps += 1
   @idle_steps = if step <= least_headway * face_size { @idle_steps + 1 } else { 0 }
-  @slow_steps = if step <= least_headway * max(remaining, face_size) { @slow_steps + 1 } else { 0 }
 }
 
-fn Headway.is_stuck(self, surface: Surface) -> Bool {
+fn Headway.is_stuck(self, surface: Surface, fraction_done: F64) -> Bool {
   // A face has three sides and three corners to leave by, so by then it has used one twice.
   exits = 6 * surface.faces.size
-  @idle_steps > exits or @slow_steps > exits + max_extra_steps
+  allowance = F64(exits + extra_steps) * max(1.0, max_overrun * fraction_done)
+  @idle_steps > exits or F64(@steps) > allowance
 }
 
 // Where a ray leaves its face. The number says which of its side's from, to and apex it leaves at,
@@ -94,8 +97,8 @@ pub fn go(surface: Surface, take lead_in: Path, first: Ray, length: F64) -> Walk
       break
     }
 
-    headway.record(step, size, remaining)
-    if headway.is_stuck(surface) {
+    headway.record(step, size)
+    if headway.is_stuck(surface, 1.0 - remaining / length) {
       stop = :stuck
       break
     }

@@ -72,6 +72,7 @@ test "a walk that could never finish says so, but one that's only long finishes"
   expect cube().walk(start, direction, 1e300).stop == :stuck
   long = cube().walk(start, direction, 4000.25)
   expect long.stop == :finished and is_near(end_of(long), vec3(0.5, 0.25, 0.0))
+  expect cube().walk(start, direction, 600_000.25).stop == :finished
 }
 
 test "a walk that winds up a tube gets to its rim, however much length is left" {
