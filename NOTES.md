@@ -14,7 +14,9 @@
 3. A vertex is marked unreachable exactly when no faces join it to a source.
 4. A route never jumps: each point shares a face with the next, and the last is the nearest source.
 5. A walk never jumps or leaves the surface: it goes the length that was asked for, or else says what stopped it.
-6. No distance is shorter than the straight line through space to its source.
+6. No distance is shorter than the straight line through space to its source, except by rounding.
+7. No route is longer than a way downhill along edges to its source, except by rounding.
+8. A face with no area that closes a crack doesn't change where a walk goes.
 
 ## Other rules
 - Distances and routes pass between faces that share only a vertex. A walk stays on the faces that it can reach by turning over edges.
