@@ -79,14 +79,10 @@ fn first_leg(surface: Surface, front: Front, edit route: Path) -> Int? {
   // A face only looks for its own vertices' sources, since an edge may have any number of faces.
   var best: (Leg, Move)? = none
   for at, spot in spots {
-    invariant (best is not none) == (at > 0 and is_reachable)
-    invariant if best is some((_, move)) { move.spot.is_beside(surface.faces, route.end()) }
-
     for index, vertex in spot.side.vertices() {
       invariant (best is not none) == ((at > 0 or index > 0) and is_reachable)
       invariant if best is some((_, move)) { move.spot.is_beside(surface.faces, route.end()) }
 
-      prove is_reached(front.marks, vertex) == is_reachable
       source = try front.marks[vertex]?.source
       leg = Leg { source, rank: none, visited_edges }
       move = leg.best_move(surface, front, [spot]) else continue

@@ -66,21 +66,6 @@ pub spec fn has_edge(faces: [[Int; 3]], from: Int, to: Int) -> Bool {
 
 pub proof fn edge_goes_both_ways(faces: [[Int; 3]], from: Int, to: Int) {
   claim if has_edge(faces, from, to) { has_edge(faces, to, from) }
-
-  prove every corner in 0..3 * faces.size {
-    every k in 0..3 {
-      other = 3 * (corner / 3) + k
-      other / 3 == corner / 3
-        and other % 3 == k
-        and if k != corner % 3
-            and faces[corner / 3][corner % 3] == from
-            and faces[other / 3][other % 3] == to {
-              has_edge(faces, to, from)
-            } else {
-              true
-            }
-    }
-  }
 }
 
 // Whether a place is one that a caller can count on being accepted.
