@@ -1,6 +1,5 @@
 // Faces with no area add nothing to a shape, so they mustn't change a walk on it.
 
-import arrays
 import geodesic { Mesh, Place }
 import random
 import vectors { Vec3, vec3 }
@@ -14,15 +13,17 @@ fn twice_the_area(corners: [Vec3<F64>]) -> F64 {
 
 // Returns the vertex that a point is at, or else the edge or the face that it's on.
 fn place_of(mesh: Mesh, point: Vec3<F64>) -> Place {
-  if mesh.positions().find_where(position => is_near(position, point)) is some(vertex) {
-    return :vertex(vertex)
-  }
+  at = mesh.positions()
+  if at.find_where(position => is_near(position, point)) is some(vertex) { return :vertex(vertex) }
 
   for face, vertices in mesh.faces() {
-    corners = vertices.map(vertex => mesh.positions()[vertex])
-    weights = arrays.map([0, 1, 2], k => {
-      twice_the_area([point, corners[(k + 1) % 3], corners[(k + 2) % 3]]) / twice_the_area(corners)
-    })
+    (a, b, c) = (at[vertices[0]], at[vertices[1]], at[vertices[2]])
+    whole = twice_the_area([a, b, c])
+    weights = [
+      twice_the_area([point, b, c]) / whole,
+      twice_the_area([a, point, c]) / whole,
+      twice_the_area([a, b, point]) / whole,
+    ]
 
     if weights.sum() > 1.0 + 1e-13 { continue }
     k = weights.find_where(weight => weight < 1e-12) else return :face(face, weights)

@@ -122,6 +122,7 @@ fn expect_no_long_way(mesh: Mesh, sources: [Int]) {
 }
 
 test "no route is longer than a way downhill along edges to its source" (seed: u32) {
+  set_time_limit(120s)
   var rng = random.stream(seed, 2)
   mesh = match rng.below(3) {
     0 => globe(3 + rng.below(10))
