@@ -1,11 +1,6 @@
 # Notes
 
 ## Open questions about the spec
-- **Does a walk stop when it only touches a border, or runs along one?** Here it stops when going on would leave the surface. So it can follow a straight border, and graze the corner of a hole.
-- **What is straight ahead where three or more faces share an edge?** Nothing is, so a walk stops there and says why. Distances and routes pass through.
-- **What is straight ahead through a vertex?** Here, the way that leaves the same angle on both sides.
-- **How many faces may a walk cross?** Its path has to fit in memory, so here it's about ten million. One that's too long for that, such as 1e300, is `:stuck` after about a million, even if a border lies farther on. The caller could pass the limit instead.
-- **How approximate may a distance or a nearest source be?** Here there's no bound. Near a source among slivers a distance can be 42% too long, and among crowded sources a vertex can get one that's 31% farther than its nearest. An exact method would mend both, but is slower and isn't fast marching.
 - **Should two joined vertices count as one if they differ only by rounding?** Here they don't. The tiny faces between them have angles like any others, so a walk that starts at one, or hits it exactly, can be turned aside, even back from a border. `Mesh.new` could merge them, but then it wouldn't keep the positions that it was given.
 
 ## Rules that must always hold
@@ -19,13 +14,17 @@
 8. A face with no area that closes a crack doesn't change where a walk goes.
 
 ## Other rules
+- A walk stops at a border only when going on would leave the surface. So it may follow a straight border, and graze the corner of a hole.
+- A walk stops at a junction, where no way is straight ahead. Distances and routes pass through.
+- A walk goes through a vertex by the way that leaves the same angle on both sides.
+- Distances and nearest sources are approximate, with no promised bound. README.md gives the worst errors seen.
 - Distances and routes pass between faces that share only a vertex. A walk stays on the faces that it can reach by turning over edges.
 - A source may be listed twice. A source is always its own nearest, even if another is at the same point. Other ties go to whichever front came first.
 - A walk from a `:face` place uses its direction's shadow on that face's plane. From a vertex, an edge or a face with no area, it takes the closest direction on any face at that point, which may be along a crease. Its path begins with steps of no length if it has to cross faces with no area to get there. A direction that points straight off the surface is refused.
 - A face has no area if its thickness is under 1e-12 of its length, or is under 1e-6 and within the rounding of its coordinates.
 - A walk that starts on a border and heads out has length zero, and stops with `:border`.
-- A `:face` place in a face that names a vertex twice becomes the `:edge` or `:vertex` that it's on.
+- A `:face` place in a face that names a vertex twice becomes the `:edge` or `:vertex` that's at the same point, and a path from it begins there.
 - A walk that misses a vertex by less than 1e-9 radians passes through it. Vertices that an edge of no length joins count as one.
-- A walk is `:stuck` once it has taken six steps in a row for each face of the mesh, each no more than a billionth of its face. It's also `:stuck` if it has taken a million steps plus six for each face, and at its average rate would need more than ten times that to finish.
+- A walk is `:stuck` once it has taken six steps in a row for each face of the mesh, each no more than a billionth of its face. It's also `:stuck` if it has taken a million steps plus six for each face, and at its average rate would need more than ten times that to finish. That holds even if a border lies farther on, and the caller doesn't choose the limit.
 - A place's weights may be off by 1e-6, and are then corrected. An `:edge` place at either end of its edge becomes that `:vertex`.
 - The two ends of an `:edge` in a path may be in either order.
