@@ -38,6 +38,22 @@ fn fan(corners: Int) -> Mesh {
   Mesh.new(positions, List.filled_by(corners - 2, face => [0, face + 1, face + 2]))
 }
 
+// A flat disk whose middle is a ring of twins, one for each vertex of its rim.
+fn disk_of_twins(spokes: Int) -> Mesh {
+  positions = List.filled_by(2 * spokes, vertex => {
+    angle = tau * F64(vertex % spokes) / F64(spokes)
+    vec3(angle.cos(), angle.sin(), 0.0) * if vertex < spokes { 1e-16 } else { 1.0 }
+  })
+
+  var faces = List<[Int; 3]>()
+  for low in 0..spokes {
+    next = (low + 1) % spokes
+    faces.extend([[low, next, next + spokes], [low, next + spokes, low + spokes]])
+  }
+
+  Mesh.new(positions, faces)
+}
+
 // Pages that all share the edge from vertex 0 to vertex 1.
 fn book(pages: Int) -> Mesh {
   positions = List.filled_by(pages + 2, vertex => {
@@ -106,6 +122,18 @@ fn try_fan() {
 
   walk = timed("a walk", () => mesh.walk(:edge(0, 50_001, 0.5), vec3(0.0, 1.0, 0.0), 2.0))
   check("the walk's length", walk.path.length, 1.0, 1e-6)
+}
+
+fn try_twins() {
+  Console.print("a cluster of 100,000 twins")
+  mesh = timed("building", () => disk_of_twins(100_000))
+  for start in [100_000, 50_000] {
+    end = promptly("a walk from vertex {start}", () => {
+      mesh.walk(:vertex(start), vec3(-1.0, 0.0, 0.0), 3.0).path.points.last()?.x
+    })
+
+    check("the walk's end", end, -1.0, 1e-9)
+  }
 }
 
 fn try_book() {
@@ -191,6 +219,7 @@ fn main() {
   try_hopeless_walks()
   try_square()
   try_fan()
+  try_twins()
   try_book()
   for (name, mesh) in [("fan", fan(100_002)), ("book", book(100_000))] {
     try_crowded("a {name}", mesh)

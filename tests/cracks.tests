@@ -5,7 +5,7 @@ import random
 import vectors { Vec3, vec3 }
 
 import ./paths { expect_unbroken, is_near, point_at }
-import ./shapes { cracked, cube, sphere, square, some_place, tube }
+import ./shapes { cracked, cube, nudged, sphere, square, some_place, tube }
 
 fn twice_the_area(corners: [Vec3<F64>]) -> F64 {
   (corners[1] - corners[0]).cross(corners[2] - corners[0]).length()
@@ -33,7 +33,7 @@ fn place_of(mesh: Mesh, point: Vec3<F64>) -> Place {
   panic("the point is on the mesh")
 }
 
-fn expect_same_walks(seed: Int) {
+fn expect_same_walks(seed: Int, is_rounded: Bool) {
   var rng = random.new(seed)
   whole = match rng.below(4) {
     0 => square(3)
@@ -42,7 +42,8 @@ fn expect_same_walks(seed: Int) {
     else => tube(5)
   }
 
-  mesh = cracked(whole, edit rng)
+  exact = cracked(whole, edit rng)
+  mesh = if is_rounded { nudged(exact, edit rng) } else { exact }
   for face, vertices in mesh.faces() {
     start = some_place(mesh, face, edit rng)
     same_start = place_of(whole, point_at(mesh, start))
@@ -65,7 +66,11 @@ fn expect_same_walks(seed: Int) {
 }
 
 test "faces with no area don't change a walk, wherever it starts" (seed: u32) {
-  expect_same_walks(seed)
+  expect_same_walks(seed, is_rounded: false)
+}
+
+test "nor do they if their vertices differ by rounding" (seed: u32) {
+  expect_same_walks(seed, is_rounded: true)
 }
 
 test "nor do they far from the origin, where rounding gives each a plane of its own" (seed: u32) {

@@ -116,6 +116,10 @@ pub fn stretched(mesh: Mesh, scale: Vec3<F64>) -> Mesh {
   Mesh.new(mesh.positions().map(position => position * scale), mesh.faces())
 }
 
+pub fn shifted(mesh: Mesh, offset: Vec3<F64>) -> Mesh {
+  Mesh.new(mesh.positions().map(position => position + offset), mesh.faces())
+}
+
 // A unit cube. The bits of a vertex's number are its x, y and z.
 pub fn cube() -> Mesh {
   var faces = List<[Int; 3]>()
@@ -197,6 +201,24 @@ pub fn cracked(mesh: Mesh, edit rng: random.Rng) -> Mesh {
   }
 
   Mesh.new(positions, faces)
+}
+
+// The same shape, with vertices moved by a few last digits off others that they're joined to and
+// that were at exactly the same point. At least one stays where it was, which may be any of them.
+pub fn nudged(mesh: Mesh, edit rng: random.Rng) -> Mesh {
+  var positions = copy mesh.positions(), faces = copy mesh.faces()
+  rng.shuffle(edit faces)
+  for face in faces {
+    (from, to) = (face[rng.below(3)], face[rng.below(3)])
+    if from == to or positions[from] != positions[to] { continue }
+    if positions[from] != mesh.positions()[from] { continue }
+
+    // Near the origin, an error is left over from larger numbers.
+    digit = F64.epsilon() * max(positions[to].max_abs_component(), 0.01)
+    positions[to] = positions[to].map(coordinate => coordinate + digit * F64(rng.below(9) - 4))
+  }
+
+  Mesh.new(positions, mesh.faces())
 }
 
 pub fn odd_mesh(seed: Int) -> Mesh {
