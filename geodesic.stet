@@ -11,9 +11,11 @@ import ./src/place
 import ./src/problem
 import ./src/route
 import ./src/rules {
-  crosses_only_folds, is_at_barrier, is_on_mesh, is_unbroken, piece_of, starts_at, vertex_beside,
+  crosses_only_folds, is_at_barrier_or_twin, is_on_mesh, is_unbroken, piece_of, starts_at,
+  vertex_beside,
 }
 import ./src/surface { Surface }
+import ./src/twins
 import ./src/unfold { Shortcuts }
 import ./src/walk
 
@@ -24,8 +26,15 @@ pub type Stop = walk.Stop
 pub type Walk = walk.Walk
 
 // A triangle mesh that's ready to be measured. It never changes, and is cheap to copy.
-pub type Mesh { surface: Frozen<Surface>, shortcuts: Frozen<Shortcuts> }
+pub type Mesh {
+  surface: Frozen<Surface>,
+  shortcuts: Frozen<Shortcuts>,
+
+  // What walks are taken on, if the surface has twins.
+  welded: Frozen<Surface>?,
+}
   claim @shortcuts.stay_on_their_pieces(@surface.faces)
+  claim if @welded is some(moved) { twins.moves_only_twins(@surface, moved) }
 
 // Each face is three indexes into positions, wound either way. Faces are joined where they share
 // indexes, and not where they only have the same coordinates.
@@ -39,7 +48,8 @@ pub fn Mesh.new(positions: [Vec3<F64>], faces: [[Int; 3]]) -> Mesh fails Problem
   }
 
   joined = Frozen.of(Surface.new(positions, faces))
-  Mesh { surface: joined, shortcuts: Frozen.of(Shortcuts.new(joined)) }
+  welded = twins.welded(joined).map(moved => Frozen.of(moved))
+  Mesh { surface: joined, shortcuts: Frozen.of(Shortcuts.new(joined)), welded }
 }
 
 pub fn Mesh.positions(self) -> [Vec3<F64>] { @surface.positions }
@@ -110,13 +120,16 @@ pub fn Mesh.walk(self, start: Place, direction: Vec3<F64>, length: F64) -> Walk 
   claim if succeeds { crosses_only_folds(@faces(), result.path) }
   claim if succeeds and result.stop is :border | :junction {
     result.path.places.last() is some(end)
-      and is_at_barrier(@positions(), @faces(), end, result.stop)
+      and is_at_barrier_or_twin(@positions(), @faces(), end, result.stop)
   }
 
   from = place.checked(@surface, start)
   if not (length.is_finite() and length >= 0.0) { fail :bad_length }
-  (lead_in, ray) = aim.closest_ray(@surface, from, direction) else fail :bad_direction
-  walk.go(@surface, lead_in, ray, length)
+  ground = @welded else @surface
+  (lead_in, ray) = aim.closest_ray(ground, from, direction) else fail :bad_direction
+  var taken = walk.go(ground, lead_in, ray, length)
+  if @welded is not none { path.move_to(edit taken.path, @surface) }
+  taken
 }
 
 // Each vertex's distance from a set of sources.

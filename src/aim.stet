@@ -62,11 +62,27 @@ fn best_choice(surface: Surface, aliases: [Visit], unit: Vec3<F64>) -> (Int, Cho
   for position, alias in aliases {
     if needs_area and not alias.spot.has_area(surface) { continue }
     for choice in choices_from(surface, alias.spot, unit) {
-      if best is not some((_, other)) or choice.fit > other.fit { best = (position, choice) }
+      if best is not some((_, other)) or choice.beats(other, surface, unit) {
+        best = (position, choice)
+      }
     }
   }
 
   best
+}
+
+// Blur mustn't decide between two ways that are equally close, so the one that was found first
+// stays. A fit can't show so small an angle, since a cosine is level near 1.
+fn Choice.beats(self, other: Choice, surface: Surface, unit: Vec3<F64>) -> Bool {
+  if @ray is some(ray) and other.ray is some(rival) {
+    slack = surface.slack(ray.spot.side) + surface.slack(rival.spot.side)
+    if slack > 0.0 {
+      return (ray.heading(surface) - unit).length() + slack
+        < (rival.heading(surface) - unit).length()
+    }
+  }
+
+  @fit > other.fit
 }
 
 fn is_crease(surface: Surface, side: Side) -> Bool {

@@ -83,7 +83,10 @@ pub fn Bearing.straight_ahead(self, surface: Surface) -> Ahead {
   fan = Fan.new(surface, @wedge)
   if fan.end is :fold(_) {
     total = fan.angles[fan.wedges.size]
-    angle = if total > 0.0 { (@angle + total / 2.0).floor_mod(total) } else { 0.0 }
+    halfway = if total > 0.0 { (@angle + total / 2.0).floor_mod(total) } else { 0.0 }
+
+    // The fan ends where it began, and blur mustn't choose which end to leave by.
+    angle = if total - halfway < fan.slack { 0.0 } else { halfway }
     return :open(fan.depart(angle) else panic("the angle is within the fan"))
   }
 
@@ -96,8 +99,8 @@ pub fn Bearing.straight_ahead(self, surface: Surface) -> Ahead {
 }
 
 // The wedges around a tip, until they come back to the first or can't go on. Wedge i lies between
-// angles[i] and angles[i + 1].
-data Fan { wedges: List<Side>, angles: List<F64>, end: Beyond }
+// angles[i] and angles[i + 1]. The slack is how far blur may have put the last angle out.
+data Fan { wedges: List<Side>, angles: List<F64>, end: Beyond, slack: F64 }
 
 fn Fan.new(surface: Surface, first: Side) -> Fan {
   proved require first.is_in(surface.faces)
@@ -122,7 +125,8 @@ fn Fan.new(surface: Surface, first: Side) -> Fan {
     if end is :fold(next) and next != first {
       wedge = next
     } else {
-      return Fan { wedges, angles, end }
+      slack = max(surface.slack(first), surface.slack(mirrored(surface, wedge)))
+      return Fan { wedges, angles, end, slack }
     }
   }
 }
@@ -130,7 +134,9 @@ fn Fan.new(surface: Surface, first: Side) -> Fan {
 // A straight border's angles may add up to this much less than a half turn.
 const angle_tolerance = 1e-9
 
-fn Fan.depart(self, angle: F64) -> Departure? {
+fn Fan.depart(self, wanted: F64) -> Departure? {
+  total = @angles[@wedges.size]
+  angle = if total < wanted <= total + @slack { total } else { wanted }
   at = try @angles[1..].find_where(limit => angle <= limit + angle_tolerance)
   Departure { wedges: @wedges[..at + 1], angle: min(angle, @angles[at + 1]) - @angles[at] }
 }

@@ -39,11 +39,11 @@ const least_thickness = 1e-12
 const sure_thickness = 1e-6
 
 // How thick rounding may have made a face with no area, given its longest side. That's more if it's
-// far from the origin.
+// far from the origin, or its vertices are blurred.
 pub fn rounding_margin(surface: Surface, longest: Side) -> F64 {
   length = surface.length(longest.from, longest.to)
   error = 8.0 * F64.epsilon() * surface.positions[longest.from].max_abs_component()
-  error.clamp(least_thickness * length, sure_thickness * length)
+  max(error.clamp(least_thickness * length, sure_thickness * length), surface.blur(longest.face))
 }
 
 pub fn axes_of(surface: Surface, side: Side) -> Axes {

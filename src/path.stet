@@ -25,6 +25,11 @@ pub fn start_at(surface: Surface, place: Place) -> Path {
   Path { places: [place], points: [position_of(surface, place)], faces: [], length: 0.0 }
 }
 
+// Puts the points where the places are on another surface, which has the same faces.
+pub fn move_to(edit path: Path, surface: Surface) {
+  for at, place in path.places { path.points[at] = position_of(surface, place) }
+}
+
 pub fn extend(edit path: Path, surface: Surface, face: Int, place: Place) {
   proved require leads_to(surface.faces, path, face), lies_on(surface.faces, place, face)
 

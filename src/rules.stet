@@ -166,6 +166,84 @@ pub spec fn is_same_point(positions: [Vec3<F64>], a: Int, b: Int) -> Bool {
     or (positions.get(a) is some(first) and positions.get(b) is some(second) and first == second)
 }
 
+// The same, but a vertex also counts as being wherever its twins are.
+pub spec fn is_at_barrier_or_twin(
+  positions: [Vec3<F64>],
+  faces: [[Int; 3]],
+  place: Place,
+  stop: Stop,
+) -> Bool {
+  :vertex(vertex) = place else return is_at_barrier(positions, faces, place, stop)
+  any from: Int {
+    (any to: Int { is_barrier(faces, from, to, stop) }) and any own: Int {
+      are_twins(positions, faces, vertex, own) and any other: Int {
+        are_twins(positions, faces, from, other) and is_same_point(positions, own, other)
+      }
+    }
+  }
+}
+
+// Whether two vertices are the same, or are in one cluster. That starts from an edge that's within
+// its face's margin, and spreads along any others that are within that margin.
+pub spec fn are_twins(positions: [Vec3<F64>], faces: [[Int; 3]], a: Int, b: Int) -> Bool {
+  opaque
+  a == b or any face in 0..faces.size {
+    any first: Int {
+      margin = twin_margin(positions, faces[face])
+      has_short_edge(positions, faces[face], first)
+        and is_chained(positions, faces, margin, first, a)
+        and is_chained(positions, faces, margin, first, b)
+    }
+  }
+}
+
+pub spec fn twin_margin(positions: [Vec3<F64>], face: [Int; 3]) -> F64 {
+  a = positions.get(face[0]) else return 0.0
+  b = positions.get(face[1]) else return 0.0
+  c = positions.get(face[2]) else return 0.0
+  1e-14 * a.abs().max(b.abs()).max(c.abs()).max_abs_component()
+}
+
+pub spec fn has_short_edge(positions: [Vec3<F64>], face: [Int; 3], from: Int) -> Bool {
+  face.has(from) and any to in face {
+    to != from and is_within(positions, twin_margin(positions, face), from, to)
+  }
+}
+
+// Whether no coordinate of two vertices differs by more than a margin.
+pub spec fn is_within(positions: [Vec3<F64>], margin: F64, a: Int, b: Int) -> Bool {
+  positions.get(a) is some(first)
+    and positions.get(b) is some(second)
+    and (second - first).max_abs_component() <= margin
+}
+
+// Whether edges that are each within a margin lead from one vertex to another.
+pub spec fn is_chained(
+  positions: [Vec3<F64>],
+  faces: [[Int; 3]],
+  margin: F64,
+  from: Int,
+  to: Int,
+) -> Bool {
+  any count: Int { is_chained_by(positions, faces, margin, from, to, count) }
+}
+
+pub spec fn is_chained_by(
+  positions: [Vec3<F64>],
+  faces: [[Int; 3]],
+  margin: F64,
+  from: Int,
+  to: Int,
+  count: Int,
+) -> Bool {
+  if count <= 0 { return from == to }
+  any last: Int {
+    has_edge(faces, last, to)
+      and is_within(positions, margin, last, to)
+      and is_chained_by(positions, faces, margin, from, last, count - 1)
+  }
+}
+
 // Whether each edge that a path goes over, from one face to the next, has just two faces.
 pub spec fn crosses_only_folds(faces: [[Int; 3]], path: Path) -> Bool {
   every at in 1..path.places.size - 1 {

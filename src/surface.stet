@@ -12,6 +12,9 @@ import ./rules { face_count, has_three_vertices, is_joined_at }
 // Lengths get squared, and this keeps the square of the longest route far from overflowing.
 const max_coordinate = 1e100
 
+// However short an edge is, an angle that's larger than this isn't put down to rounding.
+const max_slack = 1e-4
+
 // A face, seen from one of its edges. The other three fields are vertices, in any order, so nothing
 // depends on which way a face is wound.
 pub data Side { face: Int, from: Int, to: Int, apex: Int }
@@ -31,6 +34,10 @@ pub type Surface {
 
   // The corners that are opposite the same edge form a ring, and this has the next of each.
   rings: List<Int>,
+
+  // How far a vertex may be from where it belongs, as a fraction of its face's largest coordinate.
+  // It's zero for the positions that the caller gave.
+  precision: F64 = 0.0,
 }
   claim lists_corners(@faces, @corners_at, 3 * @faces.size) and @corners_at.size == @positions.size
   claim keeps_to_edges(@faces, @rings) and skips_none(@faces, @rings)
@@ -113,6 +120,13 @@ pub fn Surface.new(positions: [Vec3<F64>], faces: [[Int; 3]]) -> Surface fails P
   for corner in 0..3 * faces.size { corners_at[faces[corner / 3][corner % 3]].push(corner) }
 
   Surface { positions, faces, corners_at, rings: link_rings(faces) }
+}
+
+// The same faces, with their vertices at positions that are only known to this precision.
+pub fn Surface.moved_to(self, take positions: List<Vec3<F64>>, precision: F64) -> Surface {
+  require positions.size == @positions.size
+
+  Surface { positions, faces: @faces, corners_at: @corners_at, rings: @rings, precision }
 }
 
 fn is_in_range(position: Vec3<F64>) -> Bool {
@@ -207,6 +221,22 @@ fn Surface.corner(self, side: Side) -> Int { 3 * side.face + @position_in(side.f
 
 pub fn Surface.length(self, from: Int, to: Int) -> F64 {
   (@positions[to] - @positions[from]).length()
+}
+
+pub fn Surface.largest_coordinate(self, face: Int) -> F64 {
+  [a, b, c] = @faces[face]
+  @positions[a].abs().max(@positions[b].abs()).max(@positions[c].abs()).max_abs_component()
+}
+
+// How far a face's vertices may be from where they belong.
+pub fn Surface.blur(self, face: Int) -> F64 {
+  if @precision == 0.0 { 0.0 } else { @precision * @largest_coordinate(face) }
+}
+
+// The angle by which blur may have turned a side's edge.
+pub fn Surface.slack(self, side: Side) -> F64 {
+  blur = @blur(side.face)
+  if blur == 0.0 { 0.0 } else { min(blur / @length(side.from, side.to), max_slack) }
 }
 
 pub fn Surface.coincide(self, a: Int, b: Int) -> Bool { @positions[a] == @positions[b] }

@@ -40,6 +40,10 @@ pub data Ray { spot: Spot, angle: F64 }
 // fraction of its last step to go has finished. Otherwise rounding would decide both.
 const tolerance = 1e-9
 
+// A ray also hits a vertex that it misses by this many times its face's blur, since that error
+// grows as a walk turns around blurred vertices.
+const blur_growth = 10.0
+
 // A step that's no more than this fraction of its face may be only rounding.
 const least_headway = 1e-9
 
@@ -86,7 +90,7 @@ pub fn go(surface: Surface, take lead_in: Path, first: Ray, length: F64) -> Walk
 
     corners = lay_flat(surface, ray.spot.side).corners()
     size = max(corners[1].x, corners[2].length())
-    (exit, step) = ray.exit(corners)
+    (exit, step) = ray.exit(corners, surface.blur(ray.spot.side.face))
     is_last = remaining <= step * (1.0 + tolerance)
 
     // A face that's crossed in no distance may have no plane to give the heading in.
@@ -118,20 +122,32 @@ pub fn go(surface: Surface, take lead_in: Path, first: Ray, length: F64) -> Walk
     }
   }
 
-  heading = axes_of(surface, last_moving.spot.side).in_space(direction_at(last_moving.angle))
-  Walk { path: trail, stop, heading: heading.normalize_or_zero() }
+  Walk { path: trail, stop, heading: last_moving.heading(surface) }
+}
+
+// The ray's unit direction in space.
+pub fn Ray.heading(self, surface: Surface) -> Vec3<F64> {
+  axes_of(surface, @spot.side).in_space(direction_at(@angle)).normalize_or_zero()
 }
 
 // Returns where the ray leaves its face, and how far off that is.
 //
 // It goes by which side of the ray each corner is on. Unlike intersecting the ray with each edge,
 // that always gives exactly one answer, however thin the face is.
-fn Ray.exit(self, corners: [Vec2<F64>; 3]) -> (Exit, F64) {
+fn Ray.exit(self, corners: [Vec2<F64>; 3], blur: F64) -> (Exit, F64) {
   direction = direction_at(@angle)
   ahead = @spot.offsets(corners, direction)
   var left = @spot.offsets(corners, direction.perpendicular())
   for corner in 0..3 {
-    if left[corner].abs() <= tolerance * ahead[corner] { left[corner] = 0.0 }
+    // Behind, only a twin's distance counts, or the walk could never get away from a short edge.
+    miss = left[corner].abs()
+    is_hit = if ahead[corner] > 0.0 {
+      miss <= max(tolerance * ahead[corner], blur_growth * blur)
+    } else {
+      miss - ahead[corner] <= blur
+    }
+
+    if is_hit { left[corner] = 0.0 }
   }
 
   for corner in 0..3 {
