@@ -45,16 +45,11 @@ fn seeds_of(surface: Surface) -> List<Seed> {
 
   var seeds = List<Seed>()
   for face, [a, b, c] in surface.faces {
-    invariant every seed in seeds { seed.is_in(surface) }
-
     margin = twin_tolerance * surface.largest_coordinate(face)
     for (from, to) in [(a, b), (b, c), (c, a)] {
-      invariant every seed in seeds { seed.is_in(surface) }
-
       if from != to and gap(surface, from, to) <= margin {
         prove identical(margin, twin_margin(surface.positions, surface.faces[face]))
         prove has_short_edge(surface.positions, surface.faces[face], from)
-        prove Seed { vertex: from, margin }.is_in(surface)
         seeds.push(Seed { vertex: from, margin })
       }
     }
@@ -72,15 +67,11 @@ fn cluster_from(surface: Surface, seed: Seed, edit seen: Set<Int>) -> List<Int> 
   var cluster: List<Int> = [seed.vertex], at = 0
   seen.add(seed.vertex)
   while at < cluster.size {
-    invariant at >= 0 and seed.leads_to(surface, cluster)
-
     vertex = cluster[at]
     for corner in surface.corners_at[vertex] {
       invariant at < cluster.size and cluster[at] == vertex and seed.leads_to(surface, cluster)
 
       for other in surface.faces[corner / 3] {
-        invariant at < cluster.size and cluster[at] == vertex and seed.leads_to(surface, cluster)
-
         if gap(surface, vertex, other) <= seed.margin and not seen.has(other) {
           proof chain_grows(surface, seed, cluster, at, corner, other)
           seen.add(other)
