@@ -1,7 +1,7 @@
 # Notes
 
 ## Open questions about the spec
-- **Should two joined vertices count as one if they differ only by rounding?** Here they don't. The tiny faces between them have angles like any others, so a walk that starts at one, or hits it exactly, can be turned aside, even back from a border. `Mesh.new` could merge them, but then it wouldn't keep the positions that it was given.
+- **Should a walk be exact beside an edge that's tiny, but too long for twins?** Here it isn't always. With an edge of 1e-12 to 1e-11 of its face's length, a walk that starts at one end and heads into that face, which counts as having no area, was turned by up to 20 degrees. One that crossed such an edge was turned by about 1e-5 radians. A wider rule for twins would hide that, but would swallow real features.
 
 ## Rules that must always hold
 1. A source is at distance exactly zero.
@@ -12,6 +12,7 @@
 6. No distance is shorter than the straight line through space to its source, except by rounding.
 7. No route is longer than a way downhill along edges to its source, except by rounding.
 8. A face with no area that closes a crack doesn't change where a walk goes.
+9. Moving a vertex off its exact twin by rounding alone changes neither why a walk stops nor, beyond rounding, where it ends. README.md says what twins are.
 
 ## Other rules
 - A walk stops at a border only when going on would leave the surface. So it may follow a straight border, and graze the corner of a hole.
@@ -21,10 +22,12 @@
 - Distances and routes pass between faces that share only a vertex. A walk stays on the faces that it can reach by turning over edges.
 - A source may be listed twice. A source is always its own nearest, even if another is at the same point. Other ties go to whichever front came first.
 - A walk from a `:face` place uses its direction's shadow on that face's plane. From a vertex, an edge or a face with no area, it takes the closest direction on any face at that point, which may be along a crease. Its path begins with steps of no length if it has to cross faces with no area to get there. A direction that points straight off the surface is refused.
-- A face has no area if its thickness is under 1e-12 of its length, or is under 1e-6 and within the rounding of its coordinates.
+- A face has no area if its thickness is under 1e-12 of its length, or is under 1e-6 and within the rounding of its coordinates. On a mesh that has twins, nor has one that's no thicker than twins may be apart.
 - A walk that starts on a border and heads out has length zero, and stops with `:border`.
 - A `:face` place in a face that names a vertex twice becomes the `:edge` or `:vertex` that's at the same point, and a path from it begins there.
-- A walk that misses a vertex by less than 1e-9 radians passes through it. Vertices that an edge of no length joins count as one.
+- A walk that misses a vertex by less than 1e-9 radians passes through it. On a mesh that has twins, so does one that misses by less than 1e-13 of its face's largest coordinate.
+- A walk takes a cluster of twins to be at the one whose coordinates have the fewest digits, or else the lowest number. Its `points` are still at the positions that were given.
+- On a mesh that has twins, angles that differ by no more than their rounding could cause, up to 1e-4 radians for each edge, count as equal. So a border that's bent by that much is straight.
 - A walk is `:stuck` once it has taken six steps in a row for each face of the mesh, each no more than a billionth of its face. It's also `:stuck` if it has taken a million steps plus six for each face, and at its average rate would need more than ten times that to finish. That holds even if a border lies farther on, and the caller doesn't choose the limit.
 - A place's weights may be off by 1e-6, and are then corrected. An `:edge` place at either end of its edge becomes that `:vertex`.
 - The two ends of an `:edge` in a path may be in either order.
