@@ -94,9 +94,7 @@ test "a small step is kept far from the origin, and so is a tiny mesh beside one
 }
 
 // Vertex 5 is moved within the sheet, which stays flat. Vertices 0 and 6 are twins.
-test "a walk goes straight past an edge that's near the limit for twins, on either side" (
-  seed: u32,
-) {
+fn expect_straight_past_a_short_edge(seed: Int) {
   var rng = random.new(seed)
   gap = 10.0.pow(-15.0 + 3.0 * rng.float())
   positions = square_and(vec3(gap, gap * (rng.float() - 0.5), 0.3), 0.3) + [vec3(-1.0, -1.0, 0.3)]
@@ -110,6 +108,12 @@ test "a walk goes straight past an edge that's near the limit for twins, on eith
     expect_end(mesh.walk(start, direction, length), :finished, from + direction * length, length)
   }
 }
+
+test "a walk goes straight past an edge that's near the limit for twins" (seed: u32) {
+  expect_straight_past_a_short_edge(seed)
+}
+
+test "nor is it turned if it goes over that edge" { expect_straight_past_a_short_edge(205895105) }
 
 test "vertices that no edges join stay apart" {
   halves = square_and(vec3(-1.0, -1.0, 0.1 + 0.2), 0.3) + [vec3(1.0, 1.0, 0.1 + 0.2)]
