@@ -291,3 +291,27 @@ test "a walk stops at the end of a face that's only a line" {
   walk = mesh.walk(:edge(1, 0, 0.5), vec3(1.0, 1.0, 1.0), 5.0)
   expect walk.stop == :border and walk.path.end() == :vertex(0)
 }
+
+test "a walk keeps its direction over the short edge of any sliver that has an area" (seed: u32) {
+  var rng = random.new(seed)
+  gap = 10.0.pow(-1.0 - 10.0 * rng.float())
+  positions = [
+    vec3(0.0, 0.0, 0.0),
+    vec3(gap, 0.3 * gap, 0.0),
+    vec3(0.1, -1.0, 0.0),
+    vec3(0.0, 1.0, 0.0),
+  ]
+  faces = [[0, 1, 2], [0, 1, 3]].map(face => {
+    var corners = face
+    rng.shuffle(edit corners)
+    corners
+  })
+
+  // It starts close by, so that it can go between the edge's ends without hitting one.
+  mesh = Mesh.new(positions, faces)
+  var weights = [0.5 - gap / 2.0; 3]
+  weights[faces[0].find(2) else panic("it's in the face")] = gap
+  direction = vec3(0.2 * rng.float(), 1.0, 0.0).normalize_or_zero()
+  walk = mesh.walk(:face(0, weights), direction, 1.0)
+  expect walk.path.faces.has(1) and (walk.heading - direction).length() < 1e-9
+}
