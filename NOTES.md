@@ -1,7 +1,7 @@
 # Notes
 
 ## Open questions about the spec
-- **Should a walk be exact beside an edge that's tiny, but too long for twins?** Here it isn't always. With an edge of 1e-12 to 1e-11 of its face's length, a walk that starts at one end and heads into that face, which counts as having no area, was turned by up to 20 degrees. One that crossed such an edge was turned by about 1e-5 radians. A wider rule for twins would hide that, but would swallow real features.
+- **Should a walk set off exactly beside an edge that's tiny, but too long for twins?** Here it isn't always. With an edge of 1e-12 to 1e-11 of its face's length, a walk that starts at one end and heads into that face, which counts as having no area, can be turned aside: by 18 degrees in one trial. A wider rule for twins would hide that, but would swallow real features.
 
 ## Rules that must always hold
 1. A source is at distance exactly zero.

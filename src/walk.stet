@@ -44,6 +44,9 @@ const tolerance = 1e-9
 // grows as a walk turns around blurred vertices.
 const blur_growth = 10.0
 
+// An edge that's shorter than this, for its face, loses its direction if it's found by subtracting.
+const least_edge = 1e-4
+
 // A step that's no more than this fraction of its face may be only rounding.
 const least_headway = 1e-9
 
@@ -211,12 +214,21 @@ fn Ray.cross_edge(
   }
 
   // The next face is above the edge in its own frame, where this one was, so the angle is mirrored.
-  angle = (angle_of(corners[to] - corners[from]) - @angle).floor_mod(tau)
+  angle = (@edge_angle(surface, corners, from) - @angle).floor_mod(tau)
   match surface.beyond(side) {
     :fold(next) => :ray(Ray { spot: Spot.on_edge(next, fraction), angle })
     :border => :stop(:border)
     :junction => :stop(:junction)
   }
+}
+
+// The direction of the edge that goes from one corner to the next.
+fn Ray.edge_angle(self, surface: Surface, corners: [Vec2<F64>; 3], from: Int) -> F64 {
+  edge = corners[(from + 1) % 3] - corners[from]
+  if from != 1 or edge.max_abs_component() > least_edge * corners[1].x { return angle_of(edge) }
+
+  // Both of its ends are far from the origin, so it's measured again from one of them.
+  pi - angle_of(lay_flat(surface, @side_between(1, 0)).apex)
 }
 
 fn Ray.pass_vertex(
