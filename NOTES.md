@@ -2,6 +2,7 @@
 
 ## Open questions about the spec
 - **Should a walk set off exactly beside an edge that's tiny, but too long for twins?** Here it isn't always. With an edge of 1e-12 to 1e-11 of its face's length, a walk that starts at one end and heads into that face, which counts as having no area, can be turned aside: by 18 degrees in one trial. A wider rule for twins would hide that, but would swallow real features.
+- **Is it acceptable that rule 9 can fail once rounding has added up?** Nothing says which twin was in the right place, and a walk that just hits a vertex leaves by another way than one that just misses. Walks allow for the rounding itself, but not for all that it can grow to. README.md says how rare that was.
 
 ## Rules that must always hold
 1. A source is at distance exactly zero.
