@@ -1,19 +1,21 @@
 # Notes
 
 ## Open questions about the spec
-- **Should a walk set off exactly beside an edge that's tiny, but too long for twins?** Here it isn't always. With an edge of 1e-12 to 1e-11 of its face's length, a walk that starts at one end and heads into that face, which counts as having no area, can be turned aside: by 18 degrees in one trial. A wider rule for twins would hide that, but would swallow real features.
-- **Is it acceptable that rule 9 can fail once rounding has added up?** Nothing says which twin was in the right place, and a walk that just hits a vertex leaves by another way than one that just misses. Walks allow for the rounding itself, but not for all that it can grow to. README.md says how rare that was.
+None.
 
 ## Rules that must always hold
-1. A source is at distance exactly zero.
-2. No vertex is farther than its shortest route along edges.
-3. A vertex is marked unreachable exactly when no faces join it to a source.
-4. A route never jumps: each point shares a face with the next, and the last is the nearest source.
+1. A source reads exactly zero, wherever it lies.
+2. No vertex is farther than going straight from a source to a corner of its face, and then along edges.
+3. A place is unreachable exactly when no faces join it to a source.
+4. A route never jumps: each point shares a face with the next, and the last is the source that's read at its start.
 5. A walk never jumps or leaves the surface: it goes the length that was asked for, or else says what stopped it.
 6. No distance is shorter than the straight line through space to its source, except by rounding.
 7. No route is longer than a way downhill along edges to its source, except by rounding.
 8. A face with no area that closes a crack doesn't change where a walk goes.
 9. Moving a vertex off its exact twin by rounding alone changes neither why a walk stops nor, beyond rounding, where it ends. README.md says what twins are.
+10. No point of the surface is closer to a given point than the place that's found for it, except by rounding.
+11. A place reads the same distance however it's written, except by rounding. A vertex reads its own.
+12. No place is farther than the straight line to a source on its own face, or than the way through one of that face's corners, except by rounding.
 
 ## Other rules
 - A walk stops at a border only when going on would leave the surface. So it may follow a straight border, and graze the corner of a hole.
@@ -21,7 +23,9 @@
 - A walk goes through a vertex by the way that leaves the same angle on both sides.
 - Distances and nearest sources are approximate, with no promised bound. README.md gives the worst errors seen.
 - Distances and routes pass between faces that share only a vertex. A walk stays on the faces that it can reach by turning over edges.
-- A source may be listed twice. A source is always its own nearest, even if another is at the same point. Other ties go to whichever front came first.
+- A source may be listed twice, and a place then goes by its first index, however it's written. Otherwise a source is always its own nearest, even if another is at the same point. Other ties go to whichever front came first.
+- To tell whether two places are the same, sources and readings take a fraction along an edge to 14 decimal places, and count a weight that rounds to zero there as zero.
+- A route begins and ends at places as the caller wrote them. If one is written as a `:face` but lies on its rim, the route may have a step of no length there, to get to or from another face.
 - A walk from a `:face` place uses its direction's shadow on that face's plane. From a vertex, an edge or a face with no area, it takes the closest direction on any face at that point, which may be along a crease. Its path begins with steps of no length if it has to cross faces with no area to get there. A direction that points straight off the surface is refused.
 - A face has no area if its thickness is under 1e-12 of its length, or is under 1e-6 and within the rounding of its coordinates. On a mesh that has twins, nor has one that's no thicker than twins may be apart.
 - A walk that starts on a border and heads out has length zero, and stops with `:border`.
@@ -32,3 +36,4 @@
 - A walk is `:stuck` once it has taken six steps in a row for each face of the mesh, each no more than a billionth of its face. It's also `:stuck` if it has taken a million steps plus six for each face, and at its average rate would need more than ten times that to finish. That holds even if a border lies farther on, and the caller doesn't choose the limit.
 - A place's weights may be off by 1e-6, and are then corrected. An `:edge` place at either end of its edge becomes that `:vertex`.
 - The two ends of an `:edge` in a path may be in either order.
+- A walk may be turned beside an edge that's barely too long for twins, and rounding may add up along a walk, despite rule 9. README.md gives both limits.
