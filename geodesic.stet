@@ -5,6 +5,8 @@ pub module
 import vectors { Vec3 }
 
 import ./src/aim
+import ./src/closest
+import ./src/finder
 import ./src/march { Front }
 import ./src/path
 import ./src/place
@@ -19,6 +21,9 @@ import ./src/twins
 import ./src/unfold { Shortcuts }
 import ./src/walk
 
+pub type BadPoint = problem.BadPoint
+pub type Closest = closest.Closest
+pub type Finder = finder.Finder
 pub type Path = path.Path
 pub type Place = place.Place
 pub type Problem = problem.Problem
@@ -55,6 +60,17 @@ pub fn Mesh.new(positions: [Vec3<F64>], faces: [[Int; 3]]) -> Mesh fails Problem
 pub fn Mesh.positions(self) -> [Vec3<F64>] { @surface.positions }
 
 pub fn Mesh.faces(self) -> [[Int; 3]] { @surface.faces }
+
+// Returns where a place is in space.
+pub fn Mesh.point_at(self, at: Place) -> Vec3<F64> fails Problem {
+  claim if is_on_mesh(@faces(), @positions().size, at) { succeeds }
+
+  place.position_of(@surface, place.accepted(@surface, at))
+}
+
+// Prepares to find the closest places to points in space. That takes about as long as making the
+// mesh did, so keep one finder for all of your points.
+pub fn Mesh.finder(self) -> Finder { finder.new(@surface) }
 
 // Finds how far each vertex is from the nearest of these vertices.
 pub fn Mesh.distances_from(self, sources: [Int]) -> Field fails Problem {

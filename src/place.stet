@@ -59,8 +59,24 @@ pub fn checked(surface: Surface, place: Place) -> Place fails Problem {
   }
 }
 
+// The same, but weights that are as right as floats can be are left alone. Correcting those again
+// would move a place each time that it was handed back.
+pub fn accepted(surface: Surface, place: Place) -> Place fails Problem {
+  corrected = checked(surface, place)
+  if corrected is :face(_, _) and place is :face(_, weights) and are_exact(weights) {
+    place
+  } else {
+    corrected
+  }
+}
+
+fn are_exact(weights: [F64; 3]) -> Bool {
+  weights.all(weight => 0.0 <= weight <= 1.0)
+    and (weights[0] + weights[1] + weights[2]).is_near(1.0, 4.0 * F64.epsilon())
+}
+
 // An edge's end is on all of that vertex's faces, and not only on the edge's.
-fn along_edge(from: Int, to: Int, fraction: F64) -> Place {
+pub fn along_edge(from: Int, to: Int, fraction: F64) -> Place {
   if fraction == 0.0 or from == to { return :vertex(from) }
   if fraction == 1.0 { :vertex(to) } else { :edge(from, to, fraction) }
 }

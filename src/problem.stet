@@ -1,5 +1,7 @@
 // Why a call was refused.
 
+// Callers match on this, so a new case would stop them compiling. Newer refusals have their own
+// types.
 pub type Problem =
   | bad_position(Int)
   | bad_face(Int)
@@ -21,5 +23,13 @@ pub Problem is Shown {
       :bad_direction => "that direction doesn't lead along the surface"
       :bad_length => "a walk's length has to be finite, and can't be negative"
     }
+  }
+}
+
+pub data BadPoint {}
+
+pub BadPoint is Shown {
+  fn text(self) -> Text {
+    "that point has a coordinate that isn't between -1e100 and 1e100"
   }
 }

@@ -129,7 +129,7 @@ pub fn Surface.moved_to(self, take positions: List<Vec3<F64>>, precision: F64) -
   Surface { positions, faces: @faces, corners_at: @corners_at, rings: @rings, precision }
 }
 
-fn is_in_range(position: Vec3<F64>) -> Bool {
+pub fn is_in_range(position: Vec3<F64>) -> Bool {
   [position.x, position.y, position.z].all(coordinate => coordinate.abs() <= max_coordinate)
 }
 

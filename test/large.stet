@@ -19,13 +19,29 @@ fn uneven_square(cells: Int) -> Mesh {
       / F64(cells)
   })
 
+  Mesh.new(positions, square_faces(cells))
+}
+
+// A square of unit cells, with this height at each x and y.
+fn terrain(cells: Int, height: fn(F64, F64) -> F64) -> Mesh {
+  width = cells + 1
+  positions = List.filled_by(width * width, vertex => {
+    (x, y) = (F64(vertex % width), F64(vertex / width))
+    vec3(x, y, height(x, y))
+  })
+
+  Mesh.new(positions, square_faces(cells))
+}
+
+fn square_faces(cells: Int) -> List<[Int; 3]> {
+  width = cells + 1
   var faces = List<[Int; 3]>()
   for low in 0..width * cells {
     if low % width == cells { continue }
     faces.extend([[low, low + 1, low + width + 1], [low, low + width + 1, low + width]])
   }
 
-  Mesh.new(positions, faces)
+  faces
 }
 
 // A flat disk that's cut into slivers, which all meet at vertex 0 on its rim.
@@ -215,7 +231,30 @@ fn try_hopeless_walks() {
   }
 }
 
+// Each point is 0.1 from a place on the mesh, so the closest is no farther than that.
+fn try_finding(name: Str, mesh: Mesh, count: Int = 10_000) {
+  Console.print("finding places on {name}")
+  finder = timed("preparing", () => mesh.finder())
+  widest = timed("{count} points", () => promptly("finding places", () => {
+    var rng = random.new(1)
+    gaps = List.filled_by(count, _ => {
+      point = mesh.point_at(:face(rng.below(mesh.faces().size), [0.5, 0.3, 0.2]))
+      offset = vec3(rng.normal(), rng.normal(), rng.normal()).normalize_or_zero() * 0.1
+      found = finder.closest(point + offset) catch _ { panic("the point is in range") }
+      found?.gap else F64.infinity()
+    })
+
+    gaps.max()
+  }))
+
+  check("the widest gap", widest, 0.05, 0.05 + 1e-9)
+}
+
 fn main() {
+  try_finding(
+    "hills of 980,000 faces",
+    terrain(700, (x, y) => 20.0 * (x / 9.0).sin() * (y / 13.0).cos()),
+  )
   try_hopeless_walks()
   try_square()
   try_fan()
@@ -224,5 +263,7 @@ fn main() {
   for (name, mesh) in [("fan", fan(100_002)), ("book", book(100_000))] {
     try_crowded("a {name}", mesh)
     try_crowded("a collapsed {name}", collapsed(mesh))
+    try_finding("a {name}", mesh, 1000)
+    try_finding("a collapsed {name}", collapsed(mesh))
   }
 }

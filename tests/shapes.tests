@@ -43,6 +43,17 @@ pub fn jittered_square(cells: Int, seed: Int) -> Mesh {
   })
 }
 
+// Two faces, at a right angle along the edge from vertex 0 to vertex 1.
+pub fn fold() -> Mesh {
+  positions = [vec3(0.0, 0.0, 0.0), vec3(2.0, 0.0, 0.0), vec3(1.0, 3.0, 0.0), vec3(1.0, 0.0, 4.0)]
+  Mesh.new(positions, [[0, 1, 2], [1, 0, 3]])
+}
+
+// On the fold, these are at (1, 1.5, 0), (1, 0, 2) and (0.5, 0, 0).
+pub const spot_a = Place.face(0, [0.25, 0.25, 0.5])
+pub const spot_b = Place.face(1, [0.25, 0.25, 0.5])
+pub const spot_c = Place.edge(0, 1, 0.25)
+
 // A sheet whose last column is joined to its first. Vertex x + y * sides is at place(angle, y).
 pub fn rolled(sides: Int, rows: Int, place: fn(F64, F64) -> Vec3<F64>) -> Mesh {
   positions = List.filled_by(
