@@ -27,6 +27,7 @@ pub type Finder = finder.Finder
 pub type Path = path.Path
 pub type Place = place.Place
 pub type Problem = problem.Problem
+pub type Reading = route.Reading
 pub type Stop = walk.Stop
 pub type Walk = walk.Walk
 
@@ -167,6 +168,11 @@ pub fn Field.nearest_source(self, vertex: Int) -> Int? {
   @front.marks[vertex]?.source
 }
 
+// Returns the distance and nearest source of any place, or none if it's unreachable.
+pub fn Field.read_at(self, at: Place) -> Reading? fails Problem {
+  route.read_at(@surface, @front, place.simplest(@surface, place.accepted(@surface, at)))
+}
+
 // Traces a route downhill to the nearest source, or returns none if the start is unreachable.
 pub fn Field.route_from(self, start: Place) -> Path? fails Problem {
   claim if is_on_mesh(@surface.faces, @surface.positions.size, start) { succeeds }
@@ -185,7 +191,10 @@ pub fn Field.route_from(self, start: Place) -> Path? fails Problem {
       and (start is not :vertex(vertex) or @nearest_source(vertex) == end)
   }
 
-  route.trace(@surface, @front, place.checked(@surface, start))
+  from = place.accepted(@surface, start)
+  var found = try route.trace(@surface, @front, place.simplest(@surface, from))
+  path.start_as_written(edit found, @surface, from)
+  found
 }
 
 // Whether the field covers the mesh, and no edge is a quicker way to a vertex than its distance.

@@ -2,7 +2,7 @@
 
 import vectors { Vec3 }
 
-import ./place { Place, position_of }
+import ./place { Place, is_on_face, position_of, spots_at }
 import ./rules { is_unbroken, leads_to, lies_on }
 import ./surface { Surface }
 
@@ -40,4 +40,40 @@ pub fn extend(edit path: Path, surface: Surface, face: Int, place: Place) {
   path.places.push(place)
   path.points.push(point)
   path.faces.push(face)
+}
+
+// Keeps only this many steps.
+pub fn cut(edit path: Path, steps: Int) {
+  path.places.truncate(steps + 1)
+  path.points.truncate(steps + 1)
+  path.faces.truncate(steps)
+  path.length = 0.0
+  for at in 0..steps {
+    path.length += (path.points[at + 1] - path.points[at]).length()
+  }
+}
+
+pub fn turn_round(edit path: Path) {
+  path.places.reverse()
+  path.points.reverse()
+  path.faces.reverse()
+}
+
+// Takes a path that ends at the simplest form of a place, and ends it at the place as it's written.
+// That takes a step of no length if the place names another face than the path's last.
+pub fn end_as_written(edit path: Path, surface: Surface, place: Place) {
+  if path.end() == place { return }
+  if path.faces.last() is some(face) and is_on_face(surface, place, face) {
+    cut(edit path, path.faces.size - 1)
+    if path.end() != place { extend(edit path, surface, face, place) }
+  } else {
+    extend(edit path, surface, spots_at(surface, place)[0].side.face, place)
+  }
+}
+
+pub fn start_as_written(edit path: Path, surface: Surface, place: Place) {
+  if path.places[0] == place { return }
+  turn_round(edit path)
+  end_as_written(edit path, surface, place)
+  turn_round(edit path)
 }

@@ -75,6 +75,35 @@ fn are_exact(weights: [F64; 3]) -> Bool {
     and (weights[0] + weights[1] + weights[2]).is_near(1.0, 4.0 * F64.epsilon())
 }
 
+// Returns the one way of writing a point that sources and readings go by: as a vertex if it's at
+// one, or else as an edge from its lower vertex if it's on one.
+pub fn simplest(surface: Surface, place: Place) -> Place {
+  match place {
+    :vertex(_) => place
+    :edge(from, to, fraction) => simplest_on_edge(from, to, fraction)
+    :face(face, weights) => {
+      [a, b, c] = surface.faces[face]
+      if rounded(weights[2]) == 0.0 { return simplest_on_edge(a, b, weights[1]) }
+      if rounded(weights[0]) == 0.0 { return simplest_on_edge(b, c, weights[2]) }
+      if rounded(weights[1]) == 0.0 { return simplest_on_edge(c, a, weights[0]) }
+      place
+    }
+  }
+}
+
+fn simplest_on_edge(from: Int, to: Int, fraction: F64) -> Place {
+  // Turning an edge round loses a small fraction's last digits, so they're lost either way.
+  rest = 1.0 - fraction
+  if from < to {
+    along_edge(from, to, rounded(1.0 - rest))
+  } else {
+    along_edge(to, from, rounded(rest))
+  }
+}
+
+// As floats, 1 - 0.07 isn't 0.93 until both are rounded.
+fn rounded(fraction: F64) -> F64 { (fraction * 1e14).round() / 1e14 }
+
 // An edge's end is on all of that vertex's faces, and not only on the edge's.
 pub fn along_edge(from: Int, to: Int, fraction: F64) -> Place {
   if fraction == 0.0 or from == to { return :vertex(from) }
@@ -107,6 +136,17 @@ pub fn position_of(surface: Surface, place: Place) -> Vec3<F64> {
         + surface.positions[b] * weights[1]
         + surface.positions[c] * weights[2]
     }
+  }
+}
+
+pub fn is_on_face(surface: Surface, place: Place, face: Int) -> Bool {
+  claim result == lies_on(surface.faces, place, face)
+
+  vertices = surface.faces[face]
+  match place {
+    :vertex(vertex) => vertices.has(vertex)
+    :edge(from, to, _) => vertices.has(from) and vertices.has(to)
+    :face(own, _) => own == face
   }
 }
 

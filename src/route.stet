@@ -10,7 +10,7 @@
 
 import ./march { Front, covers_whole_faces, is_reached, is_traceable }
 import ./path { Path }
-import ./place { Place, Spot, spots_at }
+import ./place { Place, Spot, position_of, spots_at }
 import ./rules { has_edge, is_unbroken, leads_to, vertex_beside }
 import ./shorten { shorter_than }
 import ./surface { Side, Surface }
@@ -26,7 +26,19 @@ data Move { spot: Spot, view: Int, fraction: F64, cost: F64 }
 // elsewhere.
 data Leg { source: Int, rank: Int?, visited_edges: Set<(Int, Int)> = Set() }
 
-// Returns none if the start is unreachable.
+// How far a place is from its nearest source, and which that is.
+pub data Reading { distance: F64, source: Int }
+
+// What's read on an edge or a face, and how its route sets off.
+data Outset { reading: Reading, move: Move }
+
+// The place has to be in its simplest form. Returns none if it's unreachable.
+pub fn read_at(surface: Surface, front: Front, place: Place) -> Reading? {
+  :vertex(vertex) = place else return best_outset(surface, front, place)?.reading
+  front.marks[vertex].map(mark => Reading { distance: mark.distance, source: mark.source })
+}
+
+// The start has to be in its simplest form. Returns none if it's unreachable.
 pub fn trace(surface: Surface, front: Front, start: Place) -> Path? {
   proved require is_traceable(surface, front.marks), covers_whole_faces(surface, front.marks)
   proved require if start is :edge(from, to, _) { has_edge(surface.faces, from, to) }
@@ -58,8 +70,7 @@ pub fn trace(surface: Surface, front: Front, start: Place) -> Path? {
   shorter_than(surface, front, route, vertex) else route
 }
 
-// Goes from an edge or a face to a vertex, which it returns. The vertices around the start may have
-// different sources, so it heads for the one that looks nearest.
+// Goes from an edge or a face to a vertex, which it returns.
 fn first_leg(surface: Surface, front: Front, edit route: Path) -> Int? {
   proved require is_unbroken(surface.faces, route), covers_whole_faces(surface, front.marks)
   proved require route.end() is not :vertex(_)
@@ -71,28 +82,40 @@ fn first_leg(surface: Surface, front: Front, edit route: Path) -> Int? {
     ends_at(surface, route, vertex) and identical(route.places[0], old route.places[0])
   }
 
-  spec is_reachable = is_reached(front.marks, vertex_beside(surface.faces, route.end()))
-  spots = spots_at(surface, route.end())
-  var visited_edges = Set<(Int, Int)>()
-  if route.end() is :edge(_, _, _) { visited_edges.add(spots[0].side.edge()) }
+  outset = try best_outset(surface, front, route.end())
+  var leg = Leg.first(route.end(), outset.reading.source)
+  leg.follow(surface, front, outset.move, edit route)
+}
+
+// The vertices around a place may have different sources, so this finds the one that looks nearest.
+fn best_outset(surface: Surface, front: Front, start: Place) -> Outset? {
+  point = position_of(surface, start)
 
   // A face only looks for its own vertices' sources, since an edge may have any number of faces.
-  var best: (Leg, Move)? = none
-  for at, spot in spots {
-    for index, vertex in spot.side.vertices() {
-      invariant (best is not none) == ((at > 0 or index > 0) and is_reachable)
-      invariant if best is some((_, move)) { move.spot.is_beside(surface.faces, route.end()) }
-
+  var best: Outset? = none
+  for spot in spots_at(surface, start) {
+    var tried: Int? = none
+    for vertex in spot.side.vertices() {
       source = try front.marks[vertex]?.source
-      leg = Leg { source, rank: none, visited_edges }
-      move = leg.best_move(surface, front, [spot]) else continue
-      if best is not some((_, other)) or move.cost < other.cost { best = (leg, move) }
+      if source == tried { continue }
+      tried = source
+      move = Leg.first(start, source).best_move(surface, front, [spot]) else continue
+
+      // Where a source is nearly in line with an edge, the estimate loses half of its digits.
+      distance = max(move.cost, (surface.positions[source] - point).length())
+      if best is not some(other) or distance < other.reading.distance {
+        best = Outset { reading: Reading { distance, source }, move }
+      }
     }
   }
 
-  (chosen, move) = try best
-  var leg = copy chosen
-  leg.follow(surface, front, move, edit route)
+  best
+}
+
+fn Leg.first(start: Place, source: Int) -> Leg {
+  var leg = Leg { source, rank: none }
+  if start is :edge(from, to, _) { leg.visited_edges.add((min(from, to), max(from, to))) }
+  leg
 }
 
 // Makes the first move and goes on across faces until it comes to a vertex, which it returns.

@@ -38,3 +38,30 @@ pub fn expect_unbroken(mesh: Mesh, path: Path) {
 
   expect path.length.is_near(length, 1e-8)
 }
+
+// Every way to write a place: as it is, as an edge either way round, and in each face that has it.
+pub fn spellings(mesh: Mesh, place: Place) -> List<Place> {
+  var weights = Map<Int, F64>(), places: List<Place> = [place]
+  for (vertex, weight) in blend(mesh, place) {
+    if weight > 0.0 { weights.get_or_insert(vertex, 0.0) += weight }
+  }
+
+  for face, corners in mesh.faces() {
+    if not weights.keys().all(vertex => corners.has(vertex)) { continue }
+
+    // Two faces with the same vertices still have separate insides.
+    if weights.size == 3 { continue }
+    var own = [0.0; 3]
+    for vertex, weight in weights { own[corners.find(vertex) else panic("it has it")] = weight }
+    places.push(:face(face, own))
+    for from in corners {
+      for to in corners {
+        if from != to and weights.keys().all(vertex => vertex == from or vertex == to) {
+          places.push(:edge(from, to, weights.get(to) else 0.0))
+        }
+      }
+    }
+  }
+
+  places
+}
