@@ -139,6 +139,25 @@ pub fn position_of(surface: Surface, place: Place) -> Vec3<F64> {
   }
 }
 
+// How much a vertex counts in a place.
+pub fn weight_of(surface: Surface, place: Place, vertex: Int) -> F64 {
+  match place {
+    :vertex(own) => if vertex == own { 1.0 } else { 0.0 }
+    :edge(from, to, fraction) => if vertex == to {
+      fraction
+    } else if vertex == from {
+      1.0 - fraction
+    } else {
+      0.0
+    }
+    :face(face, weights) => if surface.faces[face].find(vertex) is some(k) {
+      weights[k]
+    } else {
+      0.0
+    }
+  }
+}
+
 pub fn is_on_face(surface: Surface, place: Place, face: Int) -> Bool {
   claim result == lies_on(surface.faces, place, face)
 

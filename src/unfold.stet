@@ -141,7 +141,7 @@ pub fn crossings_to(
   crossings.reversed()
 }
 
-fn first_view(surface: Surface, spot: Spot) -> View {
+pub fn first_view(surface: Surface, spot: Spot) -> View {
   flat = lay_flat(surface, spot.side)
   eye = spot.in_frame(flat)
   View { side: spot.side, from: -eye, to: vec2(flat.length, 0.0) - eye, parent: none }
@@ -149,20 +149,24 @@ fn first_view(surface: Surface, spot: Spot) -> View {
 
 fn View.is_wide(self) -> Bool { @from.dot(@to) < 0.0 }
 
-fn View.at(self, fraction: F64) -> Vec2<F64> { @from.mix(@to, fraction) }
+pub fn View.at(self, fraction: F64) -> Vec2<F64> { @from.mix(@to, fraction) }
+
+// Where the next face's apex is laid, or none if the edge has no length to lay it along.
+pub fn View.apex_beyond(self, surface: Surface, next: Side) -> Vec2<F64>? {
+  along = try (@to - @from).normalize()
+  flat = lay_flat(surface, next)
+  @from + vec2(flat.apex.x, -flat.apex.y).rotate(along)
+}
 
 // Returns those far edges of the next face that are in sight.
-fn View.look_through(self, surface: Surface, next: Side, position: Int) -> List<View> {
+pub fn View.look_through(self, surface: Surface, next: Side, position: Int) -> List<View> {
   claim every view in result {
     view.parent == position
       and view.side.face == next.face
       and if next.is_in(surface.faces) { view.side.is_in(surface.faces) } else { true }
   }
 
-  along = (@to - @from).normalize() else return []
-  flat = lay_flat(surface, next)
-  apex = @from + vec2(flat.apex.x, -flat.apex.y).rotate(along)
-
+  apex = @apex_beyond(surface, next) else return []
   (right, left) = (@at(@low), @at(@high))
   shows_first = right.cross(apex) > 0.0
   shows_second = left.cross(apex) < 0.0
@@ -189,7 +193,7 @@ fn View.look_through(self, surface: Surface, next: Side, position: Int) -> List<
 
 // Where a line of sight meets the edge. If it runs along the edge, that's the point nearest the
 // spot.
-fn View.fraction_toward(self, sight: Vec2<F64>) -> F64 {
+pub fn View.fraction_toward(self, sight: Vec2<F64>) -> F64 {
   edge = @to - @from
   if edge.cross(sight) == 0.0 { return -@from.dot(edge) / edge.length_squared() }
   sight.cross(@from) / edge.cross(sight)

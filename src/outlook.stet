@@ -1,0 +1,100 @@
+// Finds straight lines to a place from the faces around it, by laying the nearest ones flat.
+//
+// The front only knows of a source through the vertices that it's nearest to. That's too little
+// close to one that's between vertices, which may be nearest to none at all.
+
+import vectors { Vec2 }
+
+import ./path { Path }
+import ./place { Place, Spot, spots_at, weight_of }
+import ./surface { Side, Surface }
+import ./unfold { View, first_view }
+
+// On an even mesh, this reaches about three edges from the place. Stopping only costs accuracy.
+const max_faces_unfolded = 96
+
+// A line that crosses an edge within this fraction of its end goes through the vertex.
+const at_the_end = 1e-12
+
+// A face that's in sight. Unless the center is on it, it's seen through a view of its side's edge,
+// whose parent is the position of the pane before. A face may be seen by several ways.
+pub data Pane { side: Side, through: View? }
+
+pub type Outlook { pub readonly center: Place, pub readonly panes: List<Pane> }
+
+data Opening { view: View, distance: F64 }
+
+pub fn Outlook.new(surface: Surface, center: Place) -> Outlook {
+  var panes = List<Pane>(), openings = Heap<Opening>()
+  for spot in spots_at(surface, center) {
+    for turned in spot.from_each_side() {
+      // The center is on this edge, so it's in the faces beyond too.
+      if turned.weights[2] == 0.0 { continue }
+      view = View { ..first_view(surface, turned), parent: panes.size }
+      openings.push(Opening { view, distance: 0.0 }, is_nearer)
+    }
+
+    panes.push(Pane { side: spot.side, through: none })
+  }
+
+  limit = panes.size + max_faces_unfolded
+  while panes.size < limit and openings.pop(is_nearer) is some(Opening { view, .. }) {
+    var next = surface.next_around(view.side)
+    while panes.size < limit and next.face != view.side.face {
+      for beyond in view.look_through(surface, next, panes.size) {
+        distance = beyond.window().least_distance() else continue
+        openings.push(Opening { view: beyond, distance }, is_nearer)
+      }
+
+      panes.push(Pane { side: next, through: view })
+      next = surface.next_around(next)
+    }
+  }
+
+  Outlook { center, panes }
+}
+
+fn is_nearer(a: Opening, b: Opening) -> Bool { a.distance < b.distance }
+
+// Whether a place is on the edge that the pane is seen through, and so is on the pane before.
+pub fn Pane.is_entered_at(self, place: Place) -> Bool {
+  @through is not none and match place {
+    :vertex(vertex) => vertex != @side.apex
+    :edge(from, to, _) => from != @side.apex and to != @side.apex
+    :face(_, _) => false
+  }
+}
+
+// Returns the way to the center from a place on one of the panes. If the place is out of sight,
+// that bends round the corners that hide it. So it never leaves the surface, whatever rounding
+// does.
+pub fn Outlook.line_from(self, surface: Surface, position: Int, start: Place) -> Path {
+  var line = path.start_at(surface, start), pane = @panes[position]
+  var aim = pane.laid_flat(surface, start)
+  while pane.through is some(view) {
+    toward = view.fraction_toward(aim)
+    (fraction, place) = if toward > 1.0 - at_the_end {
+      (1.0, Place.vertex(view.side.to))
+    } else if toward >= at_the_end {
+      (toward, Place.edge(view.side.from, view.side.to, toward))
+    } else {
+      (0.0, Place.vertex(view.side.from))
+    }
+
+    if line.end() != place { path.extend(edit line, surface, pane.side.face, place) }
+    aim = view.at(fraction)
+    pane = @panes[view.parent else panic("it's a view from a pane")]
+  }
+
+  if line.end() != @center { path.extend(edit line, surface, pane.side.face, @center) }
+  line
+}
+
+// Where a place on the pane is, in the frame of the view that it's seen through.
+fn Pane.laid_flat(self, surface: Surface, place: Place) -> Vec2<F64> {
+  view = @through else return Vec2.zero()
+  apex = view.apex_beyond(surface, @side) else return view.from
+  view.from * weight_of(surface, place, @side.from)
+    + view.to * weight_of(surface, place, @side.to)
+    + apex * weight_of(surface, place, @side.apex)
+}
