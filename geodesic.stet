@@ -16,6 +16,7 @@ import ./src/rules {
   crosses_only_folds, is_at_barrier_or_twin, is_on_mesh, is_unbroken, piece_of, starts_at,
   vertex_beside,
 }
+import ./src/sources { Sources }
 import ./src/surface { Surface }
 import ./src/twins
 import ./src/unfold { Shortcuts }
@@ -28,6 +29,7 @@ pub type Path = path.Path
 pub type Place = place.Place
 pub type Problem = problem.Problem
 pub type Reading = route.Reading
+pub type SourceOffMesh = problem.SourceOffMesh
 pub type Stop = walk.Stop
 pub type Walk = walk.Walk
 
@@ -103,9 +105,10 @@ pub fn Mesh.distances_from(self, sources: [Int]) -> Field fails Problem {
     fail :bad_source(source)
   }
 
-  front = march.spread(@surface, @shortcuts, sources)
+  front =
+    march.spread(@surface, @shortcuts, Sources.new(sources.map(source => Place.vertex(source))))
   proof march.following_covers_faces(@surface, front.marks)
-  field = Field { surface: @surface, front }
+  field = Field { surface: @surface, front, given: :vertices(sources) }
   prove every face in 0..@faces().size {
     every k in 0..3 {
       every to in @faces()[face] {
@@ -117,6 +120,22 @@ pub fn Mesh.distances_from(self, sources: [Int]) -> Field fails Problem {
   }
 
   field
+}
+
+// The same, from any places. The field names each source by its index in this list.
+pub fn Mesh.distances_from_places(self, sources: [Place]) -> Field fails Problem | SourceOffMesh {
+  if sources.is_empty() { fail Problem.no_sources }
+  var places = List<Place>()
+  for index, source in sources {
+    places.push(place.accepted(@surface, source) catch _ { fail SourceOffMesh { index } })
+  }
+
+  starts = Sources.new(places.map(each => place.simplest(@surface, each)))
+  Field {
+    surface: @surface,
+    front: march.spread(@surface, @shortcuts, starts),
+    given: :places(places),
+  }
 }
 
 // Walks straight ahead until it has gone this length, or can't go on. It sets off in the direction
@@ -149,9 +168,13 @@ pub fn Mesh.walk(self, start: Place, direction: Vec3<F64>, length: F64) -> Walk 
   taken
 }
 
-// Each vertex's distance from a set of sources.
-pub type Field { surface: Frozen<Surface>, front: Front }
-  claim march.is_traceable(@surface, @front.marks)
+// The sources, as the caller listed them.
+type Given = vertices(List<Int>) | places(List<Place>)
+
+// Each place's distance from a set of sources. It names a source by its vertex number if it came
+// from distances_from, and by its index in the list if it came from distances_from_places.
+pub type Field { surface: Frozen<Surface>, front: Front, given: Given }
+  claim march.is_traceable(@surface, @front.sources.places, @front.marks)
   claim march.covers_whole_faces(@surface, @front.marks)
 
 // Returns none if the vertex is unreachable.
@@ -165,12 +188,18 @@ pub fn Field.distance(self, vertex: Int) -> F64? {
 pub fn Field.nearest_source(self, vertex: Int) -> Int? {
   require 0 <= vertex < @front.marks.size
 
-  @front.marks[vertex]?.source
+  @name_of(try @front.marks[vertex]?.source)
+}
+
+fn Field.name_of(self, source: Int) -> Int {
+  if @given is :vertices(vertices) { vertices[source] } else { source }
 }
 
 // Returns the distance and nearest source of any place, or none if it's unreachable.
 pub fn Field.read_at(self, at: Place) -> Reading? fails Problem {
-  route.read_at(@surface, @front, place.simplest(@surface, place.accepted(@surface, at)))
+  found =
+    try route.read_at(@surface, @front, place.simplest(@surface, place.accepted(@surface, at)))
+  Reading { ..found, source: @name_of(found.source) }
 }
 
 // Traces a route downhill to the nearest source, or returns none if the start is unreachable.
@@ -193,8 +222,12 @@ pub fn Field.route_from(self, start: Place) -> Path? fails Problem {
 
   from = place.accepted(@surface, start)
   var found = try route.trace(@surface, @front, place.simplest(@surface, from))
-  path.start_as_written(edit found, @surface, from)
-  found
+  path.start_as_written(edit found.route, @surface, from)
+  if @given is :places(places) {
+    path.end_as_written(edit found.route, @surface, places[found.source])
+  }
+
+  found.route
 }
 
 // Whether the field covers the mesh, and no edge is a quicker way to a vertex than its distance.

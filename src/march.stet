@@ -1,7 +1,10 @@
 // Fast marching: advances a front from the sources, settling the nearest vertex each time.
 
 import ./flat { Crossing, Window, lay_flat, point_above, window_of }
-import ./rules { face_is_on_one_piece, piece_of }
+import ./outlook { Outlook }
+import ./place { Place, weight_of }
+import ./rules { face_is_on_one_piece, is_on_piece, piece_of }
+import ./sources { Sources }
 import ./surface { Side, Surface, other_corners }
 import ./unfold { Approach, Shortcuts, Sight }
 
@@ -12,13 +15,18 @@ const max_misfit = 0.005
 // this fraction of the edge in all. On a curved surface they're always a little late.
 const max_lateness = 0.05
 
+// The way back that gave a vertex its distance.
+pub type Back =
+  | at_source
+  // It sets off on a line that goes all the way to a source between vertices.
+  | direct(Sight)
+  | traced(Sight)
+
 // The best that's known of a vertex.
 pub data Mark {
   distance: F64,
   source: Int,
-
-  // The way back that gave this distance. A source has none.
-  back: Sight?,
+  back: Back,
 
   // How many vertices were settled before this one. It's none until this one is.
   rank: Int? = none,
@@ -27,6 +35,8 @@ pub data Mark {
 data Entry { distance: F64, vertex: Int }
 
 pub type Front {
+  pub readonly sources: Sources,
+
   // A vertex has none until the front reaches it.
   pub readonly marks: List<Mark?>,
 
@@ -39,10 +49,7 @@ pub type Front {
 
   // Each mark names a source, and a source's mark names itself.
   claim every vertex, mark in @marks {
-    if mark is some(known) {
-      is_source(@marks, known.source)
-        and (known.back is not none or (known.source == vertex and known.distance == 0.0))
-    }
+    if mark is some(known) { known.suits(@sources.places, vertex) }
   }
 
   // No vertex is forgotten.
@@ -52,28 +59,36 @@ pub type Front {
     }
   }
 
-pub fn spread(surface: Surface, shortcuts: Shortcuts, sources: [Int]) -> Front {
+pub fn spread(surface: Surface, shortcuts: Shortcuts, take starts: Sources) -> Front {
   proved require shortcuts.stay_on_their_pieces(surface.faces)
 
   claim result.marks.size == surface.positions.size
-  claim starts_from(result.marks, sources)
-  claim is_traceable(surface, result.marks)
+  claim identical(result.sources, starts) and starts_from(result.marks, starts.places)
+  claim is_traceable(surface, starts.places, result.marks)
   claim every corner in 0..3 * surface.faces.size { is_followed(surface, result.marks, corner) }
 
-  var front = Front { marks: List<Mark?>.filled(surface.positions.size, none), queue: Heap() }
-  for at, source in sources {
-    invariant starts_from(front.marks, sources[..at])
+  marks = List<Mark?>.filled(surface.positions.size, none)
+  var front = Front { sources: starts, marks, queue: Heap() }
+
+  // Vertices go first, so that each is its own nearest even if another source is at the same point.
+  for source in 0..front.sources.places.size {
+    invariant starts_from(front.marks, front.sources.places[..source])
     invariant every mark in front.marks {
-      mark is none or (is_waiting(mark) and mark?.back is none)
+      mark is none or (is_waiting(mark) and mark?.back is some(:at_source))
     }
 
-    front.offer(source, Mark { distance: 0.0, source, back: none })
+    :vertex(vertex) = front.sources.places[source] else continue
+    front.offer(vertex, Mark { distance: 0.0, source, back: :at_source })
+  }
+
+  for source in 0..front.sources.places.size {
+    if front.sources.places[source] is not :vertex(_) { front.seed(surface, source) }
   }
 
   var rank = 0
   loop {
-    invariant starts_from(front.marks, sources)
-    invariant is_traceable(surface, front.marks)
+    invariant starts_from(front.marks, front.sources.places)
+    invariant is_traceable(surface, front.sources.places, front.marks)
 
     // Only a vertex that's waiting can have an edge that's a quicker way, and in the end none
     // waits.
@@ -129,13 +144,9 @@ fn Front.settle_nearest(edit self, rank: Int) -> Int? {
 // Every estimate goes through here, so none can make a distance worse.
 fn Front.offer(edit self, vertex: Int, mark: Mark) {
   require mark.distance >= 0.0, mark.rank is none
-  proved require if mark.back is none {
-    mark.source == vertex and mark.distance == 0.0
-  } else {
-    is_source(@marks, mark.source)
-  }
+  proved require mark.suits(@sources.places, vertex)
 
-  claim if mark.back is not none { only_improved(old @marks, @marks) }
+  claim if mark.back is not :at_source { only_improved(old @marks, @marks) }
   claim is_within(@marks, vertex, mark.distance)
   claim identical(@marks, old @marks) or identical(@marks, (old @marks).with_item_at(vertex, mark))
 
@@ -144,11 +155,41 @@ fn Front.offer(edit self, vertex: Int, mark: Mark) {
   @queue.push(Entry { distance: mark.distance, vertex }, is_nearer)
 }
 
+// Measures the vertices that are in sight of a source between vertices.
+fn Front.seed(edit self, surface: Surface, source: Int) {
+  outlook = Outlook.new(surface, @sources.places[source])
+  for position, pane in outlook.panes {
+    for corner in 3 * pane.side.face..3 * pane.side.face + 3 {
+      @seed_corner(surface, source, outlook, position, corner)
+    }
+  }
+}
+
+fn Front.seed_corner(
+  edit self,
+  surface: Surface,
+  source: Int,
+  outlook: Outlook,
+  position: Int,
+  corner: Int,
+) {
+  side = surface.side(corner)
+  if outlook.panes[position].is_entered_at(:vertex(side.apex)) { return }
+  gap = @sources.gap(surface, source, surface.positions[side.apex])
+  if @marks[side.apex] is some(known) and known.distance <= gap { return }
+
+  line = outlook.line_from(surface, position, :vertex(side.apex))
+  from = weight_of(surface, line.places[1], side.from)
+  to = weight_of(surface, line.places[1], side.to)
+  sight = Sight { corner, view: 0, fraction: to / (from + to) }
+  @offer(side.apex, Mark { distance: line.length, source, back: :direct(sight) })
+}
+
 fn Front.follow_edges(edit self, surface: Surface, vertex: Int) {
-  proved require is_traceable(surface, @marks)
+  proved require is_traceable(surface, @sources.places, @marks)
 
   claim only_improved(old @marks, @marks)
-  claim is_traceable(surface, @marks)
+  claim is_traceable(surface, @sources.places, @marks)
   claim surface.has_vertex(vertex)
     and vertex < @marks.size
     and (old @marks)[vertex] is some(mark)
@@ -171,13 +212,12 @@ fn Front.follow_edges(edit self, surface: Surface, vertex: Int) {
 
 // Goes from a vertex to another corner of one of its faces.
 fn Front.follow_edge(edit self, surface: Surface, vertex: Int, mark: Mark, corner: Int) {
-  proved require is_traceable(surface, @marks)
-  proved require is_source(@marks, mark.source)
+  proved require is_traceable(surface, @sources.places, @marks)
   proved require 0 <= corner < 3 * surface.faces.size
-    and piece_of(surface.faces, mark.source) == piece_of(surface.faces, surface.vertex(corner))
+    and can_reach(surface, @sources.places, mark.source, surface.vertex(corner))
 
   claim only_improved(old @marks, @marks)
-  claim is_traceable(surface, @marks)
+  claim is_traceable(surface, @sources.places, @marks)
   claim is_within(
     @marks,
     surface.vertex(corner),
@@ -192,15 +232,15 @@ fn Front.follow_edge(edit self, surface: Surface, vertex: Int, mark: Mark, corne
     fraction: if surface.side(corner).from == vertex { 0.0 } else { 1.0 },
   }
 
-  @offer(neighbor, Mark { distance, source: mark.source, back })
+  @offer(neighbor, Mark { distance, source: mark.source, back: :traced(back) })
 }
 
 // Crosses each face that now has two settled vertices, to the third.
 fn Front.cross_faces(edit self, surface: Surface, vertex: Int) {
-  proved require is_traceable(surface, @marks)
+  proved require is_traceable(surface, @sources.places, @marks)
 
   claim only_improved(old @marks, @marks)
-  claim is_traceable(surface, @marks)
+  claim is_traceable(surface, @sources.places, @marks)
 
   for corner in surface.corners_at[vertex] {
     for other in other_corners(corner) {
@@ -215,11 +255,11 @@ fn Front.cross_faces(edit self, surface: Surface, vertex: Int) {
 }
 
 fn Front.take_shortcuts(edit self, surface: Surface, shortcuts: Shortcuts, vertex: Int) {
-  proved require is_traceable(surface, @marks)
+  proved require is_traceable(surface, @sources.places, @marks)
   proved require shortcuts.stay_on_their_pieces(surface.faces)
 
   claim only_improved(old @marks, @marks)
-  claim is_traceable(surface, @marks)
+  claim is_traceable(surface, @sources.places, @marks)
 
   for position in shortcuts.at_vertex[vertex] {
     @take_shortcut(surface, shortcuts.all[position], vertex)
@@ -227,12 +267,12 @@ fn Front.take_shortcuts(edit self, surface: Surface, shortcuts: Shortcuts, verte
 }
 
 fn Front.take_shortcut(edit self, surface: Surface, approach: Approach, vertex: Int) {
-  proved require is_traceable(surface, @marks)
+  proved require is_traceable(surface, @sources.places, @marks)
   proved require approach.stays_on_its_piece(surface.faces)
   proved require vertex == approach.side.from or vertex == approach.side.to
 
   claim only_improved(old @marks, @marks)
-  claim is_traceable(surface, @marks)
+  claim is_traceable(surface, @sources.places, @marks)
 
   if @is_settled(surface.vertex(approach.corner)) { return }
 
@@ -247,11 +287,11 @@ fn Front.take_shortcut(edit self, surface: Surface, approach: Approach, vertex: 
 }
 
 fn Front.cross(edit self, surface: Surface, approach: Approach) {
-  proved require is_traceable(surface, @marks)
+  proved require is_traceable(surface, @sources.places, @marks)
   proved require approach.stays_on_its_piece(surface.faces)
 
   claim only_improved(old @marks, @marks)
-  claim is_traceable(surface, @marks)
+  claim is_traceable(surface, @sources.places, @marks)
 
   (from, to) = (@mark(approach.side.from), @mark(approach.side.to))
   for index, source in [from.source, to.source] {
@@ -259,22 +299,32 @@ fn Front.cross(edit self, surface: Surface, approach: Approach) {
     crossing = @look(surface, approach.side, approach.window, source) else continue
 
     // The front never goes back, so that what's settled stays settled.
-    distance = max(crossing.distance, max(from.distance, to.distance))
+    var distance = max(crossing.distance, max(from.distance, to.distance))
+
+    // Where a source is all but on an edge, the estimate loses half of its digits.
+    if @sources.places[source] is not :vertex(_) {
+      point = surface.positions[surface.vertex(approach.corner)]
+      distance = max(distance, @sources.gap(surface, source, point))
+    }
+
     @arrive(surface, approach, Crossing { ..crossing, distance }, source)
   }
 }
 
 fn Front.arrive(edit self, surface: Surface, approach: Approach, crossing: Crossing, source: Int) {
-  proved require is_traceable(surface, @marks)
+  proved require is_traceable(surface, @sources.places, @marks)
   proved require approach.stays_on_its_piece(surface.faces)
-  proved require is_source(@marks, source)
-  proved require piece_of(surface.faces, source) == piece_of(surface.faces, approach.side.from)
+  proved require can_reach(surface, @sources.places, source, approach.side.from)
 
   claim only_improved(old @marks, @marks)
-  claim is_traceable(surface, @marks)
+  claim is_traceable(surface, @sources.places, @marks)
 
   back = Sight { corner: approach.corner, view: approach.view, fraction: crossing.fraction }
-  @offer(surface.vertex(approach.corner), Mark { distance: crossing.distance, source, back })
+  @offer(surface.vertex(approach.corner), Mark {
+    distance: crossing.distance,
+    source,
+    back: :traced(back),
+  })
 }
 
 // Looks for a source through the edge between two settled vertices. It has to be the nearest source
@@ -317,14 +367,15 @@ fn Front.distance_from(self, surface: Surface, source: Int, vertex: Int, neighbo
   if mark.source == source { return mark.distance }
 
   // On a curved surface that's an estimate, so it's held to what the distance can't be less than.
-  max(@carried_on(surface, neighbor, vertex), max(mark.distance, surface.length(source, vertex)))
+  gap = @sources.gap(surface, source, surface.positions[vertex])
+  max(@carried_on(surface, neighbor, vertex), max(mark.distance, gap))
 }
 
 // The distance at which a vertex's front would get to a neighbor, if it went on as a circle.
 fn Front.carried_on(self, surface: Surface, vertex: Int, neighbor: Int) -> F64 {
   mark = @mark(vertex)
   length = surface.length(vertex, neighbor)
-  back = mark.back else return length
+  :direct(back) | :traced(back) = mark.back else return length
   angle = back.bearing(surface).angle_to(surface, neighbor)
   (mark.distance - length * angle.cos()).hypot(length * angle.sin())
 }
@@ -337,22 +388,32 @@ pub spec fn is_within(marks: [Mark?], vertex: Int, limit: F64) -> Bool {
 }
 
 spec fn is_source(marks: [Mark?], vertex: Int) -> Bool {
-  0 <= vertex < marks.size and marks[vertex] is some(mark) and mark.back is none
+  0 <= vertex < marks.size and marks[vertex] is some(mark) and mark.back is :at_source
 }
 
-// Whether these vertices are sources, and no others are.
-pub spec fn starts_from(marks: [Mark?], sources: [Int]) -> Bool {
-  (every source in sources { is_source(marks, source) }) and every vertex in 0..marks.size {
-    if is_source(marks, vertex) { sources.has(vertex) }
+// Whether a mark names a source, and is at it if it says so.
+spec fn Mark.suits(self, places: [Place], vertex: Int) -> Bool {
+  0 <= @source < places.size
+    and (@back is not :at_source or (places[@source] == :vertex(vertex) and @distance == 0.0))
+}
+
+// Whether those of these places that are vertices are sources.
+pub spec fn starts_from(marks: [Mark?], places: [Place]) -> Bool {
+  every place in places {
+    if place is :vertex(vertex) { is_source(marks, vertex) }
   }
 }
 
+spec fn can_reach(surface: Surface, places: [Place], source: Int, vertex: Int) -> Bool {
+  0 <= source < places.size and is_on_piece(surface.faces, places[source], vertex)
+}
+
 // Whether each mark's source is on the same piece as its vertex, and its way back starts there.
-pub spec fn is_traceable(surface: Surface, marks: [Mark?]) -> Bool {
+pub spec fn is_traceable(surface: Surface, places: [Place], marks: [Mark?]) -> Bool {
   every vertex, mark in marks {
     if mark is some(known) {
-      piece_of(surface.faces, known.source) == piece_of(surface.faces, vertex)
-        and if known.back is some(sight) {
+      can_reach(surface, places, known.source, vertex)
+        and if known.back is :traced(sight) {
           0 <= sight.corner < 3 * surface.faces.size
             and surface.faces[sight.corner / 3][sight.corner % 3] == vertex
         } else {

@@ -33,3 +33,10 @@ pub BadPoint is Shown {
     "that point has a coordinate that isn't between -1e100 and 1e100"
   }
 }
+
+// The place at this index in a list of sources isn't on the mesh.
+pub data SourceOffMesh { index: Int }
+
+pub SourceOffMesh is Shown {
+  fn text(self) -> Text { "the source at index {@index} isn't on the mesh" }
+}

@@ -3,7 +3,9 @@
 // From a vertex, it goes back the way that the front came. From an edge, it takes whichever
 // straight line promises the shortest route, by the same estimate that moved the front.
 //
-// Those estimates needn't agree from one face to the next, so they alone could lead it in circles.
+// Once it's in sight of a source that's between vertices, it goes straight there.
+//
+// The estimates needn't agree from one face to the next, so they alone could lead it in circles.
 // It always arrives because of three rules. Each vertex that it visits was settled before the last.
 // It only goes to an edge that ends at such a vertex, so that it always has somewhere to go. And
 // between two vertices it never goes to the same edge twice.
@@ -13,6 +15,7 @@ import ./path { Path }
 import ./place { Place, Spot, position_of, spots_at }
 import ./rules { has_edge, is_unbroken, leads_to, vertex_beside }
 import ./shorten { shorter_than }
+import ./sources { Line }
 import ./surface { Side, Surface }
 import ./unfold { crossings_to, views_from }
 
@@ -30,65 +33,90 @@ data Leg { source: Int, rank: Int?, visited_edges: Set<(Int, Int)> = Set() }
 pub data Reading { distance: F64, source: Int }
 
 // What's read on an edge or a face, and how its route sets off.
-data Outset { reading: Reading, move: Move }
+data Outset { reading: Reading, plan: Plan }
+
+type Plan = direct(Path) | traced(Move)
 
 // The place has to be in its simplest form. Returns none if it's unreachable.
 pub fn read_at(surface: Surface, front: Front, place: Place) -> Reading? {
-  :vertex(vertex) = place else return best_outset(surface, front, place)?.reading
-  front.marks[vertex].map(mark => Reading { distance: mark.distance, source: mark.source })
+  if place is :vertex(vertex) {
+    mark = try front.marks[vertex]
+    return Reading { distance: mark.distance, source: mark.source }
+  }
+
+  best_outset(surface, front, place)?.reading
 }
 
 // The start has to be in its simplest form. Returns none if it's unreachable.
-pub fn trace(surface: Surface, front: Front, start: Place) -> Path? {
-  proved require is_traceable(surface, front.marks), covers_whole_faces(surface, front.marks)
+pub fn trace(surface: Surface, front: Front, start: Place) -> Line? {
+  proved require is_traceable(surface, front.sources.places, front.marks),
+    covers_whole_faces(surface, front.marks)
   proved require if start is :edge(from, to, _) { has_edge(surface.faces, from, to) }
 
   claim (result is not none) == is_reached(front.marks, vertex_beside(surface.faces, start))
-  claim if result is some(route) {
+  claim if result is some(Line { source, route }) {
     is_unbroken(surface.faces, route)
       and identical(route.places[0], start)
-      and route.places.last() is some(:vertex(end))
-      and has_source(front, end, end)
-      and (start is not :vertex(own) or has_source(front, own, end))
+      and read_at(surface, front, start)?.source == source
+      and route.places.last() == front.sources.places.get(source)
   }
 
+  var line = try rough_route(surface, front, start)
+  end = front.sources.places[line.source]
+  if shorter_than(surface, front, line.route, end) is some(shorter) { line.route = shorter }
+  line
+}
+
+fn rough_route(surface: Surface, front: Front, start: Place) -> Line? {
   var route = path.start_at(surface, start)
-  var vertex = if start is :vertex(own) { own } else { try first_leg(surface, front, edit route) }
-  if front.marks[vertex] is none { return none }
+  var vertex = if start is :vertex(own) {
+    own
+  } else {
+    outset = try best_outset(surface, front, start)
+    match outset.plan {
+      :direct(whole) => return Line { source: outset.reading.source, route: whole }
+      :traced(move) => {
+        var leg = Leg.first(start, outset.reading.source)
+        leg.follow(surface, front, move, edit route)
+      }
+    }
+  }
 
-  while front.mark(vertex).back is some(sight) {
+  source = try front.marks[vertex]?.source
+  while front.mark(vertex).back is :traced(sight) {
     invariant ends_at(surface, route, vertex) and identical(route.places[0], start)
-    invariant if start is :vertex(own) { has_source(front, own, front.mark(vertex).source) }
+    invariant has_source(front, vertex, source)
 
-    mark = front.mark(vertex)
     spot = Spot.at_apex(surface.side(sight.corner))
-    move = Move { spot, view: sight.view, fraction: sight.fraction, cost: mark.distance }
-    var leg = Leg { source: mark.source, rank: front.rank(vertex) }
+    move = Move {
+      spot,
+      view: sight.view,
+      fraction: sight.fraction,
+      cost: front.mark(vertex).distance,
+    }
+
+    var leg = Leg { source, rank: front.rank(vertex) }
     vertex = leg.follow(surface, front, move, edit route)
   }
 
-  shorter_than(surface, front, route, vertex) else route
-}
-
-// Goes from an edge or a face to a vertex, which it returns.
-fn first_leg(surface: Surface, front: Front, edit route: Path) -> Int? {
-  proved require is_unbroken(surface.faces, route), covers_whole_faces(surface, front.marks)
-  proved require route.end() is not :vertex(_)
-  proved require if route.end() is :edge(from, to, _) { has_edge(surface.faces, from, to) }
-
-  claim (result is not none)
-    == is_reached(front.marks, vertex_beside(surface.faces, old route.end()))
-  claim if result is some(vertex) {
-    ends_at(surface, route, vertex) and identical(route.places[0], old route.places[0])
+  if front.mark(vertex).back is :direct(_) {
+    sources.finish(edit route, surface, front.sources.places[source])
   }
 
-  outset = try best_outset(surface, front, route.end())
-  var leg = Leg.first(route.end(), outset.reading.source)
-  leg.follow(surface, front, outset.move, edit route)
+  Line { source, route }
+}
+
+fn best_outset(surface: Surface, front: Front, start: Place) -> Outset? {
+  traced = try traced_outset(surface, front, start)
+  line = front.sources.nearest_in_sight(surface, start, traced.reading.distance) else return traced
+  Outset {
+    reading: Reading { distance: line.route.length, source: line.source },
+    plan: :direct(line.route),
+  }
 }
 
 // The vertices around a place may have different sources, so this finds the one that looks nearest.
-fn best_outset(surface: Surface, front: Front, start: Place) -> Outset? {
+fn traced_outset(surface: Surface, front: Front, start: Place) -> Outset? {
   point = position_of(surface, start)
 
   // A face only looks for its own vertices' sources, since an edge may have any number of faces.
@@ -102,9 +130,9 @@ fn best_outset(surface: Surface, front: Front, start: Place) -> Outset? {
       move = Leg.first(start, source).best_move(surface, front, [spot]) else continue
 
       // Where a source is nearly in line with an edge, the estimate loses half of its digits.
-      distance = max(move.cost, (surface.positions[source] - point).length())
+      distance = max(move.cost, front.sources.gap(surface, source, point))
       if best is not some(other) or distance < other.reading.distance {
-        best = Outset { reading: Reading { distance, source }, move }
+        best = Outset { reading: Reading { distance, source }, plan: :traced(move) }
       }
     }
   }

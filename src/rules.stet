@@ -89,6 +89,11 @@ pub spec fn vertex_beside(faces: [[Int; 3]], place: Place) -> Int {
   }
 }
 
+// Whether faces join a place to a vertex.
+pub spec fn is_on_piece(faces: [[Int; 3]], place: Place, vertex: Int) -> Bool {
+  piece_of(faces, vertex_beside(faces, place)) == piece_of(faces, vertex)
+}
+
 // Whether each place shares a face with the next, and that's the face which the path lists.
 pub spec fn is_unbroken(faces: [[Int; 3]], path: Path) -> Bool {
   path.places.size == path.faces.size + 1 and every at, face in path.faces {

@@ -7,7 +7,7 @@
 
 import ./march { Front }
 import ./path { Path }
-import ./place { Place, Spot, position_of }
+import ./place { Place, Spot, is_on_face, position_of }
 import ./rules { is_unbroken, lies_on }
 import ./surface { Surface }
 import ./visit { Visit, ends_of, path_to, spread_from, visits_to }
@@ -23,11 +23,11 @@ data Way { place: Place, parent: Int?, length: F64, height: F64 }
 type Crossings = Map<(Int, Int), F64>
 
 // Takes a route and the source that it ends at. Returns a shorter one, if it finds any.
-pub fn shorter_than(surface: Surface, front: Front, route: Path, source: Int) -> Path? {
+pub fn shorter_than(surface: Surface, front: Front, route: Path, source: Place) -> Path? {
   claim if result is some(shorter) {
     is_unbroken(surface.faces, shorter)
       and identical(shorter.places[0], route.places[0])
-      and shorter.places[shorter.faces.size] == :vertex(source)
+      and shorter.places[shorter.faces.size] == source
   }
 
   if route.length == 0.0 { return none }
@@ -41,16 +41,16 @@ pub fn shorter_than(surface: Surface, front: Front, route: Path, source: Int) ->
     invariant spread_from(surface.faces, start, visits)
     invariant every each in queue.items() { each.goes_on(surface.faces, start, visits) }
 
-    if seen.has(ends_of(way.place)) { continue }
+    if way.place != source and seen.has(ends_of(way.place)) { continue }
     seen.add(ends_of(way.place))
     first = visits.size
     visits.extend(visits_to(surface, way.place, way.parent))
-    if way.place == :vertex(source) { return path_to(surface, start, visits, first) }
+    if way.place == source { return path_to(surface, start, visits, first) }
 
     for parent in first..visits.size {
       invariant every each in queue.items() { each.goes_on(surface.faces, start, visits) }
 
-      for place in places_around(proof_only(surface.faces), visits[parent].spot, crossings) {
+      for place in places_around(surface, visits[parent].spot, crossings, source) {
         invariant every each in queue.items() { each.goes_on(surface.faces, start, visits) }
 
         length =
@@ -86,21 +86,21 @@ fn crossings_of(route: Path) -> Crossings {
   crossings
 }
 
-// Returns the vertices of a spot's face, and the crossings of its edges.
-fn places_around(
-  faces: ProofOnly<List<[Int; 3]>>,
-  spot: Spot,
-  crossings: Crossings,
-) -> List<Place> {
-  proved require spot.side.is_in(faces)
+// Returns the vertices of a spot's face, the crossings of its edges, and the source if it's there.
+fn places_around(surface: Surface, spot: Spot, crossings: Crossings, source: Place) -> List<Place> {
+  proved require spot.side.is_in(surface.faces)
 
-  claim every place in result { lies_on(faces, place, spot.side.face) }
+  claim every place in result { lies_on(surface.faces, place, spot.side.face) }
 
   var places = List<Place>()
   for turned in spot.from_each_side() {
     places.push(:vertex(turned.side.apex))
     (low, high) = turned.side.edge()
     if crossings.get((low, high)) is some(fraction) { places.push(:edge(low, high, fraction)) }
+  }
+
+  if source is not :vertex(_) and is_on_face(surface, source, spot.side.face) {
+    places.push(source)
   }
 
   places

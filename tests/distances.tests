@@ -4,7 +4,7 @@ import vectors { vec3 }
 import ./shapes { crushed, odd_mesh, some_sources, square, straight_line }
 
 // The plain model: shortens routes along edges until none can be, and leaves the rest infinite.
-fn along_edges(mesh: Mesh, sources: [Int]) -> List<F64> {
+pub fn along_edges(mesh: Mesh, sources: [Int]) -> List<F64> {
   var best = List.filled(mesh.positions().size, F64.infinity()), has_changed = true
   for source in sources { best[source] = 0.0 }
   while has_changed {

@@ -49,6 +49,12 @@ pub fn fold() -> Mesh {
   Mesh.new(positions, [[0, 1, 2], [1, 0, 3]])
 }
 
+// The fold, and face 2, which nothing joins to it.
+pub fn fold_and_island() -> Mesh {
+  island = [vec3(9.0, 0.0, 0.0), vec3(10.0, 0.0, 0.0), vec3(9.0, 1.0, 0.0)]
+  Mesh.new(fold().positions() + island, fold().faces() + [[4, 5, 6]])
+}
+
 // On the fold, these are at (1, 1.5, 0), (1, 0, 2) and (0.5, 0, 0).
 pub const spot_a = Place.face(0, [0.25, 0.25, 0.5])
 pub const spot_b = Place.face(1, [0.25, 0.25, 0.5])
@@ -263,4 +269,13 @@ pub fn some_place(mesh: Mesh, face: Int, edit rng: random.Rng) -> Place {
 
 pub fn straight_line(mesh: Mesh, from: Int, to: Int) -> F64 {
   (mesh.positions()[to] - mesh.positions()[from]).length()
+}
+
+// One to six places, which often share a face. The mesh has to have one.
+pub fn some_places(mesh: Mesh, edit rng: random.Rng) -> List<Place> {
+  crowded = rng.below(mesh.faces().size)
+  List.filled_by(1 + rng.below(6), _ => {
+    face = if rng.chance(0.5) { crowded } else { rng.below(mesh.faces().size) }
+    some_place(mesh, face, edit rng)
+  })
 }
