@@ -5,6 +5,7 @@ pub module
 import vectors { Vec3 }
 
 import ./src/aim
+import ./src/between
 import ./src/closest
 import ./src/finder
 import ./src/march { Front }
@@ -136,6 +137,17 @@ pub fn Mesh.distances_from_places(self, sources: [Place]) -> Field fails Problem
     front: march.spread(@surface, @shortcuts, starts),
     given: :places(places),
   }
+}
+
+// Returns a route from one place to another, or none if nothing joins them. If they're close, the
+// time that it takes doesn't depend on the size of the mesh.
+pub fn Mesh.route_between(self, start: Place, end: Place) -> Path? fails Problem {
+  (from, to) = (place.accepted(@surface, start), place.accepted(@surface, end))
+  (first, last) = (place.simplest(@surface, from), place.simplest(@surface, to))
+  var found = try between.find_route(@surface, @shortcuts, first, last)
+  path.start_as_written(edit found, @surface, from)
+  path.end_as_written(edit found, @surface, to)
+  found
 }
 
 // Walks straight ahead until it has gone this length, or can't go on. It sets off in the direction
