@@ -73,12 +73,6 @@ pub fn Window.distance_to(self, fraction: F64) -> F64 {
   (@eye - vec2(fraction * @length, 0.0)).length()
 }
 
-// How near the stretch that's in sight comes to the eye, or none if there's no such stretch.
-pub fn Window.least_distance(self) -> F64? {
-  if not (@low < @high and @length > 0.0) { return none }
-  @distance_to((@eye.x / @length).clamp(@low, @high))
-}
-
 // A straight way from a window's eye to a source, which crosses the edge this fraction along it.
 pub data Crossing { fraction: F64, distance: F64 }
 

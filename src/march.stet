@@ -329,12 +329,23 @@ fn Front.arrive(edit self, surface: Surface, approach: Approach, crossing: Cross
 
 // Looks for a source through the edge between two settled vertices. It has to be the nearest source
 // of at least one of them.
-pub fn Front.look(self, surface: Surface, side: Side, window: Window, source: Int) -> Crossing? {
+//
+// A wary look doesn't trust the quick test for a seam. That can miss one on a long edge, which
+// matters little at a vertex, but puts the points along the edge several percent out.
+pub fn Front.look(
+  self,
+  surface: Surface,
+  side: Side,
+  window: Window,
+  source: Int,
+  is_wary: Bool = false,
+) -> Crossing? {
   if surface.is_border(side) { return none }
   from = @distance_from(surface, source, side.from, side.to)
   to = @distance_from(surface, source, side.to, side.from)
   crossing = try window.look(from, to)
-  if @mark(side.from).source != @mark(side.to).source or @fits_a_circle(surface, side) {
+  if @mark(side.from).source != @mark(side.to).source
+      or (not is_wary and @fits_a_circle(surface, side)) {
     return crossing
   }
 

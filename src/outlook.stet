@@ -1,8 +1,9 @@
-// Finds straight lines to a place from the faces around it, by laying the nearest ones flat.
+// Finds straight lines to a place from the faces around it, by laying them flat.
 //
 // The front only knows of a source through the vertices that it's nearest to. That's too little
 // close to one that's between vertices, which may be nearest to none at all.
 
+import math { pi }
 import vectors { Vec2 }
 
 import ./path { Path }
@@ -22,7 +23,9 @@ pub data Pane { side: Side, through: View? }
 
 pub type Outlook { pub readonly center: Place, pub readonly panes: List<Pane> }
 
-data Opening { view: View, distance: F64 }
+// A view, and the angle that it fills. The widest are looked through first. Going by the nearest
+// instead would spend all of the faces on the narrow gaps between the tips of slivers.
+data Opening { view: View, angle: F64 }
 
 pub fn Outlook.new(surface: Surface, center: Place) -> Outlook {
   var panes = List<Pane>(), openings = Heap<Opening>()
@@ -31,19 +34,19 @@ pub fn Outlook.new(surface: Surface, center: Place) -> Outlook {
       // The center is on this edge, so it's in the faces beyond too.
       if turned.weights[2] == 0.0 { continue }
       view = View { ..first_view(surface, turned), parent: panes.size }
-      openings.push(Opening { view, distance: 0.0 }, is_nearer)
+      openings.push(Opening { view, angle: pi }, is_wider)
     }
 
     panes.push(Pane { side: spot.side, through: none })
   }
 
   limit = panes.size + max_faces_unfolded
-  while panes.size < limit and openings.pop(is_nearer) is some(Opening { view, .. }) {
+  while panes.size < limit and openings.pop(is_wider) is some(Opening { view, .. }) {
     var next = surface.next_around(view.side)
     while panes.size < limit and next.face != view.side.face {
       for beyond in view.look_through(surface, next, panes.size) {
-        distance = beyond.window().least_distance() else continue
-        openings.push(Opening { view: beyond, distance }, is_nearer)
+        angle = beyond.angle()
+        if angle > 0.0 { openings.push(Opening { view: beyond, angle }, is_wider) }
       }
 
       panes.push(Pane { side: next, through: view })
@@ -54,7 +57,7 @@ pub fn Outlook.new(surface: Surface, center: Place) -> Outlook {
   Outlook { center, panes }
 }
 
-fn is_nearer(a: Opening, b: Opening) -> Bool { a.distance < b.distance }
+fn is_wider(a: Opening, b: Opening) -> Bool { a.angle > b.angle }
 
 // Whether a place is on the edge that the pane is seen through, and so is on the pane before.
 pub fn Pane.is_entered_at(self, place: Place) -> Bool {

@@ -17,7 +17,7 @@ import ./rules { has_edge, is_unbroken, leads_to, vertex_beside }
 import ./shorten { shorter_than }
 import ./sources { Line }
 import ./surface { Side, Surface }
-import ./unfold { crossings_to, views_from }
+import ./unfold { View, crossings_to, views_from }
 
 // A crossing that's nearer than this fraction of an edge to its end is taken to be at the vertex.
 const at_the_end = 1e-9
@@ -115,29 +115,33 @@ fn best_outset(surface: Surface, front: Front, start: Place) -> Outset? {
   }
 }
 
-// The vertices around a place may have different sources, so this finds the one that looks nearest.
+// Tries the sources of all the vertices that are in view, since a place's nearest needn't be that
+// of any corner of its face. An edge is only looked through for its own ends' sources, since there
+// may be any number of faces.
 fn traced_outset(surface: Surface, front: Front, start: Place) -> Outset? {
-  point = position_of(surface, start)
+  turned = spots_at(surface, start).flat_map(spot => spot.from_each_side())
+  outsets = turned.flat_map(spot => outsets_from(surface, front, start, spot))
+  outsets.min_by(outset => outset.reading.distance)
+}
 
-  // A face only looks for its own vertices' sources, since an edge may have any number of faces.
-  var best: Outset? = none
-  for spot in spots_at(surface, start) {
-    var tried: Int? = none
-    for vertex in spot.side.vertices() {
-      source = try front.marks[vertex]?.source
-      if source == tried { continue }
-      tried = source
-      move = Leg.first(start, source).best_move(surface, front, [spot]) else continue
+fn outsets_from(surface: Surface, front: Front, start: Place, spot: Spot) -> List<Outset> {
+  if front.marks[spot.side.from] is none { return [] }
+  point = position_of(surface, start)
+  var outsets = List<Outset>()
+  for position, view in views_from(surface, spot) {
+    (from, to) = (front.mark(view.side.from), front.mark(view.side.to))
+    for index, source in [from.source, to.source] {
+      if index == 1 and source == from.source { break }
+      leg = Leg.first(start, source)
+      move = leg.move_to(surface, front, spot, position, view, is_wary: true) else continue
 
       // Where a source is nearly in line with an edge, the estimate loses half of its digits.
       distance = max(move.cost, front.sources.gap(surface, source, point))
-      if best is not some(other) or distance < other.reading.distance {
-        best = Outset { reading: Reading { distance, source }, plan: :traced(move) }
-      }
+      outsets.push(Outset { reading: Reading { distance, source }, plan: :traced(move) })
     }
   }
 
-  best
+  outsets
 }
 
 fn Leg.first(start: Place, source: Int) -> Leg {
@@ -198,40 +202,45 @@ fn Leg.best_move(self, surface: Surface, front: Front, spots: [Spot]) -> Move? {
     any spot in spots { move.spot.side.is_a_turn_of(spot.side) }
   }
 
-  claim every spot in spots {
-    if @rank is none and has_source(front, spot.side.from, @source) { result is not none }
-  }
-
   turned = spots.flat_map(spot => spot.from_each_side())
   turned.flat_map(spot => @moves_from(surface, front, spot)).min_by(move => move.cost)
 }
 
 fn Leg.moves_from(self, surface: Surface, front: Front, spot: Spot) -> List<Move> {
   claim every move in result { move.spot.side == spot.side }
-  claim if @rank is none and has_source(front, spot.side.from, @source) { result.size > 0 }
 
   var moves = List<Move>()
   for position, view in views_from(surface, spot) {
-    window = view.window()
-    for index, (end, fraction) in [(view.side.from, 0.0), (view.side.to, 1.0)] {
-      invariant if (position > 0 or index > 0)
-          and @rank is none
-          and has_source(front, spot.side.from, @source) {
-        moves.size > 0
-      }
-
-      if window.shows(fraction) and @may_visit(front, end) {
-        cost = window.distance_to(fraction) + front.mark(end).distance
-        moves.push(Move { spot, view: position, fraction, cost })
-      }
-    }
-
-    if not @may_go_to(front, view.side) { continue }
-    crossing = front.look(surface, view.side, window, @source) else continue
-    moves.push(Move { spot, view: position, fraction: crossing.fraction, cost: crossing.distance })
+    if @move_to(surface, front, spot, position, view) is some(move) { moves.push(move) }
   }
 
   moves
+}
+
+// Returns the best move to one of a spot's views, which is at this position among them.
+fn Leg.move_to(
+  self,
+  surface: Surface,
+  front: Front,
+  spot: Spot,
+  position: Int,
+  view: View,
+  is_wary: Bool = false,
+) -> Move? {
+  window = view.window()
+  var best: Move? = none
+  for (end, fraction) in [(view.side.from, 0.0), (view.side.to, 1.0)] {
+    if not (window.shows(fraction) and @may_visit(front, end)) { continue }
+    cost = window.distance_to(fraction) + front.mark(end).distance
+    if best is not some(other) or cost < other.cost {
+      best = Move { spot, view: position, fraction, cost }
+    }
+  }
+
+  if not @may_go_to(front, view.side) { return best }
+  crossing = front.look(surface, view.side, window, @source, is_wary) else return best
+  if best is some(other) and other.cost <= crossing.distance { return best }
+  Move { spot, view: position, fraction: crossing.fraction, cost: crossing.distance }
 }
 
 fn Leg.may_go_to(self, front: Front, side: Side) -> Bool {

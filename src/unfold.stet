@@ -151,6 +151,12 @@ fn View.is_wide(self) -> Bool { @from.dot(@to) < 0.0 }
 
 pub fn View.at(self, fraction: F64) -> Vec2<F64> { @from.mix(@to, fraction) }
 
+// The angle that's filled by the stretch in sight.
+pub fn View.angle(self) -> F64 {
+  (right, left) = (@at(@low), @at(@high))
+  right.cross(left).abs().atan2(right.dot(left))
+}
+
 // Where the next face's apex is laid, or none if the edge has no length to lay it along.
 pub fn View.apex_beyond(self, surface: Surface, next: Side) -> Vec2<F64>? {
   along = try (@to - @from).normalize()

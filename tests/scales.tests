@@ -1,9 +1,9 @@
 // Meshes whose numbers are at the edge of what floats can hold.
 
 import random
-import vectors { vec3 }
+import vectors { Vec3, vec3 }
 
-import ./shapes { odd_mesh, sheet, some_place, some_sources, stretched }
+import ./shapes { odd_mesh, sheet, some_place, some_places, some_sources, stretched }
 
 test "routes and walks don't depend on the size of the mesh's unit" {
   unit = each(1e-100, 1e98)
@@ -15,11 +15,15 @@ test "routes and walks don't depend on the size of the mesh's unit" {
   expect (walk.path.points.last()?.x else 0.0).is_near(12.0 * unit, 1e-9 * unit)
 }
 
+fn some_stretch(edit rng: random.Rng) -> Vec3<F64> {
+  units = [1e-320, 1e-200, 1e-162, 1e-155, 1e-16, 1.0, 1e98]
+  vec3(units[rng.below(7)], units[rng.below(7)], units[rng.below(7)])
+}
+
 // The answers can't be accurate here, since the lengths' squares are rounded away.
 fn expect_finite_answers(seed: Int) {
   var rng = random.stream(seed, 2)
-  units = [1e-320, 1e-200, 1e-162, 1e-155, 1e-16, 1.0, 1e98]
-  stretch = vec3(units[rng.below(7)], units[rng.below(7)], units[rng.below(7)])
+  stretch = some_stretch(edit rng)
   mesh = stretched(odd_mesh(seed), stretch)
 
   sources = some_sources(mesh, seed)
@@ -35,6 +39,22 @@ fn expect_finite_answers(seed: Int) {
     walk = mesh.walk(start, direction, length) catch :bad_direction { continue }
     expect walk.path.length.is_finite() and walk.heading.is_finite()
   }
+}
+
+test "places get finite answers too" (seed: u32) {
+  set_time_limit(120s)
+  var rng = random.stream(seed, 2)
+  mesh = stretched(odd_mesh(seed), some_stretch(edit rng))
+  if mesh.faces().is_empty() { return }
+  sources = some_places(mesh, edit rng)
+  field = mesh.distances_from_places(sources)
+  expect sources.all(source => field.read_at(source)?.distance == 0.0)
+
+  start = some_place(mesh, rng.below(mesh.faces().size), edit rng)
+  expect mesh.finder().closest(mesh.point_at(start)) is some(found) and found.gap.is_finite()
+  if field.read_at(start) is some(reading) { expect reading.distance.is_finite() }
+  if field.route_from(start) is some(route) { expect route.length.is_finite() }
+  if mesh.route_between(start, sources[0]) is some(route) { expect route.length.is_finite() }
 }
 
 test "every call ends with a finite answer, however tiny or lopsided the mesh" (seed: u32) {
