@@ -14,8 +14,8 @@ import ./src/place
 import ./src/problem
 import ./src/route
 import ./src/rules {
-  crosses_only_folds, is_at_barrier_or_twin, is_on_mesh, is_unbroken, piece_of, starts_at,
-  vertex_beside,
+  crosses_only_folds, ends_at, is_at_barrier_or_twin, is_on_mesh, is_on_piece, is_part_of, is_sound,
+  is_unbroken, piece_of, stands_for, starts_at, together_is_on_one_piece, vertex_beside,
 }
 import ./src/sources { Sources }
 import ./src/surface { Surface }
@@ -106,10 +106,75 @@ pub fn Mesh.distances_from(self, sources: [Int]) -> Field fails Problem {
     fail :bad_source(source)
   }
 
-  front =
-    march.spread(@surface, @shortcuts, Sources.new(sources.map(source => Place.vertex(source))))
+  @spread_from(sources.map(source => Place.vertex(source)), :vertices(sources))
+}
+
+// The same, from any places. The field names each source by its index in this list.
+pub fn Mesh.distances_from_places(self, sources: [Place]) -> Field fails Problem | SourceOffMesh {
+  claim if sources.is_empty() {
+    fails
+  } else if sources.all(source => is_on_mesh(@faces(), @positions().size, source)) {
+    succeeds
+  }
+
+  claim if succeeds { result.measures(self) }
+
+  // No source is left out, and no corner of a face that it's on is farther than straight from it.
+  claim if succeeds {
+    every index, source in sources {
+      result.has_source(source) and result.reaches_corners(index, source)
+    }
+  }
+
+  // A vertex has a distance that isn't negative, and one of these sources that's on its own piece.
+  // Or else it has neither.
+  claim if succeeds {
+    every vertex in 0..@positions().size {
+      if result.nearest_source(vertex) is some(index) {
+        sources.get(index) is some(source)
+          and is_on_piece(@faces(), source, vertex)
+          and result.distance(vertex) is some(distance)
+          and distance >= 0.0
+      } else {
+        result.distance(vertex) is none
+      }
+    }
+  }
+
+  if sources.is_empty() { fail Problem.no_sources }
+  var places = List<Place>(), starts = List<Place>()
+  for index, source in sources {
+    invariant places.size == index and starts.size == index
+    invariant every done in 0..index {
+      is_taken_as(@surface, sources[done], places[done], starts[done])
+    }
+
+    written = place.accepted(@surface, source) catch _ { fail SourceOffMesh { index } }
+    start = place.simplest(@surface, written)
+    proof together_is_on_one_piece(@faces(), start, source)
+    places.push(written)
+    starts.push(start)
+  }
+
+  prove every index, source in sources {
+    starts.has(starts[index])
+      and starts.has(place.simplest(@surface, place.accepted(@surface, source)))
+  }
+
+  @spread_from(starts, :places(places))
+}
+
+fn Mesh.spread_from(self, take starts: List<Place>, take given: Given) -> Field {
+  proved require given.come_to(@faces(), starts),
+    every start in starts { is_sound(@faces(), start) }
+
+  claim result.measures(self) and identical(result.surface, @surface)
+  claim identical(result.given, given) and identical(result.front.sources.places, starts)
+  claim every start in starts { march.reaches_corners(@surface, result.front.marks, start) }
+
+  front = march.spread(@surface, @shortcuts, Sources.new(starts))
   proof march.following_covers_faces(@surface, front.marks)
-  field = Field { surface: @surface, front, given: :vertices(sources) }
+  field = Field { surface: @surface, front, given }
   prove every face in 0..@faces().size {
     every k in 0..3 {
       every to in @faces()[face] {
@@ -123,27 +188,26 @@ pub fn Mesh.distances_from(self, sources: [Int]) -> Field fails Problem {
   field
 }
 
-// The same, from any places. The field names each source by its index in this list.
-pub fn Mesh.distances_from_places(self, sources: [Place]) -> Field fails Problem | SourceOffMesh {
-  if sources.is_empty() { fail Problem.no_sources }
-  var places = List<Place>()
-  for index, source in sources {
-    places.push(place.accepted(@surface, source) catch _ { fail SourceOffMesh { index } })
-  }
-
-  starts = Sources.new(places.map(each => place.simplest(@surface, each)))
-  Field {
-    surface: @surface,
-    front: march.spread(@surface, @shortcuts, starts),
-    given: :places(places),
-  }
-}
-
 // Returns a route from one place to another, or none if nothing joins them. If they're close, the
 // time that it takes doesn't depend on the size of the mesh.
 pub fn Mesh.route_between(self, start: Place, end: Place) -> Path? fails Problem {
+  claim if is_on_mesh(@faces(), @positions().size, start)
+      and is_on_mesh(@faces(), @positions().size, end) {
+    succeeds
+  }
+
+  claim if succeeds {
+    (result is not none) == is_on_piece(@faces(), start, vertex_beside(@faces(), end))
+  }
+
+  claim if succeeds and result is some(way) {
+    is_unbroken(@faces(), way) and starts_at(@faces(), way, start) and ends_at(@faces(), way, end)
+  }
+
   (from, to) = (place.accepted(@surface, start), place.accepted(@surface, end))
   (first, last) = (place.simplest(@surface, from), place.simplest(@surface, to))
+  proof together_is_on_one_piece(@faces(), first, start)
+  proof together_is_on_one_piece(@faces(), last, end)
   var found = try between.find_route(@surface, @shortcuts, first, last)
   path.start_as_written(edit found, @surface, from)
   path.end_as_written(edit found, @surface, to)
@@ -183,11 +247,25 @@ pub fn Mesh.walk(self, start: Place, direction: Vec3<F64>, length: F64) -> Walk 
 // The sources, as the caller listed them.
 type Given = vertices(List<Int>) | places(List<Place>)
 
+// Whether these are the same sources, in their simplest forms.
+spec fn Given.come_to(self, faces: [[Int; 3]], starts: [Place]) -> Bool {
+  match self {
+    :vertices(vertices) => vertices.size == starts.size
+      and every at, vertex in vertices { starts[at] == :vertex(vertex) }
+    :places(places) => places.size == starts.size and every at, each in places {
+      is_sound(faces, each) and is_part_of(faces, starts[at], each)
+    }
+  }
+}
+
 // Each place's distance from a set of sources. It names a source by its vertex number if it came
 // from distances_from, and by its index in the list if it came from distances_from_places.
 pub type Field { surface: Frozen<Surface>, front: Front, given: Given }
   claim march.is_traceable(@surface, @front.sources.places, @front.marks)
   claim march.covers_whole_faces(@surface, @front.marks)
+  claim march.starts_from(@front.marks, @front.sources.places)
+    and @front.sources.are_on(@surface.faces)
+  claim @given.come_to(@surface.faces, @front.sources.places)
 
 // Returns none if the vertex is unreachable.
 pub fn Field.distance(self, vertex: Int) -> F64? {
@@ -209,6 +287,17 @@ fn Field.name_of(self, source: Int) -> Int {
 
 // Returns the distance and nearest source of any place, or none if it's unreachable.
 pub fn Field.read_at(self, at: Place) -> Reading? fails Problem {
+  claim if is_on_mesh(@surface.faces, @surface.positions.size, at) { succeeds }
+  claim if succeeds {
+    (result is none) == (@distance(vertex_beside(@surface.faces, at)) is none)
+  }
+
+  claim if succeeds and @has_source(at) { result?.distance == 0.0 }
+
+  claim if succeeds and at is :vertex(vertex) {
+    result?.distance == @distance(vertex) and result?.source == @nearest_source(vertex)
+  }
+
   found =
     try route.read_at(@surface, @front, place.simplest(@surface, place.accepted(@surface, at)))
   Reading { ..found, source: @name_of(found.source) }
@@ -225,11 +314,11 @@ pub fn Field.route_from(self, start: Place) -> Path? fails Problem {
     is_unbroken(@surface.faces, path) and starts_at(@surface.faces, path, start)
   }
 
-  // It ends at a source. From a vertex, that's the one which its distance is measured from.
+  // It ends at the source that's read at its start.
   claim if succeeds and result is some(path) {
-    path.places.last() is some(:vertex(end))
-      and @nearest_source(end) == end
-      and (start is not :vertex(vertex) or @nearest_source(vertex) == end)
+    @read_at(start) is some(reading)
+      and path.places.last() is some(end)
+      and @has_source_at(reading.source, end)
   }
 
   from = place.accepted(@surface, start)
@@ -240,6 +329,41 @@ pub fn Field.route_from(self, start: Place) -> Path? fails Problem {
   }
 
   found.route
+}
+
+// Whether a place is the source that the field calls by this number. This is only for claims.
+pub spec fn Field.has_source_at(self, source: Int, at: Place) -> Bool {
+  match @given {
+    :vertices(vertices) => at == :vertex(source) and vertices.has(source)
+    :places(places) => places.get(source) == at
+  }
+}
+
+// Whether a place is one of the sources, however it's written. This is only for claims.
+pub spec fn Field.has_source(self, at: Place) -> Bool {
+  (place.accepted(@surface, at) returns written
+      and @front.sources.places.has(place.simplest(@surface, written)))
+    and march.is_reached(@front.marks, vertex_beside(@surface.faces, at))
+}
+
+// Whether the source at an index is on this place, and the corners of each face that it's on are no
+// farther than straight from it. This is only for claims.
+pub spec fn Field.reaches_corners(self, index: Int, source: Place) -> Bool {
+  @front.sources.places.get(index) is some(start)
+    and is_part_of(@surface.faces, start, source)
+    and march.reaches_corners(@surface, @front.marks, start)
+}
+
+// Whether these are a caller's source as it's accepted, and in its simplest form.
+spec fn is_taken_as(whole: Surface, source: Place, written: Place, start: Place) -> Bool {
+  is_sound(whole.faces, written)
+    and is_sound(whole.faces, start)
+    and (place.accepted(whole, source) returns own and identical(own, written))
+    and (place.simplest(whole, written) returns _)
+    and identical(place.simplest(whole, written), start)
+    and stands_for(whole.faces, written, source)
+    and is_part_of(whole.faces, start, written)
+    and is_on_piece(whole.faces, start, vertex_beside(whole.faces, source))
 }
 
 // Whether the field covers the mesh, and no edge is a quicker way to a vertex than its distance.

@@ -1,7 +1,7 @@
 // Laws about the package's calls. This file is only here for their proofs.
 
 import ./geodesic { Mesh, Path, Place }
-import ./src/rules { is_cut_off, is_unbroken, piece_is_never_cut, starts_at }
+import ./src/rules { ends_at, is_cut_off, is_unbroken, piece_is_never_cut, starts_at }
 
 // Takes any route along edges from a source. Returns the distance of the vertex that it ends at,
 // and the route's own length.
@@ -53,6 +53,15 @@ pub fn measure_an_island(mesh: Mesh, sources: [Int], island: [Int], vertex: Int)
   (field.distance(vertex), field.nearest_source(vertex))
 }
 
+pub fn read_a_source(mesh: Mesh, sources: [Place], index: Int) -> F64? {
+  proved require 0 <= index < sources.size
+
+  // Wherever it lies, it reads exactly zero.
+  claim if succeeds { result == 0.0 }
+
+  mesh.distances_from_places(sources).read_at(sources[index])?.distance
+}
+
 pub fn route_to_a_source(mesh: Mesh, sources: [Int], start: Place) -> Path? {
   // It leads from the start, over this mesh's faces, to one of these sources.
   claim if succeeds and result is some(route) {
@@ -63,4 +72,20 @@ pub fn route_to_a_source(mesh: Mesh, sources: [Int], start: Place) -> Path? {
   }
 
   mesh.distances_from(sources).route_from(start)
+}
+
+// Returns the index of the source that's read at a place, and the route from there.
+pub fn route_to_a_place(mesh: Mesh, sources: [Place], start: Place) -> (Int?, Path?) {
+  claim if succeeds { (result.0 is none) == (result.1 is none) }
+
+  // It leads from the start, over this mesh's faces, to that source.
+  claim if succeeds and result is (some(index), some(route)) {
+    starts_at(mesh.faces(), route, start)
+      and is_unbroken(mesh.faces(), route)
+      and sources.get(index) is some(source)
+      and ends_at(mesh.faces(), route, source)
+  }
+
+  field = mesh.distances_from_places(sources)
+  (field.read_at(start)?.source, field.route_from(start))
 }

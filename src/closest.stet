@@ -4,12 +4,15 @@ import vectors { Vec3 }
 
 import ./flat { axes_of }
 import ./place { Place, Spot, along_edge, position_of }
+import ./rules { lies_on, point_of }
 import ./surface { Side, Surface }
 
 // A place, its point in space, and how far that is from the point that was given.
 pub data Closest { place: Place, point: Vec3<F64>, gap: F64 }
 
 pub fn closest_on(surface: Surface, face: Int, target: Vec3<F64>) -> Closest {
+  claim is_found_on(surface, face, target, result)
+
   if shadow_inside(surface, face, target) is some(place) { return measured(surface, place, target) }
 
   var best = closest_on_edge(surface, surface.side(3 * face), target)
@@ -36,6 +39,8 @@ fn shadow_inside(surface: Surface, face: Int, target: Vec3<F64>) -> Place? {
 }
 
 pub fn longest_side(surface: Surface, face: Int) -> Side {
+  claim result.face == face
+
   var longest = surface.side(3 * face)
   for k in 1..3 {
     side = surface.side(3 * face + k)
@@ -58,4 +63,11 @@ fn closest_on_edge(surface: Surface, side: Side, target: Vec3<F64>) -> Closest {
 fn measured(surface: Surface, place: Place, target: Vec3<F64>) -> Closest {
   point = position_of(surface, place)
   Closest { place, point, gap: (point - target).length() }
+}
+
+// Whether the place is on this face, and the point and the gap are its own.
+pub spec fn is_found_on(surface: Surface, face: Int, target: Vec3<F64>, found: Closest) -> Bool {
+  lies_on(surface.faces, found.place, face)
+    and identical(found.point, point_of(surface.positions, surface.faces, found.place))
+    and identical(found.gap, (found.point - target).length())
 }

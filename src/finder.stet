@@ -4,7 +4,7 @@
 import sorted
 import vectors { Vec3, vec3 }
 
-import ./closest { Closest, closest_on, longest_side }
+import ./closest { Closest, closest_on, is_found_on, longest_side }
 import ./flat { axes_of }
 import ./problem { BadPoint }
 import ./surface { Surface, is_in_range }
@@ -44,8 +44,6 @@ fn add_node(
   start: Int,
   end: Int,
 ) -> Int {
-  claim terminates
-
   var halves: (Int, Int)? = none
   if end - start > max_faces_in_leaf {
     (axis, middle) = (widest_axis(items[start..end]), (start + end) / 2)
@@ -54,6 +52,8 @@ fn add_node(
       middle - start,
       (a, b) => a.center.component(axis) < b.center.component(axis),
     )
+
+    // allow(may-not-terminate): Each call has half of the items.
     first = add_node(edit nodes, surface, edit items, start, middle)
     halves = (first, add_node(edit nodes, surface, edit items, middle, end))
   }
@@ -74,6 +74,12 @@ fn widest_axis(items: [Item]) -> vectors.Axis {
 
 // Returns the closest place on any face, or none if the mesh has no faces.
 pub fn Finder.closest(self, point: Vec3<F64>) -> Closest? fails BadPoint {
+  claim succeeds == (point.x.abs() <= 1e100 and point.y.abs() <= 1e100 and point.z.abs() <= 1e100)
+  claim if succeeds { (result is none) == @surface.faces.is_empty() }
+  claim if succeeds and result is some(found) {
+    any face: Int { is_found_on(@surface, face, point, found) }
+  }
+
   if not is_in_range(point) { fail BadPoint {} }
   if @surface.faces.is_empty() { return none }
 

@@ -3,7 +3,7 @@
 import ./flat { Crossing, Window, lay_flat, point_above, window_of }
 import ./outlook { Outlook }
 import ./place { Place, weight_of }
-import ./rules { face_is_on_one_piece, is_on_piece, piece_of }
+import ./rules { face_is_on_one_piece, is_on_piece, lies_on, piece_of, point_of }
 import ./sources { Sources }
 import ./surface { Side, Surface, other_corners }
 import ./unfold { Approach, Shortcuts, Sight }
@@ -60,12 +60,44 @@ pub type Front {
   }
 
 pub fn spread(surface: Surface, shortcuts: Shortcuts, take starts: Sources) -> Front {
-  proved require shortcuts.stay_on_their_pieces(surface.faces)
+  proved require shortcuts.stay_on_their_pieces(surface.faces), starts.are_on(surface.faces)
 
   claim result.marks.size == surface.positions.size
+  claim every place in starts.places { reaches_corners(surface, result.marks, place) }
   claim identical(result.sources, starts) and starts_from(result.marks, starts.places)
   claim is_traceable(surface, starts.places, result.marks)
   claim every corner in 0..3 * surface.faces.size { is_followed(surface, result.marks, corner) }
+
+  var front = Front.new(surface, starts), rank = 0
+  spec first = front.marks
+  loop {
+    invariant identical(front.sources, old starts) and is_no_worse(first, front.marks)
+    invariant starts_from(front.marks, front.sources.places)
+    invariant is_traceable(surface, front.sources.places, front.marks)
+
+    // Only a vertex that's waiting can have an edge that's a quicker way, and in the end none
+    // waits.
+    invariant every corner in 0..3 * surface.faces.size {
+      is_waiting(front.marks[surface.vertex(corner)]) or is_followed(surface, front.marks, corner)
+    }
+
+    vertex = front.settle_nearest(rank) else return front
+    rank += 1
+    front.follow_edges(surface, vertex)
+    front.cross_faces(surface, vertex)
+    front.take_shortcuts(surface, shortcuts, vertex)
+  }
+}
+
+// Marks the vertices that are sources or in sight of one, and settles none of them.
+fn Front.new(surface: Surface, take starts: Sources) -> Front {
+  proved require starts.are_on(surface.faces)
+
+  claim result.marks.size == surface.positions.size
+  claim identical(result.sources, starts) and starts_from(result.marks, starts.places)
+  claim every place in starts.places { reaches_corners(surface, result.marks, place) }
+  claim is_traceable(surface, starts.places, result.marks)
+  claim every mark in result.marks { mark is none or is_waiting(mark) }
 
   marks = List<Mark?>.filled(surface.positions.size, none)
   var front = Front { sources: starts, marks, queue: Heap() }
@@ -82,26 +114,18 @@ pub fn spread(surface: Surface, shortcuts: Shortcuts, take starts: Sources) -> F
   }
 
   for source in 0..front.sources.places.size {
+    invariant identical(front.sources, old starts) and front.marks.size == surface.positions.size
+    invariant starts_from(front.marks, front.sources.places)
+      and is_traceable(surface, front.sources.places, front.marks)
+    invariant every mark in front.marks { mark is none or is_waiting(mark) }
+    invariant every done in 0..source {
+      reaches_corners(surface, front.marks, front.sources.places[done])
+    }
+
     if front.sources.places[source] is not :vertex(_) { front.seed(surface, source) }
   }
 
-  var rank = 0
-  loop {
-    invariant starts_from(front.marks, front.sources.places)
-    invariant is_traceable(surface, front.sources.places, front.marks)
-
-    // Only a vertex that's waiting can have an edge that's a quicker way, and in the end none
-    // waits.
-    invariant every corner in 0..3 * surface.faces.size {
-      is_waiting(front.marks[surface.vertex(corner)]) or is_followed(surface, front.marks, corner)
-    }
-
-    vertex = front.settle_nearest(rank) else return front
-    rank += 1
-    front.follow_edges(surface, vertex)
-    front.cross_faces(surface, vertex)
-    front.take_shortcuts(surface, shortcuts, vertex)
-  }
+  front
 }
 
 fn is_nearer(a: Entry, b: Entry) -> Bool { a.distance < b.distance }
@@ -157,10 +181,37 @@ fn Front.offer(edit self, vertex: Int, mark: Mark) {
 
 // Measures the vertices that are in sight of a source between vertices.
 fn Front.seed(edit self, surface: Surface, source: Int) {
+  proved require is_traceable(surface, @sources.places, @marks), @sources.are_on(surface.faces)
+  proved require 0 <= source < @sources.places.size and @sources.places[source] is not :vertex(_)
+
+  claim only_improved(old @marks, @marks)
+  claim is_traceable(surface, @sources.places, @marks)
+  claim reaches_corners(surface, @marks, @sources.places[source])
+
   outlook = Outlook.new(surface, @sources.places[source])
   for position, pane in outlook.panes {
-    for corner in 3 * pane.side.face..3 * pane.side.face + 3 {
-      @seed_corner(surface, source, outlook, position, corner)
+    invariant only_improved(old @marks, @marks) and is_traceable(surface, @sources.places, @marks)
+    invariant every done in outlook.panes[..position] {
+      if done.through is none {
+        reaches_corners_of(surface, @marks, outlook.center, done.side.face)
+      }
+    }
+
+    for k in 0..3 {
+      invariant only_improved(old @marks, @marks) and is_traceable(surface, @sources.places, @marks)
+      invariant every done in outlook.panes[..position] {
+        if done.through is none {
+          reaches_corners_of(surface, @marks, outlook.center, done.side.face)
+        }
+      }
+
+      invariant if pane.through is none {
+        every done in 0..k {
+          reaches_straight(surface, @marks, outlook.center, surface.faces[pane.side.face][done])
+        }
+      }
+
+      @seed_corner(surface, source, outlook, position, k)
     }
   }
 }
@@ -171,8 +222,26 @@ fn Front.seed_corner(
   source: Int,
   outlook: Outlook,
   position: Int,
-  corner: Int,
+  k: Int,
 ) {
+  proved require is_traceable(surface, @sources.places, @marks), outlook.is_on(surface.faces)
+  proved require 0 <= position < outlook.panes.size, 0 <= k < 3, 0 <= source < @sources.places.size
+  proved require identical(outlook.center, @sources.places[source]),
+    outlook.center is not :vertex(_)
+
+  claim only_improved(old @marks, @marks)
+  claim is_traceable(surface, @sources.places, @marks)
+  claim if outlook.panes[position].through is none {
+    reaches_straight(
+      surface,
+      @marks,
+      outlook.center,
+      surface.faces[outlook.panes[position].side.face][k],
+    )
+  }
+
+  corner = 3 * outlook.panes[position].side.face + k
+  proof face_is_on_one_piece(surface.faces, corner / 3)
   side = surface.side(corner)
   if outlook.panes[position].is_entered_at(:vertex(side.apex)) { return }
   gap = @sources.gap(surface, source, surface.positions[side.apex])
@@ -458,6 +527,22 @@ pub proof fn following_covers_faces(surface: Surface, marks: [Mark?]) {
   }
 }
 
+pub proof fn piece_is_reached_alike(faces: [[Int; 3]], marks: [Mark?], vertex: Int) {
+  require every face in faces {
+    every each in face { is_reached(marks, each) == is_reached(marks, face[0]) }
+  }
+
+  claim is_reached(marks, piece_of(faces, vertex)) == is_reached(marks, vertex)
+
+  if faces.last() is some([a, b, c]) {
+    others = faces[..faces.size - 1]
+    piece_is_reached_alike(others, marks, vertex)
+    piece_is_reached_alike(others, marks, a)
+    piece_is_reached_alike(others, marks, b)
+    piece_is_reached_alike(others, marks, c)
+  }
+}
+
 pub spec fn is_reached(marks: [Mark?], vertex: Int) -> Bool { marks.get(vertex) is some(some(_)) }
 
 spec fn is_waiting(mark: Mark?) -> Bool { mark is some(known) and known.rank is none }
@@ -476,6 +561,35 @@ spec fn only_improved(before: [Mark?], after: [Mark?]) -> Bool {
           true
         })
   }
+}
+
+spec fn is_no_worse(before: [Mark?], after: [Mark?]) -> Bool {
+  after.size == before.size and every vertex, mark in before {
+    if mark is some(known) { is_within(after, vertex, known.distance) }
+  }
+}
+
+// Whether a place is a vertex, or the corners of its faces are no farther than straight from it.
+pub spec fn reaches_corners(surface: Surface, marks: [Mark?], place: Place) -> Bool {
+  place is :vertex(_) or every face in 0..surface.faces.size {
+    if lies_on(surface.faces, place, face) { reaches_corners_of(surface, marks, place, face) }
+  }
+}
+
+spec fn reaches_corners_of(surface: Surface, marks: [Mark?], place: Place, face: Int) -> Bool {
+  [a, b, c] = surface.faces.get(face) else return false
+  reaches_straight(surface, marks, place, a)
+    and reaches_straight(surface, marks, place, b)
+    and reaches_straight(surface, marks, place, c)
+}
+
+spec fn reaches_straight(surface: Surface, marks: [Mark?], place: Place, vertex: Int) -> Bool {
+  surface.positions.get(vertex) is some(point)
+    and is_within(
+      marks,
+      vertex,
+      (point_of(surface.positions, surface.faces, place) - point).length(),
+    )
 }
 
 // Whether the two other vertices of a corner's face are within one edge of this distance.

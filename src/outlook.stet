@@ -7,7 +7,8 @@ import math { pi }
 import vectors { Vec2 }
 
 import ./path { Path }
-import ./place { Place, Spot, spots_at, weight_of }
+import ./place { Place, Spot, position_of, spots_at, weight_of }
+import ./rules { face_is_on_one_piece, is_on_piece, is_sound, is_unbroken, leads_to, lies_on }
 import ./surface { Side, Surface }
 import ./unfold { View, first_view }
 
@@ -28,28 +29,63 @@ pub type Outlook { pub readonly center: Place, pub readonly panes: List<Pane> }
 data Opening { view: View, angle: F64 }
 
 pub fn Outlook.new(surface: Surface, center: Place) -> Outlook {
-  var panes = List<Pane>(), openings = Heap<Opening>()
-  for spot in spots_at(surface, center) {
+  proved require is_sound(surface.faces, center)
+
+  claim result.is_on(surface.faces) and identical(result.center, center)
+  claim if center is not :vertex(_) {
+    every face in 0..surface.faces.size {
+      if lies_on(surface.faces, center, face) {
+        any pane in result.panes { pane.side.face == face and pane.through is none }
+      }
+    }
+  }
+
+  spots = spots_at(surface, center)
+  var panes = spots.map(spot => Pane { side: spot.side, through: none })
+  var openings = Heap<Opening>()
+  prove every pane in panes { pane.fits(surface.faces, center, panes) } by {
+    face_is_on_one_piece(surface.faces, pane.side.face)
+  }
+
+  for parent, spot in spots {
+    invariant every each in openings.items() { is_view_from(surface.faces, panes, each.view) }
+
     for turned in spot.from_each_side() {
+      invariant every each in openings.items() { is_view_from(surface.faces, panes, each.view) }
+
       // The center is on this edge, so it's in the faces beyond too.
       if turned.weights[2] == 0.0 { continue }
-      view = View { ..first_view(surface, turned), parent: panes.size }
+      view = View { ..first_view(surface, turned), parent }
       openings.push(Opening { view, angle: pi }, is_wider)
     }
-
-    panes.push(Pane { side: spot.side, through: none })
   }
 
   limit = panes.size + max_faces_unfolded
   while panes.size < limit and openings.pop(is_wider) is some(Opening { view, .. }) {
+    invariant every each in openings.items() { is_view_from(surface.faces, panes, each.view) }
+    invariant every pane in panes { pane.fits(surface.faces, center, panes) }
+    invariant begin_with(panes, spots)
+
+    proof face_is_on_one_piece(surface.faces, view.side.face)
+    prove is_on_piece(surface.faces, center, view.side.from)
     var next = surface.next_around(view.side)
     while panes.size < limit and next.face != view.side.face {
-      for beyond in view.look_through(surface, next, panes.size) {
+      invariant every each in openings.items() { is_view_from(surface.faces, panes, each.view) }
+      invariant every pane in panes { pane.fits(surface.faces, center, panes) }
+      invariant begin_with(panes, spots) and is_view_from(surface.faces, panes, view)
+      invariant next.is_in(surface.faces)
+        and next.from == view.side.from
+        and next.to == view.side.to
+
+      proof face_is_on_one_piece(surface.faces, next.face)
+      panes.push(Pane { side: next, through: view })
+      for beyond in view.look_through(surface, next, panes.size - 1) {
+        invariant every each in openings.items() { is_view_from(surface.faces, panes, each.view) }
+
         angle = beyond.angle()
         if angle > 0.0 { openings.push(Opening { view: beyond, angle }, is_wider) }
       }
 
-      panes.push(Pane { side: next, through: view })
       next = surface.next_around(next)
     }
   }
@@ -72,9 +108,26 @@ pub fn Pane.is_entered_at(self, place: Place) -> Bool {
 // that bends round the corners that hide it. So it never leaves the surface, whatever rounding
 // does.
 pub fn Outlook.line_from(self, surface: Surface, position: Int, start: Place) -> Path {
+  proved require @is_on(surface.faces), 0 <= position < @panes.size
+  proved require lies_on(surface.faces, start, @panes[position].side.face)
+
+  claim is_unbroken(surface.faces, result)
+    and identical(result.places[0], start)
+    and result.end() == @center
+  claim if @panes[position].through is none and start != @center and result.length >= 0.0 {
+    result.length == (position_of(surface, @center) - position_of(surface, start)).length()
+  }
+
   var line = path.start_at(surface, start), pane = @panes[position]
   var aim = pane.laid_flat(surface, start)
   while pane.through is some(view) {
+    invariant pane.fits(surface.faces, @center, @panes)
+      and leads_to(surface.faces, line, pane.side.face)
+    invariant identical(line.places[0], start)
+    invariant if @panes[position].through is none {
+      pane.through is none and identical(line, path.start_at(surface, start))
+    }
+
     toward = view.fraction_toward(aim)
     (fraction, place) = if toward > 1.0 - at_the_end {
       (1.0, Place.vertex(view.side.to))
@@ -100,4 +153,33 @@ fn Pane.laid_flat(self, surface: Surface, place: Place) -> Vec2<F64> {
   view.from * weight_of(surface, place, @side.from)
     + view.to * weight_of(surface, place, @side.to)
     + apex * weight_of(surface, place, @side.apex)
+}
+
+// The claims above are written in these terms.
+
+pub spec fn Outlook.is_on(self, faces: [[Int; 3]]) -> Bool {
+  is_sound(faces, @center) and every pane in @panes { pane.fits(faces, @center, @panes) }
+}
+
+// Whether a pane is on the center's piece, and has either the center or an edge of the pane before.
+spec fn Pane.fits(self, faces: [[Int; 3]], center: Place, panes: [Pane]) -> Bool {
+  @side.is_in(faces)
+    and is_on_piece(faces, center, faces[@side.face][0])
+    and if @through is some(view) {
+      is_view_from(faces, panes, view) and view.side.from == @side.from and view.side.to == @side.to
+    } else {
+      lies_on(faces, center, @side.face)
+    }
+}
+
+spec fn is_view_from(faces: [[Int; 3]], panes: [Pane], view: View) -> Bool {
+  view.side.is_in(faces)
+    and view.parent is some(parent)
+    and 0 <= parent < panes.size
+    and panes[parent].side.face == view.side.face
+}
+
+spec fn begin_with(panes: [Pane], spots: [Spot]) -> Bool {
+  spots.size <= panes.size
+    and every at, spot in spots { panes[at].side == spot.side and panes[at].through is none }
 }

@@ -5,6 +5,7 @@ import vectors { Vec3 }
 import ./closest { closest_on }
 import ./path { Path }
 import ./place { Place, position_of, spots_at }
+import ./rules { face_has_its_edges, is_sound, is_unbroken }
 import ./surface { Surface }
 
 pub type Patch {
@@ -28,6 +29,8 @@ pub fn Patch.new(
   length: F64,
   max_faces: Int,
 ) -> Patch? {
+  claim if result is some(patch) { patch.is_cut_from(whole.faces) }
+
   origin = position_of(whole, start)
   var pending = spots_at(whole, start).map(spot => spot.side.face)
   var faces = Set.of(pending), opened = Set<Int>(), reach = F64.infinity()
@@ -54,12 +57,20 @@ pub fn Patch.new(
 }
 
 fn copied(whole: Surface, take faces: List<Int>, reach: F64) -> Patch {
+  claim result.is_cut_from(whole.faces)
+
   var vertices = faces.flat_map(face => whole.faces[face]).sorted()
   vertices.dedup()
   triangles = faces.map(face => {
     [a, b, c] = whole.faces[face]
     [number_in(vertices, a), number_in(vertices, b), number_in(vertices, c)]
   })
+
+  prove triangles.size == faces.size
+  prove every own, face in faces {
+    0 <= face < whole.faces.size
+      and every k in 0..3 { find_in(vertices, whole.faces[face][k]) == triangles[own][k] }
+  }
 
   surface = Surface.new(vertices.map(vertex => whole.positions[vertex]), triangles) catch _ {
     panic("part of a surface is a surface")
@@ -73,22 +84,37 @@ fn number_in(ordered: [Int], wanted: Int) -> Int {
 }
 
 fn find_in(ordered: [Int], wanted: Int) -> Int? {
+  claim if result is some(at) { ordered.get(at) == wanted }
+
   at = ordered.partition_point(each => each < wanted)
   if ordered.get(at) == wanted { at } else { none }
 }
 
 // Returns the patch's name for a place on the whole surface, or none if it isn't on the patch.
 pub fn Patch.own_place(self, whole: Surface, place: Place) -> Place? {
-  if spots_at(whole, place).all(spot => find_in(@faces, spot.side.face) is none) { return none }
+  proved require @is_cut_from(whole.faces), is_sound(whole.faces, place)
+
+  claim if result is some(own) { is_sound(@surface.faces, own) and @renames(own, place) }
+
+  spots = spots_at(whole, place)
+  spot = try spots.first_where(each => find_in(@faces, each.side.face) is not none)
+  face = number_in(@faces, spot.side.face)
+  proof face_has_its_edges(@surface.faces, face)
+  prove every k in 0..3 {
+    find_in(@vertices, whole.faces[spot.side.face][k]) == @surface.faces[face][k]
+  }
+
   match place {
     :vertex(vertex) => :vertex(number_in(@vertices, vertex))
     :edge(from, to, fraction) =>
       :edge(number_in(@vertices, from), number_in(@vertices, to), fraction)
-    :face(face, weights) => :face(number_in(@faces, face), weights)
+    :face(_, weights) => :face(face, weights)
   }
 }
 
 fn Patch.whole_place(self, place: Place) -> Place {
+  claim @renames(place, result)
+
   match place {
     :vertex(vertex) => :vertex(@vertices[vertex])
     :edge(from, to, fraction) => :edge(@vertices[from], @vertices[to], fraction)
@@ -98,10 +124,43 @@ fn Patch.whole_place(self, place: Place) -> Place {
 
 // Takes a path on the patch, and returns it in the whole surface's numbers.
 pub fn Patch.whole_path(self, whole: Surface, own: Path) -> Path {
+  proved require @is_cut_from(whole.faces), is_unbroken(@surface.faces, own)
+
+  claim is_unbroken(whole.faces, result)
+  claim @renames(own.places[0], result.places[0]) and @renames(own.end(), result.end())
+
   var route = path.start_at(whole, @whole_place(own.places[0]))
   for at, face in own.faces {
+    invariant is_unbroken(whole.faces, route)
+    invariant @renames(own.places[0], route.places[0]) and @renames(own.places[at], route.end())
+
     path.extend(edit route, whole, @faces[face], @whole_place(own.places[at + 1]))
   }
 
   route
+}
+
+// The claims above are written in these terms.
+
+// Whether each face has the same vertices as the one that it's a copy of.
+pub spec fn Patch.is_cut_from(self, whole: [[Int; 3]]) -> Bool {
+  @surface.faces.size == @faces.size and every own, face in @faces {
+    0 <= face < whole.size and every k in 0..3 {
+      (copied_vertex, vertex) = (@surface.faces[own][k], whole[face][k])
+      @vertices.get(copied_vertex) == vertex and find_in(@vertices, vertex) == copied_vertex
+    }
+  }
+}
+
+// Whether a place on the patch is this one on the whole surface.
+pub spec fn Patch.renames(self, own: Place, whole: Place) -> Bool {
+  match own {
+    :vertex(vertex) => whole is :vertex(same) and @vertices.get(vertex) == same
+    :edge(from, to, fraction) => whole is :edge(a, b, same)
+      and @vertices.get(from) == a
+      and @vertices.get(to) == b
+      and identical(fraction, same)
+    :face(face, weights) =>
+      whole is :face(number, same) and @faces.get(face) == number and identical(weights, same)
+  }
 }

@@ -3,7 +3,7 @@
 import vectors { Vec3 }
 
 import ./place { Place, is_on_face, position_of, spots_at }
-import ./rules { is_unbroken, leads_to, lies_on }
+import ./rules { is_part_of, is_sound, is_unbroken, leads_to, lies_on }
 import ./surface { Surface }
 
 pub type Path {
@@ -44,6 +44,11 @@ pub fn extend(edit path: Path, surface: Surface, face: Int, place: Place) {
 
 // Keeps only this many steps.
 pub fn cut(edit path: Path, steps: Int) {
+  require 0 <= steps <= path.faces.size < path.places.size
+
+  claim identical(path.places, (old path.places)[..steps + 1])
+    and path.faces == (old path.faces)[..steps]
+
   path.places.truncate(steps + 1)
   path.points.truncate(steps + 1)
   path.faces.truncate(steps)
@@ -53,7 +58,12 @@ pub fn cut(edit path: Path, steps: Int) {
   }
 }
 
-pub fn turn_round(edit path: Path) {
+pub fn turn_round(edit path: Path, faces: ProofOnly<List<[Int; 3]>>) {
+  proved require is_unbroken(faces, path)
+
+  claim is_unbroken(faces, path)
+  claim identical(path.places[0], old path.end()) and identical(path.end(), old path.places[0])
+
   path.places.reverse()
   path.points.reverse()
   path.faces.reverse()
@@ -62,6 +72,12 @@ pub fn turn_round(edit path: Path) {
 // Takes a path that ends at the simplest form of a place, and ends it at the place as it's written.
 // That takes a step of no length if the place names another face than the path's last.
 pub fn end_as_written(edit path: Path, surface: Surface, place: Place) {
+  proved require is_unbroken(surface.faces, path), is_sound(surface.faces, place)
+  proved require is_part_of(surface.faces, path.end(), place)
+
+  claim is_unbroken(surface.faces, path)
+  claim identical(path.places[0], old path.places[0]) and path.end() == place
+
   if path.end() == place { return }
   if path.faces.last() is some(face) and is_on_face(surface, place, face) {
     cut(edit path, path.faces.size - 1)
@@ -72,8 +88,14 @@ pub fn end_as_written(edit path: Path, surface: Surface, place: Place) {
 }
 
 pub fn start_as_written(edit path: Path, surface: Surface, place: Place) {
+  proved require is_unbroken(surface.faces, path), is_sound(surface.faces, place)
+  proved require is_part_of(surface.faces, path.places[0], place)
+
+  claim is_unbroken(surface.faces, path)
+  claim path.places[0] == place and identical(path.end(), old path.end())
+
   if path.places[0] == place { return }
-  turn_round(edit path)
+  turn_round(edit path, proof_only(surface.faces))
   end_as_written(edit path, surface, place)
-  turn_round(edit path)
+  turn_round(edit path, proof_only(surface.faces))
 }

@@ -4,7 +4,10 @@ import vectors { Vec2, Vec3, vec2 }
 
 import ./flat { Flat, lay_flat, rounding_margin }
 import ./problem { Problem }
-import ./rules { edge_goes_both_ways, has_edge, is_on_mesh, lies_on }
+import ./rules {
+  are_together, edge_goes_both_ways, face_has_its_edges, has_edge, is_on_mesh, is_part_of, is_sound,
+  lies_on, point_of, stands_for,
+}
 import ./surface { Side, Surface }
 
 pub type Place =
@@ -62,6 +65,13 @@ pub fn checked(surface: Surface, place: Place) -> Place fails Problem {
 // The same, but weights that are as right as floats can be are left alone. Correcting those again
 // would move a place each time that it was handed back.
 pub fn accepted(surface: Surface, place: Place) -> Place fails Problem {
+  claim if is_on_mesh(surface.faces, surface.positions.size, place) { succeeds }
+  claim if succeeds {
+    is_sound(surface.faces, result) and stands_for(surface.faces, result, place)
+  }
+
+  claim if succeeds { are_together(surface.faces, result, place) }
+
   corrected = checked(surface, place)
   if corrected is :face(_, _) and place is :face(_, weights) and are_exact(weights) {
     place
@@ -78,11 +88,19 @@ fn are_exact(weights: [F64; 3]) -> Bool {
 // Returns the one way of writing a point that sources and readings go by: as a vertex if it's at
 // one, or else as an edge from its lower vertex if it's on one.
 pub fn simplest(surface: Surface, place: Place) -> Place {
+  proved require is_sound(surface.faces, place)
+
+  claim is_sound(surface.faces, result) and is_part_of(surface.faces, result, place)
+
   match place {
     :vertex(_) => place
-    :edge(from, to, fraction) => simplest_on_edge(from, to, fraction)
+    :edge(from, to, fraction) => {
+      proof edge_goes_both_ways(surface.faces, from, to)
+      simplest_on_edge(from, to, fraction)
+    }
     :face(face, weights) => {
       [a, b, c] = surface.faces[face]
+      proof face_has_its_edges(surface.faces, face)
       if rounded(weights[2]) == 0.0 { return simplest_on_edge(a, b, weights[1]) }
       if rounded(weights[0]) == 0.0 { return simplest_on_edge(b, c, weights[2]) }
       if rounded(weights[1]) == 0.0 { return simplest_on_edge(c, a, weights[0]) }
@@ -92,6 +110,13 @@ pub fn simplest(surface: Surface, place: Place) -> Place {
 }
 
 fn simplest_on_edge(from: Int, to: Int, fraction: F64) -> Place {
+  claim result == :vertex(from)
+    or result == :vertex(to)
+    or (result is :edge(a, b, own)
+      and a == min(from, to)
+      and b == max(from, to)
+      and own.is_nan() == fraction.is_nan())
+
   // Turning an edge round loses a small fraction's last digits, so they're lost either way.
   rest = 1.0 - fraction
   if from < to {
@@ -102,7 +127,11 @@ fn simplest_on_edge(from: Int, to: Int, fraction: F64) -> Place {
 }
 
 // As floats, 1 - 0.07 isn't 0.93 until both are rounded.
-fn rounded(fraction: F64) -> F64 { (fraction * 1e14).round() / 1e14 }
+fn rounded(fraction: F64) -> F64 {
+  claim result.is_nan() == fraction.is_nan()
+
+  (fraction * 1e14).round() / 1e14
+}
 
 // An edge's end is on all of that vertex's faces, and not only on the edge's.
 pub fn along_edge(from: Int, to: Int, fraction: F64) -> Place {
@@ -111,6 +140,7 @@ pub fn along_edge(from: Int, to: Int, fraction: F64) -> Place {
 }
 
 fn checked_weights(weights: [F64; 3]) -> [F64; 3] fails Problem {
+  claim if succeeds { result == result }
   claim if weights.all(weight => weight >= 0.0)
       and (weights[0] + weights[1] + weights[2] - 1.0).abs() <= 1e-6 {
     succeeds
@@ -127,6 +157,8 @@ fn normalized(weights: [F64; 3]) -> [F64; 3] {
 }
 
 pub fn position_of(surface: Surface, place: Place) -> Vec3<F64> {
+  claim identical(result, point_of(surface.positions, surface.faces, place))
+
   match place {
     :vertex(vertex) => surface.positions[vertex]
     :edge(from, to, fraction) => surface.positions[from].mix(surface.positions[to], fraction)
@@ -182,6 +214,13 @@ pub fn spots_at(surface: Surface, place: Place) -> List<Spot> {
   claim every spot in result { spot.is_beside(surface.faces, place) }
   claim if place is :edge(from, to, _) { (result.size > 0) == has_edge(surface.faces, from, to) }
   claim if place is :face(_, _) { result.size > 0 }
+  claim if place is not :vertex(_) and is_sound(surface.faces, place) {
+    every face in 0..surface.faces.size {
+      if lies_on(surface.faces, place, face) {
+        any spot in result { spot.side.face == face }
+      }
+    }
+  }
 
   match place {
     :vertex(vertex) => surface.corners_at[vertex].map(corner => Spot.at_apex(surface.side(corner)))
@@ -191,12 +230,42 @@ pub fn spots_at(surface: Surface, place: Place) -> List<Spot> {
       (near, far) = if is_from_quicker { (from, to) } else { (to, from) }
       proof edge_goes_both_ways(surface.faces, from, to)
       proof edge_goes_both_ways(surface.faces, to, from)
-      surface.corners_at[near].filter_map(corner => {
+      var spots = List<Spot>()
+      for at, corner in surface.corners_at[near] {
+        invariant every spot in spots { spot.is_beside(surface.faces, place) }
+        invariant if spots.size > 0 { has_edge(surface.faces, near, far) }
+        invariant every done in surface.corners_at[near][..at] {
+          if surface.faces[done / 3][(done + 1) % 3] == far
+              or surface.faces[done / 3][(done + 2) % 3] == far {
+            any spot in spots { spot.side.face == done / 3 }
+          }
+        }
+
         opposite = surface.side(corner)
-        if opposite.from != far and opposite.to != far { return none }
+        if opposite.from != far and opposite.to != far { continue }
         apex = if opposite.from == far { opposite.to } else { opposite.from }
-        Spot.on_edge(Side { face: opposite.face, from, to, apex }, fraction)
-      })
+        spots.push(Spot.on_edge(Side { face: opposite.face, from, to, apex }, fraction))
+      }
+
+      prove every face in 0..surface.faces.size {
+        if from != to and lies_on(surface.faces, place, face) {
+          any spot in spots { spot.side.face == face }
+        }
+      } by {
+        corner = 3 * face
+          + if surface.faces[face][0] == near {
+            0
+          } else if surface.faces[face][1] == near {
+            1
+          } else {
+            2
+          }
+
+        prove corner / 3 == face and surface.faces[corner / 3][corner % 3] == near
+        prove surface.corners_at[near].has(corner)
+      }
+
+      spots
     }
     :face(face, weights) => [Spot { side: surface.side(3 * face + 2), weights }]
   }

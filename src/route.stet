@@ -13,7 +13,7 @@
 import ./march { Front, covers_whole_faces, is_reached, is_traceable }
 import ./path { Path }
 import ./place { Place, Spot, position_of, spots_at }
-import ./rules { has_edge, is_unbroken, leads_to, vertex_beside }
+import ./rules { is_sound, is_unbroken, joins, leads_to, vertex_beside }
 import ./shorten { shorter_than }
 import ./sources { Line }
 import ./surface { Side, Surface }
@@ -39,6 +39,14 @@ type Plan = direct(Path) | traced(Move)
 
 // The place has to be in its simplest form. Returns none if it's unreachable.
 pub fn read_at(surface: Surface, front: Front, place: Place) -> Reading? {
+  proved require is_readable(surface, front, place)
+
+  claim (result is not none) == is_reached(front.marks, vertex_beside(surface.faces, place))
+  claim if result is some(reading) { 0 <= reading.source < front.sources.places.size }
+  claim if place is not :vertex(_) and front.sources.places.has(place) and result is some(reading) {
+    reading.distance == 0.0
+  }
+
   if place is :vertex(vertex) {
     mark = try front.marks[vertex]
     return Reading { distance: mark.distance, source: mark.source }
@@ -50,15 +58,12 @@ pub fn read_at(surface: Surface, front: Front, place: Place) -> Reading? {
 // The start has to be in its simplest form. Returns none if it's unreachable.
 pub fn trace(surface: Surface, front: Front, start: Place) -> Line? {
   proved require is_traceable(surface, front.sources.places, front.marks),
-    covers_whole_faces(surface, front.marks)
-  proved require if start is :edge(from, to, _) { has_edge(surface.faces, from, to) }
+    is_readable(surface, front, start)
 
   claim (result is not none) == is_reached(front.marks, vertex_beside(surface.faces, start))
-  claim if result is some(Line { source, route }) {
-    is_unbroken(surface.faces, route)
-      and identical(route.places[0], start)
-      and read_at(surface, front, start)?.source == source
-      and route.places.last() == front.sources.places.get(source)
+  claim if result is some(line) {
+    line.leads_from(surface.faces, start, front.sources.places)
+      and read_at(surface, front, start)?.source == line.source
   }
 
   var line = try rough_route(surface, front, start)
@@ -68,6 +73,15 @@ pub fn trace(surface: Surface, front: Front, start: Place) -> Line? {
 }
 
 fn rough_route(surface: Surface, front: Front, start: Place) -> Line? {
+  proved require is_traceable(surface, front.sources.places, front.marks),
+    is_readable(surface, front, start)
+
+  claim (result is not none) == is_reached(front.marks, vertex_beside(surface.faces, start))
+  claim if result is some(line) {
+    line.leads_from(surface.faces, start, front.sources.places)
+      and read_at(surface, front, start)?.source == line.source
+  }
+
   var route = path.start_at(surface, start)
   var vertex = if start is :vertex(own) {
     own
@@ -107,6 +121,17 @@ fn rough_route(surface: Surface, front: Front, start: Place) -> Line? {
 }
 
 fn best_outset(surface: Surface, front: Front, start: Place) -> Outset? {
+  proved require is_readable(surface, front, start), start is not :vertex(_)
+
+  claim (result is not none) == is_reached(front.marks, vertex_beside(surface.faces, start))
+  claim if result is some(outset) {
+    outset.leaves_from(surface.faces, start, front.sources.places)
+  }
+
+  claim if front.sources.places.has(start) and result is some(outset) {
+    outset.reading.distance == 0.0
+  }
+
   traced = try traced_outset(surface, front, start)
   line = front.sources.nearest_in_sight(surface, start, traced.reading.distance) else return traced
   Outset {
@@ -119,18 +144,36 @@ fn best_outset(surface: Surface, front: Front, start: Place) -> Outset? {
 // of any corner of its face. An edge is only looked through for its own ends' sources, since there
 // may be any number of faces.
 fn traced_outset(surface: Surface, front: Front, start: Place) -> Outset? {
+  proved require is_readable(surface, front, start), start is not :vertex(_)
+
+  claim (result is not none) == is_reached(front.marks, vertex_beside(surface.faces, start))
+  claim if result is some(outset) {
+    outset.leaves_from(surface.faces, start, front.sources.places)
+  }
+
   turned = spots_at(surface, start).flat_map(spot => spot.from_each_side())
   outsets = turned.flat_map(spot => outsets_from(surface, front, start, spot))
   outsets.min_by(outset => outset.reading.distance)
 }
 
 fn outsets_from(surface: Surface, front: Front, start: Place, spot: Spot) -> List<Outset> {
+  claim (result.size > 0) == is_reached(front.marks, spot.side.from)
+  claim every outset in result {
+    0 <= outset.reading.source < front.sources.places.size
+      and outset.plan is :traced(move)
+      and move.spot.side == spot.side
+  }
+
   if front.marks[spot.side.from] is none { return [] }
   point = position_of(surface, start)
   var outsets = List<Outset>()
   for position, view in views_from(surface, spot) {
+    invariant position == 0 or outsets.size > 0
+
     (from, to) = (front.mark(view.side.from), front.mark(view.side.to))
     for index, source in [from.source, to.source] {
+      invariant (position == 0 and index == 0) or outsets.size > 0
+
       if index == 1 and source == from.source { break }
       leg = Leg.first(start, source)
       move = leg.move_to(surface, front, spot, position, view, is_wary: true) else continue
@@ -227,6 +270,14 @@ fn Leg.move_to(
   view: View,
   is_wary: Bool = false,
 ) -> Move? {
+  claim if result is some(move) { move.spot.side == spot.side }
+  claim if @rank is none
+      and has_source(front, view.side.from, @source)
+      and view.low == 0.0
+      and view.high == 1.0 {
+    result is not none
+  }
+
   window = view.window()
   var best: Move? = none
   for (end, fraction) in [(view.side.from, 0.0), (view.side.to, 1.0)] {
@@ -249,6 +300,19 @@ fn Leg.may_go_to(self, front: Front, side: Side) -> Bool {
 }
 
 // The claims above are written in these terms.
+
+spec fn is_readable(surface: Surface, front: Front, place: Place) -> Bool {
+  covers_whole_faces(surface, front.marks)
+    and front.sources.are_on(surface.faces)
+    and is_sound(surface.faces, place)
+}
+
+spec fn Outset.leaves_from(self, faces: [[Int; 3]], start: Place, places: [Place]) -> Bool {
+  0 <= @reading.source < places.size and match @plan {
+    :direct(route) => joins(faces, route, start, places[@reading.source])
+    :traced(move) => move.spot.is_beside(faces, start)
+  }
+}
 
 spec fn has_source(front: Front, vertex: Int, source: Int) -> Bool {
   front.marks.get(vertex) is some(some(mark)) and mark.source == source

@@ -68,6 +68,18 @@ pub proof fn edge_goes_both_ways(faces: [[Int; 3]], from: Int, to: Int) {
   claim if has_edge(faces, from, to) { has_edge(faces, to, from) }
 }
 
+pub proof fn face_has_its_edges(faces: [[Int; 3]], face: Int) {
+  require 0 <= face < faces.size
+
+  claim every from in faces[face] {
+    every to in faces[face] { from == to or has_edge(faces, from, to) }
+  }
+
+  prove faces[3 * face / 3][3 * face % 3] == faces[face][0]
+  prove faces[(3 * face + 1) / 3][(3 * face + 1) % 3] == faces[face][1]
+  prove faces[(3 * face + 2) / 3][(3 * face + 2) % 3] == faces[face][2]
+}
+
 // Whether a place is one that a caller can count on being accepted.
 pub spec fn is_on_mesh(faces: [[Int; 3]], vertex_count: Int, place: Place) -> Bool {
   match place {
@@ -79,6 +91,26 @@ pub spec fn is_on_mesh(faces: [[Int; 3]], vertex_count: Int, place: Place) -> Bo
       and c >= 0.0
       and (a + b + c - 1.0).abs() <= 1e-6
   }
+}
+
+// Where a place is in space.
+pub spec fn point_of(positions: [Vec3<F64>], faces: [[Int; 3]], place: Place) -> Vec3<F64> {
+  opaque
+  match place {
+    :vertex(vertex) => vertex_point(positions, vertex)
+    :edge(from, to, fraction) =>
+      vertex_point(positions, from).mix(vertex_point(positions, to), fraction)
+    :face(face, weights) => {
+      [a, b, c] = faces.get(face) else return Vec3.zero()
+      vertex_point(positions, a) * weights[0]
+        + vertex_point(positions, b) * weights[1]
+        + vertex_point(positions, c) * weights[2]
+    }
+  }
+}
+
+spec fn vertex_point(positions: [Vec3<F64>], vertex: Int) -> Vec3<F64> {
+  positions.get(vertex) else Vec3.zero()
 }
 
 // One of the vertices that a place is between.
@@ -101,18 +133,82 @@ pub spec fn is_unbroken(faces: [[Int; 3]], path: Path) -> Bool {
   }
 }
 
-// Whether a path starts at a caller's place. Its weights are left out, since they get corrected.
-// A face that names a vertex twice is only an edge, so the path may start on that.
 pub spec fn starts_at(faces: [[Int; 3]], path: Path, start: Place) -> Bool {
-  first = path.places.first() else return false
-  match start {
-    :vertex(_) => first == start
-    :edge(from, to, _) => first == :vertex(from)
-      or first == :vertex(to)
-      or (first is :edge(a, b, _) and a == from and b == to)
+  path.places.first() is some(first) and stands_for(faces, first, start)
+}
+
+pub spec fn ends_at(faces: [[Int; 3]], path: Path, end: Place) -> Bool {
+  path.places.last() is some(last) and stands_for(faces, last, end)
+}
+
+// Whether a place is the one that a caller gave. Its weights are left out, since they get
+// corrected. A face that names a vertex twice is only an edge, so it may be on that.
+pub spec fn stands_for(faces: [[Int; 3]], place: Place, given: Place) -> Bool {
+  match given {
+    :vertex(_) => place == given
+    :edge(from, to, _) => place == :vertex(from)
+      or place == :vertex(to)
+      or (place is :edge(a, b, _) and a == from and b == to)
     :face(face, _) => faces.get(face) is some(vertices)
-      and lies_on(faces, first, face)
-      and (first is :face(_, _) or not has_three_vertices(vertices))
+      and lies_on(faces, place, face)
+      and (place is :face(_, _) or not has_three_vertices(vertices))
+  }
+}
+
+// Whether a place is on the vertex, edge or face that another is written by, or on its rim.
+pub spec fn is_part_of(faces: [[Int; 3]], inner: Place, outer: Place) -> Bool {
+  match outer {
+    :vertex(_) => inner == outer
+    :edge(from, to, _) => inner == :vertex(from)
+      or inner == :vertex(to)
+      or (inner is :edge(a, b, _) and ((a == from and b == to) or (a == to and b == from)))
+    :face(face, _) => lies_on(faces, inner, face)
+  }
+}
+
+// Whether a place's edge or face exists and names no vertex twice, and it has no NaN.
+pub spec fn is_sound(faces: [[Int; 3]], place: Place) -> Bool {
+  place == place and match place {
+    :vertex(_) => true
+    :edge(from, to, _) => from != to and has_edge(faces, from, to)
+    :face(face, _) => faces.get(face) is some(vertices) and has_three_vertices(vertices)
+  }
+}
+
+// Whether a path is unbroken, and goes from exactly one place to exactly another.
+pub spec fn joins(faces: [[Int; 3]], path: Path, from: Place, to: Place) -> Bool {
+  is_unbroken(faces, path) and path.places[0] == from and path.places[path.faces.size] == to
+}
+
+pub proof fn path_is_on_one_piece(faces: [[Int; 3]], path: Path, steps: Int) {
+  require is_unbroken(faces, path), 0 <= steps <= path.faces.size
+  decreases steps
+
+  claim is_on_piece(faces, path.places[steps], vertex_beside(faces, path.places[0]))
+
+  if steps > 0 {
+    path_is_on_one_piece(faces, path, steps - 1)
+    face_is_on_one_piece(faces, path.faces[steps - 1])
+  }
+}
+
+// Whether two places are the same vertex, or have a face in common.
+pub spec fn are_together(faces: [[Int; 3]], a: Place, b: Place) -> Bool {
+  (a is :vertex(_) and a == b)
+    or any face in 0..faces.size { lies_on(faces, a, face) and lies_on(faces, b, face) }
+}
+
+pub proof fn together_is_on_one_piece(faces: [[Int; 3]], a: Place, b: Place) {
+  require are_together(faces, a, b)
+
+  claim is_on_piece(faces, a, vertex_beside(faces, b))
+
+  prove every face in 0..faces.size {
+    if lies_on(faces, a, face) and lies_on(faces, b, face) {
+      is_on_piece(faces, a, vertex_beside(faces, b))
+    }
+  } by {
+    face_is_on_one_piece(faces, face)
   }
 }
 

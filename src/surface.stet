@@ -108,6 +108,8 @@ pub spec fn Side.is_a_turn_of(self, other: Side) -> Bool {
 }
 
 pub fn Surface.new(positions: [Vec3<F64>], faces: [[Int; 3]]) -> Surface fails Problem {
+  claim if succeeds { result.faces == faces }
+
   if positions.find_where(position => not is_in_range(position)) is some(vertex) {
     fail :bad_position(vertex)
   }
