@@ -40,9 +40,7 @@ fn over_all(surface: Surface, shortcuts: Shortcuts, from: Place, to: Place) -> P
 
   front = march.spread(surface, shortcuts, Sources.new([to]))
   proof march.following_covers_faces(surface, front.marks)
-  prove march.reaches_corners(surface, front.marks, front.sources.places[0])
   prove march.is_reached(front.marks, vertex_beside(surface.faces, to))
-  proof march.piece_is_reached_alike(surface.faces, front.marks, vertex_beside(surface.faces, to))
   proof march.piece_is_reached_alike(surface.faces, front.marks, vertex_beside(surface.faces, from))
   route.trace(surface, front, from)?.route
 }

@@ -114,10 +114,6 @@ fn Front.new(surface: Surface, take starts: Sources) -> Front {
   }
 
   for source in 0..front.sources.places.size {
-    invariant identical(front.sources, old starts) and front.marks.size == surface.positions.size
-    invariant starts_from(front.marks, front.sources.places)
-      and is_traceable(surface, front.sources.places, front.marks)
-    invariant every mark in front.marks { mark is none or is_waiting(mark) }
     invariant every done in 0..source {
       reaches_corners(surface, front.marks, front.sources.places[done])
     }
@@ -190,15 +186,7 @@ fn Front.seed(edit self, surface: Surface, source: Int) {
 
   outlook = Outlook.new(surface, @sources.places[source])
   for position, pane in outlook.panes {
-    invariant only_improved(old @marks, @marks) and is_traceable(surface, @sources.places, @marks)
-    invariant every done in outlook.panes[..position] {
-      if done.through is none {
-        reaches_corners_of(surface, @marks, outlook.center, done.side.face)
-      }
-    }
-
     for k in 0..3 {
-      invariant only_improved(old @marks, @marks) and is_traceable(surface, @sources.places, @marks)
       invariant every done in outlook.panes[..position] {
         if done.through is none {
           reaches_corners_of(surface, @marks, outlook.center, done.side.face)

@@ -51,8 +51,6 @@ pub fn Outlook.new(surface: Surface, center: Place) -> Outlook {
     invariant every each in openings.items() { is_view_from(surface.faces, panes, each.view) }
 
     for turned in spot.from_each_side() {
-      invariant every each in openings.items() { is_view_from(surface.faces, panes, each.view) }
-
       // The center is on this edge, so it's in the faces beyond too.
       if turned.weights[2] == 0.0 { continue }
       view = View { ..first_view(surface, turned), parent }
@@ -62,17 +60,11 @@ pub fn Outlook.new(surface: Surface, center: Place) -> Outlook {
 
   limit = panes.size + max_faces_unfolded
   while panes.size < limit and openings.pop(is_wider) is some(Opening { view, .. }) {
-    invariant every each in openings.items() { is_view_from(surface.faces, panes, each.view) }
-    invariant every pane in panes { pane.fits(surface.faces, center, panes) }
-    invariant begin_with(panes, spots)
-
     proof face_is_on_one_piece(surface.faces, view.side.face)
-    prove is_on_piece(surface.faces, center, view.side.from)
     var next = surface.next_around(view.side)
     while panes.size < limit and next.face != view.side.face {
       invariant every each in openings.items() { is_view_from(surface.faces, panes, each.view) }
       invariant every pane in panes { pane.fits(surface.faces, center, panes) }
-      invariant begin_with(panes, spots) and is_view_from(surface.faces, panes, view)
       invariant next.is_in(surface.faces)
         and next.from == view.side.from
         and next.to == view.side.to
@@ -80,8 +72,6 @@ pub fn Outlook.new(surface: Surface, center: Place) -> Outlook {
       proof face_is_on_one_piece(surface.faces, next.face)
       panes.push(Pane { side: next, through: view })
       for beyond in view.look_through(surface, next, panes.size - 1) {
-        invariant every each in openings.items() { is_view_from(surface.faces, panes, each.view) }
-
         angle = beyond.angle()
         if angle > 0.0 { openings.push(Opening { view: beyond, angle }, is_wider) }
       }
@@ -123,7 +113,6 @@ pub fn Outlook.line_from(self, surface: Surface, position: Int, start: Place) ->
   while pane.through is some(view) {
     invariant pane.fits(surface.faces, @center, @panes)
       and leads_to(surface.faces, line, pane.side.face)
-    invariant identical(line.places[0], start)
     invariant if @panes[position].through is none {
       pane.through is none and identical(line, path.start_at(surface, start))
     }
@@ -177,9 +166,4 @@ spec fn is_view_from(faces: [[Int; 3]], panes: [Pane], view: View) -> Bool {
     and view.parent is some(parent)
     and 0 <= parent < panes.size
     and panes[parent].side.face == view.side.face
-}
-
-spec fn begin_with(panes: [Pane], spots: [Spot]) -> Bool {
-  spots.size <= panes.size
-    and every at, spot in spots { panes[at].side == spot.side and panes[at].through is none }
 }

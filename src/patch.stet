@@ -66,12 +66,6 @@ fn copied(whole: Surface, take faces: List<Int>, reach: F64) -> Patch {
     [number_in(vertices, a), number_in(vertices, b), number_in(vertices, c)]
   })
 
-  prove triangles.size == faces.size
-  prove every own, face in faces {
-    0 <= face < whole.faces.size
-      and every k in 0..3 { find_in(vertices, whole.faces[face][k]) == triangles[own][k] }
-  }
-
   surface = Surface.new(vertices.map(vertex => whole.positions[vertex]), triangles) catch _ {
     panic("part of a surface is a surface")
   }

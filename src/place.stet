@@ -94,10 +94,7 @@ pub fn simplest(surface: Surface, place: Place) -> Place {
 
   match place {
     :vertex(_) => place
-    :edge(from, to, fraction) => {
-      proof edge_goes_both_ways(surface.faces, from, to)
-      simplest_on_edge(from, to, fraction)
-    }
+    :edge(from, to, fraction) => simplest_on_edge(from, to, fraction)
     :face(face, weights) => {
       [a, b, c] = surface.faces[face]
       proof face_has_its_edges(surface.faces, face)

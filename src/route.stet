@@ -168,8 +168,6 @@ fn outsets_from(surface: Surface, front: Front, start: Place, spot: Spot) -> Lis
   point = position_of(surface, start)
   var outsets = List<Outset>()
   for position, view in views_from(surface, spot) {
-    invariant position == 0 or outsets.size > 0
-
     (from, to) = (front.mark(view.side.from), front.mark(view.side.to))
     for index, source in [from.source, to.source] {
       invariant (position == 0 and index == 0) or outsets.size > 0

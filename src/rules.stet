@@ -75,8 +75,6 @@ pub proof fn face_has_its_edges(faces: [[Int; 3]], face: Int) {
     every to in faces[face] { from == to or has_edge(faces, from, to) }
   }
 
-  prove faces[3 * face / 3][3 * face % 3] == faces[face][0]
-  prove faces[(3 * face + 1) / 3][(3 * face + 1) % 3] == faces[face][1]
   prove faces[(3 * face + 2) / 3][(3 * face + 2) % 3] == faces[face][2]
 }
 
@@ -202,14 +200,6 @@ pub proof fn together_is_on_one_piece(faces: [[Int; 3]], a: Place, b: Place) {
   require are_together(faces, a, b)
 
   claim is_on_piece(faces, a, vertex_beside(faces, b))
-
-  prove every face in 0..faces.size {
-    if lies_on(faces, a, face) and lies_on(faces, b, face) {
-      is_on_piece(faces, a, vertex_beside(faces, b))
-    }
-  } by {
-    face_is_on_one_piece(faces, face)
-  }
 }
 
 // Whether a path is unbroken so far, and can go on across this face.

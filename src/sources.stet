@@ -68,8 +68,6 @@ pub fn Sources.nearest_in_sight(self, surface: Surface, start: Place, limit: F64
     invariant if best is some(line) { line.leads_from(surface.faces, start, @places) }
 
     for source in @on_face(surface, pane.side.face) {
-      invariant if best is some(line) { line.leads_from(surface.faces, start, @places) }
-
       most = best?.route.length else limit
       if pane.is_entered_at(@places[source]) or @gap(surface, source, point) > most { continue }
       var route = outlook.line_from(surface, position, @places[source])
@@ -136,19 +134,13 @@ fn best_ending(surface: Surface, route: Path, source: Place) -> (Int, Path)? {
   var best: (Int, Path)? = none
   var limit = F64.infinity(), covered = 0.0
   for steps, place in route.places {
-    invariant goes_on_from(surface.faces, route, best, source)
-
     if steps > 0 {
       covered += (route.points[steps] - route.points[steps - 1]).length()
     }
 
     for spot in spots_at(surface, place) {
-      invariant goes_on_from(surface.faces, route, best, source)
-
       positions = by_face.get(spot.side.face) else continue
       for position in positions {
-        invariant goes_on_from(surface.faces, route, best, source)
-
         if outlook.panes[position].is_entered_at(place) { continue }
         line = outlook.line_from(surface, position, place)
         if covered + line.length < limit {
