@@ -2,10 +2,10 @@ import geodesic { Field, Mesh, Path, Place }
 import random
 import vectors { vec3 }
 
-import ./paths { expect_unbroken, is_near, point_at }
+import ./paths { expect_unbroken, is_near, point_at, spellings }
 import ./shapes {
-  globe, great_circle, jittered_square, notched, odd_mesh, sheared, sheet, some_place, some_sources,
-  sphere, square, straight_line,
+  globe, great_circle, jittered_square, notched, odd_mesh, sheared, sheet, some_place, some_places,
+  some_sources, sphere, square, straight_line,
 }
 
 fn route(field: Field, vertex: Int) -> Path {
@@ -132,6 +132,36 @@ test "no route is longer than a way downhill along edges to its source" (seed: u
 
   for count in 1..12 {
     expect_no_long_way(mesh, List.filled_by(count, _ => rng.below(mesh.positions().size)))
+  }
+}
+
+test "nor is a route to any place, if that way ends with a straight step from a corner" (
+  seed: u32,
+) {
+  set_time_limit(120s)
+  mesh = odd_mesh(seed)
+  if mesh.faces().is_empty() { return }
+  var rng = random.stream(seed, 2)
+  sources = some_places(mesh, edit rng)
+  field = mesh.distances_from_places(sources)
+  for spelling in spellings(mesh, sources[0]) {
+    :face(face, _) = spelling else continue
+    for corner in mesh.faces()[face] {
+      last = (mesh.positions()[corner] - point_at(mesh, spelling)).length()
+      for vertex, limit in down_the_edges(mesh, field, corner) {
+        if field.nearest_source(vertex) != 0 { continue }
+        path = route(field, vertex)
+        expect path.length <= limit + last + 1e-7
+
+        heights = path.places.filter_map(place => if place is :vertex(v) {
+          field.distance(v)
+        } else {
+          none
+        })
+
+        for at in 1..heights.size { expect heights[at] <= heights[at - 1] + 1e-7 }
+      }
+    }
   }
 }
 
