@@ -283,6 +283,9 @@ fn Front.follow_edge(edit self, surface: Surface, vertex: Int, mark: Mark, corne
 
   neighbor = surface.vertex(corner)
   distance = mark.distance + surface.length(vertex, neighbor)
+
+  // Most edges are no quicker, and that's found sooner than their way back is.
+  if @marks[neighbor] is some(known) and known.distance <= distance { return }
   back = Sight {
     corner,
     view: 0,
