@@ -1,7 +1,11 @@
 // Laws about the package's calls. This file is only here for their proofs.
 
-import ./geodesic { Mesh, Path, Place }
-import ./src/rules { ends_at, is_cut_off, is_unbroken, piece_is_never_cut, starts_at }
+import vectors { Vec3 }
+
+import ./geodesic { Closest, Mesh, Path, Place }
+import ./src/rules {
+  ends_at, is_cut_off, is_unbroken, lies_on, piece_is_never_cut, point_of, starts_at,
+}
 
 // Takes any route along edges from a source. Returns the distance of the vertex that it ends at,
 // and the route's own length.
@@ -88,4 +92,16 @@ pub fn route_to_a_place(mesh: Mesh, sources: [Place], start: Place) -> (Int?, Pa
 
   field = mesh.distances_from_places(sources)
   (field.read_at(start)?.source, field.route_from(start))
+}
+
+pub fn find_a_place(mesh: Mesh, point: Vec3<F64>) -> Closest? {
+  claim if succeeds { (result is none) == mesh.faces().is_empty() }
+
+  // It's on one of this mesh's faces, and that's where its point is.
+  claim if succeeds and result is some(found) {
+    (any face: Int { lies_on(mesh.faces(), found.place, face) })
+      and identical(found.point, point_of(mesh.positions(), mesh.faces(), found.place))
+  }
+
+  mesh.finder().closest(point)
 }
