@@ -1,12 +1,12 @@
-// Runs each call on meshes that are large, or whose shape could make the work grow as its square.
+// Runs spreads from vertices, routes and walks on meshes that are large, or whose shape could make
+// the work grow as its square.
 
-import geodesic { Mesh, Place, Problem }
+import geodesic { Mesh, Place }
 import math { tau }
 import random
-import tasks
 import vectors { vec3 }
 
-data Wrong { what: Text }
+import ./support/rig { Wrong, book, check, collapsed, fan, promptly, square_faces, timed }
 
 // A flat square of side 1 with uneven faces, about half of which have a wide angle.
 fn uneven_square(cells: Int) -> Mesh {
@@ -20,38 +20,6 @@ fn uneven_square(cells: Int) -> Mesh {
   })
 
   Mesh.new(positions, square_faces(cells))
-}
-
-// A square of unit cells, with this height at each x and y.
-fn terrain(cells: Int, height: fn(F64, F64) -> F64) -> Mesh {
-  width = cells + 1
-  positions = List.filled_by(width * width, vertex => {
-    (x, y) = (F64(vertex % width), F64(vertex / width))
-    vec3(x, y, height(x, y))
-  })
-
-  Mesh.new(positions, square_faces(cells))
-}
-
-fn square_faces(cells: Int) -> List<[Int; 3]> {
-  width = cells + 1
-  var faces = List<[Int; 3]>()
-  for low in 0..width * cells {
-    if low % width == cells { continue }
-    faces.extend([[low, low + 1, low + width + 1], [low, low + width + 1, low + width]])
-  }
-
-  faces
-}
-
-// A flat disk that's cut into slivers, which all meet at vertex 0 on its rim.
-fn fan(corners: Int) -> Mesh {
-  positions = List.filled_by(corners, vertex => {
-    angle = tau * F64(vertex) / F64(corners)
-    vec3(1.0 - angle.cos(), angle.sin(), 0.0)
-  })
-
-  Mesh.new(positions, List.filled_by(corners - 2, face => [0, face + 1, face + 2]))
 }
 
 // A flat disk whose middle is a ring of twins, one for each vertex of its rim.
@@ -68,39 +36,6 @@ fn disk_of_twins(spokes: Int) -> Mesh {
   }
 
   Mesh.new(positions, faces)
-}
-
-// Pages that all share the edge from vertex 0 to vertex 1.
-fn book(pages: Int) -> Mesh {
-  positions = List.filled_by(pages + 2, vertex => {
-    angle = tau * F64(vertex) / F64(pages)
-    if vertex < 2 { vec3(F64(vertex), 0.0, 0.0) } else { vec3(0.5, angle.cos(), angle.sin()) }
-  })
-
-  Mesh.new(positions, List.filled_by(pages, page => [0, 1, page + 2]))
-}
-
-fn timed<T: Owned, E>(name: Str, work: fn() -> T fails E) -> T fails E {
-  start = Clock.monotonic()
-  answer = work()
-  Console.print("  {name}: {Clock.monotonic() - start}")
-  answer
-}
-
-// Work that's in proportion to 100,000 faces takes a fraction of a second, and its square minutes.
-fn promptly(name: Str, work: fn() -> F64? fails Problem) -> F64? {
-  tasks.isolated(
-    limits: tasks.Limits { cpu: :total(10s), memory: 1 << 30 },
-    () => work(),
-  ) catch tasks.StopReport(_) {
-    fail Wrong { what: "{name} didn't finish" }
-  }
-}
-
-fn check(what: Str, found: F64?, expected: F64, tolerance: F64) {
-  if not (found is some(value) and value.is_near(expected, tolerance)) {
-    fail Wrong { what: "{what} should be {expected}, but is {found else F64.nan()}" }
-  }
 }
 
 fn try_square() {
@@ -199,27 +134,6 @@ fn try_crowded(name: Str, mesh: Mesh) {
       starts.filter_map(start => field.route_from(start)?.length).max()
     })
   }
-
-  scattered = List.filled_by(10_000, i => Place.face(10 * i, [0.2, 0.3, 0.5]))
-  huddled = List.filled_by(10_000, i => Place.edge(next, last, F64(i) / 1e4))
-  for sources in [starts, scattered, huddled] {
-    _ = promptly("finding routes to {sources.size} places", () => {
-      field = mesh.distances_from_places(sources) catch _ { panic("they're on the mesh") }
-      starts.filter_map(start => field.route_from(start)?.length).max()
-    })
-  }
-
-  for start in starts {
-    _ = promptly(
-      "a route from {start} to an edge",
-      () => mesh.route_between(start, :edge(0, 1, 0.6))?.length,
-    )
-  }
-}
-
-// The same faces, with no area.
-fn collapsed(mesh: Mesh) -> Mesh {
-  Mesh.new(mesh.positions().map(position => vec3(position.x, 0.0, 0.0)), mesh.faces())
 }
 
 // A tube along the z axis, one of whose three sides is far narrower than the others.
@@ -247,71 +161,7 @@ fn try_hopeless_walks() {
   }
 }
 
-// Each point is 0.1 from a place on the mesh, so the closest is no farther than that.
-fn try_finding(name: Str, mesh: Mesh, count: Int = 10_000) {
-  Console.print("finding places on {name}")
-  finder = timed("preparing", () => mesh.finder())
-  widest = timed("{count} points", () => promptly("finding places", () => {
-    var rng = random.new(1)
-    gaps = List.filled_by(count, _ => {
-      point = mesh.point_at(:face(rng.below(mesh.faces().size), [0.5, 0.3, 0.2]))
-      offset = vec3(rng.normal(), rng.normal(), rng.normal()).normalize_or_zero() * 0.1
-      found = finder.closest(point + offset) catch _ { panic("the point is in range") }
-      found?.gap else F64.infinity()
-    })
-
-    gaps.max()
-  }))
-
-  check("the widest gap", widest, 0.05, 0.05 + 1e-9)
-}
-
-fn try_measuring() {
-  Console.print("measuring on a grid of 980,000 faces")
-  mesh = terrain(700, (_, _) => 0.0)
-  finder = mesh.finder()
-  first = finder.closest(vec3(350.25, 350.5, 0.1)) else panic("the mesh has faces")
-  second = finder.closest(vec3(353.25, 354.5, -0.2)) else panic("the mesh has faces")
-  check("the first gap", first.gap, 0.1, 1e-9)
-  check("the second gap", second.gap, 0.2, 1e-9)
-
-  start = Clock.monotonic()
-  field = timed("distances from a spot", () => mesh.distances_from_places([first.place]))
-  spread = Clock.monotonic()
-  timed("100 short routes", () => {
-    for _ in 0..100 {
-      check("the route's length", mesh.route_between(first.place, second.place)?.length, 5.0, 1e-9)
-    }
-  })
-
-  if (Clock.monotonic() - spread) / 100 > (spread - start) / 10 {
-    fail Wrong { what: "a short route should take under a tenth of the time of a spread" }
-  }
-
-  check("the reading", field.read_at(second.place)?.distance, 5.0, 1e-9)
-  across = timed("a route across it", () => mesh.route_between(:vertex(0), second.place))
-  check("the route's length", across?.length, 353.25.hypot(354.5), 1e-4)
-  timed("10,000 readings", () => {
-    for face in 0..980_000 by 98 {
-      place = Place.face(face, [0.5, 0.3, 0.2])
-      truth = (mesh.point_at(place) - first.point).length()
-      check("a reading", field.read_at(place)?.distance, truth, 0.01 * truth)
-    }
-  })
-
-  spots = List.filled_by(10_000, i => Place.face(97 * i, [0.5, 0.3, 0.2]))
-  from_many = timed("distances from 10,000 spots", () => mesh.distances_from_places(spots))
-  for spot in spots {
-    check("a source's reading", from_many.read_at(spot)?.distance, 0.0, 0.0)
-  }
-}
-
 fn main() {
-  try_measuring()
-  try_finding(
-    "hills of 980,000 faces",
-    terrain(700, (x, y) => 20.0 * (x / 9.0).sin() * (y / 13.0).cos()),
-  )
   try_hopeless_walks()
   try_square()
   try_fan()
@@ -320,7 +170,5 @@ fn main() {
   for (name, mesh) in [("fan", fan(100_002)), ("book", book(100_000))] {
     try_crowded("a {name}", mesh)
     try_crowded("a collapsed {name}", collapsed(mesh))
-    try_finding("a {name}", mesh, 1000)
-    try_finding("a collapsed {name}", collapsed(mesh))
   }
 }
