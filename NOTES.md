@@ -16,8 +16,15 @@ None.
 10. No point of the surface is closer to a given point than the place that's found for it, except by rounding.
 11. A place reads the same distance however it's written, except by rounding. A vertex reads its own.
 12. No place is farther than the straight line to a source on its own face, or than the way through one of that face's corners, except by rounding.
+13. Within a limit, a place reads what it would without one, except by rounding.
+14. No distance that's given is more than the limit.
+15. The list of vertices within a limit has each of them once, and no others.
 
 ## Other rules
+- A field with a limit gives none for any place that isn't within it, and doesn't say whether that place is unreachable. An unreachable place isn't within even an infinite limit.
+- A limit is on distances, and not on the lengths of routes. A route may be longer than the limit, or stray beyond it, and needn't be the one that a whole spread gives.
+- A limit and the list's order compare distances exactly as they're given. Two that differ by rounding aren't equal.
+- If both the limit and the sources are bad, it's the limit that's refused.
 - A walk stops at a border only when going on would leave the surface. So it may follow a straight border, and graze the corner of a hole.
 - A walk stops at a junction, where no way is straight ahead. Distances and routes pass through.
 - A walk goes through a vertex by the way that leaves the same angle on both sides.
