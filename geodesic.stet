@@ -2,6 +2,8 @@
 
 pub module
 
+part src/near_field
+
 import vectors { Vec3 }
 
 import ./src/aim
@@ -23,6 +25,7 @@ import ./src/twins
 import ./src/unfold { Shortcuts }
 import ./src/walk
 
+pub type BadLimit = problem.BadLimit
 pub type BadPoint = problem.BadPoint
 pub type Closest = closest.Closest
 pub type Finder = finder.Finder
@@ -101,12 +104,16 @@ pub fn Mesh.distances_from(self, sources: [Int]) -> Field fails Problem {
     }
   }
 
+  @spread_from(@starts_at_vertices(sources), :vertices(sources))
+}
+
+fn Mesh.starts_at_vertices(self, sources: [Int]) -> List<Place> fails Problem {
   if sources.is_empty() { fail :no_sources }
   if sources.first_where(source => not @surface.has_vertex(source)) is some(source) {
     fail :bad_source(source)
   }
 
-  @spread_from(sources.map(source => Place.vertex(source)), :vertices(sources))
+  sources.map(source => Place.vertex(source))
 }
 
 // The same, from any places. The field names each source by its index in this list.
@@ -247,6 +254,11 @@ pub fn Mesh.walk(self, start: Place, direction: Vec3<F64>, length: F64) -> Walk 
 // The sources, as the caller listed them.
 type Given = vertices(List<Int>) | places(List<Place>)
 
+// What the caller calls the source at this position.
+fn Given.name_of(self, source: Int) -> Int {
+  if self is :vertices(vertices) { vertices[source] } else { source }
+}
+
 // Whether these are the same sources, in their simplest forms.
 spec fn Given.come_to(self, faces: [[Int; 3]], starts: [Place]) -> Bool {
   match self {
@@ -278,11 +290,7 @@ pub fn Field.distance(self, vertex: Int) -> F64? {
 pub fn Field.nearest_source(self, vertex: Int) -> Int? {
   require 0 <= vertex < @front.marks.size
 
-  @name_of(try @front.marks[vertex]?.source)
-}
-
-fn Field.name_of(self, source: Int) -> Int {
-  if @given is :vertices(vertices) { vertices[source] } else { source }
+  @given.name_of(try @front.marks[vertex]?.source)
 }
 
 // Returns the distance and nearest source of any place, or none if it's unreachable.
@@ -300,7 +308,7 @@ pub fn Field.read_at(self, at: Place) -> Reading? fails Problem {
 
   found =
     try route.read_at(@surface, @front, place.simplest(@surface, place.accepted(@surface, at)))
-  Reading { ..found, source: @name_of(found.source) }
+  Reading { ..found, source: @given.name_of(found.source) }
 }
 
 // Traces a route downhill to the nearest source, or returns none if the start is unreachable.

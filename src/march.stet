@@ -42,6 +42,8 @@ pub type Front {
 
   // A vertex is queued again each time that its mark improves, which makes its older entries stale.
   queue: Heap<Entry>,
+
+  settled_count: Int = 0,
 }
   claim every mark in @marks {
     if mark is some(known) { known.distance >= 0.0 }
@@ -68,29 +70,36 @@ pub fn spread(surface: Surface, shortcuts: Shortcuts, take starts: Sources) -> F
   claim is_traceable(surface, starts.places, result.marks)
   claim every corner in 0..3 * surface.faces.size { is_followed(surface, result.marks, corner) }
 
-  var front = Front.new(surface, starts), rank = 0
-  spec first = front.marks
-  loop {
-    invariant identical(front.sources, old starts) and is_no_worse(first, front.marks)
-    invariant starts_from(front.marks, front.sources.places)
-    invariant is_traceable(surface, front.sources.places, front.marks)
+  var front = Front.new(surface, starts)
+  front.advance(surface, shortcuts, F64.infinity())
+  front
+}
 
-    // Only a vertex that's waiting can have an edge that's a quicker way, and in the end none
-    // waits.
-    invariant every corner in 0..3 * surface.faces.size {
-      is_waiting(front.marks[surface.vertex(corner)]) or is_followed(surface, front.marks, corner)
-    }
+// Settles every vertex that's no farther than the limit. However often a front stops, it takes the
+// same steps in the same order, so what's settled is exactly as it is in a whole spread.
+pub fn Front.advance(edit self, surface: Surface, shortcuts: Shortcuts, limit: F64) {
+  proved require shortcuts.stay_on_their_pieces(surface.faces), @is_under_way(surface)
 
-    vertex = front.settle_nearest(rank) else return front
-    rank += 1
-    front.follow_edges(surface, vertex)
-    front.cross_faces(surface, vertex)
-    front.take_shortcuts(surface, shortcuts, vertex)
+  claim identical(@sources, old @sources) and is_no_worse(old @marks, @marks)
+  claim @is_under_way(surface)
+
+  while @frontier() <= limit {
+    invariant identical(@sources, old @sources) and is_no_worse(old @marks, @marks)
+    invariant @is_under_way(surface)
+
+    vertex = @settle_nearest(@settled_count) else return
+    @settled_count += 1
+    @follow_edges(surface, vertex)
+    @cross_faces(surface, vertex)
+    @take_shortcuts(surface, shortcuts, vertex)
   }
 }
 
+// No vertex that has yet to be settled will be nearer than this.
+pub fn Front.frontier(self) -> F64 { @queue.peek()?.distance else F64.infinity() }
+
 // Marks the vertices that are sources or in sight of one, and settles none of them.
-fn Front.new(surface: Surface, take starts: Sources) -> Front {
+pub fn Front.new(surface: Surface, take starts: Sources) -> Front {
   proved require starts.are_on(surface.faces)
 
   claim result.marks.size == surface.positions.size
@@ -452,6 +461,18 @@ fn Front.carried_on(self, surface: Surface, vertex: Int, neighbor: Int) -> F64 {
 }
 
 // The claims above are written in these terms.
+
+// What holds of a front wherever it stops. Only a vertex that's waiting can have an edge that's a
+// quicker way, and in the end none waits.
+pub spec fn Front.is_under_way(self, surface: Surface) -> Bool {
+  @marks.size == surface.positions.size
+    and @sources.are_on(surface.faces)
+    and starts_from(@marks, @sources.places)
+    and is_traceable(surface, @sources.places, @marks)
+    and every corner in 0..3 * surface.faces.size {
+      is_waiting(@marks[surface.vertex(corner)]) or is_followed(surface, @marks, corner)
+    }
+}
 
 // Whether a vertex has been reached, at no more than this distance.
 pub spec fn is_within(marks: [Mark?], vertex: Int, limit: F64) -> Bool {

@@ -40,3 +40,9 @@ pub data SourceOffMesh { index: Int }
 pub SourceOffMesh is Shown {
   fn text(self) -> Text { "the source at index {@index} isn't on the mesh" }
 }
+
+pub data BadLimit {}
+
+pub BadLimit is Shown {
+  fn text(self) -> Text { "a limit has to be a number, and can't be negative" }
+}

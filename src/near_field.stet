@@ -1,0 +1,50 @@
+// The public calls for distances that are only spread as far as a limit.
+
+part of geodesic
+
+// Like distances_from, but only measures what's no farther than the limit.
+pub fn Mesh.distances_near(self, sources: [Int], limit: F64) -> NearField fails Problem | BadLimit {
+  check_limit(limit)
+  @spread_near(@starts_at_vertices(sources), :vertices(sources), limit)
+}
+
+fn check_limit(limit: F64) fails BadLimit {
+  if limit.is_nan() or limit < 0.0 { fail BadLimit {} }
+}
+
+fn Mesh.spread_near(self, take starts: List<Place>, take given: Given, limit: F64) -> NearField {
+  var front = Front.new(@surface, Sources.new(starts))
+  front.advance(@surface, @shortcuts, limit)
+  NearField { front, given, limit }
+}
+
+// The part of a Field that's within a limit. It's a type of its own because none means that a place
+// wasn't measured, where a Field's means that it's unreachable.
+pub type NearField { front: Front, given: Given, limit: F64 }
+
+// Lists the vertices that are within the limit, nearest first, and then by their numbers.
+pub fn NearField.vertices(self) -> List<Int> {
+  var found = List<(F64, Int)>()
+  for vertex in 0..@front.marks.size {
+    if @distance(vertex) is some(distance) { found.push((distance, vertex)) }
+  }
+
+  found.sort()
+  found.map(((_, vertex)) => vertex)
+}
+
+// Returns none unless the vertex is within the limit.
+pub fn NearField.distance(self, vertex: Int) -> F64? {
+  require 0 <= vertex < @front.marks.size
+
+  distance = try @front.marks[vertex]?.distance
+  if distance <= @limit { distance } else { none }
+}
+
+// Returns none unless the vertex is within the limit.
+pub fn NearField.nearest_source(self, vertex: Int) -> Int? {
+  require 0 <= vertex < @front.marks.size
+
+  if @distance(vertex) is none { return none }
+  @given.name_of(@front.mark(vertex).source)
+}

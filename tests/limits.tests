@@ -1,0 +1,103 @@
+// Spreading only as far as a limit. The model is a whole spread.
+
+import geodesic { BadLimit, Field, Mesh, NearField }
+import random
+import vectors { vec3 }
+
+import ./shapes {
+  cracked, fold, fold_and_island, globe, jittered_square, notched, odd_mesh, sheared, sheet,
+  some_sources, sphere, square, stretched,
+}
+
+fn expect_list(field: NearField, vertices: [Int], distances: [F64]) {
+  expect field.vertices() == vertices
+  for at, vertex in vertices {
+    expect field.distance(vertex) is some(found) and found.is_near(distances[at], 1e-9)
+  }
+}
+
+test "the vertices within a limit are listed, nearest first" {
+  expect_list(fold().distances_near([0], 3.5), [0, 1, 2], [0.0, 2.0, 10.0.sqrt()])
+  expect_list(fold().distances_near([0], 2.0), [0, 1], [0.0, 2.0])
+  expect_list(fold().distances_near([0], each(0.0, -0.0)), [0], [0.0])
+}
+
+test "a vertex beyond the limit isn't measured" {
+  field = fold().distances_near([0], 3.5)
+  expect field.distance(3) is none and field.nearest_source(3) is none
+}
+
+test "an infinite limit has every vertex that's reachable" {
+  field = each(fold(), fold_and_island()).distances_near([2], F64.infinity())
+  expect_list(field, [2, 0, 1, 3], [0.0, 10.0.sqrt(), 10.0.sqrt(), 7.0])
+  expect field.vertices().all(vertex => field.nearest_source(vertex) == 2)
+}
+
+test "equal distances go by lower vertex number" {
+  expect square(2).distances_near([8, 4, 8], 1.0).vertices() == [4, 8, 1, 3, 5, 7]
+}
+
+test "a limit has to be a number that isn't negative" {
+  limit = each(-1.0, -1e-300, -F64.infinity(), F64.nan())
+  expect fold().distances_near([2], limit) fails BadLimit {}
+  expect "{BadLimit {}}" == "a limit has to be a number, and can't be negative"
+}
+
+test "sources are refused as they are without a limit" {
+  expect fold().distances_near([], 5.0) fails :no_sources
+  expect fold().distances_near([0, 4], 5.0) fails :bad_source(4)
+}
+
+// Most of these are large enough for a front to stop well short of their far side.
+fn some_mesh(seed: Int, edit rng: random.Rng) -> Mesh {
+  match rng.below(8) {
+    0 => odd_mesh(seed)
+    1 => notched(jittered_square(12, seed))
+    2 => sheared(12, 8.0 * rng.float() - 4.0)
+    3 => stretched(sphere(3), vec3(1.0, 0.01 + rng.float(), 20.0 * rng.float()))
+    4 => globe(3 + rng.below(20))
+    5 => cracked(square(6), edit rng)
+    // Its cells grow wider toward one side.
+    6 => sheet(12, 12, (x, y) => vec3(1.7.pow(x), y, rng.float()))
+    // A few of its vertices are at the tips of long spikes.
+    else => sheet(12, 12, (x, y) => vec3(x, y, if rng.chance(0.1) { 30.0 } else { rng.float() }))
+  }
+}
+
+// It's often exactly one of these distances, or a last digit short of it.
+fn some_limit(distances: [F64], edit rng: random.Rng) -> F64 {
+  distance = distances.sorted()[rng.below(1 + rng.below(distances.size))]
+  distance * [1.0, 1.0, 1.0 - F64.epsilon(), rng.float(), 0.0][rng.below(5)]
+}
+
+fn expect_same_vertices(mesh: Mesh, whole: Field, near: NearField, limit: F64) {
+  var count = 0
+  listed = near.vertices()
+  for vertex in 0..mesh.positions().size {
+    if whole.distance(vertex) is some(distance) and distance <= limit {
+      count += 1
+      expect listed.has(vertex) and near.distance(vertex) == distance
+      expect near.nearest_source(vertex) == whole.nearest_source(vertex)
+    } else {
+      expect near.distance(vertex) is none and near.nearest_source(vertex) is none
+    }
+  }
+
+  expect listed.size == count
+  for at in 1..listed.size {
+    expect whole.distance(listed[at - 1]) is some(before)
+      and whole.distance(listed[at]) is some(after)
+      and (before < after or (before == after and listed[at - 1] < listed[at]))
+  }
+}
+
+test "within a limit, vertices are measured exactly as in a whole spread" (seed: u32) {
+  set_time_limit(120s)
+  var rng = random.stream(seed, 2)
+  mesh = some_mesh(seed, edit rng)
+  sources = some_sources(mesh, seed)
+  whole = mesh.distances_from(sources)
+  distances = List.filled_by(mesh.positions().size, v => v).filter_map(v => whole.distance(v))
+  limit = some_limit(distances, edit rng)
+  expect_same_vertices(mesh, whole, mesh.distances_near(sources, limit), limit)
+}
