@@ -148,6 +148,13 @@ pub fn Mesh.distances_from_places(self, sources: [Place]) -> Field fails Problem
     }
   }
 
+  (starts, places) = @starts_at_places(sources)
+  @spread_from(starts, :places(places))
+}
+
+// Returns the sources in their simplest forms, and as they're accepted.
+fn Mesh.starts_at_places(self, sources: [Place]) -> (List<Place>, List<Place>)
+    fails Problem | SourceOffMesh {
   if sources.is_empty() { fail Problem.no_sources }
   var places = List<Place>(), starts = List<Place>()
   for index, source in sources {
@@ -168,7 +175,7 @@ pub fn Mesh.distances_from_places(self, sources: [Place]) -> Field fails Problem
       and starts.has(place.simplest(@surface, place.accepted(@surface, source)))
   }
 
-  @spread_from(starts, :places(places))
+  (starts, places)
 }
 
 fn Mesh.spread_from(self, take starts: List<Place>, take given: Given) -> Field {

@@ -8,6 +8,14 @@ pub fn Mesh.distances_near(self, sources: [Int], limit: F64) -> NearField fails 
   @spread_near(@starts_at_vertices(sources), :vertices(sources), limit)
 }
 
+// Like distances_from_places, but only measures what's no farther than the limit.
+pub fn Mesh.distances_near_places(self, sources: [Place], limit: F64) -> NearField
+    fails Problem | SourceOffMesh | BadLimit {
+  check_limit(limit)
+  (starts, places) = @starts_at_places(sources)
+  @spread_near(starts, :places(places), limit)
+}
+
 fn check_limit(limit: F64) fails BadLimit {
   if limit.is_nan() or limit < 0.0 { fail BadLimit {} }
 }

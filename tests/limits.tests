@@ -1,12 +1,12 @@
 // Spreading only as far as a limit. The model is a whole spread.
 
-import geodesic { BadLimit, Field, Mesh, NearField }
+import geodesic { BadLimit, Field, Mesh, NearField, SourceOffMesh }
 import random
 import vectors { vec3 }
 
 import ./shapes {
   cracked, fold, fold_and_island, globe, jittered_square, notched, odd_mesh, sheared, sheet,
-  some_sources, sphere, square, stretched,
+  some_places, some_sources, sphere, spot_a, spot_c, square, stretched,
 }
 
 fn expect_list(field: NearField, vertices: [Int], distances: [F64]) {
@@ -20,6 +20,20 @@ test "the vertices within a limit are listed, nearest first" {
   expect_list(fold().distances_near([0], 3.5), [0, 1, 2], [0.0, 2.0, 10.0.sqrt()])
   expect_list(fold().distances_near([0], 2.0), [0, 1], [0.0, 2.0])
   expect_list(fold().distances_near([0], each(0.0, -0.0)), [0], [0.0])
+}
+
+test "the sources may be any places" {
+  expect_list(fold().distances_near_places([spot_c], 3.5), [0, 1, 2], [0.5, 1.5, 9.25.sqrt()])
+  expect_list(
+    fold().distances_near_places([spot_a], 4.0),
+    [2, 0, 1],
+    [1.5, 3.25.sqrt(), 3.25.sqrt()],
+  )
+  expect_list(fold().distances_near_places([spot_a], 1.0), [], [])
+
+  field = fold().distances_near_places([spot_a, :vertex(3)], 2.25)
+  expect field.vertices() == [3, 2, 0, 1]
+  expect field.nearest_source(2) == 0 and field.nearest_source(3) == 1
 }
 
 test "a vertex beyond the limit isn't measured" {
@@ -40,12 +54,17 @@ test "equal distances go by lower vertex number" {
 test "a limit has to be a number that isn't negative" {
   limit = each(-1.0, -1e-300, -F64.infinity(), F64.nan())
   expect fold().distances_near([2], limit) fails BadLimit {}
+  expect fold().distances_near_places([spot_a], limit) fails BadLimit {}
   expect "{BadLimit {}}" == "a limit has to be a number, and can't be negative"
 }
 
 test "sources are refused as they are without a limit" {
   expect fold().distances_near([], 5.0) fails :no_sources
   expect fold().distances_near([0, 4], 5.0) fails :bad_source(4)
+  expect fold().distances_near_places([], 5.0) fails :no_sources
+  expect fold().distances_near_places([spot_a, :edge(2, 3, 0.5)], 5.0) fails SourceOffMesh {
+    index: 1,
+  }
 }
 
 // Most of these are large enough for a front to stop well short of their far side.
@@ -68,6 +87,12 @@ fn some_mesh(seed: Int, edit rng: random.Rng) -> Mesh {
 fn some_limit(distances: [F64], edit rng: random.Rng) -> F64 {
   distance = distances.sorted()[rng.below(1 + rng.below(distances.size))]
   distance * [1.0, 1.0, 1.0 - F64.epsilon(), rng.float(), 0.0][rng.below(5)]
+}
+
+fn vertex_distances(mesh: Mesh, field: Field) -> List<F64> {
+  List
+    .filled_by(mesh.positions().size, vertex => vertex)
+    .filter_map(vertex => field.distance(vertex))
 }
 
 fn expect_same_vertices(mesh: Mesh, whole: Field, near: NearField, limit: F64) {
@@ -97,7 +122,17 @@ test "within a limit, vertices are measured exactly as in a whole spread" (seed:
   mesh = some_mesh(seed, edit rng)
   sources = some_sources(mesh, seed)
   whole = mesh.distances_from(sources)
-  distances = List.filled_by(mesh.positions().size, v => v).filter_map(v => whole.distance(v))
-  limit = some_limit(distances, edit rng)
+  limit = some_limit(vertex_distances(mesh, whole), edit rng)
   expect_same_vertices(mesh, whole, mesh.distances_near(sources, limit), limit)
+}
+
+test "and so they are from places" (seed: u32) {
+  set_time_limit(120s)
+  var rng = random.stream(seed, 2)
+  mesh = some_mesh(seed, edit rng)
+  if mesh.faces().is_empty() { return }
+  sources = some_places(mesh, edit rng)
+  whole = mesh.distances_from_places(sources)
+  limit = some_limit(vertex_distances(mesh, whole), edit rng)
+  expect_same_vertices(mesh, whole, mesh.distances_near_places(sources, limit), limit)
 }
