@@ -24,6 +24,7 @@ import ./src/surface { Surface }
 import ./src/twins
 import ./src/unfold { Shortcuts }
 import ./src/walk
+import ./src/within
 
 pub type BadLimit = problem.BadLimit
 pub type BadPoint = problem.BadPoint

@@ -143,6 +143,14 @@ pub fn Front.rank(self, vertex: Int) -> Int {
 
 fn Front.is_settled(self, vertex: Int) -> Bool { @marks[vertex]?.rank is not none }
 
+// Whether both ends of an edge are settled.
+pub fn Front.has_passed(self, side: Side) -> Bool {
+  @is_settled(side.from) and @is_settled(side.to)
+}
+
+// Whether it has nowhere left to go, so that what it hasn't reached is unreachable.
+pub fn Front.is_finished(self) -> Bool { @queue.is_empty() }
+
 // Returns none once every vertex that was reached has been settled.
 fn Front.settle_nearest(edit self, rank: Int) -> Int? {
   claim @marks.size == old @marks.size

@@ -23,12 +23,18 @@ fn check_limit(limit: F64) fails BadLimit {
 fn Mesh.spread_near(self, take starts: List<Place>, take given: Given, limit: F64) -> NearField {
   var front = Front.new(@surface, Sources.new(starts))
   front.advance(@surface, @shortcuts, limit)
-  NearField { front, given, limit }
+  NearField { surface: @surface, shortcuts: @shortcuts, front, given, limit }
 }
 
 // The part of a Field that's within a limit. It's a type of its own because none means that a place
 // wasn't measured, where a Field's means that it's unreachable.
-pub type NearField { front: Front, given: Given, limit: F64 }
+pub type NearField {
+  surface: Frozen<Surface>,
+  shortcuts: Frozen<Shortcuts>,
+  front: Front,
+  given: Given,
+  limit: F64,
+}
 
 // Lists the vertices that are within the limit, nearest first, and then by their numbers.
 pub fn NearField.vertices(self) -> List<Int> {
@@ -55,4 +61,11 @@ pub fn NearField.nearest_source(self, vertex: Int) -> Int? {
 
   if @distance(vertex) is none { return none }
   @given.name_of(@front.mark(vertex).source)
+}
+
+// Returns the distance and nearest source of any place, or none unless it's within the limit.
+pub fn NearField.read_at(self, at: Place) -> Reading? fails Problem {
+  simplest = place.simplest(@surface, place.accepted(@surface, at))
+  found = try within.read_at(@surface, @shortcuts, @front, @limit, simplest)
+  Reading { ..found, source: @given.name_of(found.source) }
 }

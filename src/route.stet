@@ -132,8 +132,12 @@ fn best_outset(surface: Surface, front: Front, start: Place) -> Outset? {
     outset.reading.distance == 0.0
   }
 
-  traced = try traced_outset(surface, front, start)
-  line = front.sources.nearest_in_sight(surface, start, traced.reading.distance) else return traced
+  traced = traced_outset(surface, front, start)
+  if traced is none and front.is_finished() { return none }
+
+  // A source may be in sight before the front has passed any edge that is.
+  most = traced?.reading.distance else F64.infinity()
+  line = front.sources.nearest_in_sight(surface, start, most) else return traced
   Outset {
     reading: Reading { distance: line.route.length, source: line.source },
     plan: :direct(line.route),
@@ -164,10 +168,11 @@ fn outsets_from(surface: Surface, front: Front, start: Place, spot: Spot) -> Lis
       and move.spot.side == spot.side
   }
 
-  if front.marks[spot.side.from] is none { return [] }
+  if front.is_finished() and front.marks[spot.side.from] is none { return [] }
   point = position_of(surface, start)
   var outsets = List<Outset>()
   for position, view in views_from(surface, spot) {
+    if not front.has_passed(view.side) { continue }
     (from, to) = (front.mark(view.side.from), front.mark(view.side.to))
     for index, source in [from.source, to.source] {
       invariant (position == 0 and index == 0) or outsets.size > 0

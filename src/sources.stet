@@ -44,6 +44,11 @@ pub fn Sources.gap(self, surface: Surface, source: Int, point: Vec3<F64>) -> F64
   (position_of(surface, @places[source]) - point).length()
 }
 
+// Whether any source is within this distance of a point, straight through space.
+pub fn Sources.any_within(self, surface: Surface, point: Vec3<F64>, radius: F64) -> Bool {
+  @places.any(place => (position_of(surface, place) - point).length() <= radius)
+}
+
 // A whole route to a source.
 pub data Line { source: Int, route: Path }
 

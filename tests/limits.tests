@@ -1,12 +1,12 @@
 // Spreading only as far as a limit. The model is a whole spread.
 
-import geodesic { BadLimit, Field, Mesh, NearField, SourceOffMesh }
+import geodesic { BadLimit, Field, Mesh, NearField, Place, SourceOffMesh }
 import random
 import vectors { vec3 }
 
 import ./shapes {
   cracked, fold, fold_and_island, globe, jittered_square, notched, odd_mesh, sheared, sheet,
-  some_places, some_sources, sphere, spot_a, spot_c, square, stretched,
+  some_place, some_places, some_sources, sphere, spot_a, spot_b, spot_c, square, stretched,
 }
 
 fn expect_list(field: NearField, vertices: [Int], distances: [F64]) {
@@ -67,6 +67,42 @@ test "sources are refused as they are without a limit" {
   }
 }
 
+fn reads(field: NearField, place: Place, distance: F64, source: Int = 0) -> Bool {
+  field.read_at(place) is some(found)
+    and found.distance.is_near(distance, 1e-9)
+    and found.source == source
+}
+
+test "a place within the limit can be read, even if a corner of its face is beyond it" {
+  from_c = fold().distances_near_places([spot_c], 3.5)
+  expect reads(from_c, spot_a, 2.5.sqrt()) and reads(from_c, spot_b, 4.25.sqrt())
+  expect reads(fold().distances_near_places([spot_a], 4.0), spot_b, 3.5)
+  expect reads(fold().distances_near_places([spot_a, :vertex(3)], 2.25), spot_b, 2.0, 1)
+}
+
+const beside_a = Place.face(0, [0.4, 0.4, 0.2])
+
+test "so it can if no vertex is within the limit" {
+  field = fold().distances_near_places([spot_a], 1.0)
+  expect reads(field, beside_a, 0.9)
+  expect field.read_at(each<Place>(spot_b, spot_c, :vertex(2), :face(0, [0.45, 0.45, 0.1]))) is none
+  expect field.read_at(:edge(2, 3, 0.5)) fails :bad_place
+}
+
+// A grid of 1,681 vertices, and face 3200, which goes 100 out from its edge from vertex 0 to 1.
+fn grid_with_tail() -> Mesh {
+  grid = square(40)
+  Mesh.new(grid.positions() + [vec3(0.0, -100.0, 0.0)], grid.faces() + [[0, 1, 1681]])
+}
+
+const on_the_tail = Place.face(3200, [0.49, 0.5, 0.01])
+
+test "so it can on a face whose far corner is the last vertex to be reached" {
+  field = grid_with_tail().distances_near([41], 2.1)
+  expect reads(field, on_the_tail, 4.25.sqrt(), 41)
+  expect field.read_at(:face(3200, [0.48, 0.5, 0.02])) is none
+}
+
 // Most of these are large enough for a front to stop well short of their far side.
 fn some_mesh(seed: Int, edit rng: random.Rng) -> Mesh {
   match rng.below(8) {
@@ -87,12 +123,6 @@ fn some_mesh(seed: Int, edit rng: random.Rng) -> Mesh {
 fn some_limit(distances: [F64], edit rng: random.Rng) -> F64 {
   distance = distances.sorted()[rng.below(1 + rng.below(distances.size))]
   distance * [1.0, 1.0, 1.0 - F64.epsilon(), rng.float(), 0.0][rng.below(5)]
-}
-
-fn vertex_distances(mesh: Mesh, field: Field) -> List<F64> {
-  List
-    .filled_by(mesh.positions().size, vertex => vertex)
-    .filter_map(vertex => field.distance(vertex))
 }
 
 fn expect_same_vertices(mesh: Mesh, whole: Field, near: NearField, limit: F64) {
@@ -116,23 +146,48 @@ fn expect_same_vertices(mesh: Mesh, whole: Field, near: NearField, limit: F64) {
   }
 }
 
-test "within a limit, vertices are measured exactly as in a whole spread" (seed: u32) {
+// Tries a few limits, on every vertex, every source and a place on every face.
+fn expect_same_within_limits(
+  mesh: Mesh,
+  whole: Field,
+  sources: [Place],
+  edit rng: random.Rng,
+  spread: fn(F64) -> NearField,
+) {
+  places = sources + List.filled_by(mesh.faces().size, face => some_place(mesh, face, edit rng))
+  readings = places.map(place => whole.read_at(place))
+  for _ in 0..3 {
+    limit = some_limit(readings.filter_map(reading => reading?.distance), edit rng)
+    near = spread(limit)
+    expect_same_vertices(mesh, whole, near, limit)
+    for at, place in places {
+      if readings[at] is some(reading) and reading.distance <= limit {
+        expect near.read_at(place) == reading
+      } else {
+        expect near.read_at(place) is none
+      }
+    }
+  }
+}
+
+test "within a limit, everything is measured exactly as in a whole spread" (seed: u32) {
   set_time_limit(120s)
   var rng = random.stream(seed, 2)
   mesh = some_mesh(seed, edit rng)
   sources = some_sources(mesh, seed)
-  whole = mesh.distances_from(sources)
-  limit = some_limit(vertex_distances(mesh, whole), edit rng)
-  expect_same_vertices(mesh, whole, mesh.distances_near(sources, limit), limit)
+  places = sources.map(source => Place.vertex(source))
+  expect_same_within_limits(mesh, mesh.distances_from(sources), places, edit rng, limit => {
+    mesh.distances_near(sources, limit) catch _ { panic("the limit is valid") }
+  })
 }
 
-test "and so they are from places" (seed: u32) {
+test "and so it is from places" (seed: u32) {
   set_time_limit(120s)
   var rng = random.stream(seed, 2)
   mesh = some_mesh(seed, edit rng)
   if mesh.faces().is_empty() { return }
   sources = some_places(mesh, edit rng)
-  whole = mesh.distances_from_places(sources)
-  limit = some_limit(vertex_distances(mesh, whole), edit rng)
-  expect_same_vertices(mesh, whole, mesh.distances_near_places(sources, limit), limit)
+  expect_same_within_limits(mesh, mesh.distances_from_places(sources), sources, edit rng, limit => {
+    mesh.distances_near_places(sources, limit) catch _ { panic("the limit is valid") }
+  })
 }
