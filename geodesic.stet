@@ -19,7 +19,7 @@ import ./src/rules {
   crosses_only_folds, ends_at, is_at_barrier_or_twin, is_on_mesh, is_on_piece, is_part_of, is_sound,
   is_unbroken, piece_of, stands_for, starts_at, together_is_on_one_piece, vertex_beside,
 }
-import ./src/sources { Sources }
+import ./src/sources { Line, Sources }
 import ./src/surface { Surface }
 import ./src/twins
 import ./src/unfold { Shortcuts }
@@ -267,6 +267,16 @@ fn Given.name_of(self, source: Int) -> Int {
   if self is :vertices(vertices) { vertices[source] } else { source }
 }
 
+// Takes a route between simplest forms, and begins and ends it at the places that the caller wrote.
+fn Given.route_as_written(self, whole: Surface, from: Place, take found: Line) -> Path {
+  path.start_as_written(edit found.route, whole, from)
+  if self is :places(places) {
+    path.end_as_written(edit found.route, whole, places[found.source])
+  }
+
+  found.route
+}
+
 // Whether these are the same sources, in their simplest forms.
 spec fn Given.come_to(self, faces: [[Int; 3]], starts: [Place]) -> Bool {
   match self {
@@ -338,13 +348,8 @@ pub fn Field.route_from(self, start: Place) -> Path? fails Problem {
   }
 
   from = place.accepted(@surface, start)
-  var found = try route.trace(@surface, @front, place.simplest(@surface, from))
-  path.start_as_written(edit found.route, @surface, from)
-  if @given is :places(places) {
-    path.end_as_written(edit found.route, @surface, places[found.source])
-  }
-
-  found.route
+  found = try route.trace(@surface, @front, place.simplest(@surface, from))
+  @given.route_as_written(@surface, from, found)
 }
 
 // Whether a place is the source that the field calls by this number. This is only for claims.

@@ -69,3 +69,11 @@ pub fn NearField.read_at(self, at: Place) -> Reading? fails Problem {
   found = try within.read_at(@surface, @shortcuts, @front, @limit, simplest)
   Reading { ..found, source: @given.name_of(found.source) }
 }
+
+// Traces a route downhill to the nearest source, or returns none unless the start is within the
+// limit.
+pub fn NearField.route_from(self, start: Place) -> Path? fails Problem {
+  from = place.accepted(@surface, start)
+  found = try within.trace(@surface, @shortcuts, @front, @limit, place.simplest(@surface, from))
+  @given.route_as_written(@surface, from, found)
+}

@@ -240,7 +240,8 @@ fn Leg.follow(edit self, surface: Surface, front: Front, first: Move, edit route
 }
 
 fn Leg.may_visit(self, front: Front, vertex: Int) -> Bool {
-  front.mark(vertex).source == @source and (@rank is not some(limit) or front.rank(vertex) < limit)
+  rank = front.marks[vertex]?.rank else return false
+  front.mark(vertex).source == @source and (@rank is not some(limit) or rank < limit)
 }
 
 fn Leg.best_move(self, surface: Surface, front: Front, spots: [Spot]) -> Move? {

@@ -72,8 +72,10 @@ pub fn shorter_than(surface: Surface, front: Front, route: Path, source: Place) 
 
 fn is_shorter(a: Way, b: Way) -> Bool { a.length < b.length }
 
+// If the front stopped before it reached a vertex, that's higher than any route goes.
 fn height_at(front: Front, place: Place) -> F64? {
-  if place is :vertex(vertex) { front.mark(vertex).distance } else { none }
+  :vertex(vertex) = place else return none
+  front.marks[vertex]?.distance else F64.infinity()
 }
 
 fn crossings_of(route: Path) -> Crossings {

@@ -7,6 +7,7 @@
 import ./march { Front }
 import ./place { Place, position_of, spots_at }
 import ./route { Reading }
+import ./sources { Line }
 import ./surface { Surface }
 import ./unfold { Shortcuts, views_from }
 
@@ -24,6 +25,19 @@ pub fn read_at(
   wider = widened(surface, shortcuts, front, limit, place)
   reading = try route.read_at(surface, wider else front, place)
   if reading.distance <= limit { reading } else { none }
+}
+
+// The start has to be in its simplest form. Returns none unless it's within the limit.
+pub fn trace(
+  surface: Surface,
+  shortcuts: Shortcuts,
+  front: Front,
+  limit: F64,
+  start: Place,
+) -> Line? {
+  wider = widened(surface, shortcuts, front, limit, start)
+  reading = try route.read_at(surface, wider else front, start)
+  if reading.distance <= limit { route.trace(surface, wider else front, start) } else { none }
 }
 
 // Returns a front that has gone far enough to read a place, or none if this one has.

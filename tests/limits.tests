@@ -1,12 +1,15 @@
 // Spreading only as far as a limit. The model is a whole spread.
 
-import geodesic { BadLimit, Field, Mesh, NearField, Place, SourceOffMesh }
+import geodesic { BadLimit, Field, Mesh, NearField, Path, Place, SourceOffMesh }
 import random
 import vectors { vec3 }
 
+import ./paths { expect_unbroken, is_near }
+import ./routes { down_the_edges }
 import ./shapes {
   cracked, fold, fold_and_island, globe, jittered_square, notched, odd_mesh, sheared, sheet,
-  some_place, some_places, some_sources, sphere, spot_a, spot_b, spot_c, square, stretched,
+  some_place, some_places, some_sources, sphere, spot_a, spot_b, spot_c, square, straight_line,
+  stretched,
 }
 
 fn expect_list(field: NearField, vertices: [Int], distances: [F64]) {
@@ -103,6 +106,32 @@ test "so it can on a face whose far corner is the last vertex to be reached" {
   expect field.read_at(:face(3200, [0.48, 0.5, 0.02])) is none
 }
 
+fn route(field: NearField, start: Place) -> Path {
+  field.route_from(start) else panic("it's within the limit")
+}
+
+test "a place within the limit has a route to its source" {
+  over = route(fold().distances_near_places([spot_a], 4.0), spot_b)
+  expect over.faces == [1, 0] and over.end() == spot_a
+  expect is_near(over.points[1], vec3(1.0, 0.0, 0.0))
+
+  field = fold().distances_near_places([spot_a], 1.0)
+  expect route(field, beside_a).places == [beside_a, spot_a]
+  expect field.route_from(spot_b) is none
+  expect field.route_from(:vertex(4)) fails :bad_place
+
+  back = route(grid_with_tail().distances_near([41], 2.1), on_the_tail)
+  expect back.length.is_near(4.25.sqrt(), 1e-9)
+}
+
+test "on a flat grid, routes from the very rim are straight" {
+  mesh = sheared(30, each(0.0, 0.5, 3.0))
+  field = mesh.distances_near([480], each(3.0, 10.02))
+  for vertex in field.vertices() {
+    expect route(field, :vertex(vertex)).length.is_near(straight_line(mesh, 480, vertex), 1e-9)
+  }
+}
+
 // Most of these are large enough for a front to stop well short of their far side.
 fn some_mesh(seed: Int, edit rng: random.Rng) -> Mesh {
   match rng.below(8) {
@@ -163,8 +192,12 @@ fn expect_same_within_limits(
     for at, place in places {
       if readings[at] is some(reading) and reading.distance <= limit {
         expect near.read_at(place) == reading
+
+        (path, model) = (route(near, place), whole.route_from(place))
+        expect_unbroken(mesh, path)
+        expect path.places[0] == model?.places.first() and path.end() == model?.end()
       } else {
-        expect near.read_at(place) is none
+        expect near.read_at(place) is none and near.route_from(place) is none
       }
     }
   }
@@ -190,4 +223,19 @@ test "and so it is from places" (seed: u32) {
   expect_same_within_limits(mesh, mesh.distances_from_places(sources), sources, edit rng, limit => {
     mesh.distances_near_places(sources, limit) catch _ { panic("the limit is valid") }
   })
+}
+
+test "with a limit too, no route is longer than a way downhill along edges" (seed: u32) {
+  set_time_limit(120s)
+  var rng = random.stream(seed, 2)
+  mesh = some_mesh(seed, edit rng)
+  sources = some_sources(mesh, seed)
+  whole = mesh.distances_from(sources)
+  near = mesh.distances_near(sources, whole.distance(rng.below(mesh.positions().size)) else 1.0)
+  for source in sources {
+    for vertex, most in down_the_edges(mesh, whole, source) {
+      if near.nearest_source(vertex) != source { continue }
+      expect route(near, :vertex(vertex)).length <= most * (1.0 + 1e-9) + 1e-9
+    }
+  }
 }

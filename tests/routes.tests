@@ -89,7 +89,7 @@ test "a route to a pole that has two sources doesn't climb away from it again" {
 }
 
 // The plain model: each vertex's shortest way along edges to this source that never goes uphill.
-fn down_the_edges(mesh: Mesh, field: Field, source: Int) -> List<F64> {
+pub fn down_the_edges(mesh: Mesh, field: Field, source: Int) -> List<F64> {
   var best = List.filled(mesh.positions().size, F64.infinity()), has_changed = true
   best[source] = 0.0
   while has_changed {
