@@ -15,6 +15,9 @@ const max_misfit = 0.005
 // this fraction of the edge in all. On a curved surface they're always a little late.
 const max_lateness = 0.05
 
+// A rim of this many vertices is worth settling, however few are within it.
+const cheap_rim = 256
+
 // The way back that gave a vertex its distance.
 pub type Back =
   | at_source
@@ -75,15 +78,41 @@ pub fn spread(surface: Surface, shortcuts: Shortcuts, take starts: Sources) -> F
   front
 }
 
-// Settles every vertex that's no farther than the limit. However often a front stops, it takes the
-// same steps in the same order, so what's settled is exactly as it is in a whole spread.
-pub fn Front.advance(edit self, surface: Surface, shortcuts: Shortcuts, limit: F64) {
+// Spreads as far as a limit. A place near there is read from vertices beyond it, so this goes on
+// for a few times as many as are queued at the rim. That only saves time later, and changes no
+// reading.
+pub fn spread_to(
+  surface: Surface,
+  shortcuts: Shortcuts,
+  take starts: Sources,
+  limit: F64,
+  spare_rims: Int = 4,
+) -> Front {
+  var front = Front.new(surface, starts)
+  front.advance(surface, shortcuts, limit)
+
+  // The hub of a fan may have queued the whole mesh.
+  rim = min(front.queue.size, front.settled_count + cheap_rim)
+  front.advance(surface, shortcuts, limit, front.settled_count + spare_rims * rim)
+  front
+}
+
+// Settles every vertex that's no farther than the limit, and goes on until it has settled the least
+// count. However often a front stops, it takes the same steps in the same order, so what's settled
+// is exactly as it is in a whole spread.
+pub fn Front.advance(
+  edit self,
+  surface: Surface,
+  shortcuts: Shortcuts,
+  limit: F64,
+  least_count: Int = 0,
+) {
   proved require shortcuts.stay_on_their_pieces(surface.faces), @is_under_way(surface)
 
   claim identical(@sources, old @sources) and is_no_worse(old @marks, @marks)
   claim @is_under_way(surface)
 
-  while @frontier() <= limit {
+  while @frontier() <= limit or @settled_count < least_count {
     invariant identical(@sources, old @sources) and is_no_worse(old @marks, @marks)
     invariant @is_under_way(surface)
 
@@ -99,7 +128,7 @@ pub fn Front.advance(edit self, surface: Surface, shortcuts: Shortcuts, limit: F
 pub fn Front.frontier(self) -> F64 { @queue.peek()?.distance else F64.infinity() }
 
 // Marks the vertices that are sources or in sight of one, and settles none of them.
-pub fn Front.new(surface: Surface, take starts: Sources) -> Front {
+fn Front.new(surface: Surface, take starts: Sources) -> Front {
   proved require starts.are_on(surface.faces)
 
   claim result.marks.size == surface.positions.size

@@ -21,8 +21,7 @@ fn check_limit(limit: F64) fails BadLimit {
 }
 
 fn Mesh.spread_near(self, take starts: List<Place>, take given: Given, limit: F64) -> NearField {
-  var front = Front.new(@surface, Sources.new(starts))
-  front.advance(@surface, @shortcuts, limit)
+  front = march.spread_to(@surface, @shortcuts, Sources.new(starts), limit)
   NearField { surface: @surface, shortcuts: @shortcuts, front, given, limit }
 }
 

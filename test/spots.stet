@@ -5,18 +5,7 @@ import geodesic { Mesh, Place }
 import random
 import vectors { vec3 }
 
-import ./support/rig { Wrong, book, check, collapsed, fan, promptly, square_faces, timed }
-
-// A square of unit cells, with this height at each x and y.
-fn terrain(cells: Int, height: fn(F64, F64) -> F64) -> Mesh {
-  width = cells + 1
-  positions = List.filled_by(width * width, vertex => {
-    (x, y) = (F64(vertex % width), F64(vertex / width))
-    vec3(x, y, height(x, y))
-  })
-
-  Mesh.new(positions, square_faces(cells))
-}
+import ./support/rig { Wrong, book, check, collapsed, fan, promptly, terrain, timed }
 
 // Each point is 0.1 from a place on the mesh, so the closest is no farther than that.
 fn try_finding(name: Str, mesh: Mesh, count: Int = 10_000) {

@@ -132,8 +132,8 @@ test "on a flat grid, routes from the very rim are straight" {
   }
 }
 
-// Most of these are large enough for a front to stop well short of their far side.
-fn some_mesh(seed: Int, edit rng: random.Rng) -> Mesh {
+// Many of these have edges that are long beside their neighbors.
+pub fn some_mesh(seed: Int, edit rng: random.Rng) -> Mesh {
   match rng.below(8) {
     0 => odd_mesh(seed)
     1 => notched(jittered_square(12, seed))
@@ -149,7 +149,7 @@ fn some_mesh(seed: Int, edit rng: random.Rng) -> Mesh {
 }
 
 // It's often exactly one of these distances, or a last digit short of it.
-fn some_limit(distances: [F64], edit rng: random.Rng) -> F64 {
+pub fn some_limit(distances: [F64], edit rng: random.Rng) -> F64 {
   distance = distances.sorted()[rng.below(1 + rng.below(distances.size))]
   distance * [1.0, 1.0, 1.0 - F64.epsilon(), rng.float(), 0.0][rng.below(5)]
 }

@@ -18,6 +18,17 @@ pub fn square_faces(cells: Int) -> List<[Int; 3]> {
   faces
 }
 
+// A square of unit cells, with this height at each x and y.
+pub fn terrain(cells: Int, height: fn(F64, F64) -> F64) -> Mesh {
+  width = cells + 1
+  positions = List.filled_by(width * width, vertex => {
+    (x, y) = (F64(vertex % width), F64(vertex / width))
+    vec3(x, y, height(x, y))
+  })
+
+  Mesh.new(positions, square_faces(cells))
+}
+
 // A flat disk that's cut into slivers, which all meet at vertex 0 on its rim.
 pub fn fan(corners: Int) -> Mesh {
   positions = List.filled_by(corners, vertex => {
