@@ -349,14 +349,13 @@ fn Front.cross_faces(edit self, surface: Surface, vertex: Int) {
   claim is_traceable(surface, @sources.places, @marks)
 
   for corner in surface.corners_at[vertex] {
-    for other in other_corners(corner) {
-      side = surface.side(other)
-      if @is_settled(side.from) and @is_settled(side.to) and not @is_settled(side.apex) {
-        proof face_is_on_one_piece(surface.faces, side.face)
-        window = window_of(surface, side)
-        @cross(surface, Approach { side, corner: other, view: 0, window })
-      }
-    }
+    opposite = surface.side(corner)
+    if @is_settled(opposite.from) == @is_settled(opposite.to) { continue }
+    other = other_corners(corner)[if @is_settled(opposite.from) { 1 } else { 0 }]
+    side = surface.side(other)
+    proof face_is_on_one_piece(surface.faces, side.face)
+    window = window_of(surface, side)
+    @cross(surface, Approach { side, corner: other, view: 0, window })
   }
 }
 
