@@ -150,12 +150,31 @@ pub fn Mesh.distances_from_places(self, sources: [Place]) -> Field fails Problem
   }
 
   (starts, places) = @starts_at_places(sources)
+  prove every index, source in sources {
+    starts.has(starts[index])
+      and starts.has(place.simplest(@surface, place.accepted(@surface, source)))
+  }
+
   @spread_from(starts, :places(places))
 }
 
 // Returns the sources in their simplest forms, and as they're accepted.
 fn Mesh.starts_at_places(self, sources: [Place]) -> (List<Place>, List<Place>)
     fails Problem | SourceOffMesh {
+  claim if sources.is_empty() {
+    fails
+  } else if sources.all(source => is_on_mesh(@faces(), @positions().size, source)) {
+    succeeds
+  }
+
+  claim if succeeds {
+    result.0.size == sources.size
+      and result.1.size == sources.size
+      and every index, source in sources {
+        is_taken_as(@surface, source, result.1[index], result.0[index])
+      }
+  }
+
   if sources.is_empty() { fail Problem.no_sources }
   var places = List<Place>(), starts = List<Place>()
   for index, source in sources {
@@ -169,11 +188,6 @@ fn Mesh.starts_at_places(self, sources: [Place]) -> (List<Place>, List<Place>)
     proof together_is_on_one_piece(@faces(), start, source)
     places.push(written)
     starts.push(start)
-  }
-
-  prove every index, source in sources {
-    starts.has(starts[index])
-      and starts.has(place.simplest(@surface, place.accepted(@surface, source)))
   }
 
   (starts, places)
@@ -269,12 +283,35 @@ fn Given.name_of(self, source: Int) -> Int {
 
 // Takes a route between simplest forms, and begins and ends it at the places that the caller wrote.
 fn Given.route_as_written(self, whole: Surface, from: Place, take found: Line) -> Path {
+  proved require is_unbroken(whole.faces, found.route), is_sound(whole.faces, from)
+  proved require is_part_of(whole.faces, found.route.places[0], from)
+  proved require if self is :places(places) {
+    places.get(found.source) is some(end)
+      and is_sound(whole.faces, end)
+      and is_part_of(whole.faces, found.route.end(), end)
+  }
+
+  claim is_unbroken(whole.faces, result) and result.places[0] == from
+  claim if self is :places(places) {
+    result.end() == places[found.source]
+  } else {
+    identical(result.end(), found.route.end())
+  }
+
   path.start_as_written(edit found.route, whole, from)
   if self is :places(places) {
     path.end_as_written(edit found.route, whole, places[found.source])
   }
 
   found.route
+}
+
+// Whether a place is the source that the caller calls by this number.
+spec fn Given.has_at(self, source: Int, at: Place) -> Bool {
+  match self {
+    :vertices(vertices) => at == :vertex(source) and vertices.has(source)
+    :places(places) => places.get(source) == at
+  }
 }
 
 // Whether these are the same sources, in their simplest forms.
@@ -292,7 +329,7 @@ spec fn Given.come_to(self, faces: [[Int; 3]], starts: [Place]) -> Bool {
 // from distances_from, and by its index in the list if it came from distances_from_places.
 pub type Field { surface: Frozen<Surface>, front: Front, given: Given }
   claim march.is_traceable(@surface, @front.sources.places, @front.marks)
-  claim march.covers_whole_faces(@surface, @front.marks)
+  claim route.is_whole(@surface, @front)
   claim march.starts_from(@front.marks, @front.sources.places)
     and @front.sources.are_on(@surface.faces)
   claim @given.come_to(@surface.faces, @front.sources.places)
@@ -353,12 +390,7 @@ pub fn Field.route_from(self, start: Place) -> Path? fails Problem {
 }
 
 // Whether a place is the source that the field calls by this number. This is only for claims.
-pub spec fn Field.has_source_at(self, source: Int, at: Place) -> Bool {
-  match @given {
-    :vertices(vertices) => at == :vertex(source) and vertices.has(source)
-    :places(places) => places.get(source) == at
-  }
-}
+pub spec fn Field.has_source_at(self, source: Int, at: Place) -> Bool { @given.has_at(source, at) }
 
 // Whether a place is one of the sources, however it's written. This is only for claims.
 pub spec fn Field.has_source(self, at: Place) -> Bool {

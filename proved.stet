@@ -37,6 +37,48 @@ pub fn distance_and_edge_route(mesh: Mesh, sources: [Int], route: [Int]) -> (F64
   (field.distance(route[route.size - 1]), length)
 }
 
+// The same, with a limit. Returns the vertices that are within it, and the route's length.
+pub fn list_and_edge_route(
+  mesh: Mesh,
+  sources: [Int],
+  limit: F64,
+  route: [Int],
+) -> (List<Int>, F64) {
+  proved require route.size > 0 and sources.has(route[0])
+  proved require every at in 1..route.size {
+    route[at - 1] != route[at]
+      and any face in mesh.faces() { face.has(route[at - 1]) and face.has(route[at]) }
+  }
+
+  // The spread never stops short of a vertex that can be walked to within the limit.
+  claim if succeeds and result.1 <= limit { result.0.has(route[route.size - 1]) }
+
+  field = mesh.distances_near(sources, limit)
+  var length = 0.0
+  for at in 1..route.size {
+    invariant (not length < 0.0) and 0 <= route[at - 1] < mesh.positions().size
+    invariant if length <= limit {
+      field.distance(route[at - 1]) is some(distance) and distance <= length
+    }
+
+    edge = (mesh.positions()[route[at]] - mesh.positions()[route[at - 1]]).length()
+    spec near = field.distance(route[at - 1]) else 0.0
+    prove not edge < 0.0
+    prove if length + edge <= limit { edge >= 0.0 and length <= limit }
+    prove if length + edge <= limit { near + edge <= length + edge } by {
+      adding_keeps_order(near, length, edge)
+    }
+
+    prove if length + edge <= limit {
+      field.distance(route[at]) is some(far) and far <= near + edge
+    }
+
+    length += edge
+  }
+
+  (field.vertices(), length)
+}
+
 proof fn adding_keeps_order(a: F64, b: F64, more: F64) {
   require 0.0 <= a <= b, more >= 0.0
 
@@ -64,6 +106,15 @@ pub fn read_a_source(mesh: Mesh, sources: [Place], index: Int) -> F64? {
   claim if succeeds { result == 0.0 }
 
   mesh.distances_from_places(sources).read_at(sources[index])?.distance
+}
+
+pub fn read_a_source_within(mesh: Mesh, sources: [Place], limit: F64, index: Int) -> F64? {
+  proved require 0 <= index < sources.size
+
+  // So it does with any limit, even zero.
+  claim if succeeds { result == 0.0 }
+
+  mesh.distances_near_places(sources, limit).read_at(sources[index])?.distance
 }
 
 pub fn route_to_a_source(mesh: Mesh, sources: [Int], start: Place) -> Path? {

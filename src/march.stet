@@ -60,9 +60,12 @@ pub type Front {
   // No vertex is forgotten.
   claim every vertex, mark in @marks {
     if is_waiting(mark) {
-      any entry in @queue.items() { entry.vertex == vertex }
+      any entry in @queue.items() { entry.vertex == vertex and mark?.distance == entry.distance }
     }
   }
+
+  claim is_heap(@queue.items(), is_nearer)
+    and every entry in @queue.items() { entry.distance >= 0.0 }
 
 pub fn spread(surface: Surface, shortcuts: Shortcuts, take starts: Sources) -> Front {
   proved require shortcuts.stay_on_their_pieces(surface.faces), starts.are_on(surface.faces)
@@ -72,6 +75,7 @@ pub fn spread(surface: Surface, shortcuts: Shortcuts, take starts: Sources) -> F
   claim identical(result.sources, starts) and starts_from(result.marks, starts.places)
   claim is_traceable(surface, starts.places, result.marks)
   claim every corner in 0..3 * surface.faces.size { is_followed(surface, result.marks, corner) }
+  claim result.is_finished()
 
   var front = Front.new(surface, starts)
   front.advance(surface, shortcuts, F64.infinity())
@@ -88,6 +92,14 @@ pub fn spread_to(
   limit: F64,
   spare_rims: Int = 4,
 ) -> Front {
+  proved require shortcuts.stay_on_their_pieces(surface.faces),
+    starts.are_on(surface.faces),
+    limit >= 0.0
+
+  claim identical(result.sources, starts) and result.is_under_way(surface)
+  claim every place in starts.places { reaches_corners(surface, result.marks, place) }
+  claim is_settled_to(result.marks, limit)
+
   var front = Front.new(surface, starts)
   front.advance(surface, shortcuts, limit)
 
@@ -110,7 +122,8 @@ pub fn Front.advance(
   proved require shortcuts.stay_on_their_pieces(surface.faces), @is_under_way(surface)
 
   claim identical(@sources, old @sources) and is_no_worse(old @marks, @marks)
-  claim @is_under_way(surface)
+  claim @is_under_way(surface) and (limit.is_nan() or is_settled_to(@marks, limit))
+  claim if limit == F64.infinity() { @is_finished() }
 
   while @frontier() <= limit or @settled_count < least_count {
     invariant identical(@sources, old @sources) and is_no_worse(old @marks, @marks)
@@ -125,7 +138,14 @@ pub fn Front.advance(
 }
 
 // No vertex that has yet to be settled will be nearer than this.
-pub fn Front.frontier(self) -> F64 { @queue.peek()?.distance else F64.infinity() }
+pub fn Front.frontier(self) -> F64 {
+  claim result >= 0.0 and every mark in @marks {
+    if mark is some(known) and known.rank is none { result <= known.distance }
+  }
+
+  proof heap_root_is_minimum(@queue.items(), is_nearer)
+  @queue.peek()?.distance else F64.infinity()
+}
 
 // Marks the vertices that are sources or in sight of one, and settles none of them.
 fn Front.new(surface: Surface, take starts: Sources) -> Front {
@@ -510,6 +530,13 @@ pub spec fn Front.is_under_way(self, surface: Surface) -> Bool {
     }
 }
 
+// Whether every vertex that's still waiting is beyond a limit.
+pub spec fn is_settled_to(marks: [Mark?], limit: F64) -> Bool {
+  every mark in marks {
+    if mark is some(known) and known.rank is none { limit < known.distance }
+  }
+}
+
 // Whether a vertex has been reached, at no more than this distance.
 pub spec fn is_within(marks: [Mark?], vertex: Int, limit: F64) -> Bool {
   0 <= vertex < marks.size and marks[vertex] is some(mark) and mark.distance <= limit
@@ -575,6 +602,14 @@ pub proof fn following_covers_faces(surface: Surface, marks: [Mark?]) {
   }
 }
 
+pub proof fn finishing_covers_faces(surface: Surface, front: Front) {
+  require front.is_under_way(surface)
+
+  claim if front.is_finished() { covers_whole_faces(surface, front.marks) }
+
+  if front.is_finished() { following_covers_faces(surface, front.marks) }
+}
+
 pub proof fn piece_is_reached_alike(faces: [[Int; 3]], marks: [Mark?], vertex: Int) {
   require every face in faces {
     every each in face { is_reached(marks, each) == is_reached(marks, face[0]) }
@@ -611,7 +646,7 @@ spec fn only_improved(before: [Mark?], after: [Mark?]) -> Bool {
   }
 }
 
-spec fn is_no_worse(before: [Mark?], after: [Mark?]) -> Bool {
+pub spec fn is_no_worse(before: [Mark?], after: [Mark?]) -> Bool {
   after.size == before.size and every vertex, mark in before {
     if mark is some(known) { is_within(after, vertex, known.distance) }
   }

@@ -9,6 +9,8 @@
 // It always arrives because of three rules. Each vertex that it visits was settled before the last.
 // It only goes to an edge that ends at such a vertex, so that it always has somewhere to go. And
 // between two vertices it never goes to the same edge twice.
+//
+// A front that stopped early is read from what it has settled. within.stet sees that that's enough.
 
 import ./march { Front, covers_whole_faces, is_reached, is_traceable }
 import ./path { Path }
@@ -41,10 +43,13 @@ type Plan = direct(Path) | traced(Move)
 pub fn read_at(surface: Surface, front: Front, place: Place) -> Reading? {
   proved require is_readable(surface, front, place)
 
-  claim (result is not none) == is_reached(front.marks, vertex_beside(surface.faces, place))
+  claim if is_whole(surface, front) {
+    (result is not none) == is_reached(front.marks, vertex_beside(surface.faces, place))
+  }
+
   claim if result is some(reading) { 0 <= reading.source < front.sources.places.size }
-  claim if place is not :vertex(_) and front.sources.places.has(place) and result is some(reading) {
-    reading.distance == 0.0
+  claim if place is not :vertex(_) and front.sources.places.has(place) {
+    if result is some(reading) { reading.distance == 0.0 } else { front.is_finished() }
   }
 
   if place is :vertex(vertex) {
@@ -60,11 +65,12 @@ pub fn trace(surface: Surface, front: Front, start: Place) -> Line? {
   proved require is_traceable(surface, front.sources.places, front.marks),
     is_readable(surface, front, start)
 
-  claim (result is not none) == is_reached(front.marks, vertex_beside(surface.faces, start))
-  claim if result is some(line) {
-    line.leads_from(surface.faces, start, front.sources.places)
-      and read_at(surface, front, start)?.source == line.source
+  claim if is_whole(surface, front) {
+    (result is not none) == is_reached(front.marks, vertex_beside(surface.faces, start))
   }
+
+  claim result?.source == read_at(surface, front, start)?.source
+  claim if result is some(line) { line.leads_from(surface.faces, start, front.sources.places) }
 
   var line = try rough_route(surface, front, start)
   end = front.sources.places[line.source]
@@ -76,11 +82,12 @@ fn rough_route(surface: Surface, front: Front, start: Place) -> Line? {
   proved require is_traceable(surface, front.sources.places, front.marks),
     is_readable(surface, front, start)
 
-  claim (result is not none) == is_reached(front.marks, vertex_beside(surface.faces, start))
-  claim if result is some(line) {
-    line.leads_from(surface.faces, start, front.sources.places)
-      and read_at(surface, front, start)?.source == line.source
+  claim if is_whole(surface, front) {
+    (result is not none) == is_reached(front.marks, vertex_beside(surface.faces, start))
   }
+
+  claim result?.source == read_at(surface, front, start)?.source
+  claim if result is some(line) { line.leads_from(surface.faces, start, front.sources.places) }
 
   var route = path.start_at(surface, start)
   var vertex = if start is :vertex(own) {
@@ -123,13 +130,16 @@ fn rough_route(surface: Surface, front: Front, start: Place) -> Line? {
 fn best_outset(surface: Surface, front: Front, start: Place) -> Outset? {
   proved require is_readable(surface, front, start), start is not :vertex(_)
 
-  claim (result is not none) == is_reached(front.marks, vertex_beside(surface.faces, start))
+  claim if is_whole(surface, front) {
+    (result is not none) == is_reached(front.marks, vertex_beside(surface.faces, start))
+  }
+
   claim if result is some(outset) {
     outset.leaves_from(surface.faces, start, front.sources.places)
   }
 
-  claim if front.sources.places.has(start) and result is some(outset) {
-    outset.reading.distance == 0.0
+  claim if front.sources.places.has(start) {
+    if result is some(outset) { outset.reading.distance == 0.0 } else { front.is_finished() }
   }
 
   traced = traced_outset(surface, front, start)
@@ -150,7 +160,10 @@ fn best_outset(surface: Surface, front: Front, start: Place) -> Outset? {
 fn traced_outset(surface: Surface, front: Front, start: Place) -> Outset? {
   proved require is_readable(surface, front, start), start is not :vertex(_)
 
-  claim (result is not none) == is_reached(front.marks, vertex_beside(surface.faces, start))
+  claim if is_whole(surface, front) {
+    (result is not none) == is_reached(front.marks, vertex_beside(surface.faces, start))
+  }
+
   claim if result is some(outset) {
     outset.leaves_from(surface.faces, start, front.sources.places)
   }
@@ -161,7 +174,10 @@ fn traced_outset(surface: Surface, front: Front, start: Place) -> Outset? {
 }
 
 fn outsets_from(surface: Surface, front: Front, start: Place, spot: Spot) -> List<Outset> {
-  claim (result.size > 0) == is_reached(front.marks, spot.side.from)
+  claim if is_whole(surface, front) and spot.side.is_in(surface.faces) {
+    (result.size > 0) == is_reached(front.marks, spot.side.from)
+  }
+
   claim every outset in result {
     0 <= outset.reading.source < front.sources.places.size
       and outset.plan is :traced(move)
@@ -171,11 +187,15 @@ fn outsets_from(surface: Surface, front: Front, start: Place, spot: Spot) -> Lis
   if front.is_finished() and front.marks[spot.side.from] is none { return [] }
   point = position_of(surface, start)
   var outsets = List<Outset>()
+  spec is_surrounded = is_whole(surface, front) and spot.side.is_in(surface.faces)
+  prove if is_surrounded { front.has_passed(spot.side) }
   for position, view in views_from(surface, spot) {
+    invariant if is_surrounded { position == 0 or outsets.size > 0 }
+
     if not front.has_passed(view.side) { continue }
     (from, to) = (front.mark(view.side.from), front.mark(view.side.to))
     for index, source in [from.source, to.source] {
-      invariant (position == 0 and index == 0) or outsets.size > 0
+      invariant if is_surrounded { (position == 0 and index == 0) or outsets.size > 0 }
 
       if index == 1 and source == from.source { break }
       leg = Leg.first(start, source)
@@ -277,6 +297,7 @@ fn Leg.move_to(
   claim if result is some(move) { move.spot.side == spot.side }
   claim if @rank is none
       and has_source(front, view.side.from, @source)
+      and front.marks[view.side.from]?.rank is not none
       and view.low == 0.0
       and view.high == 1.0 {
     result is not none
@@ -305,8 +326,13 @@ fn Leg.may_go_to(self, front: Front, side: Side) -> Bool {
 
 // The claims above are written in these terms.
 
+// Whether a front has gone everywhere that it can.
+pub spec fn is_whole(surface: Surface, front: Front) -> Bool {
+  front.is_finished() and covers_whole_faces(surface, front.marks)
+}
+
 spec fn is_readable(surface: Surface, front: Front, place: Place) -> Bool {
-  covers_whole_faces(surface, front.marks)
+  front.marks.size == surface.positions.size
     and front.sources.are_on(surface.faces)
     and is_sound(surface.faces, place)
 }

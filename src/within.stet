@@ -7,6 +7,7 @@
 import ./march { Front }
 import ./place { Place, position_of, spots_at }
 import ./route { Reading }
+import ./rules { is_sound, vertex_beside }
 import ./sources { Line }
 import ./surface { Surface }
 import ./unfold { Shortcuts, views_from }
@@ -22,9 +23,22 @@ pub fn read_at(
   limit: F64,
   place: Place,
 ) -> Reading? {
+  proved require shortcuts.stay_on_their_pieces(surface.faces), front.is_under_way(surface)
+  proved require is_sound(surface.faces, place)
+
+  claim if result is some(reading) {
+    reading.distance <= limit and 0 <= reading.source < front.sources.places.size
+  }
+
+  claim if limit >= 0.0
+      and front.sources.places.has(place)
+      and march.is_reached(front.marks, vertex_beside(surface.faces, place)) {
+    result?.distance == 0.0
+  }
+
   wider = widened(surface, shortcuts, front, limit, place)
-  reading = try route.read_at(surface, wider else front, place)
-  if reading.distance <= limit { reading } else { none }
+  proof march.finishing_covers_faces(surface, wider else front)
+  read_as_it_is(surface, wider else front, limit, place)
 }
 
 // The start has to be in its simplest form. Returns none unless it's within the limit.
@@ -35,9 +49,22 @@ pub fn trace(
   limit: F64,
   start: Place,
 ) -> Line? {
+  proved require shortcuts.stay_on_their_pieces(surface.faces), front.is_under_way(surface)
+  proved require is_sound(surface.faces, start)
+
+  claim result?.source == read_at(surface, shortcuts, front, limit, start)?.source
+  claim if result is some(line) { line.leads_from(surface.faces, start, front.sources.places) }
+
   wider = widened(surface, shortcuts, front, limit, start)
-  reading = try route.read_at(surface, wider else front, start)
-  if reading.distance <= limit { route.trace(surface, wider else front, start) } else { none }
+  if read_as_it_is(surface, wider else front, limit, start) is none { return none }
+  route.trace(surface, wider else front, start)
+}
+
+fn read_as_it_is(surface: Surface, front: Front, limit: F64, place: Place) -> Reading? {
+  proved require front.is_under_way(surface), is_sound(surface.faces, place)
+
+  reading = try route.read_at(surface, front, place)
+  if reading.distance <= limit { reading } else { none }
 }
 
 // Returns a front that has gone far enough to read a place, or none if this one has.
@@ -48,6 +75,15 @@ fn widened(
   limit: F64,
   place: Place,
 ) -> Front? {
+  proved require shortcuts.stay_on_their_pieces(surface.faces), front.is_under_way(surface)
+
+  claim if result is some(further) {
+    place is not :vertex(_)
+      and further.is_under_way(surface)
+      and identical(further.sources, front.sources)
+      and march.is_no_worse(front.marks, further.marks)
+  }
+
   if place is :vertex(_) or front.is_finished() { return none }
 
   // No way through an edge is shorter than the distance of either end, less the edge's length.
