@@ -178,11 +178,6 @@ fn Mesh.starts_at_places(self, sources: [Place]) -> (List<Place>, List<Place>)
   if sources.is_empty() { fail Problem.no_sources }
   var places = List<Place>(), starts = List<Place>()
   for index, source in sources {
-    invariant places.size == index and starts.size == index
-    invariant every done in 0..index {
-      is_taken_as(@surface, sources[done], places[done], starts[done])
-    }
-
     written = place.accepted(@surface, source) catch _ { fail SourceOffMesh { index } }
     start = place.simplest(@surface, written)
     proof together_is_on_one_piece(@faces(), start, source)

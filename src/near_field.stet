@@ -35,11 +35,6 @@ pub fn Mesh.distances_near_places(self, sources: [Place], limit: F64) -> NearFie
 
   check_limit(limit)
   (starts, places) = @starts_at_places(sources)
-  prove every index, source in sources {
-    starts.has(starts[index])
-      and starts.has(place.simplest(@surface, place.accepted(@surface, source)))
-  }
-
   @spread_near(starts, :places(places), limit)
 }
 

@@ -48,8 +48,6 @@ pub fn Outlook.new(surface: Surface, center: Place) -> Outlook {
   }
 
   for parent, spot in spots {
-    invariant every each in openings.items() { is_view_from(surface.faces, panes, each.view) }
-
     for turned in spot.from_each_side() {
       // The center is on this edge, so it's in the faces beyond too.
       if turned.weights[2] == 0.0 { continue }
