@@ -107,6 +107,7 @@ pub fn NearField.vertices(self) -> List<Int> {
     if @distance(vertex) is some(distance) { found.push((distance, vertex)) }
   }
 
+  // The sort is stable, so ties stay in order of their numbers.
   found.sort_with((a, b) => a.0 < b.0)
   found.map(((_, vertex)) => vertex)
 }
