@@ -34,7 +34,7 @@ fn step(height: F64) -> Mesh {
   Mesh.new(positions, [[0, 1, 5], [0, 5, 4], [1, 2, 6], [1, 6, 5], [2, 3, 7], [2, 7, 6]])
 }
 
-fn expect_end(walk: Walk, stop: Stop, end: Vec3<F64>, length: F64) {
+pub fn expect_end(walk: Walk, stop: Stop, end: Vec3<F64>, length: F64) {
   expect walk.stop == stop
   expect (walk.path.points[walk.path.faces.size] - end).length() <= 1e-9 * length
   expect walk.path.length.is_near(length, 1e-9 * length)
