@@ -1,7 +1,7 @@
 # Notes
 
 ## Open questions about the spec
-None.
+- Rules 9 and 16 clash if a vertex is moved far away beside one that's already far off in another direction, so that all three sides of their face are 1e12 cells long. But for its unit, that's the same mesh as an ordinary face with a cluster of twins at one corner. Rule 9 is kept there, so the ground counts as twins. Should it be?
 
 ## Rules that must always hold
 1. A source reads exactly zero, wherever it lies.
@@ -19,6 +19,7 @@ None.
 13. Within a limit, a place reads what it would without one, except by rounding.
 14. No distance that's given is more than the limit.
 15. The list of vertices within a limit has each of them once, and no others.
+16. Moving one vertex far away doesn't change a walk that touches none of that vertex's faces, except by rounding.
 
 ## Other rules
 - A field with a limit gives none for any place that isn't within it, and doesn't say whether that place is unreachable. An unreachable place isn't within even an infinite limit.

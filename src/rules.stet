@@ -274,31 +274,28 @@ pub spec fn is_at_barrier_or_twin(
   }
 }
 
-// Whether two vertices are the same, or are in one cluster. That starts from an edge that's within
-// its face's margin, and spreads along any others that are within that margin.
+// Whether two vertices are the same, or are in one cluster. That starts from a vertex, and spreads
+// along any edges that are within its margin.
 pub spec fn are_twins(positions: [Vec3<F64>], faces: [[Int; 3]], a: Int, b: Int) -> Bool {
   opaque
   a == b or any face in 0..faces.size {
     any first: Int {
-      margin = twin_margin(positions, faces[face])
-      has_short_edge(positions, faces[face], first)
+      margin = twin_margin(positions, faces[face], first)
+      faces[face].has(first)
         and is_chained(positions, faces, margin, first, a)
         and is_chained(positions, faces, margin, first, b)
     }
   }
 }
 
-pub spec fn twin_margin(positions: [Vec3<F64>], face: [Int; 3]) -> F64 {
+pub spec fn twin_margin(positions: [Vec3<F64>], face: [Int; 3], vertex: Int) -> F64 {
   a = positions.get(face[0]) else return 0.0
   b = positions.get(face[1]) else return 0.0
   c = positions.get(face[2]) else return 0.0
-  1e-14 * a.abs().max(b.abs()).max(c.abs()).max_abs_component()
-}
-
-pub spec fn has_short_edge(positions: [Vec3<F64>], face: [Int; 3], from: Int) -> Bool {
-  face.has(from) and any to in face {
-    to != from and is_within(positions, twin_margin(positions, face), from, to)
-  }
+  own = positions.get(vertex) else return 0.0
+  side =
+    min((b - a).max_abs_component(), min((c - b).max_abs_component(), (a - c).max_abs_component()))
+  max(1e-14 * own.max_abs_component(), 1e-12 * side)
 }
 
 // Whether no coordinate of two vertices differs by more than a margin.

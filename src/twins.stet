@@ -5,19 +5,21 @@
 
 import vectors { Vec3 }
 
-import ./rules {
-  are_twins, has_edge, has_short_edge, is_within, is_chained, is_chained_by, twin_margin,
-}
+import ./rules { are_twins, has_edge, is_within, is_chained, is_chained_by, twin_margin }
 import ./surface { Surface }
 
-// How far apart twins may be, as a fraction of the largest coordinate in their face. It's 45 to 90
-// units in the last place. Their own coordinates are no guide, since those may have cancelled to 0.
+// How far a vertex's twins may be, as a fraction of its largest coordinate. It's 45 to 90 units in
+// the last place.
 const twin_tolerance = 1e-14
+
+// Its coordinates may have cancelled to 0, so they may also be this fraction of the shortest side
+// of one of its faces. The other sides are no guide, since one distant vertex stretches them both.
+const side_tolerance = 1e-12
 
 // A float holds this many decimal digits. Whether it's written with more is down to chance.
 const sure_digits = 15
 
-// One end of an edge between twins, and how far apart its face allows twins to be.
+// One end of an edge between twins, and how far its twins may be.
 data Seed { vertex: Int, margin: F64 }
 
 // Returns the surface with its twins moved together, or none if it has no twins.
@@ -43,19 +45,36 @@ pub fn welded(surface: Surface) -> Surface? {
 fn seeds_of(surface: Surface) -> List<Seed> {
   claim every seed in result { seed.is_in(surface) }
 
+  nearest = shortest_edges(surface)
   var seeds = List<Seed>()
   for face, [a, b, c] in surface.faces {
-    margin = twin_tolerance * surface.largest_coordinate(face)
-    for (from, to) in [(a, b), (b, c), (c, a)] {
-      if from != to and gap(surface, from, to) <= margin {
-        prove identical(margin, twin_margin(surface.positions, surface.faces[face]))
-        prove has_short_edge(surface.positions, surface.faces[face], from)
-        seeds.push(Seed { vertex: from, margin })
+    side = min(gap(surface, a, b), min(gap(surface, b, c), gap(surface, c, a)))
+    for vertex in [a, b, c] {
+      size = surface.positions[vertex].max_abs_component()
+      margin = max(twin_tolerance * size, side_tolerance * side)
+      if nearest[vertex] <= margin {
+        prove identical(margin, twin_margin(surface.positions, surface.faces[face], vertex))
+        seeds.push(Seed { vertex, margin })
       }
     }
   }
 
   seeds
+}
+
+// Each vertex's gap to the nearest that it's joined to.
+fn shortest_edges(surface: Surface) -> List<F64> {
+  var nearest = List.filled(surface.positions.size, F64.infinity())
+  for [a, b, c] in surface.faces {
+    for (from, to) in [(a, b), (b, c), (c, a)] {
+      if from == to { continue }
+      apart = gap(surface, from, to)
+      nearest[from] = min(nearest[from], apart)
+      nearest[to] = min(nearest[to], apart)
+    }
+  }
+
+  nearest
 }
 
 // Returns the vertices that edges within the seed's margin lead to, and adds them to those seen.
@@ -117,8 +136,8 @@ spec fn are_at_twins(given: Surface, positions: [Vec3<F64>]) -> Bool {
 
 spec fn Seed.is_in(self, surface: Surface) -> Bool {
   any face in 0..surface.faces.size {
-    has_short_edge(surface.positions, surface.faces[face], @vertex)
-      and identical(@margin, twin_margin(surface.positions, surface.faces[face]))
+    surface.faces[face].has(@vertex)
+      and identical(@margin, twin_margin(surface.positions, surface.faces[face], @vertex))
   }
 }
 

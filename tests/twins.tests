@@ -140,6 +140,12 @@ test "a vertex at the origin that has only twins around it is a twin too" {
   expect_end(walk, :finished, vec3(-0.4, 0.3, 0.0), 0.5)
 }
 
+test "twins at the origin are found among slivers" {
+  slivers = stretched(twins_in_the_middle(0.0, 2e-16), vec3(1.0, 1e-3, 1.0))
+  walk = slivers.walk(:edge(0, 3, 0.5), vec3(1.0, 0.0, 0.0), 1.5)
+  expect_end(walk, :finished, vec3(0.5, 0.0, 0.0), 1.5)
+}
+
 test "a walk's points are where the mesh has its vertices" {
   mesh = twins_in_the_middle(0.3, 0.1 + 0.2)
   start = each(4, 5)
