@@ -137,6 +137,11 @@ pub fn shifted(mesh: Mesh, offset: Vec3<F64>) -> Mesh {
   Mesh.new(mesh.positions().map(position => position + offset), mesh.faces())
 }
 
+// The same shape with each face given again, for its other side.
+pub fn doubled(mesh: Mesh) -> Mesh {
+  Mesh.new(mesh.positions(), mesh.faces() + mesh.faces().map(([a, b, c]) => [c, b, a]))
+}
+
 // A unit cube. The bits of a vertex's number are its x, y and z.
 pub fn cube() -> Mesh {
   var faces = List<[Int; 3]>()
