@@ -20,6 +20,7 @@
 14. No distance that's given is more than the limit.
 15. The list of vertices within a limit has each of them once, and no others.
 16. Moving one vertex far away doesn't change a walk that touches none of that vertex's faces, except by rounding.
+17. Distances and routes cross an edge of three or more faces as accurately as an edge of two.
 
 ## Other rules
 - A field with a limit gives none for any place that isn't within it, and doesn't say whether that place is unreachable. An unreachable place isn't within even an infinite limit.
@@ -27,7 +28,7 @@
 - A limit and the list's order compare distances exactly as they're given. Two that differ by rounding aren't equal.
 - If both the limit and the sources are bad, it's the limit that's refused.
 - A walk stops at a border only when going on would leave the surface. So it may follow a straight border, and graze the corner of a hole.
-- A walk stops at a junction, where no way is straight ahead. Distances and routes pass through.
+- A walk stops at a junction, where no way is straight ahead. Distances and routes go straight over it, into any of its faces.
 - A walk goes through a vertex by the way that leaves the same angle on both sides.
 - Distances and nearest sources are approximate, with no promised bound. README.md gives the worst errors seen.
 - Distances and routes pass between faces that share only a vertex. A walk stays on the faces that it can reach by turning over edges.

@@ -44,17 +44,30 @@ pub fn Bearing.angle_to(self, surface: Surface, neighbor: Int) -> F64 {
   min(@angle_onward_to(surface, neighbor), @mirrored(surface).angle_onward_to(surface, neighbor))
 }
 
+// The way round forks at a junction, and this takes the least angle by any of its faces.
 fn Bearing.angle_onward_to(self, surface: Surface, neighbor: Int) -> F64 {
-  var wedge = @wedge, angle = -@angle
+  var wedge = @wedge, angle = -@angle, least = pi
+  var forks = List<(Side, F64)>()
   for _ in 0..max_faces_searched {
     angle += width(surface, wedge)
-    if angle >= pi { break }
-    if wedge.apex == neighbor { return angle }
-    :fold(next) = next_wedge(surface, wedge) else break
-    wedge = next
+    if wedge.apex == neighbor { least = min(least, angle) }
+    if angle < least {
+      match next_wedge(surface, wedge) {
+        :fold(next) => {
+          wedge = next
+          continue
+        }
+        :junction => for next in surface.sides_beyond(mirrored(surface, wedge)) {
+          forks.push((next, angle))
+        }
+        :border => {}
+      }
+    }
+
+    (wedge, angle) = forks.pop() else break
   }
 
-  pi
+  least
 }
 
 // How a walk leaves a vertex. The wedges that it turned past are in order, and end with the one

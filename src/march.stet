@@ -465,7 +465,7 @@ pub fn Front.look(
   source: Int,
   is_wary: Bool = false,
 ) -> Crossing? {
-  if surface.is_border(side) { return none }
+  if surface.is_dead_end(side) { return none }
   from = @distance_from(surface, source, side.from, side.to)
   to = @distance_from(surface, source, side.to, side.from)
   crossing = try window.look(from, to)
@@ -484,12 +484,18 @@ pub fn Front.look(
   if first is some(other) and other.distance < second.distance { other } else { second }
 }
 
-// Whether one circle gives the distances of the face that's beyond an edge. That's the usual case,
+// Whether one circle gives the distances of a face that's beyond an edge. That's the usual case,
 // and testing for it takes far less time than carrying fronts on.
 fn Front.fits_a_circle(self, surface: Surface, side: Side) -> Bool {
-  beyond = surface.next_around(side)
+  next = surface.next_around(side)
+  if next.apex != side.apex and @face_fits_a_circle(surface, next) { return true }
+  surface.beyond(side) is :junction
+    and surface.sides_beyond(side).any(beyond => @face_fits_a_circle(surface, beyond))
+}
+
+fn Front.face_fits_a_circle(self, surface: Surface, beyond: Side) -> Bool {
   flat = lay_flat(surface, beyond)
-  center = point_above(flat.length, @mark(side.from).distance, @mark(side.to).distance)
+  center = point_above(flat.length, @mark(beyond.from).distance, @mark(beyond.to).distance)
   @mark(beyond.apex).distance.is_near((flat.apex - center).length(), max_misfit * flat.length)
 }
 

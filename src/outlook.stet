@@ -13,7 +13,10 @@ import ./surface { Side, Surface }
 import ./unfold { View, first_view }
 
 // On an even mesh, this reaches about three edges from the place. Stopping only costs accuracy.
-const max_faces_unfolded = 96
+const max_edges_crossed = 96
+
+// An edge may have any number of faces beyond it.
+const max_faces_unfolded = 4 * max_edges_crossed
 
 // A line that crosses an edge within this fraction of its end goes through the vertex.
 const at_the_end = 1e-12
@@ -48,6 +51,7 @@ pub fn Outlook.new(surface: Surface, center: Place) -> Outlook {
   }
 
   for parent, spot in spots {
+    if parent > 0 and surface.is_repeat[spot.side.face] { continue }
     for turned in spot.from_each_side() {
       // The center is on this edge, so it's in the faces beyond too.
       if turned.weights[2] == 0.0 { continue }
@@ -57,7 +61,9 @@ pub fn Outlook.new(surface: Surface, center: Place) -> Outlook {
   }
 
   limit = panes.size + max_faces_unfolded
-  while panes.size < limit and openings.pop(is_wider) is some(Opening { view, .. }) {
+  var crossed = 0
+  while crossed < max_edges_crossed and openings.pop(is_wider) is some(Opening { view, .. }) {
+    if not surface.is_dead_end(view.side) { crossed += 1 }
     proof face_is_on_one_piece(surface.faces, view.side.face)
     var next = surface.next_around(view.side)
     while panes.size < limit and next.face != view.side.face {
@@ -69,9 +75,11 @@ pub fn Outlook.new(surface: Surface, center: Place) -> Outlook {
 
       proof face_is_on_one_piece(surface.faces, next.face)
       panes.push(Pane { side: next, through: view })
-      for beyond in view.look_through(surface, next, panes.size - 1) {
-        angle = beyond.angle()
-        if angle > 0.0 { openings.push(Opening { view: beyond, angle }, is_wider) }
+      if surface.leads_on(view.side, next) {
+        for beyond in view.look_through(surface, next, panes.size - 1) {
+          angle = beyond.angle()
+          if angle > 0.0 { openings.push(Opening { view: beyond, angle }, is_wider) }
+        }
       }
 
       next = surface.next_around(next)

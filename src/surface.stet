@@ -15,6 +15,9 @@ const max_coordinate = 1e100
 // However short an edge is, an angle that's larger than this isn't put down to rounding.
 const max_slack = 1e-4
 
+// An edge of n faces would otherwise take n * n steps to look over. Stopping only costs accuracy.
+const max_faces_at_edge = 64
+
 // A face, seen from one of its edges. The other three fields are vertices, in any order, so nothing
 // depends on which way a face is wound.
 pub data Side { face: Int, from: Int, to: Int, apex: Int }
@@ -34,6 +37,9 @@ pub type Surface {
 
   // The corners that are opposite the same edge form a ring, and this has the next of each.
   rings: List<Int>,
+
+  // Whether each face has the same vertices as an earlier one, as on a mesh that's double-sided.
+  pub readonly is_repeat: List<Bool>,
 
   // How far a vertex may be from where it belongs, as a fraction of its face's largest coordinate.
   // It's zero for the positions that the caller gave.
@@ -121,14 +127,22 @@ pub fn Surface.new(positions: [Vec3<F64>], faces: [[Int; 3]]) -> Surface fails P
   var corners_at = List.filled(positions.size, List<Int>())
   for corner in 0..3 * faces.size { corners_at[faces[corner / 3][corner % 3]].push(corner) }
 
-  Surface { positions, faces, corners_at, rings: link_rings(faces) }
+  rings = link_rings(faces)
+  Surface { positions, faces, corners_at, is_repeat: find_repeats(faces, rings), rings }
 }
 
 // The same faces, with their vertices at positions that are only known to this precision.
 pub fn Surface.moved_to(self, take positions: List<Vec3<F64>>, precision: F64) -> Surface {
   require positions.size == @positions.size
 
-  Surface { positions, faces: @faces, corners_at: @corners_at, rings: @rings, precision }
+  Surface {
+    positions,
+    faces: @faces,
+    corners_at: @corners_at,
+    rings: @rings,
+    is_repeat: @is_repeat,
+    precision,
+  }
 }
 
 pub fn is_in_range(position: Vec3<F64>) -> Bool {
@@ -176,6 +190,19 @@ fn corners_by_edge(faces: [[Int; 3]]) -> List<Int> {
 
   corners.sort_by_int(corner => edge_opposite(faces, corner).0)
   corners
+}
+
+fn find_repeats(faces: [[Int; 3]], rings: [Int]) -> List<Bool> {
+  var is_repeat = List.filled(faces.size, false), seen = Set<List<Int>>()
+  for face, vertices in faces {
+    // A fold to another vertex rules out most faces, with no need to look them up.
+    next = rings[3 * face]
+    if rings[next] == 3 * face and faces[next / 3][next % 3] != vertices[0] { continue }
+    is_repeat[face] = seen.has(vertices.sorted())
+    seen.add(vertices.sorted())
+  }
+
+  is_repeat
 }
 
 fn repeats_a_vertex(face: [Int; 3]) -> Bool {
@@ -273,7 +300,40 @@ pub fn Surface.sides_around(self, side: Side) -> List<Side> {
   sides
 }
 
-pub fn Surface.is_border(self, side: Side) -> Bool { @next_around(side).face == side.face }
+// Takes two sides of one edge. Returns whether a line that comes from the first finds anything in
+// the second that it wouldn't in some other face.
+pub fn Surface.leads_on(self, side: Side, next: Side) -> Bool {
+  next.apex != side.apex and not @is_repeat[next.face]
+}
+
+// Returns the same edge as a side of each face that leads on from it. There are none at a border,
+// or if it has too many faces.
+pub fn Surface.sides_beyond(self, side: Side) -> List<Side> {
+  claim every each in result {
+    each.from == side.from and each.to == side.to and (each.is_in(@faces) or not side.is_in(@faces))
+  }
+
+  var sides = List<Side>(), next = side
+  for _ in 0..max_faces_at_edge {
+    next = @next_around(next)
+    if next.face == side.face { return sides }
+    if @leads_on(side, next) { sides.push(next) }
+  }
+
+  []
+}
+
+// Whether an edge has only one face, however often that's repeated.
+pub fn Surface.is_dead_end(self, side: Side) -> Bool {
+  var next = side
+  for _ in 0..max_faces_at_edge {
+    next = @next_around(next)
+    if next.face == side.face { return true }
+    if next.apex != side.apex { break }
+  }
+
+  false
+}
 
 pub fn Surface.beyond(self, side: Side) -> Beyond {
   claim if side.is_in(@faces) and has_three_vertices(@faces[side.face]) {

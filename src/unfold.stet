@@ -3,7 +3,7 @@
 // The front gives a vertex its distance by crossing an edge whose two ends are settled. If that
 // edge fills more than a right angle as seen from the vertex, the front may get to the vertex
 // before it gets to one of the ends. So the face beyond is laid flat, and its two far edges stand
-// in for it.
+// in for it. At a junction, so is each face that's beyond.
 
 import vectors { Vec2, vec2 }
 
@@ -15,6 +15,9 @@ import ./surface { Side, Surface }
 
 // A fan of n slivers would otherwise take n * n steps. Stopping early only costs accuracy.
 const max_faces_unfolded = 32
+
+// That many are unfolded in a row, and this bounds the rows that branch off at junctions.
+const max_views = 256
 
 // An edge that can be seen from a spot, once the faces between them are laid flat. The spot is at
 // the origin, and the axes are those of its side's frame.
@@ -40,20 +43,29 @@ pub fn views_from(surface: Surface, spot: Spot) -> List<View> {
     and result[0].low == 0.0
     and result[0].high == 1.0
 
-  var views: List<View> = [first_view(surface, spot)], last = 0
+  var views: List<View> = [first_view(surface, spot)], done = 0
 
   // A spot that's on the edge is in the next face too, and can look from there.
   if spot.weights[2] == 0.0 { return views }
   for _ in 0..max_faces_unfolded {
     invariant if spot.side.is_in(surface.faces) { is_strip(surface.faces, spot.side, views) }
 
-    view = views[last]
-    if not view.is_wide() { break }
-    :fold(next) = surface.beyond(view.side) else break
-    views.extend(view.look_through(surface, next, last))
+    count = views.size
+    if done == count { break }
+    for position in done..count {
+      invariant if spot.side.is_in(surface.faces) { is_strip(surface.faces, spot.side, views) }
 
-    // The two new edges together fill less than a half turn, so at most one of them is wide.
-    last = views.find_last_where(each => each.parent == last and each.is_wide()) else break
+      view = views[position]
+      if not view.is_wide() or views.size > max_views { continue }
+      for next in surface.sides_beyond(view.side) {
+        invariant if spot.side.is_in(surface.faces) { is_strip(surface.faces, spot.side, views) }
+        invariant position < views.size and identical(views[position], view)
+
+        views.extend(view.look_through(surface, next, position))
+      }
+    }
+
+    done = count
   }
 
   views
