@@ -3,23 +3,11 @@
 
 import geodesic { Mesh, Place }
 
-import ./support/rig { Wrong, check, fan, terrain, timed }
+import ./support/rig { Wrong, check, fan, terrain, time_of, timed }
 
 // The vertex at (350, 350) of a terrain of 700 by 700 cells, and a place beside it.
 const middle = 350 + 350 * 701
 const landmark = Place.face(2 * (350 + 350 * 700), [0.5, 0.3, 0.2])
-
-// The quickest of a few runs, since the machine may be busy.
-fn time_of<E>(runs: Int, work: fn() fails E) -> Duration fails E {
-  var least = 24h
-  for _ in 0..runs {
-    start = Clock.monotonic()
-    work()
-    least = min(least, Clock.monotonic() - start)
-  }
-
-  least
-}
 
 fn try_grid(mesh: Mesh) {
   field = mesh.distances_near([middle], 10.02)

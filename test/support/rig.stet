@@ -61,6 +61,18 @@ pub fn timed<T: Owned, E>(name: Str, work: fn() -> T fails E) -> T fails E {
   answer
 }
 
+// The quickest of a few runs, since the machine may be busy.
+pub fn time_of<E>(runs: Int, work: fn() fails E) -> Duration fails E {
+  var least = 24h
+  for _ in 0..runs {
+    start = Clock.monotonic()
+    work()
+    least = min(least, Clock.monotonic() - start)
+  }
+
+  least
+}
+
 // Work that's in proportion to 100,000 faces takes a fraction of a second, and its square minutes.
 pub fn promptly(name: Str, work: fn() -> F64? fails Problem) -> F64? {
   tasks.isolated(

@@ -1,0 +1,43 @@
+// Times routes that cross thousands of long thin faces.
+
+import geodesic { Mesh, Place }
+import math { pi, tau }
+import vectors { Vec3, vec3 }
+
+import ./support/rig { Wrong, check, promptly, time_of }
+
+// A row of cells, each cut in two. Its long edges go from vertex i to vertex count + i.
+fn band(count: Int, is_closed: Bool, place: fn(F64, F64) -> Vec3<F64>) -> Mesh {
+  positions =
+    List.filled_by(2 * count, i => place(tau * F64(i % count) / F64(count), F64(i / count)))
+  var faces = List<[Int; 3]>()
+  for i in 0..(if is_closed { count } else { count - 1 }) {
+    j = (i + 1) % count
+    faces.extend([[i, j, count + j], [i, count + j, count + i]])
+  }
+
+  Mesh.new(positions, faces)
+}
+
+fn pipe(sides: Int) -> Mesh {
+  band(sides, true, (angle, up) => vec3(angle.cos(), angle.sin(), 20.0 * up))
+}
+
+fn try_pipe() {
+  mesh = pipe(16_384)
+  (start, end) = (Place.edge(4096, 20_480, 0.5), Place.edge(0, 16_384, 0.5))
+  field = mesh.distances_from_places([end])
+  truth = 8192.0 * (pi / 16_384.0).sin()
+  time = time_of(3, () => {
+    between = promptly("a route", () => mesh.route_between(start, end)?.length)
+    traced = promptly("a route", () => field.route_from(start)?.length)
+    for length in [between, traced] { check("the route's length", length, truth, 1e-6) }
+  })
+
+  Console.print("two routes round a pipe of 16,384 sides: {time}")
+  if time > 1s {
+    fail Wrong { what: "a route round a pipe should take under a second" }
+  }
+}
+
+fn main() { try_pipe() }
