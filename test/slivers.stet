@@ -2,6 +2,7 @@
 
 import geodesic { Mesh, Place }
 import math { pi, tau }
+import random
 import vectors { Vec3, vec3 }
 
 import ./support/rig { Wrong, check, promptly, time_of }
@@ -40,4 +41,41 @@ fn try_pipe() {
   }
 }
 
-fn main() { try_pipe() }
+// A route takes some microseconds for each face that it crosses, wherever its ends are.
+fn try_routes(name: Str, mesh: Mesh) {
+  var rng = random.new(1), slowest = 0ms
+  for _ in 0..12 {
+    ends = List.filled_by(2, _ => {
+      (a, b) = (rng.float(), rng.float())
+      Place.face(rng.below(mesh.faces().size), [a * b, a * (1.0 - b), 1.0 - a])
+    })
+
+    field = mesh.distances_from_places([ends[0]])
+    var crossed = 0.0
+    time = time_of(2, () => {
+      crossed = promptly("a route on {name}", () => F64(try field.route_from(ends[1])?.faces.size))
+        else panic("the mesh is in one piece")
+    })
+
+    slowest = max(slowest, time / (1000 + crossed.to_int_clamped(0, mesh.faces().size)))
+    if slowest > 200us {
+      fail Wrong { what: "a route over {crossed} faces of {name} took {time}" }
+    }
+  }
+
+  Console.print("routes on {name}: up to {slowest} a face")
+}
+
+fn main() {
+  try_routes("a pipe", pipe(4096))
+  try_routes("a strip", band(4096, false, (x, up) => vec3(x, 20.0 * up, 0.0)))
+  try_routes(
+    "a funnel",
+    band(4096, true, (angle, up) => vec3(angle.cos(), angle.sin(), 10.0) * (1.0 + up)),
+  )
+  try_routes(
+    "a twisted pipe",
+    band(4096, true, (angle, up) => vec3((angle + up).cos(), (angle + up).sin(), 20.0 * up)),
+  )
+  try_pipe()
+}
