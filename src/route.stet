@@ -14,7 +14,7 @@
 
 import ./march { Front, covers_whole_faces, is_reached, is_traceable }
 import ./path { Path }
-import ./place { Place, Spot, position_of, spots_at }
+import ./place { Place, Spot, is_on_face, position_of, spots_at }
 import ./rules { is_sound, is_unbroken, joins, leads_to, vertex_beside }
 import ./shorten { shorter_than }
 import ./sources { Line }
@@ -90,8 +90,8 @@ fn rough_route(surface: Surface, front: Front, start: Place) -> Line? {
   claim if result is some(line) { line.leads_from(surface.faces, start, front.sources.places) }
 
   var route = path.start_at(surface, start)
-  var vertex = if start is :vertex(own) {
-    own
+  source = if start is :vertex(own) {
+    try front.marks[own]?.source
   } else {
     outset = try best_outset(surface, front, start)
     match outset.plan {
@@ -101,12 +101,12 @@ fn rough_route(surface: Surface, front: Front, start: Place) -> Line? {
         leg.follow(surface, front, move, edit route)
       }
     }
+
+    outset.reading.source
   }
 
-  source = try front.marks[vertex]?.source
-  while front.mark(vertex).back is :traced(sight) {
-    invariant ends_at(surface, route, vertex) and identical(route.places[0], start)
-    invariant has_source(front, vertex, source)
+  while route.end() is :vertex(vertex) and front.mark(vertex).back is :traced(sight) {
+    invariant is_on_its_way(surface, front, route, source) and identical(route.places[0], start)
 
     spot = Spot.at_apex(surface.side(sight.corner))
     move = Move {
@@ -117,10 +117,10 @@ fn rough_route(surface: Surface, front: Front, start: Place) -> Line? {
     }
 
     var leg = Leg { source, rank: front.rank(vertex) }
-    vertex = leg.follow(surface, front, move, edit route)
+    leg.follow(surface, front, move, edit route)
   }
 
-  if front.mark(vertex).back is :direct(_) {
+  if route.end() is not :vertex(vertex) or front.mark(vertex).back is not :at_source {
     sources.finish(edit route, surface, front.sources.places[source])
   }
 
@@ -216,14 +216,15 @@ fn Leg.first(start: Place, source: Int) -> Leg {
   leg
 }
 
-// Makes the first move and goes on across faces until it comes to a vertex, which it returns.
-fn Leg.follow(edit self, surface: Surface, front: Front, first: Move, edit route: Path) -> Int {
+// Makes the first move and goes on across faces until it comes to a vertex or to its source.
+fn Leg.follow(edit self, surface: Surface, front: Front, first: Move, edit route: Path) {
   proved require first.spot.side.is_in(surface.faces),
     leads_to(surface.faces, route, first.spot.side.face)
 
-  claim ends_at(surface, route, result) and identical(route.places[0], old route.places[0])
-  claim has_source(front, result, old @source)
+  claim is_on_its_way(surface, front, route, old @source)
+  claim identical(route.places[0], old route.places[0])
 
+  goal = front.sources.places[@source]
   var move = first
   loop {
     invariant move.spot.side.is_in(surface.faces)
@@ -241,10 +242,17 @@ fn Leg.follow(edit self, surface: Surface, front: Front, first: Move, edit route
           and to == crossings[at - 1].0.to
       }
 
+      // The estimates would lead it on past the source, as if that were always beyond the next
+      // edge.
+      if goal is not :vertex(_) and is_on_face(surface, goal, side.face) {
+        path.extend(edit route, surface, side.face, goal)
+        return
+      }
+
       nearer_end = if fraction < 0.5 { side.from } else { side.to }
       if min(fraction, 1.0 - fraction) < at_the_end and @may_visit(front, nearer_end) {
         path.extend(edit route, surface, side.face, :vertex(nearer_end))
-        return nearer_end
+        return
       }
 
       path.extend(edit route, surface, side.face, :edge(side.from, side.to, fraction))
@@ -348,6 +356,8 @@ spec fn has_source(front: Front, vertex: Int, source: Int) -> Bool {
   front.marks.get(vertex) is some(some(mark)) and mark.source == source
 }
 
-spec fn ends_at(surface: Surface, route: Path, vertex: Int) -> Bool {
-  is_unbroken(surface.faces, route) and route.places[route.faces.size] == :vertex(vertex)
+// Whether a route is unbroken, and any vertex that it has stopped at is one of this source's.
+spec fn is_on_its_way(surface: Surface, front: Front, route: Path, source: Int) -> Bool {
+  is_unbroken(surface.faces, route)
+    and (route.places[route.faces.size] is not :vertex(vertex) or has_source(front, vertex, source))
 }
