@@ -80,6 +80,17 @@ pub fn tube(sides: Int) -> Mesh {
   rolled(sides, 1, (angle, z) => vec3(angle.cos(), angle.sin(), z))
 }
 
+// The same with any length, and cut into rings.
+pub fn pipe(sides: Int, rings: Int, length: F64) -> Mesh {
+  rolled(sides, rings, (angle, ring) => vec3(angle.cos(), angle.sin(), length * ring / F64(rings)))
+}
+
+// A flat disk of radius 1, which is cut into a fan from vertex 0 of its rim.
+pub fn disk(sides: Int) -> Mesh {
+  rim = tube(sides)
+  Mesh.new(rim.positions()[..sides], List.filled_by(sides - 2, face => [0, face + 1, face + 2]))
+}
+
 // A sphere of radius 1 that's cut along meridians and parallels. Each meridian has its own vertex
 // at each pole.
 pub fn globe(meridians: Int) -> Mesh {
