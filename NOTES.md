@@ -30,7 +30,7 @@
 - A walk stops at a border only when going on would leave the surface. So it may follow a straight border, and graze the corner of a hole.
 - A walk stops at a junction, where no way is straight ahead. Distances and routes go straight over it, into any of its faces.
 - A walk goes through a vertex by the way that leaves the same angle on both sides.
-- Distances and nearest sources are approximate, with no promised bound. README.md gives the worst errors seen.
+- Distances and nearest sources are approximate. On a pipe of long faces or a disk that's cut into a fan, of up to 1,024 sides, readings and routes are within 5%. Other meshes have no promised bound. README.md gives the worst errors seen.
 - Distances and routes pass between faces that share only a vertex. A walk stays on the faces that it can reach by turning over edges.
 - A source may be listed twice, and a place then goes by its first index, however it's written. Otherwise a source is always its own nearest, even if another is at the same point. Other ties go to whichever front came first.
 - To tell whether two places are the same, sources and readings take a fraction along an edge to 14 decimal places, and count a weight that rounds to zero there as zero.

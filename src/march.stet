@@ -1,5 +1,6 @@
 // Fast marching: advances a front from the sources, settling the nearest vertex each time.
 
+import ./beams { Beams }
 import ./flat { Crossing, Window, lay_flat, point_above, window_of }
 import ./outlook { Outlook }
 import ./place { Place, weight_of }
@@ -23,6 +24,8 @@ pub type Back =
   | at_source
   // It sets off on a line that goes all the way to a source between vertices.
   | direct(Sight)
+  // It follows beams all the way to its source.
+  | beamed(Sight)
   | traced(Sight)
 
 // The best that's known of a vertex.
@@ -42,6 +45,9 @@ pub type Front {
 
   // A vertex has none until the front reaches it.
   pub readonly marks: List<Mark?>,
+
+  // They've always been carried past the nearest vertex that's waiting.
+  pub readonly beams: Beams,
 
   // A vertex is queued again each time that its mark improves, which makes its older entries stale.
   queue: Heap<Entry>,
@@ -134,6 +140,7 @@ pub fn Front.advance(
     @follow_edges(surface, vertex)
     @cross_faces(surface, vertex)
     @take_shortcuts(surface, shortcuts, vertex)
+    @carry_beams(surface)
   }
 }
 
@@ -158,7 +165,8 @@ fn Front.new(surface: Surface, take starts: Sources) -> Front {
   claim every mark in result.marks { mark is none or is_waiting(mark) }
 
   marks = List<Mark?>.filled(surface.positions.size, none)
-  var front = Front { sources: starts, marks, queue: Heap() }
+  beams = Beams.new(surface, starts.places)
+  var front = Front { sources: starts, marks, beams, queue: Heap() }
 
   // Vertices go first, so that each is its own nearest even if another source is at the same point.
   for source in 0..front.sources.places.size {
@@ -179,6 +187,7 @@ fn Front.new(surface: Surface, take starts: Sources) -> Front {
     if front.sources.places[source] is not :vertex(_) { front.seed(surface, source) }
   }
 
+  front.carry_beams(surface)
   front
 }
 
@@ -306,6 +315,23 @@ fn Front.seed_corner(
   to = weight_of(surface, line.places[1], side.to)
   sight = Sight { corner, view: 0, fraction: to / (from + to) }
   @offer(side.apex, Mark { distance: line.length, source, back: :direct(sight) })
+}
+
+// Carries the beams on until none could come before the next vertex to be settled.
+fn Front.carry_beams(edit self, surface: Surface) {
+  while @beams.frontier(surface) is some(least) {
+    if @queue.peek() is some(entry) and entry.distance < least {
+      if not @is_settled(entry.vertex) { return }
+      _ = @queue.pop(is_nearer)
+      continue
+    }
+
+    for hit in @beams.step(surface) {
+      vertex = surface.vertex(hit.sight.corner)
+      distance = max(hit.distance, @sources.gap(surface, hit.source, surface.positions[vertex]))
+      @offer(vertex, Mark { distance, source: hit.source, back: :beamed(hit.sight) })
+    }
+  }
 }
 
 fn Front.follow_edges(edit self, surface: Surface, vertex: Int) {
@@ -469,16 +495,18 @@ pub fn Front.look(
   from = @distance_from(surface, source, side.from, side.to)
   to = @distance_from(surface, source, side.to, side.from)
   crossing = try window.look(from, to)
-  if @mark(side.from).source != @mark(side.to).source
-      or (not is_wary and @fits_a_circle(surface, side)) {
-    return crossing
-  }
+  if @mark(side.from).source != @mark(side.to).source { return crossing }
+
+  // Beams measure exactly, so where they go any lateness is a seam. It's slight on a thin pipe.
+  is_exact = @beams.had_reached(surface, side, max(from, to))
+  if not (is_wary or is_exact) and @fits_a_circle(surface, side) { return crossing }
 
   // Behind a corner or a hill, a front meets itself. The two parts would combine into a source that
   // isn't there, and routes would follow the seam toward it. So each part is carried on by itself.
   late_from = @carried_on(surface, side.to, side.from)
   late_to = @carried_on(surface, side.from, side.to)
-  if (late_from - from) + (late_to - to) <= max_lateness * window.length { return crossing }
+  allowed = if is_exact { 0.0 } else { max_lateness * window.length }
+  if (late_from - from) + (late_to - to) <= allowed { return crossing }
   first = window.look(from, max(to, late_to))
   second = window.look(max(from, late_from), to) else return first
   if first is some(other) and other.distance < second.distance { other } else { second }
@@ -517,7 +545,7 @@ fn Front.distance_from(self, surface: Surface, source: Int, vertex: Int, neighbo
 fn Front.carried_on(self, surface: Surface, vertex: Int, neighbor: Int) -> F64 {
   mark = @mark(vertex)
   length = surface.length(vertex, neighbor)
-  :direct(back) | :traced(back) = mark.back else return length
+  :direct(back) | :beamed(back) | :traced(back) = mark.back else return length
   angle = back.bearing(surface).angle_to(surface, neighbor)
   (mark.distance - length * angle.cos()).hypot(length * angle.sin())
 }

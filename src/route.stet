@@ -12,6 +12,7 @@
 //
 // A front that stopped early is read from what it has settled. within.stet sees that that's enough.
 
+import ./beams { Lead }
 import ./march { Front, covers_whole_faces, is_reached, is_traceable }
 import ./path { Path }
 import ./place { Place, Spot, is_on_face, position_of, spots_at }
@@ -23,6 +24,10 @@ import ./unfold { View, crossings_to, views_from }
 
 // A crossing that's nearer than this fraction of an edge to its end is taken to be at the vertex.
 const at_the_end = 1e-9
+
+// An estimate may be a little short, so a beam is followed if it's longer by no more than this
+// factor.
+const beam_allowance = 1.0001
 
 // A straight line from a spot to a point on one of its views, and how far the source is that way.
 data Move { spot: Spot, view: Int, fraction: F64, cost: F64 }
@@ -37,7 +42,7 @@ pub data Reading { distance: F64, source: Int }
 // What's read on an edge or a face, and how its route sets off.
 data Outset { reading: Reading, plan: Plan }
 
-type Plan = direct(Path) | traced(Move)
+type Plan = direct(Path) | beamed | traced(Move)
 
 // The place has to be in its simplest form. Returns none if it's unreachable.
 pub fn read_at(surface: Surface, front: Front, place: Place) -> Reading? {
@@ -90,19 +95,31 @@ fn rough_route(surface: Surface, front: Front, start: Place) -> Line? {
   claim if result is some(line) { line.leads_from(surface.faces, start, front.sources.places) }
 
   var route = path.start_at(surface, start)
-  source = if start is :vertex(own) {
-    try front.marks[own]?.source
+  var first: Move? = none
+  reading = if start is :vertex(_) {
+    try read_at(surface, front, start)
   } else {
     outset = try best_outset(surface, front, start)
     match outset.plan {
       :direct(whole) => return Line { source: outset.reading.source, route: whole }
-      :traced(move) => {
-        var leg = Leg.first(start, outset.reading.source)
-        leg.follow(surface, front, move, edit route)
-      }
+      :beamed => {}
+      :traced(move) => first = move
     }
 
-    outset.reading.source
+    outset.reading
+  }
+
+  (source, goal) = (reading.source, front.sources.places[reading.source])
+  if start != goal
+      and front.beams.lead_from(surface, start, source) is some(lead)
+      and lead.way.distance <= beam_allowance * reading.distance {
+    front.beams.finish(edit route, surface, lead, goal)
+    return Line { source, route }
+  }
+
+  if first is some(move) {
+    var leg = Leg.first(start, source)
+    leg.follow(surface, front, move, edit route)
   }
 
   while route.end() is :vertex(vertex) and front.mark(vertex).back is :traced(sight) {
@@ -120,8 +137,11 @@ fn rough_route(surface: Surface, front: Front, start: Place) -> Line? {
     leg.follow(surface, front, move, edit route)
   }
 
-  if route.end() is not :vertex(vertex) or front.mark(vertex).back is not :at_source {
-    sources.finish(edit route, surface, front.sources.places[source])
+  if route.end() is :vertex(last) and front.mark(last).back is :beamed(_) {
+    lead = front.beams.lead_from(surface, :vertex(last), source) else panic("a beam measured it")
+    front.beams.finish(edit route, surface, lead, goal)
+  } else if goal is not :vertex(_) {
+    sources.finish(edit route, surface, goal)
   }
 
   Line { source, route }
@@ -142,12 +162,19 @@ fn best_outset(surface: Surface, front: Front, start: Place) -> Outset? {
     if result is some(outset) { outset.reading.distance == 0.0 } else { front.is_finished() }
   }
 
-  traced = traced_outset(surface, front, start)
-  if traced is none and front.is_finished() { return none }
+  var best = traced_outset(surface, front, start)
+  if best is none and front.is_finished() { return none }
 
   // A source may be in sight before the front has passed any edge that is.
-  most = traced?.reading.distance else F64.infinity()
-  line = front.sources.nearest_in_sight(surface, start, most) else return traced
+  if front.beams.lead_from(surface, start) is some(Lead { source, way, .. }) {
+    distance = max(way.distance, front.sources.gap(surface, source, position_of(surface, start)))
+    if best is not some(other) or distance < other.reading.distance {
+      best = Outset { reading: Reading { distance, source }, plan: :beamed }
+    }
+  }
+
+  most = best?.reading.distance else F64.infinity()
+  line = front.sources.nearest_in_sight(surface, start, most) else return best
   Outset {
     reading: Reading { distance: line.route.length, source: line.source },
     plan: :direct(line.route),
@@ -348,6 +375,7 @@ spec fn is_readable(surface: Surface, front: Front, place: Place) -> Bool {
 spec fn Outset.leaves_from(self, faces: [[Int; 3]], start: Place, places: [Place]) -> Bool {
   0 <= @reading.source < places.size and match @plan {
     :direct(route) => joins(faces, route, start, places[@reading.source])
+    :beamed => true
     :traced(move) => move.spot.is_beside(faces, start)
   }
 }

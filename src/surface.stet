@@ -18,6 +18,13 @@ const max_slack = 1e-4
 // An edge of n faces would otherwise take n * n steps to look over. Stopping only costs accuracy.
 const max_faces_at_edge = 64
 
+// A sliver is at least this many times as long as it's thick.
+const sliver_ratio = 4.0
+
+// If a face's shortest side is less than this of its longest, laying it flat leaves that side too
+// few digits.
+const least_side = 1e-9
+
 // A face, seen from one of its edges. The other three fields are vertices, in any order, so nothing
 // depends on which way a face is wound.
 pub data Side { face: Int, from: Int, to: Int, apex: Int }
@@ -40,6 +47,9 @@ pub type Surface {
 
   // Whether each face has the same vertices as an earlier one, as on a mesh that's double-sided.
   pub readonly is_repeat: List<Bool>,
+
+  // Whether each face is one whose vertices say too little of the distances across it.
+  pub readonly is_sliver: List<Bool> = [],
 
   // How far a vertex may be from where it belongs, as a fraction of its face's largest coordinate.
   // It's zero for the positions that the caller gave.
@@ -128,7 +138,16 @@ pub fn Surface.new(positions: [Vec3<F64>], faces: [[Int; 3]]) -> Surface fails P
   for corner in 0..3 * faces.size { corners_at[faces[corner / 3][corner % 3]].push(corner) }
 
   rings = link_rings(faces)
-  Surface { positions, faces, corners_at, is_repeat: find_repeats(faces, rings), rings }
+  var surface = Surface {
+    positions,
+    faces,
+    corners_at,
+    is_repeat: find_repeats(faces, rings),
+    rings,
+  }
+
+  surface.is_sliver = List.filled_by(faces.size, face => surface.counts_as_sliver(face))
+  surface
 }
 
 // The same faces, with their vertices at positions that are only known to this precision.
@@ -141,6 +160,7 @@ pub fn Surface.moved_to(self, take positions: List<Vec3<F64>>, precision: F64) -
     corners_at: @corners_at,
     rings: @rings,
     is_repeat: @is_repeat,
+    is_sliver: @is_sliver,
     precision,
   }
 }
@@ -195,14 +215,34 @@ fn corners_by_edge(faces: [[Int; 3]]) -> List<Int> {
 fn find_repeats(faces: [[Int; 3]], rings: [Int]) -> List<Bool> {
   var is_repeat = List.filled(faces.size, false), seen = Set<List<Int>>()
   for face, vertices in faces {
-    // A fold to another vertex rules out most faces, with no need to look them up.
-    next = rings[3 * face]
-    if rings[next] == 3 * face and faces[next / 3][next % 3] != vertices[0] { continue }
+    // This rules out most faces, with no need to look them up.
+    if is_plain_fold(faces, rings, 3 * face) { continue }
     is_repeat[face] = seen.has(vertices.sorted())
     seen.add(vertices.sorted())
   }
 
   is_repeat
+}
+
+// A face that can't be looked past counts too, whatever its shape. A coarse pipe or polygon has
+// only those, with no vertex between one rim and the other.
+fn Surface.counts_as_sliver(self, face: Int) -> Bool {
+  [a, b, c] = @faces[face]
+  (u, v) = (@positions[b] - @positions[a], @positions[c] - @positions[a])
+  (first, second, third) = (u.length_squared(), v.length_squared(), (v - u).length_squared())
+  (least, most) = (min(first, min(second, third)), max(first, max(second, third)))
+  if least <= least_side * least_side * most { return false }
+  if (u.cross(v) * (sliver_ratio / most)).length_squared() <= 1.0 { return true }
+  [3 * face, 3 * face + 1, 3 * face + 2].any(corner => {
+    not is_plain_fold(@faces, @rings, corner) and @sides_beyond(@side(corner)).is_empty()
+  })
+}
+
+// Whether the edge that's opposite a corner has just one other face, which isn't a repeat of its
+// own.
+fn is_plain_fold(faces: [[Int; 3]], rings: [Int], corner: Int) -> Bool {
+  next = rings[corner]
+  rings[next] == corner and faces[next / 3][next % 3] != faces[corner / 3][corner % 3]
 }
 
 fn repeats_a_vertex(face: [Int; 3]) -> Bool {
@@ -246,7 +286,9 @@ pub fn Surface.position_in(self, face: Int, vertex: Int) -> Int {
   @faces[face].find(vertex) else panic("the vertex is in the face")
 }
 
-fn Surface.corner(self, side: Side) -> Int { 3 * side.face + @position_in(side.face, side.apex) }
+pub fn Surface.corner(self, side: Side) -> Int {
+  3 * side.face + @position_in(side.face, side.apex)
+}
 
 pub fn Surface.length(self, from: Int, to: Int) -> F64 {
   (@positions[to] - @positions[from]).length()

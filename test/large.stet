@@ -66,10 +66,12 @@ fn try_fan() {
   mesh = timed("building", () => fan(100_002))
   field = timed("distances", () => mesh.distances_from([20_000, 30_000]))
   route = timed("a route", () => field.route_from(:vertex(80_001)))
-
-  // With edges as long as the disk is wide, a route is only sure to lie between the straight line,
-  // which is 1.902, and the way along edges through vertex 0, which is 2.351.
-  check("the route's length", route?.length, 2.127, 0.225)
+  check(
+    "the route's length",
+    route?.length,
+    (mesh.positions()[80_001] - mesh.positions()[20_000]).length(),
+    1e-6,
+  )
 
   walk = timed("a walk", () => mesh.walk(:edge(0, 50_001, 0.5), vec3(0.0, 1.0, 0.0), 2.0))
   check("the walk's length", walk.path.length, 1.0, 1e-6)

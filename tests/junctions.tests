@@ -71,7 +71,7 @@ test "fins and repeated faces hardly change a distance or a route" {
 }
 
 test "distance goes straight into each of any number of faces" {
-  (pages, half) = (each(3, 10, 60), each(0.5, 1.5, 10.0))
+  (pages, half) = (each(3, 10, 60, 300), each(0.5, 1.5, 10.0))
   positions = List.filled_by(pages, page => {
     angle = tau * F64(page) / F64(pages)
     vec3(0.0, angle.cos(), angle.sin())

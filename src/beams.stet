@@ -1,0 +1,185 @@
+// Carries beams from the sources across slivers, nearest first.
+//
+// The front knows an edge only by its two ends. A sliver's may both be far from where a route
+// crosses it, and nearer to other sources. So each edge of a sliver keeps the beams that get to it,
+// except where others are nearer. Beams start on a source's own faces, stop at the first face that
+// isn't a sliver, and don't go round corners. All else is left to the front.
+
+import ./beam { Beam }
+import ./flat { Crossing, lay_flat }
+import ./path { Path }
+import ./place { Place, Spot, is_on_face, spots_at }
+import ./rules { face_is_on_one_piece, is_on_piece, is_unbroken, leads_to }
+import ./surface { Side, Surface }
+import ./unfold { Sight }
+
+// Beams multiply on a curved surface, and with thousands of sources. So they're carried over no
+// more faces than this, plus the number in the mesh. Stopping only costs accuracy.
+const max_crossings = 1_000_000
+
+// How many comparisons of two beams count as one crossing.
+const crossing_cost = 64
+
+// A line that crosses an edge within this fraction of its end goes through the vertex.
+const at_the_end = 1e-12
+
+data Entry { least: F64, position: Int }
+
+pub type Beams {
+  all: List<Beam> = [],
+
+  // The positions of those that are on each edge.
+  by_edge: Map<(Int, Int), List<Int>> = Map(),
+
+  // When each was carried on, by the work that had been done. It's none while it's in the queue.
+  turns: List<Int?> = [],
+  queue: Heap<Entry> = Heap(),
+  work: Int = 0,
+}
+
+pub fn Beams.new(surface: Surface, sources: [Place]) -> Beams {
+  var beams = Beams {}
+  for source, place in sources {
+    if beams.is_spent(surface) { break }
+    for spot in spots_at(surface, place) {
+      beams.work += 1
+      if not surface.is_sliver[spot.side.face] { continue }
+      for turned in spot.from_each_side() {
+        // A source that's on this edge is in the faces beyond too.
+        if turned.weights[2] != 0.0 { beams.add(surface, Beam.first(surface, source, turned)) }
+      }
+    }
+  }
+
+  beams
+}
+
+fn Beams.is_spent(self, surface: Surface) -> Bool {
+  @work > crossing_cost * (max_crossings + surface.faces.size)
+}
+
+fn Beams.add(edit self, surface: Surface, whole: Beam) {
+  if surface.is_dead_end(whole.side) { return }
+  edit rivals = @by_edge.get_or_insert(whole.side.edge(), [])
+  @work += rivals.size
+  beam = whole.without(rivals.filter_map(rival => whole.lost_to(@all[rival]))) else return
+  if rivals.first_where(rival => @turns[rival] is none and beam.adjoins(@all[rival]))
+      is some(part) {
+    @all[part].low = min(@all[part].low, beam.low)
+    @all[part].high = max(@all[part].high, beam.high)
+    return
+  }
+
+  rivals.push(@all.size)
+  @queue.push(Entry { least: beam.least, position: @all.size }, is_sooner)
+  @all.push(beam)
+  @turns.push(none)
+}
+
+fn is_sooner(a: Entry, b: Entry) -> Bool {
+  a.least < b.least or (a.least == b.least and a.position < b.position)
+}
+
+// Nothing that's yet to be measured is nearer than this. It's none once the beams have finished.
+pub fn Beams.frontier(self, surface: Surface) -> F64? {
+  least = try @queue.peek()?.least
+  if @is_spent(surface) { none } else { least }
+}
+
+// A vertex that a beam has measured, which is at the sight's corner.
+pub data Hit { sight: Sight, distance: F64, source: Int }
+
+// Carries the nearest beam over each sliver that's beyond its edge.
+pub fn Beams.step(edit self, surface: Surface) -> List<Hit> {
+  entry = @queue.pop(is_sooner) else return []
+  @turns[entry.position] = @work
+  beam = @all[entry.position]
+  var hits = List<Hit>(), next = surface.next_around(beam.side)
+  while next.face != beam.side.face {
+    @work += crossing_cost
+    if surface.is_sliver[next.face] and surface.leads_on(beam.side, next) {
+      hits.push(@cross(surface, beam, next))
+    }
+
+    next = surface.next_around(next)
+  }
+
+  hits
+}
+
+fn Beams.cross(edit self, surface: Surface, beam: Beam, next: Side) -> Hit {
+  flat = lay_flat(surface, next)
+  for end in [next.from, next.to] {
+    if beam.onward(surface, next, flat, end) is some(onward) { @add(surface, onward) }
+  }
+
+  (way, corner) = (beam.way_from(flat.apex), surface.corner(next))
+  fraction = if surface.side(corner).from == next.from { way.fraction } else { 1.0 - way.fraction }
+  Hit { sight: Sight { corner, view: 0, fraction }, distance: way.distance, source: beam.source }
+}
+
+// Whether a beam had come to an edge by the time that the front was at this distance.
+pub fn Beams.had_reached(self, surface: Surface, side: Side, distance: F64) -> Bool {
+  surface.is_sliver[side.face]
+    and @by_edge.get(side.edge()) is some(listed)
+    and listed.any(position => @all[position].least <= distance)
+}
+
+// A way over a face to the beam at a position, which is on one of its edges.
+pub data Lead { face: Int, position: Int, source: Int, way: Crossing }
+
+// Returns the shortest way from a place by a beam, to the given source or else to any.
+pub fn Beams.lead_from(self, surface: Surface, place: Place, source: Int? = none) -> Lead? {
+  if @all.is_empty() { return none }
+  leads = spots_at(surface, place).filter_map(spot => @lead_over(surface, spot, source, none))
+  leads.min_by(lead => lead.way.distance)
+}
+
+// The same, over one face. If there's a turn, only the beams that were carried on before it count.
+fn Beams.lead_over(self, surface: Surface, spot: Spot, source: Int?, turn: Int?) -> Lead? {
+  if not surface.is_sliver[spot.side.face] { return none }
+  var best: Lead? = none
+  for turned in spot.from_each_side() {
+    if turn is none and turned.weights[2] == 0.0 { continue }
+    listed = @by_edge.get(turned.side.edge()) else continue
+    flat = lay_flat(surface, turned.side)
+    var eye = turned.in_frame(flat)
+    if turned.side.from > turned.side.to { eye.x = flat.length - eye.x }
+    for position in listed {
+      beam = @all[position]
+      if source is some(wanted) and beam.source != wanted { continue }
+      if turn is some(now) and not (@turns[position] is some(own) and own < now) { continue }
+      way = beam.way_from(eye)
+      if best is not some(other) or way.distance < other.way.distance {
+        best = Lead { face: spot.side.face, position, source: beam.source, way }
+      }
+    }
+  }
+
+  best
+}
+
+// Takes a route and a lead from its end, and follows the beams back to their source's place.
+pub fn Beams.finish(self, edit route: Path, surface: Surface, first: Lead, goal: Place) {
+  var lead = first
+  loop {
+    (side, fraction) = (@all[lead.position].side, lead.way.fraction)
+    place = if fraction < at_the_end {
+      Place.vertex(side.from)
+    } else if fraction > 1.0 - at_the_end {
+      Place.vertex(side.to)
+    } else {
+      Place.edge(side.from, side.to, fraction)
+    }
+
+    if route.end() != place { path.extend(edit route, surface, lead.face, place) }
+    if is_on_face(surface, goal, side.face) {
+      if route.end() != goal { path.extend(edit route, surface, side.face, goal) }
+      return
+    }
+
+    turn = @turns[lead.position] else Int.max_value()
+    lead = @lead_over(surface, Spot.on_edge(side, fraction), lead.source, turn)
+      else panic("an earlier beam led to this one")
+  }
+}
