@@ -25,8 +25,7 @@ import ./unfold { View, crossings_to, views_from }
 // A crossing that's nearer than this fraction of an edge to its end is taken to be at the vertex.
 const at_the_end = 1e-9
 
-// An estimate may be a little short, so a beam is followed if it's longer by no more than this
-// factor.
+// A beam and an estimate that are within this factor of each other are taken for the same way.
 const beam_allowance = 1.0001
 
 // A straight line from a spot to a point on one of its views, and how far the source is that way.
@@ -42,7 +41,7 @@ pub data Reading { distance: F64, source: Int }
 // What's read on an edge or a face, and how its route sets off.
 data Outset { reading: Reading, plan: Plan }
 
-type Plan = direct(Path) | beamed | traced(Move)
+type Plan = direct(Path) | beamed(Lead) | traced(Move)
 
 // The place has to be in its simplest form. Returns none if it's unreachable.
 pub fn read_at(surface: Surface, front: Front, place: Place) -> Reading? {
@@ -80,7 +79,14 @@ pub fn trace(surface: Surface, front: Front, start: Place) -> Line? {
   var line = try rough_route(surface, front, start)
   end = front.sources.places[line.source]
   if shorter_than(surface, front, line.route, end) is some(shorter) { line.route = shorter }
-  line
+
+  // An estimate can beat a beam by being too short, so the beam may still be the better route.
+  lead = front.beams.lead_from(surface, start, line.source) else return line
+  if beam_allowance * lead.way.distance < line.route.length {
+    along_beams(surface, front, start, lead)
+  } else {
+    line
+  }
 }
 
 fn rough_route(surface: Surface, front: Front, start: Place) -> Line? {
@@ -94,29 +100,37 @@ fn rough_route(surface: Surface, front: Front, start: Place) -> Line? {
   claim result?.source == read_at(surface, front, start)?.source
   claim if result is some(line) { line.leads_from(surface.faces, start, front.sources.places) }
 
-  var route = path.start_at(surface, start)
   var first: Move? = none
-  reading = if start is :vertex(_) {
+  Reading { distance, source } = if start is :vertex(_) {
     try read_at(surface, front, start)
   } else {
     outset = try best_outset(surface, front, start)
     match outset.plan {
       :direct(whole) => return Line { source: outset.reading.source, route: whole }
-      :beamed => {}
+      :beamed(lead) => return along_beams(surface, front, start, lead)
       :traced(move) => first = move
     }
 
     outset.reading
   }
 
-  (source, goal) = (reading.source, front.sources.places[reading.source])
-  if start != goal
-      and front.beams.lead_from(surface, start, source) is some(lead)
-      and lead.way.distance <= beam_allowance * reading.distance {
-    front.beams.finish(edit route, surface, lead, goal)
-    return Line { source, route }
+  if front.beams.lead_from(surface, start, source) is some(lead)
+      and lead.way.distance < beam_allowance * distance {
+    return along_beams(surface, front, start, lead)
   }
 
+  Line { source, route: downhill(surface, front, start, source, first) }
+}
+
+fn along_beams(surface: Surface, front: Front, start: Place, lead: Lead) -> Line {
+  var route = path.start_at(surface, start)
+  front.beams.finish(edit route, surface, lead, front.sources.places[lead.source])
+  Line { source: lead.source, route }
+}
+
+// Follows the estimates. There's a first move unless the start is a vertex.
+fn downhill(surface: Surface, front: Front, start: Place, source: Int, first: Move?) -> Path {
+  var route = path.start_at(surface, start)
   if first is some(move) {
     var leg = Leg.first(start, source)
     leg.follow(surface, front, move, edit route)
@@ -137,14 +151,15 @@ fn rough_route(surface: Surface, front: Front, start: Place) -> Line? {
     leg.follow(surface, front, move, edit route)
   }
 
+  goal = front.sources.places[source]
   if route.end() is :vertex(last) and front.mark(last).back is :beamed(_) {
     lead = front.beams.lead_from(surface, :vertex(last), source) else panic("a beam measured it")
     front.beams.finish(edit route, surface, lead, goal)
-  } else if goal is not :vertex(_) {
+  } else if route.end() is not :vertex(last) or front.mark(last).back is :direct(_) {
     sources.finish(edit route, surface, goal)
   }
 
-  Line { source, route }
+  route
 }
 
 fn best_outset(surface: Surface, front: Front, start: Place) -> Outset? {
@@ -166,10 +181,11 @@ fn best_outset(surface: Surface, front: Front, start: Place) -> Outset? {
   if best is none and front.is_finished() { return none }
 
   // A source may be in sight before the front has passed any edge that is.
-  if front.beams.lead_from(surface, start) is some(Lead { source, way, .. }) {
+  if front.beams.lead_from(surface, start) is some(lead) {
+    Lead { source, way, .. } = lead
     distance = max(way.distance, front.sources.gap(surface, source, position_of(surface, start)))
     if best is not some(other) or distance < other.reading.distance {
-      best = Outset { reading: Reading { distance, source }, plan: :beamed }
+      best = Outset { reading: Reading { distance, source }, plan: :beamed(lead) }
     }
   }
 
@@ -375,7 +391,7 @@ spec fn is_readable(surface: Surface, front: Front, place: Place) -> Bool {
 spec fn Outset.leaves_from(self, faces: [[Int; 3]], start: Place, places: [Place]) -> Bool {
   0 <= @reading.source < places.size and match @plan {
     :direct(route) => joins(faces, route, start, places[@reading.source])
-    :beamed => true
+    :beamed(lead) => lead.source == @reading.source
     :traced(move) => move.spot.is_beside(faces, start)
   }
 }

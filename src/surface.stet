@@ -22,7 +22,7 @@ const max_faces_at_edge = 64
 const sliver_ratio = 4.0
 
 // If a face's shortest side is less than this of its longest, laying it flat leaves that side too
-// few digits.
+// few digits, unless it has no length at all.
 const least_side = 1e-9
 
 // A face, seen from one of its edges. The other three fields are vertices, in any order, so nothing
@@ -231,7 +231,7 @@ fn Surface.counts_as_sliver(self, face: Int) -> Bool {
   (u, v) = (@positions[b] - @positions[a], @positions[c] - @positions[a])
   (first, second, third) = (u.length_squared(), v.length_squared(), (v - u).length_squared())
   (least, most) = (min(first, min(second, third)), max(first, max(second, third)))
-  if least <= least_side * least_side * most { return false }
+  if 0.0 < least <= least_side * least_side * most { return false }
   if (u.cross(v) * (sliver_ratio / most)).length_squared() <= 1.0 { return true }
   [3 * face, 3 * face + 1, 3 * face + 2].any(corner => {
     not is_plain_fold(@faces, @rings, corner) and @sides_beyond(@side(corner)).is_empty()

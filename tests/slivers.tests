@@ -7,7 +7,7 @@ import vectors { Vec3, vec2 }
 
 import ./paths { expect_unbroken, point_at }
 import ./reading { reading }
-import ./shapes { disk, pipe, some_place }
+import ./shapes { cracked, disk, pipe, some_place }
 
 fn expect_way(field: Field, start: Place, length: F64, end: Place) {
   expect reading(field, start).distance.is_near(length, 1e-6) and reading(field, start).source == 0
@@ -89,4 +89,18 @@ test "and anywhere on a disk" (seed: u32) {
   set_time_limit(120s)
   var rng = random.new(seed)
   expect_close_answers(disk(some_sides(edit rng)), edit rng, (a, b) => (a - b).length())
+}
+
+test "a route round a pipe is as close if cracks are closed along its edges" {
+  var rng = random.new(each(0..20))
+  whole = pipe(64, 1, 100.0)
+  mesh = cracked(whole, edit rng)
+  point = point_at(whole, :face(rng.below(128), [0.2, 0.3, 0.5]))
+  source = mesh.finder().closest(point) else panic("the mesh has faces")
+  field = mesh.distances_from_places([source.place])
+  for _ in 0..40 {
+    place = some_place(mesh, rng.below(mesh.faces().size), edit rng)
+    truth = across_pipe(64, point, point_at(mesh, place))
+    expect field.route_from(place) is some(route) and route.length.is_near(truth, 0.01 * truth)
+  }
 }
