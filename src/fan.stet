@@ -41,12 +41,13 @@ fn Bearing.mirrored(self, surface: Surface) -> Bearing {
 
 // Returns the angle to the edge that leads to a neighbor, or a half turn if it's not found sooner.
 pub fn Bearing.angle_to(self, surface: Surface, neighbor: Int) -> F64 {
-  min(@angle_onward_to(surface, neighbor), @mirrored(surface).angle_onward_to(surface, neighbor))
+  @mirrored(surface).angle_onward_to(surface, neighbor, @angle_onward_to(surface, neighbor, pi))
 }
 
-// The way round forks at a junction, and this takes the least angle by any of its faces.
-fn Bearing.angle_onward_to(self, surface: Surface, neighbor: Int) -> F64 {
-  var wedge = @wedge, angle = -@angle, least = pi
+// Returns the limit unless it finds a smaller angle. At a junction, that may be by any of its
+// faces.
+fn Bearing.angle_onward_to(self, surface: Surface, neighbor: Int, limit: F64) -> F64 {
+  var wedge = @wedge, angle = -@angle, least = limit
   var forks = List<(Side, F64)>()
   for _ in 0..max_faces_searched {
     angle += width(surface, wedge)

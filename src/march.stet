@@ -491,10 +491,10 @@ pub fn Front.look(
   source: Int,
   is_wary: Bool = false,
 ) -> Crossing? {
-  if surface.is_dead_end(side) { return none }
   from = @distance_from(surface, source, side.from, side.to)
   to = @distance_from(surface, source, side.to, side.from)
   crossing = try window.look(from, to)
+  if surface.is_dead_end(side) { return none }
   if @mark(side.from).source != @mark(side.to).source { return crossing }
 
   // Beams measure exactly, so where they go any lateness is a seam. It's slight on a thin pipe.

@@ -25,6 +25,10 @@ const sliver_ratio = 4.0
 // few digits, unless it has no length at all.
 const least_side = 1e-9
 
+// These are quicker to look up than to work out.
+const next_corner = [1, 2, 0]
+const previous_corner = [2, 0, 1]
+
 // A face, seen from one of its edges. The other three fields are vertices, in any order, so nothing
 // depends on which way a face is wound.
 pub data Side { face: Int, from: Int, to: Int, apex: Int }
@@ -256,13 +260,8 @@ fn edge_opposite(faces: [[Int; 3]], corner: Int) -> (Int, Int) {
 }
 
 fn side_opposite(faces: [[Int; 3]], corner: Int) -> Side {
-  face = faces[corner / 3]
-  Side {
-    face: corner / 3,
-    from: face[(corner + 1) % 3],
-    to: face[(corner + 2) % 3],
-    apex: face[corner % 3],
-  }
+  (face, k) = (faces[corner / 3], corner % 3)
+  Side { face: corner / 3, from: face[next_corner[k]], to: face[previous_corner[k]], apex: face[k] }
 }
 
 // Returns the side whose apex is at this corner.

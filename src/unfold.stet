@@ -259,7 +259,9 @@ pub fn Shortcuts.new(surface: Surface) -> Shortcuts {
 
   var all = List<Approach>(), at_vertex = List.filled(surface.positions.size, List<Int>())
   for corner in 0..3 * surface.faces.size {
-    views = views_from(surface, Spot.at_apex(surface.side(corner)))
+    opposite = surface.side(corner)
+    if is_acute(surface, opposite) { continue }
+    views = views_from(surface, Spot.at_apex(opposite))
     for position in 1..views.size {
       // An edge that was itself looked through has been replaced by the ones beyond it.
       if views.any(view => view.parent == position) { continue }
@@ -272,4 +274,10 @@ pub fn Shortcuts.new(surface: Surface) -> Shortcuts {
   }
 
   Shortcuts { all, at_vertex }
+}
+
+// Most corners are, and that's found sooner than their faces are laid flat.
+fn is_acute(surface: Surface, side: Side) -> Bool {
+  apex = surface.positions[side.apex]
+  (surface.positions[side.from] - apex).dot(surface.positions[side.to] - apex) > 0.0
 }
