@@ -38,6 +38,8 @@ pub data Beam {
 
 // The beam from a source at a spot, through the whole of its side's edge.
 pub fn Beam.first(surface: Surface, source: Int, spot: Spot) -> Beam {
+  claim result.source == source and result.side.is_alike(spot.side)
+
   flat = lay_flat(surface, spot.side)
   (length, center) = (flat.length, spot.in_frame(flat))
   Beam { source, side: spot.side, length, center, low: 0.0, high: length, least: 0.0 }.tidied()
@@ -48,6 +50,8 @@ pub fn Beam.first(surface: Surface, source: Int, spot: Spot) -> Beam {
 // That's the whole edge's and not the stretch's, so the parts of a beam that a vertex has split
 // take their turns together, and can be joined again.
 fn Beam.tidied(self) -> Beam {
+  claim result.source == @source and result.side.is_alike(@side)
+
   least = max(@least, @distance_at(@center.x.clamp(0.0, @length)))
   if @side.from < @side.to { return Beam { ..self, least } }
   Beam {
@@ -142,6 +146,8 @@ pub fn Beam.lost_to(self, other: Beam) -> (F64, F64)? {
 
 // Narrows it from both ends until they're clear of these stretches. Returns none if nothing's left.
 pub fn Beam.without(self, take lost: List<(F64, F64)>) -> Beam? {
+  claim if result is some(beam) { beam.source == @source and beam.side == @side }
+
   var low = @low, high = @high
   lost.sort_by(stretch => stretch.0)
   for (from, to) in lost {

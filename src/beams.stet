@@ -9,7 +9,7 @@ import ./beam { Beam }
 import ./flat { Crossing, lay_flat }
 import ./path { Path }
 import ./place { Place, Spot, is_on_face, spots_at }
-import ./rules { face_is_on_one_piece, is_on_piece, is_unbroken, leads_to }
+import ./rules { face_is_on_one_piece, is_on_piece, is_sound, is_unbroken, leads_to, lies_on }
 import ./surface { Side, Surface }
 import ./unfold { Sight }
 
@@ -36,17 +36,27 @@ pub type Beams {
   queue: Heap<Entry> = Heap(),
   work: Int = 0,
 }
+  claim every edge, listed in @by_edge {
+    every position in listed {
+      0 <= position < @all.size and @all[position].side.edge() == edge
+    }
+  }
 
 pub fn Beams.new(surface: Surface, sources: [Place]) -> Beams {
+  claim result.come_from(surface.faces, sources)
+
   var beams = Beams {}
   for source, place in sources {
     if beams.is_spent(surface) { break }
     for spot in spots_at(surface, place) {
       beams.work += 1
       if not surface.is_sliver[spot.side.face] { continue }
+      proof face_is_on_one_piece(surface.faces, spot.side.face)
       for turned in spot.from_each_side() {
         // A source that's on this edge is in the faces beyond too.
-        if turned.weights[2] != 0.0 { beams.add(surface, Beam.first(surface, source, turned)) }
+        if turned.weights[2] != 0.0 {
+          beams.add(surface, proof_only(sources), Beam.first(surface, source, turned))
+        }
       }
     }
   }
@@ -58,7 +68,11 @@ fn Beams.is_spent(self, surface: Surface) -> Bool {
   @work > crossing_cost * (max_crossings + surface.faces.size)
 }
 
-fn Beams.add(edit self, surface: Surface, whole: Beam) {
+fn Beams.add(edit self, surface: Surface, sources: ProofOnly<List<Place>>, whole: Beam) {
+  proved require @come_from(surface.faces, sources), comes_from(surface.faces, sources, whole)
+
+  claim @come_from(surface.faces, sources)
+
   if surface.is_dead_end(whole.side) { return }
   edit rivals = @by_edge.get_or_insert(whole.side.edge(), [])
   @work += rivals.size
@@ -90,15 +104,24 @@ pub fn Beams.frontier(self, surface: Surface) -> F64? {
 pub data Hit { sight: Sight, distance: F64, source: Int }
 
 // Carries the nearest beam over each sliver that's beyond its edge.
-pub fn Beams.step(edit self, surface: Surface) -> List<Hit> {
+pub fn Beams.step(edit self, surface: Surface, sources: ProofOnly<List<Place>>) -> List<Hit> {
+  proved require @come_from(surface.faces, sources)
+
+  claim @come_from(surface.faces, sources)
+  claim every hit in result { hit.is_from(surface.faces, sources) }
+
   entry = @queue.pop(is_sooner) else return []
   @turns[entry.position] = @work
   beam = @all[entry.position]
   var hits = List<Hit>(), next = surface.next_around(beam.side)
   while next.face != beam.side.face {
+    invariant @come_from(surface.faces, sources) and comes_from(surface.faces, sources, beam)
+    invariant every hit in hits { hit.is_from(surface.faces, sources) }
+    invariant next.is_in(surface.faces) and next.from == beam.side.from
+
     @work += crossing_cost
     if surface.is_sliver[next.face] and surface.leads_on(beam.side, next) {
-      hits.push(@cross(surface, beam, next))
+      hits.push(@cross(surface, sources, beam, next))
     }
 
     next = surface.next_around(next)
@@ -107,10 +130,22 @@ pub fn Beams.step(edit self, surface: Surface) -> List<Hit> {
   hits
 }
 
-fn Beams.cross(edit self, surface: Surface, beam: Beam, next: Side) -> Hit {
+fn Beams.cross(
+  edit self,
+  surface: Surface,
+  sources: ProofOnly<List<Place>>,
+  beam: Beam,
+  next: Side,
+) -> Hit {
+  proved require @come_from(surface.faces, sources), comes_from(surface.faces, sources, beam)
+  proved require next.is_in(surface.faces), next.from == beam.side.from
+
+  claim @come_from(surface.faces, sources) and result.is_from(surface.faces, sources)
+
+  proof face_is_on_one_piece(surface.faces, next.face)
   flat = lay_flat(surface, next)
   for end in [next.from, next.to] {
-    if beam.onward(surface, next, flat, end) is some(onward) { @add(surface, onward) }
+    if beam.onward(surface, next, flat, end) is some(onward) { @add(surface, sources, onward) }
   }
 
   (way, corner) = (beam.way_from(flat.apex), surface.corner(next))
@@ -130,13 +165,37 @@ pub data Lead { face: Int, position: Int, source: Int, way: Crossing }
 
 // Returns the shortest way from a place by a beam, to the given source or else to any.
 pub fn Beams.lead_from(self, surface: Surface, place: Place, source: Int? = none) -> Lead? {
+  claim if result is some(lead) {
+    @has_lead(surface.faces, lead)
+      and lies_on(surface.faces, place, lead.face)
+      and (source is none or source == lead.source)
+  }
+
   if @all.is_empty() { return none }
-  leads = spots_at(surface, place).filter_map(spot => @lead_over(surface, spot, source, none))
+  var leads = List<Lead>()
+  for spot in spots_at(surface, place) {
+    invariant every lead in leads {
+      @has_lead(surface.faces, lead)
+        and lies_on(surface.faces, place, lead.face)
+        and (source is none or source == lead.source)
+    }
+
+    if @lead_over(surface, spot, source, none) is some(lead) { leads.push(lead) }
+  }
+
   leads.min_by(lead => lead.way.distance)
 }
 
 // The same, over one face. If there's a turn, only the beams that were carried on before it count.
 fn Beams.lead_over(self, surface: Surface, spot: Spot, source: Int?, turn: Int?) -> Lead? {
+  proved require spot.side.is_in(surface.faces)
+
+  claim if result is some(lead) {
+    @has_lead(surface.faces, lead)
+      and lead.face == spot.side.face
+      and (source is none or source == lead.source)
+  }
+
   if not surface.is_sliver[spot.side.face] { return none }
   var best: Lead? = none
   for turned in spot.from_each_side() {
@@ -160,9 +219,20 @@ fn Beams.lead_over(self, surface: Surface, spot: Spot, source: Int?, turn: Int?)
 }
 
 // Takes a route and a lead from its end, and follows the beams back to their source's place.
-pub fn Beams.finish(self, edit route: Path, surface: Surface, first: Lead, goal: Place) {
+pub fn Beams.finish(self, edit route: Path, surface: Surface, first: Lead, sources: [Place]) {
+  proved require @come_from(surface.faces, sources), @has_lead(surface.faces, first)
+  proved require leads_to(surface.faces, route, first.face)
+  proved require every place in sources { is_sound(surface.faces, place) }
+
+  claim is_unbroken(surface.faces, route) and identical(route.places[0], old route.places[0])
+  claim sources.get(first.source) == route.end()
+
+  goal = sources[first.source]
   var lead = first
   loop {
+    invariant @has_lead(surface.faces, lead) and leads_to(surface.faces, route, lead.face)
+    invariant identical(route.places[0], old route.places[0])
+
     (side, fraction) = (@all[lead.position].side, lead.way.fraction)
     place = if fraction < at_the_end {
       Place.vertex(side.from)
@@ -182,4 +252,30 @@ pub fn Beams.finish(self, edit route: Path, surface: Surface, first: Lead, goal:
     lead = @lead_over(surface, Spot.on_edge(side, fraction), lead.source, turn)
       else panic("an earlier beam led to this one")
   }
+}
+
+// The claims above are written in these terms.
+
+// Whether each beam is on the same piece as its source.
+pub spec fn Beams.come_from(self, faces: [[Int; 3]], sources: [Place]) -> Bool {
+  every beam in @all { comes_from(faces, sources, beam) }
+}
+
+spec fn comes_from(faces: [[Int; 3]], sources: [Place], beam: Beam) -> Bool {
+  beam.side.is_in(faces)
+    and 0 <= beam.source < sources.size
+    and is_on_piece(faces, sources[beam.source], beam.side.from)
+}
+
+pub spec fn Hit.is_from(self, faces: [[Int; 3]], sources: [Place]) -> Bool {
+  0 <= @sight.corner < 3 * faces.size
+    and 0 <= @source < sources.size
+    and is_on_piece(faces, sources[@source], faces[@sight.corner / 3][@sight.corner % 3])
+}
+
+// Whether a lead is to a beam of its source, on an edge of its face.
+pub spec fn Beams.has_lead(self, faces: [[Int; 3]], lead: Lead) -> Bool {
+  @all.get(lead.position) is some(beam)
+    and beam.source == lead.source
+    and lies_on(faces, :edge(beam.side.from, beam.side.to, 0.0), lead.face)
 }

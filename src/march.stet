@@ -81,7 +81,7 @@ pub fn spread(surface: Surface, shortcuts: Shortcuts, take starts: Sources) -> F
   claim identical(result.sources, starts) and starts_from(result.marks, starts.places)
   claim is_traceable(surface, starts.places, result.marks)
   claim every corner in 0..3 * surface.faces.size { is_followed(surface, result.marks, corner) }
-  claim result.is_finished()
+  claim result.is_finished() and result.has_own_beams(surface)
 
   var front = Front.new(surface, starts)
   front.advance(surface, shortcuts, F64.infinity())
@@ -163,6 +163,7 @@ fn Front.new(surface: Surface, take starts: Sources) -> Front {
   claim every place in starts.places { reaches_corners(surface, result.marks, place) }
   claim is_traceable(surface, starts.places, result.marks)
   claim every mark in result.marks { mark is none or is_waiting(mark) }
+  claim result.has_own_beams(surface)
 
   marks = List<Mark?>.filled(surface.positions.size, none)
   beams = Beams.new(surface, starts.places)
@@ -319,6 +320,11 @@ fn Front.seed_corner(
 
 // Carries the beams on until none could come before the next vertex to be settled.
 fn Front.carry_beams(edit self, surface: Surface) {
+  proved require is_traceable(surface, @sources.places, @marks), @has_own_beams(surface)
+
+  claim only_improved(old @marks, @marks)
+  claim is_traceable(surface, @sources.places, @marks) and @has_own_beams(surface)
+
   while @beams.frontier(surface) is some(least) {
     if @queue.peek() is some(entry) and entry.distance < least {
       if not @is_settled(entry.vertex) { return }
@@ -326,7 +332,7 @@ fn Front.carry_beams(edit self, surface: Surface) {
       continue
     }
 
-    for hit in @beams.step(surface) {
+    for hit in @beams.step(surface, proof_only(@sources.places)) {
       vertex = surface.vertex(hit.sight.corner)
       distance = max(hit.distance, @sources.gap(surface, hit.source, surface.positions[vertex]))
       @offer(vertex, Mark { distance, source: hit.source, back: :beamed(hit.sight) })
@@ -557,11 +563,16 @@ fn Front.carried_on(self, surface: Surface, vertex: Int, neighbor: Int) -> F64 {
 pub spec fn Front.is_under_way(self, surface: Surface) -> Bool {
   @marks.size == surface.positions.size
     and @sources.are_on(surface.faces)
+    and @has_own_beams(surface)
     and starts_from(@marks, @sources.places)
     and is_traceable(surface, @sources.places, @marks)
     and every corner in 0..3 * surface.faces.size {
       is_waiting(@marks[surface.vertex(corner)]) or is_followed(surface, @marks, corner)
     }
+}
+
+pub spec fn Front.has_own_beams(self, surface: Surface) -> Bool {
+  @beams.come_from(surface.faces, @sources.places)
 }
 
 // Whether every vertex that's still waiting is beyond a limit.

@@ -16,7 +16,7 @@ import ./beams { Lead }
 import ./march { Front, covers_whole_faces, is_reached, is_traceable }
 import ./path { Path }
 import ./place { Place, Spot, is_on_face, position_of, spots_at }
-import ./rules { is_sound, is_unbroken, joins, leads_to, vertex_beside }
+import ./rules { is_sound, is_unbroken, joins, leads_to, lies_on, vertex_beside }
 import ./shorten { shorter_than }
 import ./sources { Line }
 import ./surface { Side, Surface }
@@ -123,13 +123,30 @@ fn rough_route(surface: Surface, front: Front, start: Place) -> Line? {
 }
 
 fn along_beams(surface: Surface, front: Front, start: Place, lead: Lead) -> Line {
+  proved require is_readable(surface, front, start), front.beams.has_lead(surface.faces, lead)
+  proved require lies_on(surface.faces, start, lead.face)
+
+  claim result.source == lead.source
+    and result.leads_from(surface.faces, start, front.sources.places)
+
   var route = path.start_at(surface, start)
-  front.beams.finish(edit route, surface, lead, front.sources.places[lead.source])
+  front.beams.finish(edit route, surface, lead, front.sources.places)
   Line { source: lead.source, route }
 }
 
 // Follows the estimates. There's a first move unless the start is a vertex.
 fn downhill(surface: Surface, front: Front, start: Place, source: Int, first: Move?) -> Path {
+  proved require is_traceable(surface, front.sources.places, front.marks),
+    is_readable(surface, front, start)
+  proved require 0 <= source < front.sources.places.size
+  proved require if first is some(move) {
+    move.spot.is_beside(surface.faces, start)
+  } else {
+    start is :vertex(own) and has_source(front, own, source)
+  }
+
+  claim joins(surface.faces, result, start, front.sources.places[source])
+
   var route = path.start_at(surface, start)
   if first is some(move) {
     var leg = Leg.first(start, source)
@@ -151,12 +168,11 @@ fn downhill(surface: Surface, front: Front, start: Place, source: Int, first: Mo
     leg.follow(surface, front, move, edit route)
   }
 
-  goal = front.sources.places[source]
   if route.end() is :vertex(last) and front.mark(last).back is :beamed(_) {
     lead = front.beams.lead_from(surface, :vertex(last), source) else panic("a beam measured it")
-    front.beams.finish(edit route, surface, lead, goal)
+    front.beams.finish(edit route, surface, lead, front.sources.places)
   } else if route.end() is not :vertex(last) or front.mark(last).back is :direct(_) {
-    sources.finish(edit route, surface, goal)
+    sources.finish(edit route, surface, front.sources.places[source])
   }
 
   route
@@ -169,9 +185,7 @@ fn best_outset(surface: Surface, front: Front, start: Place) -> Outset? {
     (result is not none) == is_reached(front.marks, vertex_beside(surface.faces, start))
   }
 
-  claim if result is some(outset) {
-    outset.leaves_from(surface.faces, start, front.sources.places)
-  }
+  claim if result is some(outset) { outset.leaves_from(surface.faces, start, front) }
 
   claim if front.sources.places.has(start) {
     if result is some(outset) { outset.reading.distance == 0.0 } else { front.is_finished() }
@@ -207,9 +221,7 @@ fn traced_outset(surface: Surface, front: Front, start: Place) -> Outset? {
     (result is not none) == is_reached(front.marks, vertex_beside(surface.faces, start))
   }
 
-  claim if result is some(outset) {
-    outset.leaves_from(surface.faces, start, front.sources.places)
-  }
+  claim if result is some(outset) { outset.leaves_from(surface.faces, start, front) }
 
   turned = spots_at(surface, start).flat_map(spot => spot.from_each_side())
   outsets = turned.flat_map(spot => outsets_from(surface, front, start, spot))
@@ -385,13 +397,17 @@ pub spec fn is_whole(surface: Surface, front: Front) -> Bool {
 spec fn is_readable(surface: Surface, front: Front, place: Place) -> Bool {
   front.marks.size == surface.positions.size
     and front.sources.are_on(surface.faces)
+    and front.has_own_beams(surface)
     and is_sound(surface.faces, place)
 }
 
-spec fn Outset.leaves_from(self, faces: [[Int; 3]], start: Place, places: [Place]) -> Bool {
+spec fn Outset.leaves_from(self, faces: [[Int; 3]], start: Place, front: Front) -> Bool {
+  places = front.sources.places
   0 <= @reading.source < places.size and match @plan {
     :direct(route) => joins(faces, route, start, places[@reading.source])
     :beamed(lead) => lead.source == @reading.source
+      and front.beams.has_lead(faces, lead)
+      and lies_on(faces, start, lead.face)
     :traced(move) => move.spot.is_beside(faces, start)
   }
 }

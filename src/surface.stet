@@ -119,6 +119,11 @@ pub spec fn Side.is_in(self, faces: [[Int; 3]]) -> Bool {
     or (@apex == c and ((@from == a and @to == b) or (@from == b and @to == a)))
 }
 
+// Whether two sides are the same, but for which way their edge goes.
+pub spec fn Side.is_alike(self, other: Side) -> Bool {
+  self == other or self == Side { ..other, from: other.to, to: other.from }
+}
+
 // Whether two sides are of the same face, and go around it the same way.
 pub spec fn Side.is_a_turn_of(self, other: Side) -> Bool {
   @face == other.face
@@ -356,6 +361,15 @@ pub fn Surface.sides_beyond(self, side: Side) -> List<Side> {
 
   var sides = List<Side>(), next = side
   for _ in 0..max_faces_at_edge {
+    invariant next.from == side.from
+      and next.to == side.to
+      and (next.is_in(@faces) or not side.is_in(@faces))
+    invariant every each in sides {
+      each.from == side.from
+        and each.to == side.to
+        and (each.is_in(@faces) or not side.is_in(@faces))
+    }
+
     next = @next_around(next)
     if next.face == side.face { return sides }
     if @leads_on(side, next) { sides.push(next) }
