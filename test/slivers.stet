@@ -57,16 +57,45 @@ fn try_routes(name: Str, mesh: Mesh) {
         else panic("the mesh is in one piece")
     })
 
-    slowest = max(slowest, time / (1000 + crossed.to_int_clamped(0, mesh.faces().size)))
-    if slowest > 200us {
+    slowest = max(slowest, time * 1000 / (1000 + crossed.to_int_clamped(0, mesh.faces().size)))
+    if slowest > 200ms {
       fail Wrong { what: "a route over {crossed} faces of {name} took {time}" }
     }
   }
 
-  Console.print("routes on {name}: up to {slowest} a face")
+  Console.print("routes on {name}: up to {slowest} for 1,000 faces")
+}
+
+// The strip has three rows, and its first ten columns are squares, which no beam crosses.
+fn try_route_into_slivers() {
+  width = 8193
+  positions = List.filled_by(4 * width, vertex => {
+    x = F64(vertex % width - 10)
+    vec3(if x < 0.0 { 20.0 * x } else { x / 1000.0 }, 20.0 * F64(vertex / width), 0.0)
+  })
+
+  var faces = List<[Int; 3]>()
+  for low in 0..3 * width {
+    if low % width == width - 1 { continue }
+    faces.extend([[low, low + 1, low + width + 1], [low, low + width + 1, low + width]])
+  }
+
+  field =
+    Mesh.new(positions, faces).distances_from_places([:edge(width + 210, 2 * width + 210, 0.5)])
+  time = time_of(2, () => {
+    length =
+      promptly("a route", () => field.route_from(:edge(width + 5, 2 * width + 5, 0.5))?.length)
+    check("the route's length", length, 100.2, 1e-6)
+  })
+
+  Console.print("a route from squares over 400 of 16,000 slivers: {time}")
+  if time > 1s {
+    fail Wrong { what: "a route into slivers should take under a second" }
+  }
 }
 
 fn main() {
+  try_route_into_slivers()
   try_routes("a pipe", pipe(4096))
   try_routes("a strip", band(4096, false, (x, up) => vec3(x, 20.0 * up, 0.0)))
   try_routes(
