@@ -73,7 +73,10 @@ fn Beams.add(edit self, surface: Surface, sources: ProofOnly<List<Place>>, whole
 
   claim @come_from(surface.faces, sources)
 
+  // It's only kept if it has somewhere to go.
   if surface.is_dead_end(whole.side) { return }
+  if surface.beyond(whole.side) is :fold(next) and not surface.is_sliver[next.face] { return }
+
   edit rivals = @by_edge.get_or_insert(whole.side.edge(), [])
   @work += rivals.size
   beam = whole.without(rivals.filter_map(rival => whole.lost_to(@all[rival]))) else return

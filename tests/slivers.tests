@@ -3,11 +3,11 @@
 import geodesic { Field, Mesh, Place }
 import math { pi, tau }
 import random
-import vectors { Vec3, vec2 }
+import vectors { Vec3, vec2, vec3 }
 
 import ./paths { expect_unbroken, point_at }
-import ./reading { reading }
-import ./shapes { cracked, disk, pipe, some_place }
+import ./reading { expect_sound_reading, reading }
+import ./shapes { cracked, disk, odd_mesh, pipe, some_place, some_places, stretched }
 
 fn expect_way(field: Field, start: Place, length: F64, end: Place) {
   expect reading(field, start).distance.is_near(length, 1e-6) and reading(field, start).source == 0
@@ -102,5 +102,25 @@ test "a route round a pipe is as close if cracks are closed along its edges" {
     place = some_place(mesh, rng.below(mesh.faces().size), edit rng)
     truth = across_pipe(64, point, point_at(mesh, place))
     expect field.route_from(place) is some(route) and route.length.is_near(truth, 0.01 * truth)
+  }
+}
+
+test "readings and routes keep the rules on any mesh that's stretched into slivers" (seed: u32) {
+  set_time_limit(120s)
+  var rng = random.stream(seed, 2)
+  mesh =
+    stretched(odd_mesh(seed), vec3(1.0, 0.1.pow(4.0 * rng.float()), 0.1.pow(4.0 * rng.float())))
+  if mesh.faces().is_empty() { return }
+  sources = some_places(mesh, edit rng)
+  field = mesh.distances_from_places(sources)
+  for _ in 0..4 {
+    face = rng.below(mesh.faces().size)
+    expect_sound_reading(
+      mesh,
+      field,
+      face,
+      some_place(mesh, face, edit rng),
+      source => sources[source],
+    )
   }
 }
