@@ -221,8 +221,16 @@ fn Beams.lead_over(self, surface: Surface, spot: Spot, source: Int?, turn: Int?)
   best
 }
 
-// Takes a route and a lead from its end, and follows the beams back to their source's place.
-pub fn Beams.finish(self, edit route: Path, surface: Surface, first: Lead, sources: [Place]) {
+// Takes a route and a lead from its end, and follows the beams back to their source's place. It
+// only stops at a vertex that's no higher than the last, since rounding can put one above.
+pub fn Beams.finish(
+  self,
+  edit route: Path,
+  surface: Surface,
+  first: Lead,
+  sources: [Place],
+  height_of: fn(Int) -> F64,
+) {
   proved require @come_from(surface.faces, sources), @has_lead(surface.faces, first)
   proved require leads_to(surface.faces, route, first.face)
   proved require every place in sources { is_sound(surface.faces, place) }
@@ -232,17 +240,16 @@ pub fn Beams.finish(self, edit route: Path, surface: Surface, first: Lead, sourc
 
   goal = sources[first.source]
   var lead = first
+  var height = if route.end() is :vertex(start) { height_of(start) } else { F64.infinity() }
   loop {
     invariant @has_lead(surface.faces, lead) and leads_to(surface.faces, route, lead.face)
     invariant identical(route.places[0], old route.places[0])
 
     (side, fraction) = (@all[lead.position].side, lead.way.fraction)
-    place = if fraction < at_the_end {
-      Place.vertex(side.from)
-    } else if fraction > 1.0 - at_the_end {
-      Place.vertex(side.to)
-    } else {
-      Place.edge(side.from, side.to, fraction)
+    nearer_end = if fraction < 0.5 { side.from } else { side.to }
+    var place = Place.edge(side.from, side.to, fraction)
+    if min(fraction, 1.0 - fraction) < at_the_end and height_of(nearer_end) <= height {
+      (place, height) = (:vertex(nearer_end), height_of(nearer_end))
     }
 
     if route.end() != place { path.extend(edit route, surface, lead.face, place) }

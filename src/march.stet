@@ -200,6 +200,9 @@ pub fn Front.rank(self, vertex: Int) -> Int {
   @mark(vertex).rank else panic("the vertex was settled")
 }
 
+// If the front stopped before it reached a vertex, that's higher than any route goes.
+pub fn Front.height(self, vertex: Int) -> F64 { @marks[vertex]?.distance else F64.infinity() }
+
 fn Front.is_settled(self, vertex: Int) -> Bool { @marks[vertex]?.rank is not none }
 
 // Whether both ends of an edge are settled.

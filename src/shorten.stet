@@ -72,10 +72,9 @@ pub fn shorter_than(surface: Surface, front: Front, route: Path, source: Place) 
 
 fn is_shorter(a: Way, b: Way) -> Bool { a.length < b.length }
 
-// If the front stopped before it reached a vertex, that's higher than any route goes.
 fn height_at(front: Front, place: Place) -> F64? {
   :vertex(vertex) = place else return none
-  front.marks[vertex]?.distance else F64.infinity()
+  front.height(vertex)
 }
 
 fn crossings_of(route: Path) -> Crossings {

@@ -12,7 +12,7 @@ fn route(field: Field, vertex: Int) -> Path {
   field.route_from(:vertex(vertex)) else panic("it's reachable")
 }
 
-test "routes keep the rules on any mesh" (seed: u32) {
+fn expect_sound_routes(seed: Int) {
   mesh = odd_mesh(seed)
   field = mesh.distances_from(some_sources(mesh, seed))
   for vertex in 0..mesh.positions().size {
@@ -30,6 +30,10 @@ test "routes keep the rules on any mesh" (seed: u32) {
     expect heights.reversed().is_sorted()
   }
 }
+
+test "routes keep the rules on any mesh" (seed: u32) { expect_sound_routes(seed) }
+
+test "a beam doesn't lead uphill between two vertices at one point" { expect_sound_routes(2557) }
 
 test "a route cuts across faces" {
   path = route(square(2).distances_from([0]), 5)
