@@ -2,6 +2,7 @@
 
 ## Open questions about the spec
 - Rules 9 and 16 clash if a vertex is moved far away beside one that's already far off in another direction, so that all three sides of their face are 1e12 cells long. But for its unit, that's the same mesh as an ordinary face with a cluster of twins at one corner. Rule 9 is kept there, so the ground counts as twins. Should it be?
+- Does the 5% bound cover a pipe whose rings are so short that their faces are under four times as long as they're thick? It's taken to be an evenly shaped mesh, with no bound.
 
 ## Rules that must always hold
 1. A source reads exactly zero, wherever it lies.
@@ -46,3 +47,4 @@
 - A place's weights may be off by 1e-6, and are then corrected. An `:edge` place at either end of its edge becomes that `:vertex`.
 - The two ends of an `:edge` in a path may be in either order.
 - A walk may be turned beside an edge that's barely too long for twins, and rounding may add up along a walk, despite rule 9. README.md gives both limits.
+- Despite rule 17, an edge of more than 64 faces may be crossed less accurately, unless only slivers lie between it and the source. README.md says what slivers are.
