@@ -7,6 +7,7 @@
 
 import ./beam { Beam }
 import ./flat { Crossing, lay_flat }
+import ./march { Front }
 import ./path { Path }
 import ./place { Place, Spot, is_on_face, spots_at }
 import ./rules { face_is_on_one_piece, is_on_piece, is_sound, is_unbroken, leads_to, lies_on }
@@ -223,24 +224,17 @@ fn Beams.lead_over(self, surface: Surface, spot: Spot, source: Int?, turn: Int?)
 
 // Takes a route and a lead from its end, and follows the beams back to their source's place. It
 // only stops at a vertex that's no higher than the last, since rounding can put one above.
-pub fn Beams.finish(
-  self,
-  edit route: Path,
-  surface: Surface,
-  first: Lead,
-  sources: [Place],
-  height_of: fn(Int) -> F64,
-) {
-  proved require @come_from(surface.faces, sources), @has_lead(surface.faces, first)
+pub fn Beams.finish(self, edit route: Path, surface: Surface, front: Front, first: Lead) {
+  proved require @come_from(surface.faces, front.sources.places), @has_lead(surface.faces, first)
   proved require leads_to(surface.faces, route, first.face)
-  proved require every place in sources { is_sound(surface.faces, place) }
+  proved require every place in front.sources.places { is_sound(surface.faces, place) }
 
   claim is_unbroken(surface.faces, route) and identical(route.places[0], old route.places[0])
-  claim sources.get(first.source) == route.end()
+  claim front.sources.places.get(first.source) == route.end()
 
-  goal = sources[first.source]
+  goal = front.sources.places[first.source]
   var lead = first
-  var height = if route.end() is :vertex(start) { height_of(start) } else { F64.infinity() }
+  var height = if route.end() is :vertex(start) { front.height(start) } else { F64.infinity() }
   loop {
     invariant @has_lead(surface.faces, lead) and leads_to(surface.faces, route, lead.face)
     invariant identical(route.places[0], old route.places[0])
@@ -248,8 +242,8 @@ pub fn Beams.finish(
     (side, fraction) = (@all[lead.position].side, lead.way.fraction)
     nearer_end = if fraction < 0.5 { side.from } else { side.to }
     var place = Place.edge(side.from, side.to, fraction)
-    if min(fraction, 1.0 - fraction) < at_the_end and height_of(nearer_end) <= height {
-      (place, height) = (:vertex(nearer_end), height_of(nearer_end))
+    if min(fraction, 1.0 - fraction) < at_the_end and front.height(nearer_end) <= height {
+      (place, height) = (:vertex(nearer_end), front.height(nearer_end))
     }
 
     if route.end() != place { path.extend(edit route, surface, lead.face, place) }

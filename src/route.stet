@@ -130,7 +130,7 @@ fn along_beams(surface: Surface, front: Front, start: Place, lead: Lead) -> Line
     and result.leads_from(surface.faces, start, front.sources.places)
 
   var route = path.start_at(surface, start)
-  front.beams.finish(edit route, surface, lead, front.sources.places, each => front.height(each))
+  front.beams.finish(edit route, surface, front, lead)
   Line { source: lead.source, route }
 }
 
@@ -170,7 +170,7 @@ fn downhill(surface: Surface, front: Front, start: Place, source: Int, first: Mo
 
   if route.end() is :vertex(last) and front.mark(last).back is :beamed(_) {
     lead = front.beams.lead_from(surface, :vertex(last), source) else panic("a beam measured it")
-    front.beams.finish(edit route, surface, lead, front.sources.places, each => front.height(each))
+    front.beams.finish(edit route, surface, front, lead)
   } else if route.end() is not :vertex(last) or front.mark(last).back is :direct(_) {
     sources.finish(edit route, surface, front.sources.places[source])
   }
