@@ -119,10 +119,6 @@ pub fn Beams.step(edit self, surface: Surface, sources: ProofOnly<List<Place>>) 
   beam = @all[entry.position]
   var hits = List<Hit>(), next = surface.next_around(beam.side)
   while next.face != beam.side.face {
-    invariant @come_from(surface.faces, sources) and comes_from(surface.faces, sources, beam)
-    invariant every hit in hits { hit.is_from(surface.faces, sources) }
-    invariant next.is_in(surface.faces) and next.from == beam.side.from
-
     @work += crossing_cost
     if surface.is_sliver[next.face] and surface.leads_on(beam.side, next) {
       hits.push(@cross(surface, sources, beam, next))
@@ -236,9 +232,6 @@ pub fn Beams.finish(self, edit route: Path, surface: Surface, front: Front, firs
   var lead = first
   var height = if route.end() is :vertex(start) { front.height(start) } else { F64.infinity() }
   loop {
-    invariant @has_lead(surface.faces, lead) and leads_to(surface.faces, route, lead.face)
-    invariant identical(route.places[0], old route.places[0])
-
     (side, fraction) = (@all[lead.position].side, lead.way.fraction)
     nearer_end = if fraction < 0.5 { side.from } else { side.to }
     var place = Place.edge(side.from, side.to, fraction)

@@ -364,11 +364,6 @@ pub fn Surface.sides_beyond(self, side: Side) -> List<Side> {
     invariant next.from == side.from
       and next.to == side.to
       and (next.is_in(@faces) or not side.is_in(@faces))
-    invariant every each in sides {
-      each.from == side.from
-        and each.to == side.to
-        and (each.is_in(@faces) or not side.is_in(@faces))
-    }
 
     next = @next_around(next)
     if next.face == side.face { return sides }

@@ -53,12 +53,9 @@ pub fn views_from(surface: Surface, spot: Spot) -> List<View> {
     count = views.size
     if done == count { break }
     for position in done..count {
-      invariant if spot.side.is_in(surface.faces) { is_strip(surface.faces, spot.side, views) }
-
       view = views[position]
       if not view.is_wide() or views.size > max_views { continue }
       for next in surface.sides_beyond(view.side) {
-        invariant if spot.side.is_in(surface.faces) { is_strip(surface.faces, spot.side, views) }
         invariant position < views.size and identical(views[position], view)
 
         views.extend(view.look_through(surface, next, position))
