@@ -42,7 +42,7 @@ pub fn closest_ray(surface: Surface, place: Place, direction: Vec3<F64>) -> (Pat
 
   // An edge is only the closest way if it's a crease, whose other face has a say too. Beside a
   // border the walk has to stop and not be turned along it.
-  ray = if best.turned_at is some(spot) and not is_crease(surface, spot.side) {
+  ray = if best.turned_at is some(spot) and not is_crease(surface, spot) {
     try shadow_on(surface, spot, unit).ray
   } else {
     try best.ray
@@ -85,9 +85,12 @@ fn Choice.beats(self, other: Choice, surface: Surface, unit: Vec3<F64>) -> Bool 
   @fit > other.fit
 }
 
-fn is_crease(surface: Surface, side: Side) -> Bool {
-  middle: Place = :edge(side.from, side.to, 0.5)
-  aliases_of(surface, middle).count(alias => alias.spot.has_area(surface)) > 1
+// The spot is on its side's edge. It may be at a vertex, whose other faces have no say, so this
+// looks a little way along. Much farther, it could meet faces that the walk never touches.
+fn is_crease(surface: Surface, spot: Spot) -> Bool {
+  fraction = spot.toward([0.5, 0.5, 0.0], 0.01).weights[1]
+  beside: Place = :edge(spot.side.from, spot.side.to, fraction)
+  aliases_of(surface, beside).count(alias => alias.spot.has_area(surface)) > 1
 }
 
 // The direction's shadow on the plane of the spot's face, even if that leads out of the face.

@@ -33,8 +33,7 @@ fn some_direction(edit rng: random.Rng) -> Vec3<F64> {
   vec3(rng.normal(), rng.normal(), rng.normal())
 }
 
-test "moving one vertex far away doesn't change a walk that touches none of its faces" (seed: u32) {
-  set_time_limit(120s)
+fn expect_same_walks(seed: Int) {
   var rng = random.stream(seed, 2)
   shape = match rng.below(5) {
     0 => jittered_square(4, seed)
@@ -63,6 +62,13 @@ test "moving one vertex far away doesn't change a walk that touches none of its 
     expect walk.stop == expected.stop and miss.length() < 1e-9 * unit
   }
 }
+
+test "moving one vertex far away doesn't change a walk that touches none of its faces" (seed: u32) {
+  set_time_limit(120s)
+  expect_same_walks(seed)
+}
+
+test "nor does it if those faces close a crack farther along the border" { expect_same_walks(4928) }
 
 test "walks go straight on the ground, however much of the map has no data" (seed: u32) {
   var rng = random.new(seed)
