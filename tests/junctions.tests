@@ -8,7 +8,7 @@ import vectors { vec3 }
 import ./reading { reading }
 import ./shapes { doubled, jittered_square, notched, sheared, some_place, sphere, stretched }
 
-fn plate_with_fin() -> Mesh {
+pub fn plate_with_fin() -> Mesh {
   spine = [vec3(-10.0, 0.0, 0.0), vec3(10.0, 0.0, 0.0)]
   tips = [vec3(0.0, 1.0, 0.0), vec3(0.0, -1.0, 0.0), vec3(0.0, 0.0, 1.0)]
   Mesh.new(spine[..] + tips, [[0, 1, 2], [1, 0, 3], [0, 1, 4]])

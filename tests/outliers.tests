@@ -9,9 +9,9 @@ import ./shapes {
 }
 import ./twins { expect_end }
 
-const no_data = -3.4028235e38
+pub const no_data = -3.4028235e38
 
-fn with_vertex_at(mesh: Mesh, vertex: Int, position: Vec3<F64>) -> Mesh {
+pub fn with_vertex_at(mesh: Mesh, vertex: Int, position: Vec3<F64>) -> Mesh {
   var positions = copy mesh.positions()
   positions[vertex] = position
   Mesh.new(positions, mesh.faces())
