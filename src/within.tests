@@ -4,8 +4,7 @@
 import random
 import vectors { vec3 }
 
-import ../tests/limits { some_limit, some_mesh }
-import ../tests/shapes { some_place, some_places }
+import ../tests/support/draws { some_limit, some_mesh, some_place, some_places }
 import ./sources { Sources }
 
 fn simplified(whole: Surface, places: [Place]) -> List<Place> {

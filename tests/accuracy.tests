@@ -3,7 +3,7 @@
 import geodesic { Mesh }
 import vectors { vec3 }
 
-import ./shapes {
+import ./support/shapes {
   great_circle, jittered_square, notched, sheared, sheet, sphere, square, straight_line,
 }
 

@@ -4,12 +4,12 @@ import geodesic { Mesh, Place }
 import random
 import vectors { Vec3, vec3 }
 
-import ./exact { Exact }
-import ./paths { point_at }
-import ./reading { reading }
-import ./shapes {
-  cube, great_circle, jittered_square, refined, sheared, sheet, some_place, sphere, square,
-  stretched,
+import ./support/answers { reading }
+import ./support/draws { some_place }
+import ./support/exact { Exact }
+import ./support/paths { point_at }
+import ./support/shapes {
+  cube, great_circle, jittered_square, refined, sheared, sheet, sphere, square, stretched,
 }
 
 // The largest errors of a place on each face, as fractions of its true distance.

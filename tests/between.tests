@@ -1,11 +1,12 @@
 // Routes from one place to another.
 
-import geodesic { Mesh, Path, Place }
+import geodesic { Mesh, Path }
 import random
 import vectors { Vec3, vec3 }
 
-import ./paths { expect_unbroken, is_near, point_at }
-import ./shapes { fold_and_island, odd_mesh, sheet, some_place, spot_a, spot_b, square }
+import ./support/draws { some_place }
+import ./support/paths { expect_unbroken, is_near, point_at }
+import ./support/shapes { fold_and_island, odd_mesh, sheet, spot_a, spot_b, square }
 
 fn between(mesh: Mesh, from: Vec3<F64>, to: Vec3<F64>) -> Path {
   finder = mesh.finder()

@@ -4,11 +4,11 @@ import geodesic { BadLimit, Mesh, Place }
 import math { pi }
 import vectors { vec3 }
 
-import ./junctions { plate_with_fin }
-import ./outliers { no_data, with_vertex_at }
-import ./paths { is_near }
-import ./shapes { fold_and_island, pipe, spot_a, square }
-import ./twins { expect_end }
+import ./support/answers { expect_end }
+import ./support/paths { is_near }
+import ./support/shapes {
+  fold_and_island, no_data, pipe, plate_with_fin, spot_a, square, with_vertex_at,
+}
 
 test "a route goes over a junction, and a walk stops at it" {
   (mesh, on_the_fin) = (plate_with_fin(), Place.face(2, [0.25, 0.25, 0.5]))

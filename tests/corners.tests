@@ -4,8 +4,9 @@ import geodesic { Mesh }
 import random
 import vectors { vec3 }
 
-import ./exact { Exact }
-import ./shapes { cube, octahedron, refined, some_place, stretched }
+import ./support/draws { some_place }
+import ./support/exact { Exact }
+import ./support/shapes { cube, octahedron, refined, stretched }
 
 fn box() -> Mesh { stretched(cube(), vec3(1.0, 2.0, 5.0)) }
 

@@ -4,8 +4,9 @@ import geodesic { Mesh, Place }
 import random
 import vectors { Vec3, vec3 }
 
-import ./paths { expect_unbroken, is_near, point_at }
-import ./shapes { cracked, cube, nudged, sphere, square, some_place, tube }
+import ./support/draws { some_place }
+import ./support/paths { expect_unbroken, is_near, point_at }
+import ./support/shapes { cracked, cube, nudged, sphere, square, tube }
 
 fn twice_the_area(corners: [Vec3<F64>]) -> F64 {
   (corners[1] - corners[0]).cross(corners[2] - corners[0]).length()

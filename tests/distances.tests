@@ -1,29 +1,9 @@
 import geodesic { Mesh }
 import vectors { vec3 }
 
-import ./shapes { crushed, odd_mesh, some_sources, square, straight_line }
-
-// The plain model: shortens routes along edges until none can be, and leaves the rest infinite.
-pub fn along_edges(mesh: Mesh, sources: [Int]) -> List<F64> {
-  var best = List.filled(mesh.positions().size, F64.infinity()), has_changed = true
-  for source in sources { best[source] = 0.0 }
-  while has_changed {
-    has_changed = false
-    for face in mesh.faces() {
-      for from in face {
-        for to in face {
-          length = best[from] + straight_line(mesh, from, to)
-          if length < best[to] {
-            best[to] = length
-            has_changed = true
-          }
-        }
-      }
-    }
-  }
-
-  best
-}
+import ./support/draws { some_sources }
+import ./support/models { along_edges }
+import ./support/shapes { crushed, odd_mesh, square, straight_line }
 
 test "distances keep the rules on any mesh" (seed: u32) {
   mesh = odd_mesh(seed)

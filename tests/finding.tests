@@ -1,11 +1,12 @@
 // Finding the closest place to a point in space.
 
-import geodesic { BadPoint, Closest, Mesh, Place }
+import geodesic { BadPoint, Closest, Mesh }
 import random
 import vectors { Vec3, vec3 }
 
-import ./paths { is_near, point_at }
-import ./shapes { fold, odd_mesh, sheet, some_place, sphere, spot_a, spot_b, spot_c, stretched }
+import ./support/draws { some_place }
+import ./support/paths { is_near, point_at }
+import ./support/shapes { fold, odd_mesh, sheet, sphere, spot_a, spot_b, spot_c, stretched }
 
 fn find(mesh: Mesh, point: Vec3<F64>) -> Closest {
   mesh.finder().closest(point) else panic("the mesh has faces")

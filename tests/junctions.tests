@@ -5,13 +5,10 @@ import math { tau }
 import random
 import vectors { vec3 }
 
-import ./reading { reading }
-import ./shapes { doubled, jittered_square, notched, sheared, some_place, sphere, stretched }
-
-pub fn plate_with_fin() -> Mesh {
-  spine = [vec3(-10.0, 0.0, 0.0), vec3(10.0, 0.0, 0.0)]
-  tips = [vec3(0.0, 1.0, 0.0), vec3(0.0, -1.0, 0.0), vec3(0.0, 0.0, 1.0)]
-  Mesh.new(spine[..] + tips, [[0, 1, 2], [1, 0, 3], [0, 1, 4]])
+import ./support/answers { reading }
+import ./support/draws { some_place }
+import ./support/shapes {
+  doubled, jittered_square, notched, plate_with_fin, sheared, sphere, stretched,
 }
 
 test "distance goes straight past a fin, and up it" {

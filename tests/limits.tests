@@ -4,12 +4,11 @@ import geodesic { BadLimit, Field, Mesh, NearField, Path, Place, SourceOffMesh }
 import random
 import vectors { vec3 }
 
-import ./paths { expect_unbroken, is_near }
-import ./routes { down_the_edges }
-import ./shapes {
-  cracked, fold, fold_and_island, globe, jittered_square, notched, odd_mesh, sheared, sheet,
-  some_place, some_places, some_sources, sphere, spot_a, spot_b, spot_c, square, straight_line,
-  stretched,
+import ./support/draws { some_limit, some_mesh, some_place, some_places, some_sources }
+import ./support/models { down_the_edges }
+import ./support/paths { expect_unbroken, is_near }
+import ./support/shapes {
+  fold, fold_and_island, sheared, spot_a, spot_b, spot_c, square, straight_line,
 }
 
 fn expect_list(field: NearField, vertices: [Int], distances: [F64]) {
@@ -130,28 +129,6 @@ test "on a flat grid, routes from the very rim are straight" {
   for vertex in field.vertices() {
     expect route(field, :vertex(vertex)).length.is_near(straight_line(mesh, 480, vertex), 1e-9)
   }
-}
-
-// Many of these have edges that are long beside their neighbors.
-pub fn some_mesh(seed: Int, edit rng: random.Rng) -> Mesh {
-  match rng.below(8) {
-    0 => odd_mesh(seed)
-    1 => notched(jittered_square(12, seed))
-    2 => sheared(12, 8.0 * rng.float() - 4.0)
-    3 => stretched(sphere(3), vec3(1.0, 0.01 + rng.float(), 20.0 * rng.float()))
-    4 => globe(3 + rng.below(20))
-    5 => cracked(square(6), edit rng)
-    // Its cells grow wider toward one side.
-    6 => sheet(12, 12, (x, y) => vec3(1.7.pow(x), y, rng.float()))
-    // A few of its vertices are at the tips of long spikes.
-    else => sheet(12, 12, (x, y) => vec3(x, y, if rng.chance(0.1) { 30.0 } else { rng.float() }))
-  }
-}
-
-// It's often exactly one of these distances, or a last digit short of it.
-pub fn some_limit(distances: [F64], edit rng: random.Rng) -> F64 {
-  distance = distances.sorted()[rng.below(1 + rng.below(distances.size))]
-  distance * [1.0, 1.0, 1.0 - F64.epsilon(), rng.float(), 0.0][rng.below(5)]
 }
 
 fn expect_same_vertices(mesh: Mesh, whole: Field, near: NearField, limit: F64) {

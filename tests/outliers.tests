@@ -4,17 +4,11 @@ import geodesic { Mesh }
 import random
 import vectors { Vec3, vec3 }
 
-import ./shapes {
-  cracked, jittered_square, nudged, rag, sheet, some_place, sphere, square, stretched, tube,
-}
-import ./twins { expect_end }
-
-pub const no_data = -3.4028235e38
-
-pub fn with_vertex_at(mesh: Mesh, vertex: Int, position: Vec3<F64>) -> Mesh {
-  var positions = copy mesh.positions()
-  positions[vertex] = position
-  Mesh.new(positions, mesh.faces())
+import ./support/answers { expect_end }
+import ./support/draws { some_place }
+import ./support/shapes {
+  cracked, jittered_square, no_data, nudged, rag, sheet, sphere, square, stretched, tube,
+  with_vertex_at,
 }
 
 test "a corner with no data doesn't stop a walk elsewhere" {

@@ -2,10 +2,12 @@ import geodesic { Field, Mesh, Path, Place }
 import random
 import vectors { vec3 }
 
-import ./paths { expect_unbroken, is_near, point_at, spellings }
-import ./shapes {
-  globe, great_circle, jittered_square, notched, odd_mesh, sheared, sheet, some_place, some_places,
-  some_sources, sphere, square, straight_line,
+import ./support/draws { some_place, some_places, some_sources }
+import ./support/models { down_the_edges }
+import ./support/paths { expect_unbroken, is_near, point_at, spellings }
+import ./support/shapes {
+  globe, great_circle, jittered_square, notched, odd_mesh, sheared, sheet, sphere, square,
+  straight_line,
 }
 
 fn route(field: Field, vertex: Int) -> Path {
@@ -90,29 +92,6 @@ test "a route to a pole that has two sources doesn't climb away from it again" {
 
   // The other pole's vertices are a rounding error apart.
   expect route(globe(28).distances_from([244, 238]), 202).length.is_near(0.3902, 1e-3)
-}
-
-// The plain model: each vertex's shortest way along edges to this source that never goes uphill.
-pub fn down_the_edges(mesh: Mesh, field: Field, source: Int) -> List<F64> {
-  var best = List.filled(mesh.positions().size, F64.infinity()), has_changed = true
-  best[source] = 0.0
-  while has_changed {
-    has_changed = false
-    for face in mesh.faces() {
-      for from in face {
-        height = field.distance(from) else continue
-        for to in face {
-          length = straight_line(mesh, from, to) + best[to]
-          if length < best[from] and field.distance(to) is some(lower) and lower <= height {
-            best[from] = length
-            has_changed = true
-          }
-        }
-      }
-    }
-  }
-
-  best
 }
 
 fn expect_no_long_way(mesh: Mesh, sources: [Int]) {

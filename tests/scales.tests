@@ -3,7 +3,8 @@
 import random
 import vectors { Vec3, vec3 }
 
-import ./shapes { odd_mesh, sheet, some_place, some_places, some_sources, stretched }
+import ./support/draws { some_place, some_places, some_sources }
+import ./support/shapes { odd_mesh, sheet, stretched }
 
 test "routes and walks don't depend on the size of the mesh's unit" {
   unit = each(1e-100, 1e98)

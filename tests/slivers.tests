@@ -5,9 +5,10 @@ import math { pi, tau }
 import random
 import vectors { Vec3, vec2, vec3 }
 
-import ./paths { expect_unbroken, point_at }
-import ./reading { expect_sound_reading, reading }
-import ./shapes { cracked, disk, odd_mesh, pipe, some_place, some_places, stretched }
+import ./support/answers { expect_sound_reading, reading }
+import ./support/draws { some_place, some_places }
+import ./support/paths { expect_unbroken, point_at }
+import ./support/shapes { cracked, disk, odd_mesh, pipe, stretched }
 
 fn expect_way(field: Field, start: Place, length: F64, end: Place) {
   expect reading(field, start).distance.is_near(length, 1e-6) and reading(field, start).source == 0
@@ -43,7 +44,7 @@ fn way_round(sides: Int, point: Vec3<F64>) -> F64 {
 }
 
 // The true distance on a pipe, which unrolls into a rectangle.
-pub fn across_pipe(sides: Int, a: Vec3<F64>, b: Vec3<F64>) -> F64 {
+fn across_pipe(sides: Int, a: Vec3<F64>, b: Vec3<F64>) -> F64 {
   girth = 2.0 * F64(sides) * (pi / F64(sides)).sin()
   apart = (way_round(sides, a) - way_round(sides, b)).abs()
   min(apart, girth - apart).hypot(a.z - b.z)

@@ -1,15 +1,14 @@
 // Distances from places that needn't be vertices.
 
-import geodesic { Field, Mesh, Path, Place, Reading, SourceOffMesh }
+import geodesic { Field, Path, Place, Reading, SourceOffMesh }
 import random
 import vectors { vec3 }
 
-import ./distances { along_edges }
-import ./paths { expect_unbroken, is_near, point_at, spellings }
-import ./reading { expect_sound_reading, reading }
-import ./shapes {
-  fold, fold_and_island, odd_mesh, some_place, some_places, some_sources, spot_a, spot_b, spot_c,
-}
+import ./support/answers { expect_sound_reading, reading }
+import ./support/draws { some_place, some_places, some_sources }
+import ./support/models { along_edges }
+import ./support/paths { expect_unbroken, is_near, point_at, spellings }
+import ./support/shapes { fold, fold_and_island, odd_mesh, spot_a, spot_b, spot_c }
 
 fn route(field: Field, start: Place) -> Path {
   field.route_from(start) else panic("it's reachable")

@@ -1,13 +1,14 @@
 // Twins are joined vertices that differ only by rounding. A walk counts them as one.
 
-import geodesic { Mesh, Place, Stop, Walk }
+import geodesic { Mesh }
 import random
 import vectors { Vec3, vec3 }
 
-import ./paths { expect_unbroken, point_at }
-import ./shapes {
-  cracked, cube, globe, nudged, odd_mesh, sheet, shifted, some_place, sphere, square, stretched,
-  tube,
+import ./support/answers { expect_end }
+import ./support/draws { some_place }
+import ./support/paths { expect_unbroken, point_at }
+import ./support/shapes {
+  cracked, cube, globe, nudged, odd_mesh, sheet, shifted, sphere, square, stretched, tube,
 }
 
 // A level square of side 2, with vertex 4 at its middle, and one more vertex.
@@ -32,12 +33,6 @@ fn step(height: F64) -> Mesh {
   profile = [(0.0, 0.0), (1.0, 0.0), (1.0, height), (2.0, height)]
   positions = [0.0, 1.0].flat_map(y => profile.map(((x, z)) => vec3(x, y, z)))
   Mesh.new(positions, [[0, 1, 5], [0, 5, 4], [1, 2, 6], [1, 6, 5], [2, 3, 7], [2, 7, 6]])
-}
-
-pub fn expect_end(walk: Walk, stop: Stop, end: Vec3<F64>, length: F64) {
-  expect walk.stop == stop
-  expect (walk.path.points[walk.path.faces.size] - end).length() <= 1e-9 * length
-  expect walk.path.length.is_near(length, 1e-9 * length)
 }
 
 test "a walk goes straight through twins on a flat sheet, wherever the sheet is" {

@@ -2,9 +2,10 @@ import geodesic { Mesh, Place, Walk }
 import random
 import vectors { Vec3, vec3 }
 
-import ./paths { blend, expect_unbroken, is_near, point_at }
-import ./shapes {
-  cube, jittered_square, notched, odd_mesh, rolled, sheet, some_place, sphere, square, tube,
+import ./support/draws { some_place }
+import ./support/paths { blend, expect_unbroken, is_near, point_at }
+import ./support/shapes {
+  cube, jittered_square, notched, odd_mesh, rolled, sheet, sphere, square, tube,
 }
 
 fn end_of(walk: Walk) -> Vec3<F64> { walk.path.points[walk.path.points.size - 1] }

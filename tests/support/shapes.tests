@@ -262,36 +262,22 @@ pub fn odd_mesh(seed: Int) -> Mesh {
   }
 }
 
-// One to three vertices, which may repeat.
-pub fn some_sources(mesh: Mesh, seed: Int) -> List<Int> {
-  var rng = random.stream(seed, 1)
-  List.filled_by(1 + rng.below(3), _ => rng.below(mesh.positions().size))
-}
-
-fn some_fraction(edit rng: random.Rng) -> F64 {
-  if rng.chance(0.5) { rng.float() } else { F64(rng.below(3)) / 2.0 }
-}
-
-// A place of any kind on a face. It's often at the middle or the end of an edge.
-pub fn some_place(mesh: Mesh, face: Int, edit rng: random.Rng) -> Place {
-  (a, b) = (some_fraction(edit rng), some_fraction(edit rng))
-  (corners, k) = (mesh.faces()[face], rng.below(3))
-  match rng.below(3) {
-    0 => :vertex(corners[k])
-    1 => :edge(corners[k], corners[(k + 1) % 3], a)
-    else => :face(face, [a * b, a * (1.0 - b), 1.0 - a])
-  }
-}
-
 pub fn straight_line(mesh: Mesh, from: Int, to: Int) -> F64 {
   (mesh.positions()[to] - mesh.positions()[from]).length()
 }
 
-// One to six places, which often share a face. The mesh has to have one.
-pub fn some_places(mesh: Mesh, edit rng: random.Rng) -> List<Place> {
-  crowded = rng.below(mesh.faces().size)
-  List.filled_by(1 + rng.below(6), _ => {
-    face = if rng.chance(0.5) { crowded } else { rng.below(mesh.faces().size) }
-    some_place(mesh, face, edit rng)
-  })
+// Faces 0 and 1 lie flat, and face 2 stands on the edge between them.
+pub fn plate_with_fin() -> Mesh {
+  spine = [vec3(-10.0, 0.0, 0.0), vec3(10.0, 0.0, 0.0)]
+  tips = [vec3(0.0, 1.0, 0.0), vec3(0.0, -1.0, 0.0), vec3(0.0, 0.0, 1.0)]
+  Mesh.new(spine[..] + tips, [[0, 1, 2], [1, 0, 3], [0, 1, 4]])
+}
+
+// A usual height for a vertex that wasn't measured.
+pub const no_data = -3.4028235e38
+
+pub fn with_vertex_at(mesh: Mesh, vertex: Int, position: Vec3<F64>) -> Mesh {
+  var positions = copy mesh.positions()
+  positions[vertex] = position
+  Mesh.new(positions, mesh.faces())
 }
