@@ -4,7 +4,7 @@ import geodesic { Mesh, Place }
 import random
 import vectors { Vec3, vec3 }
 
-import ./support/answers { reading }
+import ./support/answers { Errors, reading, route }
 import ./support/draws { some_place }
 import ./support/exact { Exact }
 import ./support/paths { point_at }
@@ -12,10 +12,12 @@ import ./support/shapes {
   cube, great_circle, jittered_square, refined, sheared, sheet, sphere, square, stretched,
 }
 
-// The largest errors of a place on each face, as fractions of its true distance.
-data Errors { reading: F64 = 0.0, route: F64 = 0.0 }
-
-fn worst_errors(mesh: Mesh, sources: [Place], truth: fn(Vec3<F64>, Vec3<F64>) -> F64) -> Errors {
+// Tries a place on each face.
+fn errors_at_places(
+  mesh: Mesh,
+  sources: [Place],
+  truth: fn(Vec3<F64>, Vec3<F64>) -> F64,
+) -> Errors {
   field = mesh.distances_from_places(sources)
   var worst = Errors {}, rng = random.new(1)
   for face in 0..mesh.faces().size {
@@ -23,16 +25,14 @@ fn worst_errors(mesh: Mesh, sources: [Place], truth: fn(Vec3<F64>, Vec3<F64>) ->
     lengths = sources.map(source => truth(point_at(mesh, source), point_at(mesh, place)))
     expected = lengths.min() else panic("there's a source")
     if expected < 1e-9 { continue }
-    route = field.route_from(place) else panic("the mesh is in one piece")
-    worst.reading = max(worst.reading, (reading(field, place).distance / expected - 1.0).abs())
-    worst.route = max(worst.route, (route.length / expected - 1.0).abs())
+    worst.include(reading(field, place).distance, route(field, place).length, expected)
   }
 
   worst
 }
 
 fn flat_errors(mesh: Mesh, sources: [Place]) -> Errors {
-  worst_errors(mesh, sources, (a, b) => (a - b).length())
+  errors_at_places(mesh, sources, (a, b) => (a - b).length())
 }
 
 fn scattered(mesh: Mesh, count: Int, seed: Int) -> List<Place> {
@@ -60,7 +60,7 @@ test "a source anywhere on an uneven flat mesh gives close answers" {
 }
 
 test "a source anywhere on a sphere gives close answers" {
-  errors = worst_errors(sphere(3), scattered(sphere(3), 1, each(0..10)), great_circle)
+  errors = errors_at_places(sphere(3), scattered(sphere(3), 1, each(0..10)), great_circle)
   expect errors.reading < 0.014 and errors.route < 0.014
 }
 
@@ -69,7 +69,7 @@ test "a source anywhere on a box gives close answers" {
   mesh = refined(shape, 3)
   sources = scattered(mesh, 1, each(0..10))
   exact = Exact(shape, point_at(mesh, sources[0]))
-  errors = worst_errors(mesh, sources, (_, point) => exact.distance(point))
+  errors = errors_at_places(mesh, sources, (_, point) => exact.distance(point))
   expect errors.reading < 0.015 and errors.route < 0.015
 }
 
@@ -113,8 +113,8 @@ test "a short route on a large mesh is as good as one from a whole field" {
   )
   field = mesh.distances_from_places([near[0]])
   for start in near {
-    expect mesh.route_between(start, near[0]) is some(route)
+    expect mesh.route_between(start, near[0]) is some(path)
       and field.route_from(start) is some(whole)
-      and route.length <= 1.001 * whole.length
+      and path.length <= 1.001 * whole.length
   }
 }

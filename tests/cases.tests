@@ -4,7 +4,7 @@ import geodesic { BadLimit, Mesh, Place }
 import math { pi }
 import vectors { vec3 }
 
-import ./support/answers { expect_end }
+import ./support/answers { expect_end, route }
 import ./support/paths { is_near }
 import ./support/shapes {
   fold_and_island, no_data, pipe, plate_with_fin, spot_a, square, with_vertex_at,
@@ -76,7 +76,7 @@ test "if both the limit and the sources are bad, it's the limit that's refused" 
 
 test "a place that's barely past the end of its edge is that vertex, and one farther is refused" {
   field = fold_and_island().distances_from([0])
-  path = field.route_from(:edge(0, 1, 1.0000005)) else panic("it's reachable")
+  path = route(field, :edge(0, 1, 1.0000005))
   expect path.places[0] == :vertex(1) and path.length.is_near(2.0, 1e-9)
   expect field.route_from(:edge(0, 1, 1.00001)) fails :bad_place
 }

@@ -4,6 +4,7 @@ import geodesic { Mesh }
 import random
 import vectors { vec3 }
 
+import ./support/answers { Errors, route }
 import ./support/draws { some_place }
 import ./support/exact { Exact }
 import ./support/shapes { cube, octahedron, refined, stretched }
@@ -21,10 +22,7 @@ test "the model agrees with distances that were worked out by hand" {
   expect Exact(room, vec3(0.0, 6.0, 11.0)).distance(vec3(30.0, 6.0, 1.0)).is_near(40.0, 1e-12)
 }
 
-// The largest error of any vertex, as a fraction of its true distance.
-data Errors { distance: F64 = 0.0, route: F64 = 0.0 }
-
-fn worst_errors(shape: Mesh, halvings: Int, source: Int) -> Errors {
+fn errors_at_vertices(shape: Mesh, halvings: Int, source: Int) -> Errors {
   mesh = refined(shape, halvings)
   field = mesh.distances_from([source])
   exact = Exact(shape, mesh.positions()[source])
@@ -33,33 +31,31 @@ fn worst_errors(shape: Mesh, halvings: Int, source: Int) -> Errors {
     if vertex == source { continue }
     truth = exact.distance(position)
     distance = field.distance(vertex) else panic("the mesh is in one piece")
-    route = field.route_from(:vertex(vertex)) else panic("the mesh is in one piece")
+    length = route(field, :vertex(vertex)).length
 
     // A route that's too short has left the surface.
-    expect route.length >= truth - 1e-9
-    worst.distance = max(worst.distance, (distance / truth - 1.0).abs())
-    worst.route = max(worst.route, route.length / truth - 1.0)
+    expect length >= truth - 1e-9
+    worst.include(distance, length, truth)
   }
 
   worst
 }
 
 test "distances from a corner of a box are exact, and routes are close" {
-  errors = worst_errors(box(), 4, each(0..8))
-  expect errors.distance < 1e-9 and errors.route < 0.005
+  errors = errors_at_vertices(box(), 4, each(0..8))
+  expect errors.reading < 1e-9 and errors.route < 0.005
 }
 
 test "routes on a box get closer as its faces get smaller" {
-  errors = worst_errors(box(), 5, 0)
-  expect errors.distance < 1e-4 and errors.route < 0.001
+  errors = errors_at_vertices(box(), 5, 0)
+  expect errors.reading < 1e-4 and errors.route < 0.001
 }
 
 // This route once followed the seam, and was 2.877 long. The way along edges is 2.770.
 test "a route from where a front meets itself takes one side" {
   mesh = refined(box(), 4)
   start = mesh.positions().find(vec3(0.6875, 2.0, 0.625)) else panic("it's a vertex")
-  route = mesh.distances_from([0]).route_from(:vertex(start)) else panic("it's reachable")
-  expect route.length.is_near(2.7135, 1e-4)
+  expect route(mesh.distances_from([0]), :vertex(start)).length.is_near(2.7135, 1e-4)
 }
 
 test "routes from edges and faces of a box are close" {
@@ -68,9 +64,9 @@ test "routes from edges and faces of a box are close" {
   exact = Exact(box(), mesh.positions()[source])
   var rng = random.new(1)
   for face in 0..mesh.faces().size {
-    route = field.route_from(some_place(mesh, face, edit rng)) else panic("it's reachable")
-    truth = exact.distance(route.points[0])
-    expect truth - 1e-9 <= route.length <= 1.005 * truth + 1e-9
+    path = route(field, some_place(mesh, face, edit rng))
+    truth = exact.distance(path.points[0])
+    expect truth - 1e-9 <= path.length <= 1.005 * truth + 1e-9
   }
 }
 
@@ -78,12 +74,12 @@ test "routes from edges and faces of a box are close" {
 fn errors_when_stretched(shape: Mesh, seed: Int) -> Errors {
   var rng = random.new(seed)
   long = stretched(shape, vec3(1.0, 1.0 + 4.0 * rng.float(), 1.0 + 4.0 * rng.float()))
-  worst_errors(long, 3, rng.below(refined(long, 3).positions().size))
+  errors_at_vertices(long, 3, rng.below(refined(long, 3).positions().size))
 }
 
 test "distances and routes are close on boxes of any proportions" {
   errors = errors_when_stretched(cube(), each(0..40))
-  expect errors.distance < 0.015 and errors.route < 0.015
+  expect errors.reading < 0.015 and errors.route < 0.015
 }
 
 // With seed 4 the source is among slivers, and its worst vertex is less than an edge away from it.
@@ -91,5 +87,5 @@ test "distances and routes are close on stretched octahedra" {
   seed = each(0..40)
   errors = errors_when_stretched(octahedron(), seed)
   limit = if seed == 4 { 0.075 } else { 0.02 }
-  expect errors.distance < limit and errors.route < limit
+  expect errors.reading < limit and errors.route < limit
 }

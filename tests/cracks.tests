@@ -34,7 +34,7 @@ fn place_of(mesh: Mesh, point: Vec3<F64>) -> Place {
   panic("the point is on the mesh")
 }
 
-fn expect_same_walks(seed: Int, is_rounded: Bool) {
+fn expect_cracks_to_change_nothing(seed: Int, is_rounded: Bool) {
   var rng = random.new(seed)
   whole = match rng.below(4) {
     0 => square(3)
@@ -67,11 +67,11 @@ fn expect_same_walks(seed: Int, is_rounded: Bool) {
 }
 
 test "faces with no area don't change a walk, wherever it starts" (seed: u32) {
-  expect_same_walks(seed, is_rounded: false)
+  expect_cracks_to_change_nothing(seed, is_rounded: false)
 }
 
 test "nor do they if their vertices differ by rounding" (seed: u32) {
-  expect_same_walks(seed, is_rounded: true)
+  expect_cracks_to_change_nothing(seed, is_rounded: true)
 }
 
 test "nor do they far from the origin, where rounding gives each a plane of its own" (seed: u32) {

@@ -1,9 +1,10 @@
 // Spreading only as far as a limit. The model is a whole spread.
 
-import geodesic { BadLimit, Field, Mesh, NearField, Path, Place, SourceOffMesh }
+import geodesic { BadLimit, Field, Mesh, NearField, Place, SourceOffMesh }
 import random
 import vectors { vec3 }
 
+import ./support/answers { reads, route }
 import ./support/draws { some_limit, some_mesh, some_place, some_places, some_sources }
 import ./support/models { down_the_edges }
 import ./support/paths { expect_unbroken, is_near }
@@ -69,12 +70,6 @@ test "sources are refused as they are without a limit" {
   }
 }
 
-fn reads(field: NearField, place: Place, distance: F64, source: Int = 0) -> Bool {
-  field.read_at(place) is some(found)
-    and found.distance.is_near(distance, 1e-9)
-    and found.source == source
-}
-
 test "a place within the limit can be read, even if a corner of its face is beyond it" {
   from_c = fold().distances_near_places([spot_c], 3.5)
   expect reads(from_c, spot_a, 2.5.sqrt()) and reads(from_c, spot_b, 4.25.sqrt())
@@ -103,10 +98,6 @@ test "so it can on a face whose far corner is the last vertex to be reached" {
   field = grid_with_tail().distances_near([41], 2.1)
   expect reads(field, on_the_tail, 4.25.sqrt(), 41)
   expect field.read_at(:face(3200, [0.48, 0.5, 0.02])) is none
-}
-
-fn route(field: NearField, start: Place) -> Path {
-  field.route_from(start) else panic("it's within the limit")
 }
 
 test "a place within the limit has a route to its source" {

@@ -27,7 +27,7 @@ fn some_direction(edit rng: random.Rng) -> Vec3<F64> {
   vec3(rng.normal(), rng.normal(), rng.normal())
 }
 
-fn expect_same_walks(seed: Int) {
+fn expect_an_outlier_to_change_nothing(seed: Int) {
   var rng = random.stream(seed, 2)
   shape = match rng.below(5) {
     0 => jittered_square(4, seed)
@@ -59,10 +59,12 @@ fn expect_same_walks(seed: Int) {
 
 test "moving one vertex far away doesn't change a walk that touches none of its faces" (seed: u32) {
   set_time_limit(120s)
-  expect_same_walks(seed)
+  expect_an_outlier_to_change_nothing(seed)
 }
 
-test "nor does it if those faces close a crack farther along the border" { expect_same_walks(4928) }
+test "nor does it if those faces close a crack farther along the border" {
+  expect_an_outlier_to_change_nothing(4928)
+}
 
 test "walks go straight on the ground, however much of the map has no data" (seed: u32) {
   var rng = random.new(seed)

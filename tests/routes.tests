@@ -1,17 +1,14 @@
-import geodesic { Field, Mesh, Path, Place }
+import geodesic { Mesh, Place }
 import random
 import vectors { vec3 }
 
+import ./support/answers { route }
 import ./support/draws { some_place, some_places, some_sources }
 import ./support/models { down_the_edges }
 import ./support/paths { expect_unbroken, is_near, point_at, spellings }
 import ./support/shapes {
   globe, great_circle, jittered_square, notched, odd_mesh, sheared, sheet, sphere, square,
   straight_line,
-}
-
-fn route(field: Field, vertex: Int) -> Path {
-  field.route_from(:vertex(vertex)) else panic("it's reachable")
 }
 
 fn expect_sound_routes(seed: Int) {
@@ -23,7 +20,7 @@ fn expect_sound_routes(seed: Int) {
       continue
     }
 
-    path = route(field, vertex)
+    path = route(field, :vertex(vertex))
     expect_unbroken(mesh, path)
     expect path.places[0] == :vertex(vertex) and path.end() == :vertex(source)
 
@@ -38,14 +35,14 @@ test "routes keep the rules on any mesh" (seed: u32) { expect_sound_routes(seed)
 test "a beam doesn't lead uphill between two vertices at one point" { expect_sound_routes(2557) }
 
 test "a route cuts across faces" {
-  path = route(square(2).distances_from([0]), 5)
+  path = route(square(2).distances_from([0]), :vertex(5))
   expect path.faces == [3, 0]
   expect path.places[1] is :edge(_, _, fraction) and fraction.is_near(0.5, 1e-12)
   expect path.length.is_near(5.0.sqrt(), 1e-12)
 }
 
 test "the route from a source is a single point" {
-  path = route(square(2).distances_from([4]), 4)
+  path = route(square(2).distances_from([4]), :vertex(4))
   expect path.places == [:vertex(4)] and path.faces.is_empty() and path.length == 0.0
 }
 
@@ -56,7 +53,7 @@ fn worst_detour(mesh: Mesh, sources: [Int], truth: fn(Int, Int) -> F64) -> F64 {
   for vertex in 0..mesh.positions().size {
     if sources.has(vertex) { continue }
     shortest = sources.map(source => truth(source, vertex)).min() else panic("there's a source")
-    worst = max(worst, route(field, vertex).length / shortest - 1.0)
+    worst = max(worst, route(field, :vertex(vertex)).length / shortest - 1.0)
   }
 
   worst
@@ -81,17 +78,17 @@ test "routes on a sphere follow great circles" {
 
 test "a route bends around a notch" {
   mesh = notched(square(12))
-  path = route(mesh.distances_from([51]), 161)
+  path = route(mesh.distances_from([51]), :vertex(161))
   shortest = straight_line(mesh, 51, 84) + straight_line(mesh, 84, 161)
   expect path.places.has(:vertex(84)) and shortest - 1e-9 <= path.length < 1.02 * shortest
 }
 
 test "a route to a pole that has two sources doesn't climb away from it again" {
   field = globe(12).distances_from([63, 6, 5, 46, 74, 103])
-  expect route(field, 27).length.is_near(0.7802, 1e-3)
+  expect route(field, :vertex(27)).length.is_near(0.7802, 1e-3)
 
   // The other pole's vertices are a rounding error apart.
-  expect route(globe(28).distances_from([244, 238]), 202).length.is_near(0.3902, 1e-3)
+  expect route(globe(28).distances_from([244, 238]), :vertex(202)).length.is_near(0.3902, 1e-3)
 }
 
 fn expect_no_long_way(mesh: Mesh, sources: [Int]) {
@@ -99,7 +96,7 @@ fn expect_no_long_way(mesh: Mesh, sources: [Int]) {
   for source in sources {
     for vertex, limit in down_the_edges(mesh, field, source) {
       if field.nearest_source(vertex) != source { continue }
-      expect route(field, vertex).length <= limit + 1e-7
+      expect route(field, :vertex(vertex)).length <= limit + 1e-7
     }
   }
 }
@@ -133,7 +130,7 @@ test "nor is a route to any place, if that way ends with a straight step from a 
       last = (mesh.positions()[corner] - point_at(mesh, spelling)).length()
       for vertex, limit in down_the_edges(mesh, field, corner) {
         if field.nearest_source(vertex) != 0 { continue }
-        path = route(field, vertex)
+        path = route(field, :vertex(vertex))
         expect path.length <= limit + last + 1e-7
 
         heights = path.places.filter_map(place => if place is :vertex(v) {
@@ -169,7 +166,7 @@ test "a route from any point of a flat grid goes straight to the nearest source"
   field = mesh.distances_from([30, 140])
   var rng = random.new(1)
   for face in 0..mesh.faces().size {
-    path = field.route_from(some_place(mesh, face, edit rng)) else panic("it's reachable")
+    path = route(field, some_place(mesh, face, edit rng))
     lengths = [30, 140].map(source => (mesh.positions()[source] - path.points[0]).length())
     expect path.length.is_near(min(lengths[0], lengths[1]), 1e-6)
   }

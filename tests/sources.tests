@@ -1,24 +1,14 @@
 // Distances from places that needn't be vertices.
 
-import geodesic { Field, Path, Place, Reading, SourceOffMesh }
+import geodesic { Place, Reading, SourceOffMesh }
 import random
 import vectors { vec3 }
 
-import ./support/answers { expect_sound_reading, reading }
+import ./support/answers { expect_sound_reading, reading, reads, route }
 import ./support/draws { some_place, some_places, some_sources }
 import ./support/models { along_edges }
 import ./support/paths { expect_unbroken, is_near, point_at, spellings }
 import ./support/shapes { fold, fold_and_island, odd_mesh, spot_a, spot_b, spot_c }
-
-fn route(field: Field, start: Place) -> Path {
-  field.route_from(start) else panic("it's reachable")
-}
-
-fn reads(field: Field, place: Place, distance: F64, source: Int = 0) -> Bool {
-  field.read_at(place) is some(found)
-    and found.distance.is_near(distance, 1e-9)
-    and found.source == source
-}
 
 test "distance spreads from inside a face" {
   field = fold().distances_from_places([spot_a])
