@@ -10,7 +10,7 @@ test "nothing is seen outside the window" {
   expect Window { ..window, eye: vec2(20.0, 2.0) }.look(5.0, 5.0) is none
 }
 
-test "nothing is seen if no point has those distances" {
+test "nothing is seen if no point is at the distances of both ends" {
   expect window.look(1.0, 1.0) is none and window.look(1.0, 9.0) is none
   expect Window { ..window, length: 0.0 }.look(1.0, each(1.0, 2.0)) is none
 }

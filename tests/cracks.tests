@@ -70,11 +70,12 @@ test "faces with no area don't change a walk, wherever it starts" (seed: u32) {
   expect_cracks_to_change_nothing(seed, is_rounded: false)
 }
 
-test "nor do they if their vertices differ by rounding" (seed: u32) {
+test "faces with no area don't change a walk if their vertices differ by rounding" (seed: u32) {
   expect_cracks_to_change_nothing(seed, is_rounded: true)
 }
 
-test "nor do they far from the origin, where rounding gives each a plane of its own" (seed: u32) {
+// There, rounding gives each of them a plane of its own.
+test "faces with no area don't change a walk that's far from the origin" (seed: u32) {
   var rng = random.new(seed)
   (east, north) = (vec3(0.6, 0.8, 0.0), vec3(-0.48, 0.36, 0.8))
   flat = cracked(square(3), edit rng)

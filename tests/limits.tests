@@ -25,7 +25,7 @@ test "the vertices within a limit are listed, nearest first" {
   expect_list(fold().distances_near([0], each(0.0, -0.0)), [0], [0.0])
 }
 
-test "the sources may be any places" {
+test "a spread with a limit may start from any places" {
   expect_list(fold().distances_near_places([spot_c], 3.5), [0, 1, 2], [0.5, 1.5, 9.25.sqrt()])
   expect_list(
     fold().distances_near_places([spot_a], 4.0),
@@ -61,7 +61,7 @@ test "a limit has to be a number that isn't negative" {
   expect "{BadLimit {}}" == "a limit has to be a number, and can't be negative"
 }
 
-test "sources are refused as they are without a limit" {
+test "a spread with a limit refuses the same sources as a whole one" {
   expect fold().distances_near([], 5.0) fails :no_sources
   expect fold().distances_near([0, 4], 5.0) fails :bad_source(4)
   expect fold().distances_near_places([], 5.0) fails :no_sources
@@ -79,7 +79,7 @@ test "a place within the limit can be read, even if a corner of its face is beyo
 
 const beside_a = Place.face(0, [0.4, 0.4, 0.2])
 
-test "so it can if no vertex is within the limit" {
+test "a place within the limit can be read, even if no vertex is within it" {
   field = fold().distances_near_places([spot_a], 1.0)
   expect reads(field, beside_a, 0.9)
   expect field.read_at(each<Place>(spot_b, spot_c, :vertex(2), :face(0, [0.45, 0.45, 0.1]))) is none
@@ -94,7 +94,7 @@ fn grid_with_tail() -> Mesh {
 
 const on_the_tail = Place.face(3200, [0.49, 0.5, 0.01])
 
-test "so it can on a face whose far corner is the last vertex to be reached" {
+test "a place within the limit can be read, even if its face has the last vertex to be reached" {
   field = grid_with_tail().distances_near([41], 2.1)
   expect reads(field, on_the_tail, 4.25.sqrt(), 41)
   expect field.read_at(:face(3200, [0.48, 0.5, 0.02])) is none
@@ -171,7 +171,7 @@ fn expect_same_within_limits(
   }
 }
 
-test "within a limit, everything is measured exactly as in a whole spread" (seed: u32) {
+test "from vertices, all that's within a limit is exactly as in a whole spread" (seed: u32) {
   set_time_limit(120s)
   var rng = random.stream(seed, 2)
   mesh = some_mesh(seed, edit rng)
@@ -182,7 +182,7 @@ test "within a limit, everything is measured exactly as in a whole spread" (seed
   })
 }
 
-test "and so it is from places" (seed: u32) {
+test "from any places, all that's within a limit is exactly as in a whole spread" (seed: u32) {
   set_time_limit(120s)
   var rng = random.stream(seed, 2)
   mesh = some_mesh(seed, edit rng)
@@ -193,7 +193,7 @@ test "and so it is from places" (seed: u32) {
   })
 }
 
-test "with a limit too, no route is longer than a way downhill along edges" (seed: u32) {
+test "with a limit, no route is longer than a way downhill along edges" (seed: u32) {
   set_time_limit(120s)
   var rng = random.stream(seed, 2)
   mesh = some_mesh(seed, edit rng)

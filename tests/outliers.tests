@@ -62,7 +62,7 @@ test "moving one vertex far away doesn't change a walk that touches none of its 
   expect_an_outlier_to_change_nothing(seed)
 }
 
-test "nor does it if those faces close a crack farther along the border" {
+test "a distant vertex doesn't change a walk if its faces close a crack farther along the border" {
   expect_an_outlier_to_change_nothing(4928)
 }
 

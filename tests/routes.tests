@@ -115,9 +115,7 @@ test "no route is longer than a way downhill along edges to its source" (seed: u
   }
 }
 
-test "nor is a route to any place, if that way ends with a straight step from a corner" (
-  seed: u32,
-) {
+test "no route to a place is longer than going down the edges and then straight to it" (seed: u32) {
   set_time_limit(120s)
   mesh = odd_mesh(seed)
   if mesh.faces().is_empty() { return }

@@ -42,7 +42,7 @@ fn expect_finite_answers(seed: Int) {
   }
 }
 
-test "places get finite answers too" (seed: u32) {
+test "sources at any places get finite answers, however tiny or lopsided the mesh" (seed: u32) {
   set_time_limit(120s)
   var rng = random.stream(seed, 2)
   mesh = stretched(odd_mesh(seed), some_stretch(edit rng))

@@ -86,13 +86,13 @@ test "readings and routes are close anywhere on a pipe" (seed: u32) {
   expect_close_answers(pipe(sides, rings, length), edit rng, (a, b) => across_pipe(sides, a, b))
 }
 
-test "and anywhere on a disk" (seed: u32) {
+test "readings and routes are close anywhere on a disk that's cut into a fan" (seed: u32) {
   set_time_limit(120s)
   var rng = random.new(seed)
   expect_close_answers(disk(some_sides(edit rng)), edit rng, (a, b) => (a - b).length())
 }
 
-test "a route round a pipe is as close if cracks are closed along its edges" {
+test "a route round a pipe is close even if cracks are closed along its edges" {
   var rng = random.new(each(0..20))
   whole = pipe(64, 1, 100.0)
   mesh = cracked(whole, edit rng)

@@ -72,7 +72,7 @@ test "a source counts even if it's nearest to no vertex" {
 }
 
 // The sources are at x = 0.3, 0.6 and 1, and each is 0.3 from the crease.
-test "such a source counts in the next face too" {
+test "a source that's nearest to no vertex counts in the next face" {
   sources: List<Place> = [
     :face(0, [0.8, 0.1, 0.1]),
     :face(0, [0.65, 0.25, 0.1]),

@@ -108,7 +108,9 @@ test "a walk goes straight past an edge that's near the limit for twins" (seed: 
   expect_straight_past_a_short_edge(seed)
 }
 
-test "nor is it turned if it goes over that edge" { expect_straight_past_a_short_edge(205895105) }
+test "a walk goes straight over an edge that's near the limit for twins" {
+  expect_straight_past_a_short_edge(205895105)
+}
 
 test "vertices that no edges join stay apart" {
   halves = square_and(vec3(-1.0, -1.0, 0.1 + 0.2), 0.3) + [vec3(1.0, 1.0, 0.1 + 0.2)]
@@ -126,7 +128,7 @@ test "a walk goes straight over a pole that's a ring of twins" {
   expect_end(mesh.walk(:vertex(84), pole - from, length), :finished, to, length)
 }
 
-test "a vertex at the origin that has only twins around it is a twin too" {
+test "a vertex at the origin that has only twins around it is one of them" {
   ring = [vec3(1.0, 0.0, 0.0), vec3(-1.0, 1.0, 0.0), vec3(-1.0, -1.0, 0.0)]
   positions = [vec3(0.0, 0.0, 1e-16)] + ring.map(point => point * 1e-16) + ring
   faces =
@@ -187,7 +189,7 @@ test "moving a vertex off its twin by rounding doesn't change a walk" (seed: u32
 }
 
 // These are kept off the origin, where a nudged piece that was only a point would be a tiny mesh.
-test "nor does it among holes, junctions and collapsed faces" (seed: u32) {
+test "rounding a twin doesn't change a walk among holes, junctions and crushed faces" (seed: u32) {
   var rng = random.stream(seed, 2)
   expect_rounding_to_change_nothing(shifted(odd_mesh(seed), vec3(0.0, 0.0, 1.0)), edit rng)
 }
