@@ -6,20 +6,16 @@ import math { tau }
 import random
 import vectors { vec3 }
 
-import ./support/rig { Wrong, book, check, collapsed, fan, promptly, square_faces, timed }
+import ./support/rig { Wrong, book, check, collapsed, fan, places_on, promptly, sheet, timed }
 
 // A flat square of side 1 with uneven faces, about half of which have a wide angle.
 fn uneven_square(cells: Int) -> Mesh {
   var rng = random.new(1)
-  width = cells + 1
-  positions = List.filled_by(width * width, vertex => {
-    (x, y) = (vertex % width, vertex / width)
-    shift = if 0 < x < cells and 0 < y < cells { 0.49 } else { 0.0 }
-    (vec3(F64(x), F64(y), 0.0) + vec3(rng.float() - 0.5, rng.float() - 0.5, 0.0) * shift)
-      / F64(cells)
+  last = F64(cells)
+  sheet(cells, cells, (x, y) => {
+    shift = if 0.0 < x < last and 0.0 < y < last { 0.49 } else { 0.0 }
+    (vec3(x, y, 0.0) + vec3(rng.float() - 0.5, rng.float() - 0.5, 0.0) * shift) / last
   })
-
-  Mesh.new(positions, square_faces(cells))
 }
 
 // A flat disk whose middle is a ring of twins, one for each vertex of its rim.
@@ -108,20 +104,11 @@ fn try_book() {
   check("the route's length", to_a_tip, 1.0, 1e-9)
 }
 
-// Vertex 0 has to be on every face. Tries each call from each kind of place around it, with few
-// sources and with many.
-fn try_crowded(name: Str, mesh: Mesh) {
+// Vertex 0 has to be on every face. Starts from each kind of place around it, with few sources
+// and with many.
+fn try_walks_and_routes_at_a_hub(name: Str, mesh: Mesh) {
   Console.print("every call on {name}")
-  face = mesh.faces().size / 2
-  [hub, next, last] = mesh.faces()[face]
-  starts: List<Place> = [
-    :vertex(hub),
-    :vertex(last),
-    :edge(hub, next, 0.3),
-    :edge(next, last, 0.3),
-    :face(face, [0.5, 0.3, 0.2]),
-  ]
-
+  starts = places_on(mesh, mesh.faces().size / 2)
   for start in starts {
     for direction in [vec3(1.0, 0.5, 0.2), vec3(-1.0, -0.5, 0.2)] {
       _ = promptly("a walk from {start}", () => {
@@ -170,7 +157,7 @@ fn main() {
   try_twins()
   try_book()
   for (name, mesh) in [("fan", fan(100_002)), ("book", book(100_000))] {
-    try_crowded("a {name}", mesh)
-    try_crowded("a collapsed {name}", collapsed(mesh))
+    try_walks_and_routes_at_a_hub("a {name}", mesh)
+    try_walks_and_routes_at_a_hub("a collapsed {name}", collapsed(mesh))
   }
 }

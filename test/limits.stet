@@ -3,7 +3,7 @@
 
 import geodesic { Mesh, Place }
 
-import ./support/rig { Wrong, check, fan, terrain, time_of, timed }
+import ./support/rig { Wrong, check, fan, terrain, time_of, timed, with_time }
 
 // The vertex at (350, 350) of a terrain of 700 by 700 cells, and a place beside it.
 const middle = 350 + 350 * 701
@@ -27,9 +27,7 @@ fn try_grid(mesh: Mesh) {
 // Also reads a place on each face that has a corner within the limit.
 fn try_limit(name: Str, mesh: Mesh, source: Place, limit: F64) {
   Console.print("{name}, within {limit} of {source}")
-  start = Clock.monotonic()
-  whole = mesh.distances_from_places([source])
-  whole_time = Clock.monotonic() - start
+  (whole, whole_time) = with_time(() => mesh.distances_from_places([source]))
 
   var count = 0
   near_time = time_of(5, () => {

@@ -5,7 +5,7 @@ import math { pi, tau }
 import random
 import vectors { Vec3, vec3 }
 
-import ./support/rig { Wrong, check, promptly, time_of }
+import ./support/rig { Wrong, check, promptly, sheet, time_of }
 
 // A row of cells, each cut in two. Its long edges go from vertex i to vertex count + i.
 fn band(count: Int, is_closed: Bool, place: fn(F64, F64) -> Vec3<F64>) -> Mesh {
@@ -69,19 +69,12 @@ fn try_routes(name: Str, mesh: Mesh) {
 // The strip has three rows, and its first ten columns are squares, which no beam crosses.
 fn try_route_into_slivers() {
   width = 8193
-  positions = List.filled_by(4 * width, vertex => {
-    x = F64(vertex % width - 10)
-    vec3(if x < 0.0 { 20.0 * x } else { x / 1000.0 }, 20.0 * F64(vertex / width), 0.0)
+  strip = sheet(width - 1, 3, (column, row) => {
+    x = column - 10.0
+    vec3(if x < 0.0 { 20.0 * x } else { x / 1000.0 }, 20.0 * row, 0.0)
   })
 
-  var faces = List<[Int; 3]>()
-  for low in 0..3 * width {
-    if low % width == width - 1 { continue }
-    faces.extend([[low, low + 1, low + width + 1], [low, low + width + 1, low + width]])
-  }
-
-  field =
-    Mesh.new(positions, faces).distances_from_places([:edge(width + 210, 2 * width + 210, 0.5)])
+  field = strip.distances_from_places([:edge(width + 210, 2 * width + 210, 0.5)])
   time = time_of(2, () => {
     length =
       promptly("a route", () => field.route_from(:edge(width + 5, 2 * width + 5, 0.5))?.length)

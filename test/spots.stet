@@ -5,7 +5,9 @@ import geodesic { Mesh, Place }
 import random
 import vectors { vec3 }
 
-import ./support/rig { Wrong, book, check, collapsed, fan, promptly, terrain, timed }
+import ./support/rig {
+  Wrong, book, check, collapsed, fan, places_on, promptly, terrain, time_of, timed, with_time,
+}
 
 // Each point is 0.1 from a place on the mesh, so the closest is no farther than that.
 fn try_finding(name: Str, mesh: Mesh, count: Int = 10_000) {
@@ -35,16 +37,15 @@ fn try_measuring() {
   check("the first gap", first.gap, 0.1, 1e-9)
   check("the second gap", second.gap, 0.2, 1e-9)
 
-  start = Clock.monotonic()
-  field = timed("distances from a spot", () => mesh.distances_from_places([first.place]))
-  spread = Clock.monotonic()
-  timed("100 short routes", () => {
+  (field, spread_time) = with_time(() => mesh.distances_from_places([first.place]))
+  routes_time = time_of(1, () => {
     for _ in 0..100 {
       check("the route's length", mesh.route_between(first.place, second.place)?.length, 5.0, 1e-9)
     }
   })
 
-  if (Clock.monotonic() - spread) / 100 > (spread - start) / 10 {
+  Console.print("  100 short routes: {routes_time}, against {spread_time} for a whole spread")
+  if routes_time / 100 > spread_time / 10 {
     fail Wrong { what: "a short route should take under a tenth of the time of a spread" }
   }
 
@@ -67,18 +68,11 @@ fn try_measuring() {
 }
 
 // Vertex 0 has to be on every face.
-fn try_crowded(name: Str, mesh: Mesh) {
+fn try_sources_at_a_hub(name: Str, mesh: Mesh) {
   Console.print("measuring on {name}")
   face = mesh.faces().size / 2
-  [hub, next, last] = mesh.faces()[face]
-  starts: List<Place> = [
-    :vertex(hub),
-    :vertex(last),
-    :edge(hub, next, 0.3),
-    :edge(next, last, 0.3),
-    :face(face, [0.5, 0.3, 0.2]),
-  ]
-
+  [_, next, last] = mesh.faces()[face]
+  starts = places_on(mesh, face)
   scattered = List.filled_by(10_000, i => Place.face(10 * i, [0.2, 0.3, 0.5]))
   huddled = List.filled_by(10_000, i => Place.edge(next, last, F64(i) / 1e4))
   for sources in [starts, scattered, huddled] {
@@ -101,8 +95,8 @@ fn main() {
   hills = terrain(700, (x, y) => 20.0 * (x / 9.0).sin() * (y / 13.0).cos())
   try_finding("hills of 980,000 faces", hills)
   for (name, mesh) in [("fan", fan(100_002)), ("book", book(100_000))] {
-    try_crowded("a {name}", mesh)
-    try_crowded("a collapsed {name}", collapsed(mesh))
+    try_sources_at_a_hub("a {name}", mesh)
+    try_sources_at_a_hub("a collapsed {name}", collapsed(mesh))
     try_finding("a {name}", mesh, 1000)
     try_finding("a collapsed {name}", collapsed(mesh))
   }

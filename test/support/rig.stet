@@ -1,32 +1,28 @@
 // Meshes and checks that the scripts share.
 
-import geodesic { Mesh, Problem }
+import geodesic { Mesh, Place, Problem }
 import math { tau }
 import tasks
-import vectors { vec3 }
+import vectors { Vec3, vec3 }
 
 pub data Wrong { what: Text }
 
-pub fn square_faces(cells: Int) -> List<[Int; 3]> {
-  width = cells + 1
+// Columns by rows cells, each cut in two. Vertex x + y * (columns + 1) is at place(x, y).
+pub fn sheet(columns: Int, rows: Int, place: fn(F64, F64) -> Vec3<F64>) -> Mesh {
+  width = columns + 1
+  positions = List.filled_by(width * (rows + 1), i => place(F64(i % width), F64(i / width)))
   var faces = List<[Int; 3]>()
-  for low in 0..width * cells {
-    if low % width == cells { continue }
+  for low in 0..width * rows {
+    if low % width == columns { continue }
     faces.extend([[low, low + 1, low + width + 1], [low, low + width + 1, low + width]])
   }
 
-  faces
+  Mesh.new(positions, faces)
 }
 
 // A square of unit cells, with this height at each x and y.
 pub fn terrain(cells: Int, height: fn(F64, F64) -> F64) -> Mesh {
-  width = cells + 1
-  positions = List.filled_by(width * width, vertex => {
-    (x, y) = (F64(vertex % width), F64(vertex / width))
-    vec3(x, y, height(x, y))
-  })
-
-  Mesh.new(positions, square_faces(cells))
+  sheet(cells, cells, (x, y) => vec3(x, y, height(x, y)))
 }
 
 // A flat disk that's cut into slivers, which all meet at vertex 0 on its rim.
@@ -54,22 +50,35 @@ pub fn collapsed(mesh: Mesh) -> Mesh {
   Mesh.new(mesh.positions().map(position => vec3(position.x, 0.0, 0.0)), mesh.faces())
 }
 
-pub fn timed<T: Owned, E>(name: Str, work: fn() -> T fails E) -> T fails E {
+// Each kind of place on a face, both at its first vertex and away from it.
+pub fn places_on(mesh: Mesh, face: Int) -> List<Place> {
+  [first, next, last] = mesh.faces()[face]
+  [
+    :vertex(first),
+    :vertex(last),
+    :edge(first, next, 0.3),
+    :edge(next, last, 0.3),
+    :face(face, [0.5, 0.3, 0.2]),
+  ]
+}
+
+pub fn with_time<T: Owned, E>(work: fn() -> T fails E) -> (T, Duration) fails E {
   start = Clock.monotonic()
   answer = work()
-  Console.print("  {name}: {Clock.monotonic() - start}")
+  (answer, Clock.monotonic() - start)
+}
+
+// Prints how long it took.
+pub fn timed<T: Owned, E>(name: Str, work: fn() -> T fails E) -> T fails E {
+  (answer, time) = with_time(() => work())
+  Console.print("  {name}: {time}")
   answer
 }
 
 // The quickest of a few runs, since the machine may be busy.
 pub fn time_of<E>(runs: Int, work: fn() fails E) -> Duration fails E {
   var least = 24h
-  for _ in 0..runs {
-    start = Clock.monotonic()
-    work()
-    least = min(least, Clock.monotonic() - start)
-  }
-
+  for _ in 0..runs { least = min(least, with_time(() => work()).1) }
   least
 }
 
