@@ -75,7 +75,7 @@ fn Beams.add(edit self, surface: Surface, sources: ProofOnly<List<Place>>, whole
   claim @come_from(surface.faces, sources)
 
   // It's only kept if it has somewhere to go.
-  if surface.is_dead_end(whole.side) { return }
+  if surface.passage(whole.side) is :dead_end { return }
   if surface.beyond(whole.side) is :fold(next) and not surface.is_sliver[next.face] { return }
 
   edit rivals = @by_edge.get_or_insert(whole.side.edge(), [])
@@ -117,14 +117,12 @@ pub fn Beams.step(edit self, surface: Surface, sources: ProofOnly<List<Place>>) 
   entry = @queue.pop(is_sooner) else return []
   @turns[entry.position] = @work
   beam = @all[entry.position]
-  var hits = List<Hit>(), next = surface.next_around(beam.side)
-  while next.face != beam.side.face {
+  var hits = List<Hit>()
+  for next in surface.neighbors(beam.side) {
     @work += crossing_cost
-    if surface.is_sliver[next.face] and surface.leads_on(beam.side, next) {
-      hits.push(@cross(surface, sources, beam, next))
+    if next.leads_on and surface.is_sliver[next.side.face] {
+      hits.push(@cross(surface, sources, beam, next.side))
     }
-
-    next = surface.next_around(next)
   }
 
   hits

@@ -58,8 +58,13 @@ fn Bearing.angle_onward_to(self, surface: Surface, neighbor: Int, limit: F64) ->
           wedge = next
           continue
         }
-        :junction => for next in surface.sides_beyond(mirrored(surface, wedge)) {
-          forks.push((next, angle))
+        :junction => {
+          side = mirrored(surface, wedge)
+          if surface.passage(side) is :open {
+            for next in surface.neighbors(side) {
+              if next.leads_on { forks.push((next.side, angle)) }
+            }
+          }
         }
         :border => {}
       }

@@ -503,7 +503,7 @@ pub fn Front.look(
   from = @distance_from(surface, source, side.from, side.to)
   to = @distance_from(surface, source, side.to, side.from)
   crossing = try window.look(from, to)
-  if surface.is_dead_end(side) { return none }
+  if surface.passage(side) is :dead_end { return none }
   if @mark(side.from).source != @mark(side.to).source { return crossing }
 
   // Beams measure exactly, so where they go any lateness is a seam. It's slight on a thin pipe.
@@ -522,12 +522,15 @@ pub fn Front.look(
 }
 
 // Whether one circle gives the distances of a face that's beyond an edge. That's the usual case,
-// and testing for it takes far less time than carrying fronts on.
+// and testing for it takes far less time than carrying fronts on. Only one face of a crowd is
+// tried.
 fn Front.fits_a_circle(self, surface: Surface, side: Side) -> Bool {
-  next = surface.next_around(side)
-  if next.apex != side.apex and @face_fits_a_circle(surface, next) { return true }
-  surface.beyond(side) is :junction
-    and surface.sides_beyond(side).any(beyond => @face_fits_a_circle(surface, beyond))
+  for next in surface.neighbors(side) {
+    if next.side.apex != side.apex and @face_fits_a_circle(surface, next.side) { return true }
+    if surface.passage(side) is :crowded { break }
+  }
+
+  false
 }
 
 fn Front.face_fits_a_circle(self, surface: Surface, beyond: Side) -> Bool {

@@ -63,26 +63,21 @@ pub fn Outlook.new(surface: Surface, center: Place) -> Outlook {
   limit = panes.size + max_faces_unfolded
   var crossed = 0
   while crossed < max_edges_crossed and openings.pop(is_wider) is some(Opening { view, .. }) {
-    if not surface.is_dead_end(view.side) { crossed += 1 }
+    if surface.passage(view.side) is not :dead_end { crossed += 1 }
     proof face_is_on_one_piece(surface.faces, view.side.face)
-    var next = surface.next_around(view.side)
-    while panes.size < limit and next.face != view.side.face {
+    for next in surface.neighbors(view.side) {
       invariant every each in openings.items() { is_view_from(surface.faces, panes, each.view) }
       invariant every pane in panes { pane.fits(surface.faces, center, panes) }
-      invariant next.is_in(surface.faces)
-        and next.from == view.side.from
-        and next.to == view.side.to
+      invariant _rest.are_at(surface.faces, view.side)
 
-      proof face_is_on_one_piece(surface.faces, next.face)
-      panes.push(Pane { side: next, through: view })
-      if surface.leads_on(view.side, next) {
-        for beyond in view.look_through(surface, next, panes.size - 1) {
-          angle = beyond.angle()
-          if angle > 0.0 { openings.push(Opening { view: beyond, angle }, is_wider) }
-        }
+      if panes.size >= limit { break }
+      proof face_is_on_one_piece(surface.faces, next.side.face)
+      panes.push(Pane { side: next.side, through: view })
+      if not next.leads_on { continue }
+      for beyond in view.look_through(surface, next.side, panes.size - 1) {
+        angle = beyond.angle()
+        if angle > 0.0 { openings.push(Opening { view: beyond, angle }, is_wider) }
       }
-
-      next = surface.next_around(next)
     }
   }
 

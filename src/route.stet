@@ -317,7 +317,14 @@ fn Leg.follow(edit self, surface: Surface, front: Front, first: Move, edit route
     // through the face that it came by.
     side = views[move.view].side
     @visited_edges.add(side.edge())
-    spots = surface.sides_around(side).map(each => Spot.on_edge(each, move.fraction))
+    var spots: List<Spot> = [Spot.on_edge(side, move.fraction)]
+    for next in surface.neighbors(side) {
+      invariant _rest.are_at(surface.faces, side)
+      invariant every spot in spots { spot.is_beside(surface.faces, route.end()) }
+
+      spots.push(Spot.on_edge(next.side, move.fraction))
+    }
+
     move = @best_move(surface, front, spots) else panic("one end of the edge may be visited")
   }
 }

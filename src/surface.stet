@@ -2,7 +2,7 @@
 //
 // Corner 3 * f + k is the kth corner of face f. It also stands for the side of f that's opposite.
 
-part proofs/surface
+part edges, proofs/surface
 
 import vectors { Vec3 }
 
@@ -14,9 +14,6 @@ const max_coordinate = 1e100
 
 // However short an edge is, an angle that's larger than this isn't put down to rounding.
 const max_slack = 1e-4
-
-// An edge of n faces would otherwise take n * n steps to look over. Stopping only costs accuracy.
-const max_faces_at_edge = 64
 
 // A sliver is at least this many times as long as it's thick.
 const sliver_ratio = 4.0
@@ -38,9 +35,6 @@ pub fn Side.vertices(self) -> [Int; 3] { [@from, @to, @apex] }
 // Returns the edge's two vertices, the lower first.
 pub fn Side.edge(self) -> (Int, Int) { (min(@from, @to), max(@from, @to)) }
 
-// What's on the other side of an edge. A junction is an edge of three or more faces.
-pub type Beyond = fold(Side) | border | junction
-
 pub type Surface {
   pub readonly positions: List<Vec3<F64>>,
   pub readonly faces: List<[Int; 3]>,
@@ -48,6 +42,9 @@ pub type Surface {
 
   // The corners that are opposite the same edge form a ring, and this has the next of each.
   rings: List<Int>,
+
+  // The passage over the edge that's opposite each corner.
+  passages: List<Passage>,
 
   // Whether each face has the same vertices as an earlier one, as on a mesh that's double-sided.
   pub readonly is_repeat: List<Bool>,
@@ -151,6 +148,7 @@ pub fn Surface.new(positions: [Vec3<F64>], faces: [[Int; 3]]) -> Surface fails P
     positions,
     faces,
     corners_at,
+    passages: find_passages(faces, rings),
     is_repeat: find_repeats(faces, rings),
     rings,
   }
@@ -168,6 +166,7 @@ pub fn Surface.moved_to(self, take positions: List<Vec3<F64>>, precision: F64) -
     faces: @faces,
     corners_at: @corners_at,
     rings: @rings,
+    passages: @passages,
     is_repeat: @is_repeat,
     is_sliver: @is_sliver,
     precision,
@@ -224,8 +223,9 @@ fn corners_by_edge(faces: [[Int; 3]]) -> List<Int> {
 fn find_repeats(faces: [[Int; 3]], rings: [Int]) -> List<Bool> {
   var is_repeat = List.filled(faces.size, false), seen = Set<List<Int>>()
   for face, vertices in faces {
-    // This rules out most faces, with no need to look them up.
-    if is_plain_fold(faces, rings, 3 * face) { continue }
+    // Most faces have one other at their first edge, with another apex, and needn't be looked up.
+    next = rings[3 * face]
+    if rings[next] == 3 * face and faces[next / 3][next % 3] != vertices[0] { continue }
     is_repeat[face] = seen.has(vertices.sorted())
     seen.add(vertices.sorted())
   }
@@ -242,16 +242,7 @@ fn Surface.counts_as_sliver(self, face: Int) -> Bool {
   (least, most) = (min(first, min(second, third)), max(first, max(second, third)))
   if 0.0 < least <= least_side * least_side * most { return false }
   if (u.cross(v) * (sliver_ratio / most)).length_squared() <= 1.0 { return true }
-  [3 * face, 3 * face + 1, 3 * face + 2].any(corner => {
-    not is_plain_fold(@faces, @rings, corner) and @sides_beyond(@side(corner)).is_empty()
-  })
-}
-
-// Whether the edge that's opposite a corner has just one other face, which isn't a repeat of its
-// own.
-fn is_plain_fold(faces: [[Int; 3]], rings: [Int], corner: Int) -> Bool {
-  next = rings[corner]
-  rings[next] == corner and faces[next / 3][next % 3] != faces[corner / 3][corner % 3]
+  @passages[3 * face..3 * face + 3].any(passage => passage is :dead_end | :crowded)
 }
 
 fn repeats_a_vertex(face: [Int; 3]) -> Bool {
@@ -315,93 +306,3 @@ pub fn Surface.slack(self, side: Side) -> F64 {
 }
 
 pub fn Surface.coincide(self, a: Int, b: Int) -> Bool { @positions[a] == @positions[b] }
-
-// Returns the same edge, in the same direction, as a side of the next face that has it. Repeating
-// this visits each of those faces and comes back, which on a border it does at once.
-pub fn Surface.next_around(self, side: Side) -> Side {
-  claim result.from == side.from and result.to == side.to
-  claim if side.is_in(@faces) {
-    result.is_in(@faces)
-      and result.face == @rings[apex_corner(@faces, side)] / 3
-      and result.apex == @faces[result.face][@rings[apex_corner(@faces, side)] % 3]
-  }
-
-  next = @side(@rings[@corner(side)])
-  Side { face: next.face, from: side.from, to: side.to, apex: next.apex }
-}
-
-// Returns the same edge as a side of each face that has it.
-pub fn Surface.sides_around(self, side: Side) -> List<Side> {
-  claim every each in result {
-    each.from == side.from and each.to == side.to and (each.is_in(@faces) or not side.is_in(@faces))
-  }
-
-  var sides: List<Side> = [side]
-  var next = @next_around(side)
-  while next.face != side.face {
-    sides.push(next)
-    next = @next_around(next)
-  }
-
-  sides
-}
-
-// Takes two sides of one edge. Returns whether a line that comes from the first finds anything in
-// the second that it wouldn't in some other face.
-pub fn Surface.leads_on(self, side: Side, next: Side) -> Bool {
-  next.apex != side.apex and not @is_repeat[next.face]
-}
-
-// Returns the same edge as a side of each face that leads on from it. There are none at a border,
-// or if it has too many faces.
-pub fn Surface.sides_beyond(self, side: Side) -> List<Side> {
-  claim every each in result {
-    each.from == side.from and each.to == side.to and (each.is_in(@faces) or not side.is_in(@faces))
-  }
-
-  var sides = List<Side>(), next = side
-  for _ in 0..max_faces_at_edge {
-    invariant next.from == side.from
-      and next.to == side.to
-      and (next.is_in(@faces) or not side.is_in(@faces))
-
-    next = @next_around(next)
-    if next.face == side.face { return sides }
-    if @leads_on(side, next) { sides.push(next) }
-  }
-
-  []
-}
-
-// Whether an edge has only one face, however often that's repeated.
-pub fn Surface.is_dead_end(self, side: Side) -> Bool {
-  var next = side
-  for _ in 0..max_faces_at_edge {
-    next = @next_around(next)
-    if next.face == side.face { return true }
-    if next.apex != side.apex { break }
-  }
-
-  false
-}
-
-pub fn Surface.beyond(self, side: Side) -> Beyond {
-  claim if side.is_in(@faces) and has_three_vertices(@faces[side.face]) {
-    count = face_count(@faces, side.from, side.to)
-    match result {
-      :border => count == 1
-      :fold(_) => count == 2
-      :junction => count >= 3
-    }
-  }
-
-  claim if side.is_in(@faces) and not has_three_vertices(@faces[side.face]) { result is :border }
-  claim if result is :fold(next) {
-    next.from == side.from and next.to == side.to and (next.is_in(@faces) or not side.is_in(@faces))
-  }
-
-  next = @next_around(side)
-  proof ring_counts_faces(self, side)
-  if next.face == side.face { return :border }
-  if @next_around(next).face == side.face { :fold(next) } else { :junction }
-}

@@ -21,10 +21,25 @@ test "a face that names a vertex twice doesn't block a fold" {
   expect surface_of([[0, 1, 2], [0, 0, 1], [1, 0, 3]]).beyond(first_side) is :fold(_)
 }
 
-test "going around an edge visits each of its faces once" {
+test "an edge's neighbors are each of its other faces, once" {
   surface = surface_of([[0, 1, 2], [1, 0, 3], [2, 3, 4], [0, 1, 4]])
-  second = surface.next_around(first_side)
-  third = surface.next_around(second)
-  expect [second.face, third.face].sorted() == [1, 3]
-  expect surface.next_around(third) == first_side
+  expect surface.neighbors(first_side).map(next => next.side.face).sorted() == [1, 3]
+}
+
+test "a repeated face is a neighbor, but doesn't lead on" {
+  surface = surface_of([[0, 1, 2], [2, 1, 0], [1, 0, 3], [3, 0, 1]])
+  expect surface.neighbors(first_side).map(next => (next.side.face, next.leads_on)).sorted()
+    == [(1, false), (2, true), (3, false)]
+}
+
+test "the rim of a double-sided face is a fold to a walk, and a dead end to distances" {
+  surface = surface_of([[0, 1, 2], [2, 1, 0]])
+  expect surface.beyond(first_side) is :fold(_) and surface.passage(first_side) == :dead_end
+}
+
+test "an edge of more than 64 faces is crowded, and still has all of its neighbors" {
+  (count, passage) = each((1, Passage.dead_end), (2, :open), (64, :open), (65, :crowded))
+  surface = surface_of(List.filled_by(count, face => [0, 1, 2 + face % 3]))
+  expect surface.passage(first_side) == passage
+  expect surface.neighbors(first_side).count() == count - 1
 }

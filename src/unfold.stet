@@ -55,10 +55,14 @@ pub fn views_from(surface: Surface, spot: Spot) -> List<View> {
     for position in done..count {
       view = views[position]
       if not view.is_wide() or views.size > max_views { continue }
-      for next in surface.sides_beyond(view.side) {
+      if surface.passage(view.side) is :dead_end | :crowded { continue }
+      for next in surface.neighbors(view.side) {
         invariant position < views.size and identical(views[position], view)
+        invariant _rest.are_at(surface.faces, view.side)
 
-        views.extend(view.look_through(surface, next, position))
+        if next.leads_on {
+          views.extend(view.look_through(surface, next.side, position))
+        }
       }
     }
 
