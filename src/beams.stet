@@ -2,8 +2,9 @@
 //
 // The front knows an edge only by its two ends. A sliver's may both be far from where a route
 // crosses it, and nearer to other sources. So each edge of a sliver keeps the beams that get to it,
-// except where others are nearer. Beams start on a source's own faces, stop at the first face that
-// isn't a sliver, and don't go round corners. All else is left to the front.
+// except where others are nearer. A few other faces take beams too, as Surface.suits_beams says.
+// Beams start on a source's own faces, stop at the first face that doesn't take them, and don't go
+// round corners. All else is left to the front.
 
 import ./beam { Beam }
 import ./flat { Crossing, lay_flat }
@@ -51,7 +52,7 @@ pub fn Beams.new(surface: Surface, sources: [Place]) -> Beams {
     if beams.is_spent(surface) { break }
     for spot in spots_at(surface, place) {
       beams.work += 1
-      if not surface.is_sliver[spot.side.face] { continue }
+      if not surface.takes_beams[spot.side.face] { continue }
       proof face_is_on_one_piece(surface.faces, spot.side.face)
       for turned in spot.from_each_side() {
         // A source that's on this edge is in the faces beyond too.
@@ -76,7 +77,7 @@ fn Beams.add(edit self, surface: Surface, sources: ProofOnly<List<Place>>, whole
 
   // It's only kept if it has somewhere to go.
   if surface.passage(whole.side) is :dead_end { return }
-  if surface.beyond(whole.side) is :fold(next) and not surface.is_sliver[next.face] { return }
+  if surface.beyond(whole.side) is :fold(next) and not surface.takes_beams[next.face] { return }
 
   edit rivals = @by_edge.get_or_insert(whole.side.edge(), [])
   @work += rivals.size
@@ -107,7 +108,7 @@ pub fn Beams.frontier(self, surface: Surface) -> F64? {
 // A vertex that a beam has measured, which is at the sight's corner.
 pub data Hit { sight: Sight, distance: F64, source: Int }
 
-// Carries the nearest beam over each sliver that's beyond its edge.
+// Carries the nearest beam over each face beyond its edge that takes beams.
 pub fn Beams.step(edit self, surface: Surface, sources: ProofOnly<List<Place>>) -> List<Hit> {
   proved require @come_from(surface.faces, sources)
 
@@ -120,7 +121,7 @@ pub fn Beams.step(edit self, surface: Surface, sources: ProofOnly<List<Place>>) 
   var hits = List<Hit>()
   for next in surface.neighbors(beam.side) {
     @work += crossing_cost
-    if next.leads_on and surface.is_sliver[next.side.face] {
+    if next.leads_on and surface.takes_beams[next.side.face] {
       hits.push(@cross(surface, sources, beam, next.side))
     }
   }
@@ -153,7 +154,7 @@ fn Beams.cross(
 
 // Whether a beam had come to an edge by the time that the front was at this distance.
 pub fn Beams.had_reached(self, surface: Surface, side: Side, distance: F64) -> Bool {
-  surface.is_sliver[side.face]
+  surface.takes_beams[side.face]
     and @by_edge.get(side.edge()) is some(listed)
     and listed.any(position => @all[position].least <= distance)
 }
@@ -194,7 +195,7 @@ fn Beams.lead_over(self, surface: Surface, spot: Spot, source: Int?, turn: Int?)
       and (source is none or source == lead.source)
   }
 
-  if not surface.is_sliver[spot.side.face] { return none }
+  if not surface.takes_beams[spot.side.face] { return none }
   var best: Lead? = none
   for turned in spot.from_each_side() {
     if turn is none and turned.weights[2] == 0.0 { continue }

@@ -49,8 +49,8 @@ pub type Surface {
   // Whether each face has the same vertices as an earlier one, as on a mesh that's double-sided.
   pub readonly is_repeat: List<Bool>,
 
-  // Whether each face is one whose vertices say too little of the distances across it.
-  pub readonly is_sliver: List<Bool> = [],
+  // Whether beams are carried over each face.
+  pub readonly takes_beams: List<Bool> = [],
 
   // How far a vertex may be from where it belongs, as a fraction of its face's largest coordinate.
   // It's zero for the positions that the caller gave.
@@ -153,7 +153,7 @@ pub fn Surface.new(positions: [Vec3<F64>], faces: [[Int; 3]]) -> Surface fails P
     rings,
   }
 
-  surface.is_sliver = List.filled_by(faces.size, face => surface.counts_as_sliver(face))
+  surface.takes_beams = List.filled_by(faces.size, face => surface.suits_beams(face))
   surface
 }
 
@@ -168,7 +168,7 @@ pub fn Surface.moved_to(self, take positions: List<Vec3<F64>>, precision: F64) -
     rings: @rings,
     passages: @passages,
     is_repeat: @is_repeat,
-    is_sliver: @is_sliver,
+    takes_beams: @takes_beams,
     precision,
   }
 }
@@ -233,16 +233,19 @@ fn find_repeats(faces: [[Int; 3]], rings: [Int]) -> List<Bool> {
   is_repeat
 }
 
-// A face that can't be looked past counts too, whatever its shape. A coarse pipe or polygon has
-// only those, with no vertex between one rim and the other.
-fn Surface.counts_as_sliver(self, face: Int) -> Bool {
+// Beams go where a face's vertices say too little of the distances across it. That's so of a
+// sliver, and of a face of any shape that can't be looked past. A coarse pipe or polygon has only
+// those, with no vertex between one rim and the other.
+fn Surface.suits_beams(self, face: Int) -> Bool {
   [a, b, c] = @faces[face]
   (u, v) = (@positions[b] - @positions[a], @positions[c] - @positions[a])
   (first, second, third) = (u.length_squared(), v.length_squared(), (v - u).length_squared())
   (least, most) = (min(first, min(second, third)), max(first, max(second, third)))
-  if 0.0 < least <= least_side * least_side * most { return false }
-  if (u.cross(v) * (sliver_ratio / most)).length_squared() <= 1.0 { return true }
-  @passages[3 * face..3 * face + 3].any(passage => passage is :dead_end | :crowded)
+  is_too_thin_to_lay_flat = 0.0 < least <= least_side * least_side * most
+  if is_too_thin_to_lay_flat { return false }
+
+  is_sliver = (u.cross(v) * (sliver_ratio / most)).length_squared() <= 1.0
+  is_sliver or @passages[3 * face..3 * face + 3].any(passage => passage is :dead_end | :crowded)
 }
 
 fn repeats_a_vertex(face: [Int; 3]) -> Bool {

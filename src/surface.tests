@@ -43,3 +43,12 @@ test "an edge of more than 64 faces is crowded, and still has all of its neighbo
   expect surface.passage(first_side) == passage
   expect surface.neighbors(first_side).count() == count - 1
 }
+
+test "slivers and border faces take beams, but a face that's too thin to lay flat doesn't" {
+  (height, is_closed, takes_beams) =
+    each((1.0, true, false), (1.0, false, true), (0.2, true, true), (1e-10, false, false))
+  tips = [vec3(1.0, 0.0, 0.0), vec3(0.0, height, 0.0), vec3(0.0, 0.0, 1.0)]
+  faces = [[0, 1, 2], [0, 1, 3], [0, 2, 3], [1, 2, 3]]
+  surface = Surface.new([vec3(0.0, 0.0, 0.0)] + tips[..], faces[..if is_closed { 4 } else { 1 }])
+  expect surface.takes_beams[0] == takes_beams
+}
