@@ -1,5 +1,7 @@
 // Fast marching: advances a front from the sources, settling the nearest vertex each time.
 
+part front, seeding, proofs/march
+
 import ./beams { Beams }
 import ./flat { Crossing, Window, lay_flat, point_above, window_of }
 import ./outlook { Outlook }
@@ -18,60 +20,6 @@ const max_lateness = 0.05
 
 // A rim of this many vertices is worth settling, however few are within it.
 const cheap_rim = 256
-
-// The way back that gave a vertex its distance.
-pub type Back =
-  | at_source
-  // It sets off on a line that goes all the way to a source between vertices.
-  | direct(Sight)
-  // It follows beams all the way to its source.
-  | beamed(Sight)
-  | traced(Sight)
-
-// The best that's known of a vertex.
-pub data Mark {
-  distance: F64,
-  source: Int,
-  back: Back,
-
-  // How many vertices were settled before this one. It's none until this one is.
-  rank: Int? = none,
-}
-
-data Entry { distance: F64, vertex: Int }
-
-pub type Front {
-  pub readonly sources: Sources,
-
-  // A vertex has none until the front reaches it.
-  pub readonly marks: List<Mark?>,
-
-  // They've always been carried past the nearest vertex that's waiting.
-  pub readonly beams: Beams,
-
-  // A vertex is queued again each time that its mark improves, which makes its older entries stale.
-  queue: Heap<Entry>,
-
-  settled_count: Int = 0,
-}
-  claim every mark in @marks {
-    if mark is some(known) { known.distance >= 0.0 }
-  }
-
-  // Each mark names a source, and a source's mark names itself.
-  claim every vertex, mark in @marks {
-    if mark is some(known) { known.suits(@sources.places, vertex) }
-  }
-
-  // No vertex is forgotten.
-  claim every vertex, mark in @marks {
-    if is_waiting(mark) {
-      any entry in @queue.items() { entry.vertex == vertex and mark?.distance == entry.distance }
-    }
-  }
-
-  claim is_heap(@queue.items(), is_nearer)
-    and every entry in @queue.items() { entry.distance >= 0.0 }
 
 pub fn spread(surface: Surface, shortcuts: Shortcuts, take starts: Sources) -> Front {
   proved require shortcuts.stay_on_their_pieces(surface.faces), starts.are_on(surface.faces)
@@ -142,183 +90,6 @@ pub fn Front.advance(
     @take_shortcuts(surface, shortcuts, vertex)
     @carry_beams(surface)
   }
-}
-
-// No vertex that has yet to be settled will be nearer than this.
-pub fn Front.frontier(self) -> F64 {
-  claim result >= 0.0 and every mark in @marks {
-    if mark is some(known) and known.rank is none { result <= known.distance }
-  }
-
-  proof heap_root_is_minimum(@queue.items(), is_nearer)
-  @queue.peek()?.distance else F64.infinity()
-}
-
-// Marks the vertices that are sources or in sight of one, and settles none of them.
-fn Front.new(surface: Surface, take starts: Sources) -> Front {
-  proved require starts.are_on(surface.faces)
-
-  claim result.marks.size == surface.positions.size
-  claim identical(result.sources, starts) and starts_from(result.marks, starts.places)
-  claim every place in starts.places { reaches_corners(surface, result.marks, place) }
-  claim is_traceable(surface, starts.places, result.marks)
-  claim every mark in result.marks { mark is none or is_waiting(mark) }
-  claim result.has_own_beams(surface)
-
-  marks = List<Mark?>.filled(surface.positions.size, none)
-  beams = Beams.new(surface, starts.places)
-  var front = Front { sources: starts, marks, beams, queue: Heap() }
-
-  // Vertices go first, so that each is its own nearest even if another source is at the same point.
-  for source in 0..front.sources.places.size {
-    invariant starts_from(front.marks, front.sources.places[..source])
-    invariant every mark in front.marks {
-      mark is none or (is_waiting(mark) and mark?.back is some(:at_source))
-    }
-
-    :vertex(vertex) = front.sources.places[source] else continue
-    front.offer(vertex, Mark { distance: 0.0, source, back: :at_source })
-  }
-
-  for source in 0..front.sources.places.size {
-    invariant every done in 0..source {
-      reaches_corners(surface, front.marks, front.sources.places[done])
-    }
-
-    if front.sources.places[source] is not :vertex(_) { front.seed(surface, source) }
-  }
-
-  front.carry_beams(surface)
-  front
-}
-
-fn is_nearer(a: Entry, b: Entry) -> Bool { a.distance < b.distance }
-
-pub fn Front.mark(self, vertex: Int) -> Mark { @marks[vertex] else panic("the vertex was reached") }
-
-pub fn Front.rank(self, vertex: Int) -> Int {
-  @mark(vertex).rank else panic("the vertex was settled")
-}
-
-// If the front stopped before it reached a vertex, that's higher than any route goes.
-pub fn Front.height(self, vertex: Int) -> F64 { @marks[vertex]?.distance else F64.infinity() }
-
-fn Front.is_settled(self, vertex: Int) -> Bool { @marks[vertex]?.rank is not none }
-
-// Whether both ends of an edge are settled.
-pub fn Front.has_passed(self, side: Side) -> Bool {
-  @is_settled(side.from) and @is_settled(side.to)
-}
-
-// Whether it has nowhere left to go, so that what it hasn't reached is unreachable.
-pub fn Front.is_finished(self) -> Bool { @queue.is_empty() }
-
-// Returns none once every vertex that was reached has been settled.
-fn Front.settle_nearest(edit self, rank: Int) -> Int? {
-  claim @marks.size == old @marks.size
-  claim if result is none {
-    every mark in @marks { not is_waiting(mark) }
-  }
-
-  claim if result is some(vertex) {
-    0 <= vertex < @marks.size
-      and @marks[vertex] is some(mark)
-      and (old @marks)[vertex] is some(before)
-      and identical(mark, Mark { ..before, rank })
-  }
-
-  claim every other in 0..@marks.size {
-    result == other or identical(@marks[other], (old @marks)[other])
-  }
-
-  loop {
-    entry = try @queue.pop(is_nearer)
-    if edit @marks[entry.vertex] is some(mark) and mark.rank is none {
-      mark.rank = rank
-      return entry.vertex
-    }
-  }
-}
-
-// Every estimate goes through here, so none can make a distance worse.
-fn Front.offer(edit self, vertex: Int, mark: Mark) {
-  require mark.distance >= 0.0, mark.rank is none
-  proved require mark.suits(@sources.places, vertex)
-
-  claim if mark.back is not :at_source { only_improved(old @marks, @marks) }
-  claim is_within(@marks, vertex, mark.distance)
-  claim identical(@marks, old @marks) or identical(@marks, (old @marks).with_item_at(vertex, mark))
-
-  if @marks[vertex] is some(known) and known.distance <= mark.distance { return }
-  @marks[vertex] = mark
-  @queue.push(Entry { distance: mark.distance, vertex }, is_nearer)
-}
-
-// Measures the vertices that are in sight of a source between vertices.
-fn Front.seed(edit self, surface: Surface, source: Int) {
-  proved require is_traceable(surface, @sources.places, @marks), @sources.are_on(surface.faces)
-  proved require 0 <= source < @sources.places.size and @sources.places[source] is not :vertex(_)
-
-  claim only_improved(old @marks, @marks)
-  claim is_traceable(surface, @sources.places, @marks)
-  claim reaches_corners(surface, @marks, @sources.places[source])
-
-  outlook = Outlook.new(surface, @sources.places[source])
-  for position, pane in outlook.panes {
-    for k in 0..3 {
-      invariant every done in outlook.panes[..position] {
-        if done.through is none {
-          reaches_corners_of(surface, @marks, outlook.center, done.side.face)
-        }
-      }
-
-      invariant if pane.through is none {
-        every done in 0..k {
-          reaches_straight(surface, @marks, outlook.center, surface.faces[pane.side.face][done])
-        }
-      }
-
-      @seed_corner(surface, source, outlook, position, k)
-    }
-  }
-}
-
-fn Front.seed_corner(
-  edit self,
-  surface: Surface,
-  source: Int,
-  outlook: Outlook,
-  position: Int,
-  k: Int,
-) {
-  proved require is_traceable(surface, @sources.places, @marks), outlook.is_on(surface.faces)
-  proved require 0 <= position < outlook.panes.size, 0 <= k < 3, 0 <= source < @sources.places.size
-  proved require identical(outlook.center, @sources.places[source]),
-    outlook.center is not :vertex(_)
-
-  claim only_improved(old @marks, @marks)
-  claim is_traceable(surface, @sources.places, @marks)
-  claim if outlook.panes[position].through is none {
-    reaches_straight(
-      surface,
-      @marks,
-      outlook.center,
-      surface.faces[outlook.panes[position].side.face][k],
-    )
-  }
-
-  corner = 3 * outlook.panes[position].side.face + k
-  proof face_is_on_one_piece(surface.faces, corner / 3)
-  side = surface.side(corner)
-  if outlook.panes[position].is_entered_at(:vertex(side.apex)) { return }
-  gap = @sources.gap(surface, source, surface.positions[side.apex])
-  if @marks[side.apex] is some(known) and known.distance <= gap { return }
-
-  line = outlook.line_from(surface, position, :vertex(side.apex))
-  from = weight_of(surface, line.places[1], side.from)
-  to = weight_of(surface, line.places[1], side.to)
-  sight = Sight { corner, view: 0, fraction: to / (from + to) }
-  @offer(side.apex, Mark { distance: line.length, source, back: :direct(sight) })
 }
 
 // Carries the beams on until none could come before the next vertex to be settled.
@@ -560,195 +331,4 @@ fn Front.carried_on(self, surface: Surface, vertex: Int, neighbor: Int) -> F64 {
   :direct(back) | :beamed(back) | :traced(back) = mark.back else return length
   angle = back.bearing(surface).angle_to(surface, neighbor)
   (mark.distance - length * angle.cos()).hypot(length * angle.sin())
-}
-
-// The claims above are written in these terms.
-
-// What holds of a front wherever it stops. Only a vertex that's waiting can have an edge that's a
-// quicker way, and in the end none waits.
-pub spec fn Front.is_under_way(self, surface: Surface) -> Bool {
-  @marks.size == surface.positions.size
-    and @sources.are_on(surface.faces)
-    and @has_own_beams(surface)
-    and starts_from(@marks, @sources.places)
-    and is_traceable(surface, @sources.places, @marks)
-    and every corner in 0..3 * surface.faces.size {
-      is_waiting(@marks[surface.vertex(corner)]) or is_followed(surface, @marks, corner)
-    }
-}
-
-pub spec fn Front.has_own_beams(self, surface: Surface) -> Bool {
-  @beams.come_from(surface.faces, @sources.places)
-}
-
-// Whether every vertex that's still waiting is beyond a limit.
-pub spec fn is_settled_to(marks: [Mark?], limit: F64) -> Bool {
-  every mark in marks {
-    if mark is some(known) and known.rank is none { limit < known.distance }
-  }
-}
-
-// Whether a vertex has been reached, at no more than this distance.
-pub spec fn is_within(marks: [Mark?], vertex: Int, limit: F64) -> Bool {
-  0 <= vertex < marks.size and marks[vertex] is some(mark) and mark.distance <= limit
-}
-
-spec fn is_source(marks: [Mark?], vertex: Int) -> Bool {
-  0 <= vertex < marks.size and marks[vertex] is some(mark) and mark.back is :at_source
-}
-
-// Whether a mark names a source, and is at it if it says so.
-spec fn Mark.suits(self, places: [Place], vertex: Int) -> Bool {
-  0 <= @source < places.size
-    and (@back is not :at_source or (places[@source] == :vertex(vertex) and @distance == 0.0))
-}
-
-// Whether those of these places that are vertices are sources.
-pub spec fn starts_from(marks: [Mark?], places: [Place]) -> Bool {
-  every place in places {
-    if place is :vertex(vertex) { is_source(marks, vertex) }
-  }
-}
-
-spec fn can_reach(surface: Surface, places: [Place], source: Int, vertex: Int) -> Bool {
-  0 <= source < places.size and is_on_piece(surface.faces, places[source], vertex)
-}
-
-// Whether each mark's source is on the same piece as its vertex, and its way back starts there.
-pub spec fn is_traceable(surface: Surface, places: [Place], marks: [Mark?]) -> Bool {
-  every vertex, mark in marks {
-    if mark is some(known) {
-      can_reach(surface, places, known.source, vertex)
-        and if known.back is :traced(sight) {
-          0 <= sight.corner < 3 * surface.faces.size
-            and surface.faces[sight.corner / 3][sight.corner % 3] == vertex
-        } else {
-          true
-        }
-    }
-  }
-}
-
-// Whether the front has reached all of each face's vertices, or none of them.
-pub spec fn covers_whole_faces(surface: Surface, marks: [Mark?]) -> Bool {
-  marks.size == surface.positions.size and every face in surface.faces {
-    every vertex in face { is_reached(marks, vertex) == is_reached(marks, face[0]) }
-  }
-}
-
-pub proof fn following_covers_faces(surface: Surface, marks: [Mark?]) {
-  require marks.size == surface.positions.size
-  require every corner in 0..3 * surface.faces.size { is_followed(surface, marks, corner) }
-
-  claim covers_whole_faces(surface, marks)
-
-  prove every face in 0..surface.faces.size {
-    every vertex in surface.faces[face] {
-      is_reached(marks, vertex) == is_reached(marks, surface.faces[face][0])
-    }
-  } by {
-    prove is_followed(surface, marks, 3 * face)
-    prove is_followed(surface, marks, 3 * face + 1)
-    prove is_followed(surface, marks, 3 * face + 2)
-  }
-}
-
-pub proof fn finishing_covers_faces(surface: Surface, front: Front) {
-  require front.is_under_way(surface)
-
-  claim if front.is_finished() { covers_whole_faces(surface, front.marks) }
-
-  if front.is_finished() { following_covers_faces(surface, front.marks) }
-}
-
-pub proof fn piece_is_reached_alike(faces: [[Int; 3]], marks: [Mark?], vertex: Int) {
-  require every face in faces {
-    every each in face { is_reached(marks, each) == is_reached(marks, face[0]) }
-  }
-
-  claim is_reached(marks, piece_of(faces, vertex)) == is_reached(marks, vertex)
-
-  if faces.last() is some([a, b, c]) {
-    others = faces[..faces.size - 1]
-    piece_is_reached_alike(others, marks, vertex)
-    piece_is_reached_alike(others, marks, a)
-    piece_is_reached_alike(others, marks, b)
-    piece_is_reached_alike(others, marks, c)
-  }
-}
-
-pub spec fn is_reached(marks: [Mark?], vertex: Int) -> Bool { marks.get(vertex) is some(some(_)) }
-
-spec fn is_waiting(mark: Mark?) -> Bool { mark is some(known) and known.rank is none }
-
-// Whether each mark is as it was, or is nearer and waiting to be settled. The sources stay the
-// same.
-spec fn only_improved(before: [Mark?], after: [Mark?]) -> Bool {
-  after.size == before.size and every vertex in 0..after.size {
-    identical(after[vertex], before[vertex])
-      or (is_waiting(after[vertex])
-        and not is_source(before, vertex)
-        and not is_source(after, vertex)
-        and if before[vertex] is some(mark) {
-          is_within(after, vertex, mark.distance)
-        } else {
-          true
-        })
-  }
-}
-
-pub spec fn is_no_worse(before: [Mark?], after: [Mark?]) -> Bool {
-  after.size == before.size and every vertex, mark in before {
-    if mark is some(known) { is_within(after, vertex, known.distance) }
-  }
-}
-
-// Whether a place is a vertex, or the corners of its faces are no farther than straight from it.
-pub spec fn reaches_corners(surface: Surface, marks: [Mark?], place: Place) -> Bool {
-  place is :vertex(_) or every face in 0..surface.faces.size {
-    if lies_on(surface.faces, place, face) { reaches_corners_of(surface, marks, place, face) }
-  }
-}
-
-spec fn reaches_corners_of(surface: Surface, marks: [Mark?], place: Place, face: Int) -> Bool {
-  [a, b, c] = surface.faces.get(face) else return false
-  reaches_straight(surface, marks, place, a)
-    and reaches_straight(surface, marks, place, b)
-    and reaches_straight(surface, marks, place, c)
-}
-
-spec fn reaches_straight(surface: Surface, marks: [Mark?], place: Place, vertex: Int) -> Bool {
-  surface.positions.get(vertex) is some(point)
-    and is_within(
-      marks,
-      vertex,
-      (point_of(surface.positions, surface.faces, place) - point).length(),
-    )
-}
-
-// Whether the two other vertices of a corner's face are within one edge of this distance.
-pub spec fn reaches_neighbors(
-  surface: Surface,
-  marks: [Mark?],
-  corner: Int,
-  distance: F64,
-) -> Bool {
-  0 <= corner < 3 * surface.faces.size and {
-    vertex = surface.vertex(corner)
-    next = surface.vertex(other_corners(corner)[0])
-    previous = surface.vertex(other_corners(corner)[1])
-    is_within(marks, next, distance + surface.length(vertex, next))
-      and is_within(marks, previous, distance + surface.length(vertex, previous))
-  }
-}
-
-// Whether the front has gone along a corner's two edges, if it has come to that corner at all.
-pub spec fn is_followed(surface: Surface, marks: [Mark?], corner: Int) -> Bool {
-  0 <= corner < 3 * surface.faces.size
-    and marks.size == surface.positions.size
-    and if marks[surface.vertex(corner)] is some(mark) {
-      reaches_neighbors(surface, marks, corner, mark.distance)
-    } else {
-      true
-    }
 }
