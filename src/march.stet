@@ -3,20 +3,14 @@
 part front, seeding, proofs/march
 
 import ./beams { Beams }
-import ./flat { Crossing, Window, lay_flat, point_above, window_of }
+import ./estimate
+import ./flat { Crossing, window_of }
 import ./outlook { Outlook }
 import ./place { Place, weight_of }
 import ./rules { face_is_on_one_piece, is_on_piece, lies_on, piece_of, point_of }
 import ./sources { Sources }
 import ./surface { Side, Surface, other_corners }
 import ./unfold { Approach, Shortcuts, Sight }
-
-// A face's three distances fit one circle if they miss it by no more than this fraction of an edge.
-const max_misfit = 0.005
-
-// An edge's ends are on one front unless each one's front would get to the other late, by more than
-// this fraction of the edge in all. On a curved surface they're always a little late.
-const max_lateness = 0.05
 
 // A rim of this many vertices is worth settling, however few are within it.
 const cheap_rim = 256
@@ -227,7 +221,8 @@ fn Front.cross(edit self, surface: Surface, approach: Approach) {
   (from, to) = (@mark(approach.side.from), @mark(approach.side.to))
   for index, source in [from.source, to.source] {
     if index == 1 and source == from.source { break }
-    crossing = @look(surface, approach.side, approach.window, source) else continue
+    crossing =
+      estimate.look(surface, self, approach.side, approach.window, source, :quick) else continue
 
     // The front never goes back, so that what's settled stays settled.
     var distance = max(crossing.distance, max(from.distance, to.distance))
@@ -256,79 +251,4 @@ fn Front.arrive(edit self, surface: Surface, approach: Approach, crossing: Cross
     source,
     back: :traced(back),
   })
-}
-
-// Looks for a source through the edge between two settled vertices. It has to be the nearest source
-// of at least one of them.
-//
-// A wary look doesn't trust the quick test for a seam. That can miss one on a long edge, which
-// matters little at a vertex, but puts the points along the edge several percent out.
-pub fn Front.look(
-  self,
-  surface: Surface,
-  side: Side,
-  window: Window,
-  source: Int,
-  is_wary: Bool = false,
-) -> Crossing? {
-  from = @distance_from(surface, source, side.from, side.to)
-  to = @distance_from(surface, source, side.to, side.from)
-  crossing = try window.look(from, to)
-  if surface.passage(side) is :dead_end { return none }
-  if @mark(side.from).source != @mark(side.to).source { return crossing }
-
-  // Beams measure exactly, so where they go any lateness is a seam. It's slight on a thin pipe.
-  is_exact = @beams.had_reached(surface, side, max(from, to))
-  if not (is_wary or is_exact) and @fits_a_circle(surface, side) { return crossing }
-
-  // Behind a corner or a hill, a front meets itself. The two parts would combine into a source that
-  // isn't there, and routes would follow the seam toward it. So each part is carried on by itself.
-  late_from = @carried_on(surface, side.to, side.from)
-  late_to = @carried_on(surface, side.from, side.to)
-  allowed = if is_exact { 0.0 } else { max_lateness * window.length }
-  if (late_from - from) + (late_to - to) <= allowed { return crossing }
-  first = window.look(from, max(to, late_to))
-  second = window.look(max(from, late_from), to) else return first
-  if first is some(other) and other.distance < second.distance { other } else { second }
-}
-
-// Whether one circle gives the distances of a face that's beyond an edge. That's the usual case,
-// and testing for it takes far less time than carrying fronts on. Only one face of a crowd is
-// tried.
-fn Front.fits_a_circle(self, surface: Surface, side: Side) -> Bool {
-  for next in surface.neighbors(side) {
-    if next.side.apex != side.apex and @face_fits_a_circle(surface, next.side) { return true }
-    if surface.passage(side) is :crowded { break }
-  }
-
-  false
-}
-
-fn Front.face_fits_a_circle(self, surface: Surface, beyond: Side) -> Bool {
-  flat = lay_flat(surface, beyond)
-  center = point_above(flat.length, @mark(beyond.from).distance, @mark(beyond.to).distance)
-  @mark(beyond.apex).distance.is_near((flat.apex - center).length(), max_misfit * flat.length)
-}
-
-// How far a vertex is from a source that's the nearest of either it or its neighbor.
-//
-// In the second case nothing has measured that. Its distance from another source won't do, since
-// the two would combine into a source that isn't there. But leaving such edges out would leave only
-// routes along edges, wherever sources are close together. So the neighbor's front is carried on.
-fn Front.distance_from(self, surface: Surface, source: Int, vertex: Int, neighbor: Int) -> F64 {
-  mark = @mark(vertex)
-  if mark.source == source { return mark.distance }
-
-  // On a curved surface that's an estimate, so it's held to what the distance can't be less than.
-  gap = @sources.gap(surface, source, surface.positions[vertex])
-  max(@carried_on(surface, neighbor, vertex), max(mark.distance, gap))
-}
-
-// The distance at which a vertex's front would get to a neighbor, if it went on as a circle.
-fn Front.carried_on(self, surface: Surface, vertex: Int, neighbor: Int) -> F64 {
-  mark = @mark(vertex)
-  length = surface.length(vertex, neighbor)
-  :direct(back) | :beamed(back) | :traced(back) = mark.back else return length
-  angle = back.bearing(surface).angle_to(surface, neighbor)
-  (mark.distance - length * angle.cos()).hypot(length * angle.sin())
 }

@@ -13,6 +13,7 @@
 // A front that stopped early is read from what it has settled. within.stet sees that that's enough.
 
 import ./beams { Lead }
+import ./estimate { Care }
 import ./march { Front, covers_whole_faces, is_reached, is_traceable }
 import ./path { Path }
 import ./place { Place, Spot, is_on_face, position_of, spots_at }
@@ -254,7 +255,7 @@ fn outsets_from(surface: Surface, front: Front, start: Place, spot: Spot) -> Lis
 
       if index == 1 and source == from.source { break }
       leg = Leg.first(start, source)
-      move = leg.move_to(surface, front, spot, position, view, is_wary: true) else continue
+      move = leg.move_to(surface, front, spot, position, view, :thorough) else continue
 
       // Where a source is nearly in line with an edge, the estimate loses half of its digits.
       distance = max(move.cost, front.sources.gap(surface, source, point))
@@ -348,7 +349,7 @@ fn Leg.moves_from(self, surface: Surface, front: Front, spot: Spot) -> List<Move
 
   var moves = List<Move>()
   for position, view in views_from(surface, spot) {
-    if @move_to(surface, front, spot, position, view) is some(move) { moves.push(move) }
+    if @move_to(surface, front, spot, position, view, :quick) is some(move) { moves.push(move) }
   }
 
   moves
@@ -362,7 +363,7 @@ fn Leg.move_to(
   spot: Spot,
   position: Int,
   view: View,
-  is_wary: Bool = false,
+  care: Care,
 ) -> Move? {
   claim if result is some(move) { move.spot.side == spot.side }
   claim if @rank is none
@@ -384,7 +385,7 @@ fn Leg.move_to(
   }
 
   if not @may_go_to(front, view.side) { return best }
-  crossing = front.look(surface, view.side, window, @source, is_wary) else return best
+  crossing = estimate.look(surface, front, view.side, window, @source, care) else return best
   if best is some(other) and other.cost <= crossing.distance { return best }
   Move { spot, view: position, fraction: crossing.fraction, cost: crossing.distance }
 }
