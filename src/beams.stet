@@ -8,10 +8,8 @@
 
 import ./beam { Beam }
 import ./flat { Crossing, lay_flat }
-import ./march { Front }
-import ./path { Path }
-import ./place { Place, Spot, is_on_face, spots_at }
-import ./rules { face_is_on_one_piece, is_on_piece, is_sound, is_unbroken, leads_to, lies_on }
+import ./place { Place, Spot, spots_at }
+import ./rules { face_is_on_one_piece, is_on_piece, lies_on }
 import ./surface { Side, Surface }
 import ./unfold { Sight }
 
@@ -21,9 +19,6 @@ const max_crossings = 1_000_000
 
 // How many comparisons of two beams count as one crossing.
 const crossing_cost = 64
-
-// A line that crosses an edge within this fraction of its end goes through the vertex.
-const at_the_end = 1e-12
 
 data Entry { least: F64, position: Int }
 
@@ -185,7 +180,25 @@ pub fn Beams.lead_from(self, surface: Surface, place: Place, source: Int? = none
   leads.min_by(lead => lead.way.distance)
 }
 
-// The same, over one face. If there's a turn, only the beams that were carried on before it count.
+// The edge that a lead crosses, as a side of the face that's nearer to its source.
+pub fn Beams.side_of(self, lead: Lead) -> Side { @all[lead.position].side }
+
+// Returns the lead that goes on from where this one crosses its edge, over that side's face.
+pub fn Beams.lead_after(self, surface: Surface, lead: Lead) -> Lead? {
+  proved require @side_of(lead).is_in(surface.faces)
+
+  claim if result is some(next) {
+    @has_lead(surface.faces, next)
+      and next.face == @side_of(lead).face
+      and next.source == lead.source
+  }
+
+  turn = @turns[lead.position] else Int.max_value()
+  @lead_over(surface, Spot.on_edge(@side_of(lead), lead.way.fraction), lead.source, turn)
+}
+
+// Returns the shortest way over one face. If there's a turn, only the beams that were carried on
+// before it count.
 fn Beams.lead_over(self, surface: Surface, spot: Spot, source: Int?, turn: Int?) -> Lead? {
   proved require spot.side.is_in(surface.faces)
 
@@ -215,39 +228,6 @@ fn Beams.lead_over(self, surface: Surface, spot: Spot, source: Int?, turn: Int?)
   }
 
   best
-}
-
-// Takes a route and a lead from its end, and follows the beams back to their source's place. It
-// only stops at a vertex that's no higher than the last, since rounding can put one above.
-pub fn Beams.finish(self, edit route: Path, surface: Surface, front: Front, first: Lead) {
-  proved require @come_from(surface.faces, front.sources.places), @has_lead(surface.faces, first)
-  proved require leads_to(surface.faces, route, first.face)
-  proved require every place in front.sources.places { is_sound(surface.faces, place) }
-
-  claim is_unbroken(surface.faces, route) and identical(route.places[0], old route.places[0])
-  claim front.sources.places.get(first.source) == route.end()
-
-  goal = front.sources.places[first.source]
-  var lead = first
-  var height = if route.end() is :vertex(start) { front.height(start) } else { F64.infinity() }
-  loop {
-    (side, fraction) = (@all[lead.position].side, lead.way.fraction)
-    nearer_end = if fraction < 0.5 { side.from } else { side.to }
-    var place = Place.edge(side.from, side.to, fraction)
-    if min(fraction, 1.0 - fraction) < at_the_end and front.height(nearer_end) <= height {
-      (place, height) = (:vertex(nearer_end), front.height(nearer_end))
-    }
-
-    if route.end() != place { path.extend(edit route, surface, lead.face, place) }
-    if is_on_face(surface, goal, side.face) {
-      if route.end() != goal { path.extend(edit route, surface, side.face, goal) }
-      return
-    }
-
-    turn = @turns[lead.position] else Int.max_value()
-    lead = @lead_over(surface, Spot.on_edge(side, fraction), lead.source, turn)
-      else panic("an earlier beam led to this one")
-  }
 }
 
 // The claims above are written in these terms.

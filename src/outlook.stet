@@ -9,6 +9,7 @@ import vectors { Vec2 }
 import ./path { Path }
 import ./place { Place, Spot, position_of, spots_at, weight_of }
 import ./rules { face_is_on_one_piece, is_on_piece, is_sound, is_unbroken, leads_to, lies_on }
+import ./snap { straight_margin }
 import ./surface { Side, Surface }
 import ./unfold { View, first_view }
 
@@ -17,9 +18,6 @@ const max_edges_crossed = 96
 
 // An edge may have any number of faces beyond it.
 const max_faces_unfolded = 4 * max_edges_crossed
-
-// A line that crosses an edge within this fraction of its end goes through the vertex.
-const at_the_end = 1e-12
 
 // A face that's in sight. Unless the center is on it, it's seen through a view of its side's edge,
 // whose parent is the position of the pane before. A face may be seen by several ways.
@@ -118,10 +116,11 @@ pub fn Outlook.line_from(self, surface: Surface, position: Int, start: Place) ->
       pane.through is none and identical(line, path.start_at(surface, start))
     }
 
+    // Out of sight, the line misses the edge altogether, and has to be brought to an end of it.
     toward = view.fraction_toward(aim)
-    (fraction, place) = if toward > 1.0 - at_the_end {
+    (fraction, place) = if toward > 1.0 - straight_margin {
       (1.0, Place.vertex(view.side.to))
-    } else if toward >= at_the_end {
+    } else if toward >= straight_margin {
       (toward, Place.edge(view.side.from, view.side.to, toward))
     } else {
       (0.0, Place.vertex(view.side.from))

@@ -17,14 +17,13 @@ import ./estimate { Care }
 import ./march { Front, covers_whole_faces, is_reached, is_traceable }
 import ./path { Path }
 import ./place { Place, Spot, is_on_face, position_of, spots_at }
+import ./retrace
 import ./rules { is_sound, is_unbroken, joins, leads_to, lies_on, vertex_beside }
 import ./shorten { shorter_than }
+import ./snap { end_near, estimated_margin }
 import ./sources { Line }
 import ./surface { Side, Surface }
 import ./unfold { View, crossings_to, views_from }
-
-// A crossing that's nearer than this fraction of an edge to its end is taken to be at the vertex.
-const at_the_end = 1e-9
 
 // A beam and an estimate that are within this factor of each other are taken for the same way.
 const beam_allowance = 1.0001
@@ -131,7 +130,7 @@ fn along_beams(surface: Surface, front: Front, start: Place, lead: Lead) -> Line
     and result.leads_from(surface.faces, start, front.sources.places)
 
   var route = path.start_at(surface, start)
-  front.beams.finish(edit route, surface, front, lead)
+  retrace.finish(edit route, surface, front, lead)
   Line { source: lead.source, route }
 }
 
@@ -171,7 +170,7 @@ fn downhill(surface: Surface, front: Front, start: Place, source: Int, first: Mo
 
   if route.end() is :vertex(last) and front.mark(last).back is :beamed(_) {
     lead = front.beams.lead_from(surface, :vertex(last), source) else panic("a beam measured it")
-    front.beams.finish(edit route, surface, front, lead)
+    retrace.finish(edit route, surface, front, lead)
   } else if route.end() is not :vertex(last) or front.mark(last).back is :direct(_) {
     sources.finish(edit route, surface, front.sources.places[source])
   }
@@ -305,9 +304,8 @@ fn Leg.follow(edit self, surface: Surface, front: Front, first: Move, edit route
         return
       }
 
-      nearer_end = if fraction < 0.5 { side.from } else { side.to }
-      if min(fraction, 1.0 - fraction) < at_the_end and @may_visit(front, nearer_end) {
-        path.extend(edit route, surface, side.face, :vertex(nearer_end))
+      if end_near(side, fraction, estimated_margin) is some(end) and @may_visit(front, end) {
+        path.extend(edit route, surface, side.face, :vertex(end))
         return
       }
 
