@@ -324,7 +324,7 @@ spec fn Given.come_to(self, faces: [[Int; 3]], starts: [Place]) -> Bool {
 // from distances_from, and by its index in the list if it came from distances_from_places.
 pub type Field { surface: Frozen<Surface>, front: Front, given: Given }
   claim march.is_traceable(@surface, @front.sources.places, @front.marks)
-  claim route.is_whole(@surface, @front) and @front.has_own_beams(@surface)
+  claim march.is_whole(@surface, @front) and @front.has_own_beams(@surface)
   claim march.starts_from(@front.marks, @front.sources.places)
     and @front.sources.are_on(@surface.faces)
   claim @given.come_to(@surface.faces, @front.sources.places)

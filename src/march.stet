@@ -7,7 +7,7 @@ import ./estimate
 import ./flat { Crossing, window_of }
 import ./outlook { Outlook }
 import ./place { Place, weight_of }
-import ./rules { face_is_on_one_piece, is_on_piece, lies_on, piece_of, point_of }
+import ./rules { face_is_on_one_piece, is_on_piece, is_sound, lies_on, piece_of, point_of }
 import ./sources { Sources }
 import ./surface { Side, Surface, other_corners }
 import ./unfold { Approach, Shortcuts, Sight }

@@ -15,6 +15,18 @@ pub spec fn Front.is_under_way(self, surface: Surface) -> Bool {
     }
 }
 
+// Whether a front has gone everywhere that it can.
+pub spec fn is_whole(surface: Surface, front: Front) -> Bool {
+  front.is_finished() and covers_whole_faces(surface, front.marks)
+}
+
+pub spec fn is_readable(surface: Surface, front: Front, place: Place) -> Bool {
+  front.marks.size == surface.positions.size
+    and front.sources.are_on(surface.faces)
+    and front.has_own_beams(surface)
+    and is_sound(surface.faces, place)
+}
+
 pub spec fn Front.has_own_beams(self, surface: Surface) -> Bool {
   @beams.come_from(surface.faces, @sources.places)
 }
