@@ -11,6 +11,7 @@ import ./src/between
 import ./src/closest
 import ./src/finder
 import ./src/march { Front }
+import ./src/measure
 import ./src/path
 import ./src/place
 import ./src/problem
@@ -33,7 +34,7 @@ pub type Finder = finder.Finder
 pub type Path = path.Path
 pub type Place = place.Place
 pub type Problem = problem.Problem
-pub type Reading = route.Reading
+pub type Reading = measure.Reading
 pub type SourceOffMesh = problem.SourceOffMesh
 pub type Stop = walk.Stop
 pub type Walk = walk.Walk
@@ -357,7 +358,7 @@ pub fn Field.read_at(self, at: Place) -> Reading? fails Problem {
   }
 
   found =
-    try route.read_at(@surface, @front, place.simplest(@surface, place.accepted(@surface, at)))
+    try measure.read_at(@surface, @front, place.simplest(@surface, place.accepted(@surface, at)))
   Reading { ..found, source: @given.name_of(found.source) }
 }
 

@@ -5,8 +5,9 @@
 // edge. So if a place needs ends that aren't settled, a copy of the front is taken on for it alone.
 
 import ./march { Front }
+import ./measure { Reading }
 import ./place { Place, position_of, spots_at }
-import ./route { Reading }
+import ./route
 import ./rules { is_sound, vertex_beside }
 import ./sources { Line }
 import ./surface { Surface }
@@ -63,7 +64,7 @@ pub fn trace(
 fn read_as_it_is(surface: Surface, front: Front, limit: F64, place: Place) -> Reading? {
   proved require front.is_under_way(surface), is_sound(surface.faces, place)
 
-  reading = try route.read_at(surface, front, place)
+  reading = try measure.read_at(surface, front, place)
   if reading.distance <= limit { reading } else { none }
 }
 

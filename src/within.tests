@@ -23,7 +23,7 @@ test "a front that stops right at the limit is read as a whole one is" (seed: u3
 
   others = List.filled_by(mesh.faces().size, face => some_place(mesh, face, edit rng))
   places = starts.places + simplified(ground, others)
-  readings = places.map(each => route.read_at(ground, whole, each))
+  readings = places.map(each => measure.read_at(ground, whole, each))
   limit = some_limit(readings.filter_map(reading => reading?.distance), edit rng)
   front = march.spread_to(ground, shortcuts, starts, limit, spare_rims: 0)
   for at, each in places {
