@@ -10,6 +10,7 @@ import ./src/aim
 import ./src/between
 import ./src/closest
 import ./src/finder
+import ./src/forms { Forms }
 import ./src/march { Front }
 import ./src/measure
 import ./src/path
@@ -18,7 +19,7 @@ import ./src/problem
 import ./src/route
 import ./src/rules {
   crosses_only_folds, ends_at, is_at_barrier_or_twin, is_on_mesh, is_on_piece, is_part_of, is_sound,
-  is_unbroken, piece_of, stands_for, starts_at, together_is_on_one_piece, vertex_beside,
+  is_unbroken, piece_of, starts_at, vertex_beside,
 }
 import ./src/sources { Line, Sources }
 import ./src/surface { Surface }
@@ -74,7 +75,7 @@ pub fn Mesh.faces(self) -> [[Int; 3]] { @surface.faces }
 pub fn Mesh.point_at(self, at: Place) -> Vec3<F64> fails Problem {
   claim if is_on_mesh(@faces(), @positions().size, at) { succeeds }
 
-  place.position_of(@surface, place.accepted(@surface, at))
+  place.position_of(@surface, forms.as_written(@surface, at))
 }
 
 // Prepares to find the closest places to points in space. That takes about as long as making the
@@ -152,14 +153,13 @@ pub fn Mesh.distances_from_places(self, sources: [Place]) -> Field fails Problem
 
   (starts, places) = @starts_at_places(sources)
   prove every index, source in sources {
-    starts.has(starts[index])
-      and starts.has(place.simplest(@surface, place.accepted(@surface, source)))
+    starts.has(starts[index]) and starts.has(forms.of(@surface, source).simplest)
   }
 
   @spread_from(starts, :places(places))
 }
 
-// Returns the sources in their simplest forms, and as they're accepted.
+// Returns the sources in their simplest forms, and as they're written.
 fn Mesh.starts_at_places(self, sources: [Place]) -> (List<Place>, List<Place>)
     fails Problem | SourceOffMesh {
   claim if sources.is_empty() {
@@ -179,11 +179,9 @@ fn Mesh.starts_at_places(self, sources: [Place]) -> (List<Place>, List<Place>)
   if sources.is_empty() { fail Problem.no_sources }
   var places = List<Place>(), starts = List<Place>()
   for index, source in sources {
-    written = place.accepted(@surface, source) catch _ { fail SourceOffMesh { index } }
-    start = place.simplest(@surface, written)
-    proof together_is_on_one_piece(@faces(), start, source)
-    places.push(written)
-    starts.push(start)
+    own = forms.of(@surface, source) catch _ { fail SourceOffMesh { index } }
+    places.push(own.written)
+    starts.push(own.simplest)
   }
 
   (starts, places)
@@ -229,13 +227,10 @@ pub fn Mesh.route_between(self, start: Place, end: Place) -> Path? fails Problem
     is_unbroken(@faces(), way) and starts_at(@faces(), way, start) and ends_at(@faces(), way, end)
   }
 
-  (from, to) = (place.accepted(@surface, start), place.accepted(@surface, end))
-  (first, last) = (place.simplest(@surface, from), place.simplest(@surface, to))
-  proof together_is_on_one_piece(@faces(), first, start)
-  proof together_is_on_one_piece(@faces(), last, end)
-  var found = try between.find_route(@surface, @shortcuts, first, last)
-  path.start_as_written(edit found, @surface, from)
-  path.end_as_written(edit found, @surface, to)
+  (from, to) = (forms.of(@surface, start), forms.of(@surface, end))
+  var found = try between.find_route(@surface, @shortcuts, from.simplest, to.simplest)
+  path.start_as_written(edit found, @surface, from.written)
+  path.end_as_written(edit found, @surface, to.written)
   found
 }
 
@@ -260,7 +255,7 @@ pub fn Mesh.walk(self, start: Place, direction: Vec3<F64>, length: F64) -> Walk 
       and is_at_barrier_or_twin(@positions(), @faces(), end, result.stop)
   }
 
-  from = place.checked(@surface, start)
+  from = forms.with_weights_rescaled(@surface, start)
   if not (length.is_finite() and length >= 0.0) { fail :bad_length }
   ground = @welded else @surface
   (lead_in, ray) = aim.closest_ray(ground, from, direction) else fail :bad_direction
@@ -357,8 +352,7 @@ pub fn Field.read_at(self, at: Place) -> Reading? fails Problem {
     result?.distance == @distance(vertex) and result?.source == @nearest_source(vertex)
   }
 
-  found =
-    try measure.read_at(@surface, @front, place.simplest(@surface, place.accepted(@surface, at)))
+  found = try measure.read_at(@surface, @front, forms.of(@surface, at).simplest)
   Reading { ..found, source: @given.name_of(found.source) }
 }
 
@@ -380,9 +374,9 @@ pub fn Field.route_from(self, start: Place) -> Path? fails Problem {
       and @has_source_at(reading.source, end)
   }
 
-  from = place.accepted(@surface, start)
-  found = try route.trace(@surface, @front, place.simplest(@surface, from))
-  @given.route_as_written(@surface, from, found)
+  from = forms.of(@surface, start)
+  found = try route.trace(@surface, @front, from.simplest)
+  @given.route_as_written(@surface, from.written, found)
 }
 
 // Whether a place is the source that the field calls by this number. This is only for claims.
@@ -390,8 +384,7 @@ pub spec fn Field.has_source_at(self, source: Int, at: Place) -> Bool { @given.h
 
 // Whether a place is one of the sources, however it's written. This is only for claims.
 pub spec fn Field.has_source(self, at: Place) -> Bool {
-  (place.accepted(@surface, at) returns written
-      and @front.sources.places.has(place.simplest(@surface, written)))
+  (forms.of(@surface, at) returns own and @front.sources.places.has(own.simplest))
     and march.is_reached(@front.marks, vertex_beside(@surface.faces, at))
 }
 
@@ -403,16 +396,11 @@ pub spec fn Field.reaches_corners(self, index: Int, source: Place) -> Bool {
     and march.reaches_corners(@surface, @front.marks, start)
 }
 
-// Whether these are a caller's source as it's accepted, and in its simplest form.
+// Whether these are a caller's source as it's written, and in its simplest form.
 spec fn is_taken_as(whole: Surface, source: Place, written: Place, start: Place) -> Bool {
-  is_sound(whole.faces, written)
-    and is_sound(whole.faces, start)
-    and (place.accepted(whole, source) returns own and identical(own, written))
-    and (place.simplest(whole, written) returns _)
-    and identical(place.simplest(whole, written), start)
-    and stands_for(whole.faces, written, source)
-    and is_part_of(whole.faces, start, written)
-    and is_on_piece(whole.faces, start, vertex_beside(whole.faces, source))
+  both = Forms { written, simplest: start }
+  (forms.of(whole, source) returns own and identical(own, both))
+    and both.are_of(whole.faces, source)
 }
 
 // Whether the field covers the mesh, and no edge is a quicker way to a vertex than its distance.

@@ -139,7 +139,7 @@ pub fn NearField.read_at(self, at: Place) -> Reading? fails Problem {
     result?.distance == @distance(vertex) and result?.source == @nearest_source(vertex)
   }
 
-  simplest = place.simplest(@surface, place.accepted(@surface, at))
+  simplest = forms.of(@surface, at).simplest
   found = try within.read_at(@surface, @shortcuts, @front, @limit, simplest)
   Reading { ..found, source: @given.name_of(found.source) }
 }
@@ -160,18 +160,16 @@ pub fn NearField.route_from(self, start: Place) -> Path? fails Problem {
       and @given.has_at(reading.source, end)
   }
 
-  from = place.accepted(@surface, start)
-  found = try within.trace(@surface, @shortcuts, @front, @limit, place.simplest(@surface, from))
-  @given.route_as_written(@surface, from, found)
+  from = forms.of(@surface, start)
+  found = try within.trace(@surface, @shortcuts, @front, @limit, from.simplest)
+  @given.route_as_written(@surface, from.written, found)
 }
 
 // Whether a place is one of the sources, however it's written. This is only for claims.
 pub spec fn NearField.has_source(self, at: Place) -> Bool {
-  place.accepted(@surface, at) returns written and {
-    start = place.simplest(@surface, written)
-    @front.sources.places.has(start)
-      and march.is_reached(@front.marks, vertex_beside(@surface.faces, start))
-  }
+  forms.of(@surface, at) returns own
+    and @front.sources.places.has(own.simplest)
+    and march.is_reached(@front.marks, vertex_beside(@surface.faces, own.simplest))
 }
 
 // Whether the field is on the mesh, and no edge that ends within the limit is a quicker way to a

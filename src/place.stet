@@ -3,11 +3,7 @@
 import vectors { Vec2, Vec3, vec2 }
 
 import ./flat { Flat, lay_flat, rounding_margin }
-import ./problem { Problem }
-import ./rules {
-  are_together, edge_goes_both_ways, face_has_its_edges, has_edge, is_on_mesh, is_part_of, is_sound,
-  lies_on, point_of, stands_for,
-}
+import ./rules { edge_goes_both_ways, has_edge, is_sound, lies_on, point_of }
 import ./surface { Side, Surface }
 
 pub type Place =
@@ -27,128 +23,13 @@ pub Place is Shown {
   }
 }
 
-// How far a caller's weights may be off. It allows for ones that were worked out as F32s.
-const weight_tolerance = 1e-6
-
-// Returns the place with any rounding error taken out of its weights, or fails if it isn't on the
-// surface.
-pub fn checked(surface: Surface, place: Place) -> Place fails Problem {
-  claim if is_on_mesh(surface.faces, surface.positions.size, place) { succeeds }
-  claim if succeeds and result is :edge(from, to, _) { has_edge(surface.faces, from, to) }
-
-  match place {
-    :vertex(vertex) => {
-      if not surface.has_vertex(vertex) { fail :bad_place }
-      place
-    }
-    :edge(from, to, fraction) => {
-      if not (surface.has_vertex(from) and surface.has_vertex(to)) { fail :bad_place }
-      if spots_at(surface, place).is_empty() { fail :bad_place }
-      along_edge(from, to, checked_weights([1.0 - fraction, fraction, 0.0])[1])
-    }
-    :face(face, given) => {
-      [a, b, c] = surface.faces.get(face) else fail :bad_place
-      weights = checked_weights(given)
-
-      // A face that names a vertex twice is only an edge, which other faces may have too.
-      prove surface.vertex(3 * face) == a
-        and surface.vertex(3 * face + 1) == b
-        and surface.vertex(3 * face + 2) == c
-      if a == b { return along_edge(a, c, weights[2]) }
-      if b == c { return along_edge(b, a, weights[0]) }
-      if c == a { return along_edge(c, b, weights[1]) }
-      :face(face, weights)
-    }
-  }
-}
-
-// The same, but weights that are as right as floats can be are left alone. Correcting those again
-// would move a place each time that it was handed back.
-pub fn accepted(surface: Surface, place: Place) -> Place fails Problem {
-  claim if is_on_mesh(surface.faces, surface.positions.size, place) { succeeds }
-  claim if succeeds {
-    is_sound(surface.faces, result) and stands_for(surface.faces, result, place)
-  }
-
-  claim if succeeds { are_together(surface.faces, result, place) }
-
-  corrected = checked(surface, place)
-  if corrected is :face(_, _) and place is :face(_, weights) and are_exact(weights) {
-    place
-  } else {
-    corrected
-  }
-}
-
-fn are_exact(weights: [F64; 3]) -> Bool {
-  weights.all(weight => 0.0 <= weight <= 1.0)
-    and (weights[0] + weights[1] + weights[2]).is_near(1.0, 4.0 * F64.epsilon())
-}
-
-// Returns the one way of writing a point that sources and readings go by: as a vertex if it's at
-// one, or else as an edge from its lower vertex if it's on one.
-pub fn simplest(surface: Surface, place: Place) -> Place {
-  proved require is_sound(surface.faces, place)
-
-  claim is_sound(surface.faces, result) and is_part_of(surface.faces, result, place)
-
-  match place {
-    :vertex(_) => place
-    :edge(from, to, fraction) => simplest_on_edge(from, to, fraction)
-    :face(face, weights) => {
-      [a, b, c] = surface.faces[face]
-      proof face_has_its_edges(surface.faces, face)
-      if rounded(weights[2]) == 0.0 { return simplest_on_edge(a, b, weights[1]) }
-      if rounded(weights[0]) == 0.0 { return simplest_on_edge(b, c, weights[2]) }
-      if rounded(weights[1]) == 0.0 { return simplest_on_edge(c, a, weights[0]) }
-      place
-    }
-  }
-}
-
-fn simplest_on_edge(from: Int, to: Int, fraction: F64) -> Place {
-  claim result == :vertex(from)
-    or result == :vertex(to)
-    or (result is :edge(a, b, own)
-      and a == min(from, to)
-      and b == max(from, to)
-      and own.is_nan() == fraction.is_nan())
-
-  // Turning an edge round loses a small fraction's last digits, so they're lost either way.
-  rest = 1.0 - fraction
-  if from < to {
-    along_edge(from, to, rounded(1.0 - rest))
-  } else {
-    along_edge(to, from, rounded(rest))
-  }
-}
-
-// As floats, 1 - 0.07 isn't 0.93 until both are rounded.
-fn rounded(fraction: F64) -> F64 {
-  claim result.is_nan() == fraction.is_nan()
-
-  (fraction * 1e14).round() / 1e14
-}
-
 // An edge's end is on all of that vertex's faces, and not only on the edge's.
 pub fn along_edge(from: Int, to: Int, fraction: F64) -> Place {
   if fraction == 0.0 or from == to { return :vertex(from) }
   if fraction == 1.0 { :vertex(to) } else { :edge(from, to, fraction) }
 }
 
-fn checked_weights(weights: [F64; 3]) -> [F64; 3] fails Problem {
-  claim if succeeds { result == result }
-  claim if weights.all(weight => weight >= 0.0)
-      and (weights[0] + weights[1] + weights[2] - 1.0).abs() <= 1e-6 {
-    succeeds
-  }
-
-  if not weights.all(weight => weight >= -weight_tolerance) { fail :bad_place }
-  if not (weights[0] + weights[1] + weights[2]).is_near(1.0, weight_tolerance) { fail :bad_place }
-  normalized([max(weights[0], 0.0), max(weights[1], 0.0), max(weights[2], 0.0)])
-}
-
-fn normalized(weights: [F64; 3]) -> [F64; 3] {
+pub fn normalized(weights: [F64; 3]) -> [F64; 3] {
   [a, b, c] = weights
   [a / (a + b + c), b / (a + b + c), c / (a + b + c)]
 }

@@ -5,10 +5,11 @@ import random
 import vectors { vec3 }
 
 import ../tests/support/draws { some_limit, some_mesh, some_place, some_places }
+import ./forms
 import ./sources { Sources }
 
 fn simplified(whole: Surface, places: [Place]) -> List<Place> {
-  places.map(each => place.simplest(whole, place.accepted(whole, each)))
+  places.map(each => forms.of(whole, each).simplest)
 }
 
 test "a front that stops right at the limit is read as a whole one is" (seed: u32) {
