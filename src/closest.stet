@@ -3,7 +3,7 @@
 import vectors { Vec3 }
 
 import ./flat { axes_of }
-import ./place { Place, Spot, along_edge, position_of }
+import ./place { Place, Spot, along_edge, longest_side, position_of }
 import ./rules { lies_on, point_of }
 import ./surface { Side, Surface }
 
@@ -36,20 +36,6 @@ fn shadow_inside(surface: Surface, face: Int, target: Vec3<F64>) -> Place? {
 
   // With no plane, the weights are NaN and fail this test.
   if weights.all(weight => weight > 0.0) { Spot { side, weights }.place(surface) } else { none }
-}
-
-pub fn longest_side(surface: Surface, face: Int) -> Side {
-  claim result.face == face
-
-  var longest = surface.side(3 * face)
-  for k in 1..3 {
-    side = surface.side(3 * face + k)
-    if surface.length(side.from, side.to) > surface.length(longest.from, longest.to) {
-      longest = side
-    }
-  }
-
-  longest
 }
 
 fn closest_on_edge(surface: Surface, side: Side, target: Vec3<F64>) -> Closest {

@@ -5,7 +5,7 @@
 import math { pi }
 
 import ./flat { angle_of, lay_flat }
-import ./rules { is_at_barrier, is_barrier, is_same_point, lies_on }
+import ./rules { is_at_barrier, is_same_point, lies_on }
 import ./surface { Beyond, Side, Surface }
 
 // A vertex of n faces would otherwise take n * n steps. Stopping early only costs accuracy.

@@ -4,8 +4,9 @@
 import sorted
 import vectors { Vec3, vec3 }
 
-import ./closest { Closest, closest_on, is_found_on, longest_side }
+import ./closest { Closest, closest_on, is_found_on }
 import ./flat { axes_of }
+import ./place { longest_side }
 import ./problem { BadPoint }
 import ./surface { Surface, is_in_range }
 

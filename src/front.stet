@@ -93,7 +93,7 @@ fn Front.offer(edit self, vertex: Int, mark: Mark) {
   proved require mark.suits(@sources.places, vertex)
 
   claim if mark.back is not :at_source { only_improved(old @marks, @marks) }
-  claim is_within(@marks, vertex, mark.distance)
+  claim is_reached_within(@marks, vertex, mark.distance)
   claim identical(@marks, old @marks) or identical(@marks, (old @marks).with_item_at(vertex, mark))
 
   if @marks[vertex] is some(known) and known.distance <= mark.distance { return }

@@ -141,7 +141,7 @@ fn Front.follow_edge(edit self, surface: Surface, vertex: Int, mark: Mark, corne
 
   claim only_improved(old @marks, @marks)
   claim is_traceable(surface, @sources.places, @marks)
-  claim is_within(
+  claim is_reached_within(
     @marks,
     surface.vertex(corner),
     mark.distance + surface.length(vertex, surface.vertex(corner)),

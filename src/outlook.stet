@@ -7,7 +7,7 @@ import math { pi }
 import vectors { Vec2 }
 
 import ./path { Path }
-import ./place { Place, Spot, position_of, spots_at, weight_of }
+import ./place { Place, position_of, spots_at, weight_of }
 import ./rules { face_is_on_one_piece, is_on_piece, is_sound, is_unbroken, leads_to, lies_on }
 import ./snap { straight_margin }
 import ./surface { Side, Surface }
@@ -17,7 +17,7 @@ import ./unfold { View, first_view }
 const max_edges_crossed = 96
 
 // An edge may have any number of faces beyond it.
-const max_faces_unfolded = 4 * max_edges_crossed
+const max_panes_beyond = 4 * max_edges_crossed
 
 // A face that's in sight. Unless the center is on it, it's seen through a view of its side's edge,
 // whose parent is the position of the pane before. A face may be seen by several ways.
@@ -58,7 +58,7 @@ pub fn Outlook.new(surface: Surface, center: Place) -> Outlook {
     }
   }
 
-  limit = panes.size + max_faces_unfolded
+  limit = panes.size + max_panes_beyond
   var crossed = 0
   while crossed < max_edges_crossed and openings.pop(is_wider) is some(Opening { view, .. }) {
     if surface.passage(view.side) is not :dead_end { crossed += 1 }

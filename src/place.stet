@@ -176,8 +176,19 @@ pub fn Spot.in_frame(self, flat: Flat) -> Vec2<F64> {
 pub fn Spot.from_longest_side(self, surface: Surface) -> Spot {
   claim result.side.is_a_turn_of(@side)
 
-  @from_each_side().max_by(spot => surface.length(spot.side.from, spot.side.to))
-    else panic("a face has sides")
+  var longest = self, most = surface.length(@side.from, @side.to)
+  for spot in [@turned(), @turned().turned()] {
+    length = surface.length(spot.side.from, spot.side.to)
+    if length > most { (longest, most) = (spot, length) }
+  }
+
+  longest
+}
+
+pub fn longest_side(surface: Surface, face: Int) -> Side {
+  claim result.face == face
+
+  Spot.at_apex(surface.side(3 * face)).from_longest_side(surface).side
 }
 
 // Whether the spot's face has an area, and so a plane.

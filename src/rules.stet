@@ -299,7 +299,7 @@ pub spec fn twin_margin(positions: [Vec3<F64>], face: [Int; 3], vertex: Int) -> 
 }
 
 // Whether no coordinate of two vertices differs by more than a margin.
-pub spec fn is_within(positions: [Vec3<F64>], margin: F64, a: Int, b: Int) -> Bool {
+pub spec fn differ_by_at_most(positions: [Vec3<F64>], margin: F64, a: Int, b: Int) -> Bool {
   positions.get(a) is some(first)
     and positions.get(b) is some(second)
     and (second - first).max_abs_component() <= margin
@@ -327,7 +327,7 @@ pub spec fn is_chained_by(
   if count <= 0 { return from == to }
   any last: Int {
     has_edge(faces, last, to)
-      and is_within(positions, margin, last, to)
+      and differ_by_at_most(positions, margin, last, to)
       and is_chained_by(positions, faces, margin, from, last, count - 1)
   }
 }

@@ -5,7 +5,7 @@
 
 import vectors { Vec3 }
 
-import ./rules { are_twins, has_edge, is_within, is_chained, is_chained_by, twin_margin }
+import ./rules { are_twins, has_edge, differ_by_at_most, is_chained, is_chained_by, twin_margin }
 import ./surface { Surface }
 
 // How far a vertex's twins may be, as a fraction of its largest coordinate. It's 45 to 90 units in
@@ -161,7 +161,7 @@ proof fn chain_grows(
   require seed.leads_to(surface, cluster), 0 <= at < cluster.size
   require 0 <= corner < 3 * surface.faces.size, surface.vertex(corner) == cluster[at]
   require surface.faces[corner / 3].has(next)
-  require is_within(surface.positions, seed.margin, cluster[at], next)
+  require differ_by_at_most(surface.positions, seed.margin, cluster[at], next)
 
   claim seed.leads_to(surface, cluster + [next])
 

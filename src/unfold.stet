@@ -14,9 +14,9 @@ import ./rules { face_is_on_one_piece, piece_of }
 import ./surface { Side, Surface }
 
 // A fan of n slivers would otherwise take n * n steps. Stopping early only costs accuracy.
-const max_faces_unfolded = 32
+const max_faces_in_a_row = 32
 
-// That many are unfolded in a row, and this bounds the rows that branch off at junctions.
+// This bounds the rows that branch off at junctions.
 const max_views = 256
 
 // An edge that can be seen from a spot, once the faces between them are laid flat. The spot is at
@@ -47,7 +47,7 @@ pub fn views_from(surface: Surface, spot: Spot) -> List<View> {
 
   // A spot that's on the edge is in the next face too, and can look from there.
   if spot.weights[2] == 0.0 { return views }
-  for _ in 0..max_faces_unfolded {
+  for _ in 0..max_faces_in_a_row {
     invariant if spot.side.is_in(surface.faces) { is_strip(surface.faces, spot.side, views) }
 
     count = views.size

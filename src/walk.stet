@@ -9,7 +9,7 @@ import vectors { Vec2, Vec3 }
 import ./fan { Bearing }
 import ./flat { angle_of, axes_of, direction_at, lay_flat }
 import ./path { Path }
-import ./place { Place, Spot }
+import ./place { Spot }
 import ./rules {
   count_ignores_direction, crosses_only_folds, face_count, is_at_barrier, is_unbroken, leads_to,
 }

@@ -1,7 +1,7 @@
 // Runs spreads from vertices, routes and walks on meshes that are large, or whose shape could make
 // the work grow as its square.
 
-import geodesic { Mesh, Place }
+import geodesic { Mesh }
 import math { tau }
 import random
 import vectors { vec3 }

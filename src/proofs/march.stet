@@ -39,7 +39,7 @@ pub spec fn is_settled_to(marks: [Mark?], limit: F64) -> Bool {
 }
 
 // Whether a vertex has been reached, at no more than this distance.
-pub spec fn is_within(marks: [Mark?], vertex: Int, limit: F64) -> Bool {
+pub spec fn is_reached_within(marks: [Mark?], vertex: Int, limit: F64) -> Bool {
   0 <= vertex < marks.size and marks[vertex] is some(mark) and mark.distance <= limit
 }
 
@@ -140,7 +140,7 @@ spec fn only_improved(before: [Mark?], after: [Mark?]) -> Bool {
         and not is_source(before, vertex)
         and not is_source(after, vertex)
         and if before[vertex] is some(mark) {
-          is_within(after, vertex, mark.distance)
+          is_reached_within(after, vertex, mark.distance)
         } else {
           true
         })
@@ -149,7 +149,7 @@ spec fn only_improved(before: [Mark?], after: [Mark?]) -> Bool {
 
 pub spec fn is_no_worse(before: [Mark?], after: [Mark?]) -> Bool {
   after.size == before.size and every vertex, mark in before {
-    if mark is some(known) { is_within(after, vertex, known.distance) }
+    if mark is some(known) { is_reached_within(after, vertex, known.distance) }
   }
 }
 
@@ -169,7 +169,7 @@ spec fn reaches_corners_of(surface: Surface, marks: [Mark?], place: Place, face:
 
 spec fn reaches_straight(surface: Surface, marks: [Mark?], place: Place, vertex: Int) -> Bool {
   surface.positions.get(vertex) is some(point)
-    and is_within(
+    and is_reached_within(
       marks,
       vertex,
       (point_of(surface.positions, surface.faces, place) - point).length(),
@@ -187,8 +187,8 @@ pub spec fn reaches_neighbors(
     vertex = surface.vertex(corner)
     next = surface.vertex(other_corners(corner)[0])
     previous = surface.vertex(other_corners(corner)[1])
-    is_within(marks, next, distance + surface.length(vertex, next))
-      and is_within(marks, previous, distance + surface.length(vertex, previous))
+    is_reached_within(marks, next, distance + surface.length(vertex, next))
+      and is_reached_within(marks, previous, distance + surface.length(vertex, previous))
   }
 }
 
