@@ -20,7 +20,8 @@ pub data Forms {
   simplest: Place,
 }
 
-pub fn of(surface: Surface, place: Place) -> Forms fails Problem {
+// A vertex is read so quickly that a call here would show in the time.
+pub inline fn of(surface: Surface, place: Place) -> Forms fails Problem {
   claim if is_on_mesh(surface.faces, surface.positions.size, place) { succeeds }
   claim if succeeds { result.are_of(surface.faces, place) }
 
