@@ -95,7 +95,9 @@ pub fn follow(surface: Surface, front: Front, start: Place, source: Int, first: 
   }
 
   claim is_on_its_way(surface, front, result, source) and identical(result.places[0], start)
-  claim if result.end() is :vertex(last) { front.mark(last).back is not :traced(_) }
+  claim if result.places.last() is some(:vertex(last)) {
+    front.marks.get(last) is some(some(mark)) and mark.back is not :traced(_)
+  }
 
   var route = path.start_at(surface, start)
   if first is some(move) {
