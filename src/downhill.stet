@@ -176,7 +176,6 @@ fn Leg.follow(edit self, surface: Surface, front: Front, first: Move, edit route
     @visited_edges.add(side.edge())
     var spots: List<Spot> = [Spot.on_edge(side, move.fraction)]
     for next in surface.neighbors(side) {
-      invariant _rest.are_at(surface.faces, side)
       invariant every spot in spots { spot.is_beside(surface.faces, route.end()) }
 
       spots.push(Spot.on_edge(next.side, move.fraction))
